@@ -1,0 +1,54 @@
+import ./helpers { Drawn, stacks_from }
+
+fn flaws(text: Str) -> List<(Int, Flaw)> { parse(text).bad_lines.map(bad => (bad.line, bad.flaw)) }
+
+test "a line is a chain of names and a count" {
+  expect parse("main;update 3\r\n\n# a comment\n  main ; operator new(unsigned long)\t12 ")
+    == Reading {
+      stacks: [
+        Stack { frames: ["main", "update"], count: 3, line: 1 },
+        Stack { frames: ["main", "operator new(unsigned long)"], count: 12, line: 4 },
+      ],
+    }
+}
+
+test "gaps in a chain are named, and a count may stand alone" {
+  expect parse("a;;b 1\na;b; 2\n 7").stacks.map(it => it.frames)
+    == [["a", "[unknown]", "b"], ["a", "b"], []]
+}
+
+test "a count of zero is no stack and no mistake" { expect parse("a;b 0") == Reading {} }
+
+test "each line that can't be read is reported, and the rest are kept" {
+  text = "a;b\na 1.5\na 2\na -3\na 1,000\né;ü"
+  expect flaws(text)
+    == [(1, :no_count), (2, :not_whole), (4, :not_whole), (5, :not_whole), (6, :no_count)]
+  expect parse(text).stacks == [Stack { frames: ["a"], count: 2, line: 3 }]
+}
+
+test "the total can't overflow" {
+  expect flaws("a 99999999999999999999999") == [(1, :too_many)]
+  expect flaws("a 999999999999999\nb 2\nc 1") == [(2, :too_many)]
+}
+
+test "any text can be read" (text: Text) {
+  reading = parse(text)
+  expect reading.stacks.size + reading.bad_lines.size <= text.lines().size
+}
+
+test "writing joins stacks that are the same" {
+  expect write(parse("a;b 1\na 2\na;b 4").stacks) == "a;b 5\na 2\n"
+}
+
+test "what's written reads back with the same count for each chain" (drawn: List<Drawn>) {
+  before = stacks_from(drawn)
+  after = parse(write(before))
+  expect after.bad_lines.is_empty()
+  for stack in before + after.stacks {
+    expect samples_of(after.stacks, stack.frames) == samples_of(before, stack.frames)
+  }
+}
+
+fn samples_of(stacks: [Stack], frames: [Text]) -> Int {
+  stacks.filter(stack => stack.frames == frames).sum(stack => stack.count)
+}

@@ -1,0 +1,20 @@
+import ./stacks { Stack }
+
+// There are few names, so that generated stacks often share calls and recurse.
+pub table Name | text: Str {
+  a            | "a"
+  b            | "b"
+  c            | "c"
+  open         | "lib!open"
+  seek         | "lib!seek"
+}
+
+pub data Drawn { names: List<Name>, extra: u8 }
+
+pub fn stacks_from(drawn: [Drawn]) -> List<Stack> {
+  List.filled_by(drawn.size, i => Stack {
+    frames: drawn[i].names.map(name => Text(name.text)),
+    count: Int(drawn[i].extra) + 1,
+    line: i + 1,
+  })
+}
