@@ -7,7 +7,5 @@ pub type Count = Int where it >= 1
 pub data Stack { frames: List<Text>, count: Count, line: Int = 0 }
 
 pub fn sample_count(stacks: [Stack]) -> Int {
-  claim result == stacks.sum(stack => stack.count)
-
   stacks.sum(stack => stack.count)
 }

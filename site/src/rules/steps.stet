@@ -1,0 +1,124 @@
+// What each kind of step does to one chain of calls.
+//
+// A step names its function or library by text and never by a place in a tree, so it means the same
+// thing in any capture, and whatever steps come before it.
+
+// A library is the prefix that its functions' names share, such as "physx!" or "std::".
+pub table Step             | verb: Str {
+  dissolve(function: Text) | "dissolve"
+  collapse(library: Text)  | "collapse"
+  fold(function: Text)     | "fold"
+  fold_all                 | "fold"
+  hoist(function: Text)    | "hoist"
+  absorb(function: Text)   | "absorb"
+  exclude(function: Text)  | "exclude"
+}
+
+// Returns no frames if the step leaves the sample with nowhere to be in the tree.
+pub fn Step.reshape(self, frames: [Text]) -> List<Text> {
+  // These only tidy the tree, so they must never cost it a sample.
+  claim if self is :collapse(_) | :fold(_) | :fold_all | :absorb(_) {
+    result.is_empty() == frames.is_empty()
+  }
+
+  match self {
+    :dissolve(function) => dissolve(frames, function)
+    :collapse(library) => collapse(frames, library)
+    :fold(function) => fold(frames, function)
+    :fold_all => fold_all(frames)
+    :hoist(function) => hoist(frames, function)
+    :absorb(function) => absorb(frames, function)
+    :exclude(function) => exclude(frames, function)
+  }
+}
+
+// The function's callees, and its own time, go to its caller.
+fn dissolve(frames: [Text], function: Text) -> List<Text> {
+  claim not result.has(function)
+  claim every frame in frames { frame == function or result.has(frame) }
+
+  frames.filter(frame => frame != function)
+}
+
+// Each run of the library's frames becomes one. What the library calls back stays in view.
+fn collapse(frames: [Text], library: Text) -> List<Text> {
+  claim result.filter(it => not it.starts_with(library))
+    == frames.filter(it => not it.starts_with(library))
+  claim every frame in result {
+    not frame.starts_with(library) or frame == collapsed_name(library)
+  }
+
+  claim result.is_empty() == frames.is_empty()
+
+  var kept = List<Text>(), was_inside = false
+  for frame in frames {
+    is_inside = frame.starts_with(library)
+    if not is_inside {
+      kept.push(frame)
+    } else if not was_inside {
+      kept.push(collapsed_name(library))
+    }
+
+    was_inside = is_inside
+  }
+
+  kept
+}
+
+pub fn collapsed_name(library: Str) -> Text { "{library}*" }
+
+// The outermost call takes over the innermost one's callees, and whatever lay between them goes.
+fn fold(frames: [Text], function: Text) -> List<Text> {
+  claim result.has(function) == frames.has(function)
+  claim result.find(function) == result.find_last(function)
+  claim result.first() == frames.first() and result.last() == frames.last()
+
+  outermost = frames.find(function) else return frames.list()
+  innermost = frames.find_last(function) else return frames.list()
+  frames[..outermost].list() + frames[innermost..].list()
+}
+
+// Whenever a function is entered again, the chain goes back to its first call.
+fn fold_all(frames: [Text]) -> List<Text> {
+  claim every later in 0..result.size {
+    every earlier in 0..later { result[earlier] != result[later] }
+  }
+
+  claim result.first() == frames.first() and result.last() == frames.last()
+
+  var kept = List<Text>()
+  for frame in frames {
+    if kept.find(frame) is some(at) { kept.truncate(at + 1) } else { kept.push(frame) }
+  }
+
+  kept
+}
+
+// The chain starts at the function's outermost call, so that all its calls meet at one root.
+fn hoist(frames: [Text], function: Text) -> List<Text> {
+  claim result.is_empty() == not frames.has(function)
+  claim result.is_empty() or (result[0] == function and frames.ends_with(result))
+  claim not frames[..frames.size - result.size].has(function)
+
+  outermost = frames.find(function) else return []
+  frames[outermost..].list()
+}
+
+// The chain ends at the function's outermost call, so that its callees' time becomes its own.
+fn absorb(frames: [Text], function: Text) -> List<Text> {
+  claim frames.starts_with(result)
+  claim if frames.has(function) {
+    result.find(function) == result.size - 1
+  } else {
+    result == frames
+  }
+
+  outermost = frames.find(function) else return frames.list()
+  frames[..outermost + 1].list()
+}
+
+fn exclude(frames: [Text], function: Text) -> List<Text> {
+  claim if frames.has(function) { result.is_empty() } else { result == frames }
+
+  if frames.has(function) { [] } else { frames.list() }
+}

@@ -1,0 +1,66 @@
+import ./helpers { Name }
+
+fn after(step: Step, chain: Str) -> Text {
+  step.reshape(chain.words().list().map(word => Text(word))).join(" ")
+}
+
+test "dissolving takes out every call of the function" {
+  expect after(:dissolve("w"), "main w f w g w") == "main f g"
+  expect after(:dissolve("w"), "w w") == ""
+  expect after(:dissolve("w"), "main wide") == "main wide"
+}
+
+test "collapsing leaves one frame for each visit to the library, and keeps its callbacks" {
+  expect after(:collapse("px!"), "main px!step px!solve hit px!query px!ray")
+    == "main px!* hit px!*"
+  expect after(:collapse("px!"), "px!* px!step") == "px!*"
+  expect after(:collapse("px!"), "main apx!step px") == "main apx!step px"
+}
+
+test "folding one function covers indirect recursion, and leaves other functions' alone" {
+  expect after(:fold("f"), "main f f f g") == "main f g"
+  expect after(:fold("f"), "main f visit f g g") == "main f g g"
+  expect after(:fold("f"), "main g g") == "main g g"
+}
+
+test "folding everything leaves each function once" {
+  expect after(:fold_all, "main f f visit f g g") == "main f g"
+  expect after(:fold_all, "a b a b") == "a b"
+  expect after(:fold_all, "a b c b a") == "a"
+}
+
+test "hoisting starts at the outermost call" {
+  expect after(:hoist("f"), "main f g f h") == "f g f h"
+  expect after(:hoist("f"), "main g") == ""
+}
+
+test "absorbing ends at the outermost call" {
+  expect after(:absorb("f"), "main f g f h") == "main f"
+  expect after(:absorb("f"), "main g") == "main g"
+}
+
+test "excluding takes out the whole sample" {
+  expect after(:exclude("wait"), "main wait futex") == ""
+  expect after(:exclude("wait"), "main work") == "main work"
+}
+
+test "folding never shows a call that wasn't made" (names: List<Name>) {
+  frames = names.map(name => Text(name.text))
+  for step in [Step.fold("a"), Step.fold_all] {
+    folded = step.reshape(frames)
+    for at in 1..folded.size {
+      expect any i in 1..frames.size { frames[i - 1..i + 1] == folded[at - 1..at + 1] }
+    }
+  }
+}
+
+test "taking a step twice is the same as taking it once" (names: List<Name>) {
+  steps: List<Step> = [
+    :dissolve("a"), :collapse("lib!"), :fold("a"), :fold_all, :hoist("a"), :absorb("a"),
+    :exclude("a"),
+  ]
+  for step in steps {
+    once = step.reshape(names.map(name => Text(name.text)))
+    expect step.reshape(once) == once
+  }
+}
