@@ -6,6 +6,4 @@ pub type Count = Int where it >= 1
 // function that was running. `line` is where it stood in the capture, and no step changes that.
 pub data Stack { frames: List<Text>, count: Count, line: Int = 0 }
 
-pub fn sample_count(stacks: [Stack]) -> Int {
-  stacks.sum(stack => stack.count)
-}
+pub fn sample_count(stacks: [Stack]) -> Int { stacks.sum(stack => stack.count) }
