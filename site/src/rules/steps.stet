@@ -2,6 +2,7 @@
 //
 // A step names its function or library by text and never by a place in a tree, so it means the same
 // thing in any capture, and whatever steps come before it.
+import json { Json }
 
 // A library is the prefix that its functions' names share, such as "physx!" or "std::".
 pub table Step             | verb: Str {
@@ -13,6 +14,8 @@ pub table Step             | verb: Str {
   absorb(function: Text)   | "absorb"
   exclude(function: Text)  | "exclude"
 }
+
+pub Step is Json
 
 // Returns no frames if the step leaves the sample with nowhere to be in the tree.
 pub fn Step.reshape(self, frames: [Text]) -> List<Text> {
