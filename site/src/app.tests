@@ -1,6 +1,26 @@
-import test_tabs { css, open_tab }
+import test_tabs { css }
+import ./helpers { capture, open_page, open_with, rows }
 
-test "the page opens on the example's outline" with test_tabs {
-  tab = open_tab("/")
-  expect tab.texts(css(".outline-row .function-name"))[..2] == ["main", "Engine::RunFrame"]
+with test_tabs
+
+test "the page opens on the example's outline" {
+  expect rows(open_page())[..2] == ["main 64.9% 10,803 0", ".Engine::RunFrame 64.9% 10,803 27"]
+}
+
+test "the outline has each chain's share, total and self time, and light branches start closed" {
+  expect rows(open_with(capture)) == [
+    "main 70.0% 70 0",
+    ".px!step 25.0% 25 0",
+    "..px!solve 25.0% 25 20",
+    "...hit 5.0% 5 0",
+    ".wrap 24.0% 24 0",
+    "..draw 24.0% 24 14",
+    "...hash 10.0% 10 10",
+    ".walk 21.0% 21 0",
+    "..walk 14.0% 14 6",
+    "...walk 8.0% 8 0",
+    "..hash 7.0% 7 7",
+    "idle 26.0% 26 26",
+    "wrap 1.0% 1 1",
+  ]
 }

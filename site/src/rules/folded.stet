@@ -7,6 +7,9 @@ const most_samples = 1_000_000_000_000_000
 // This stands for a frame with no name, as it does in perf.
 const unknown_frame = "[unknown]"
 
+// Windows tools often begin a file with this.
+const byte_order_mark = "\u{feff}"
+
 pub table Flaw | explanation: Str {
   no_count     | "doesn't end in a space and a count"
   not_whole    | "has a count that isn't a plain whole number"
@@ -19,7 +22,7 @@ pub data Reading { stacks: List<Stack> = [], bad_lines: List<BadLine> = [] }
 // Blank lines, comments and counts of zero hold no samples, and are passed over.
 pub fn parse(text: Str) -> Reading {
   var reading = Reading {}, room = most_samples
-  for index, written in text.lines() {
+  for index, written in (text.strip_prefix(byte_order_mark) else text).lines() {
     line = written.trim()
     if line.is_empty() or line.starts_with("#") { continue }
 

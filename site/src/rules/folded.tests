@@ -17,6 +17,10 @@ test "gaps in a chain are named, and a count may stand alone" {
     == [["a", "[unknown]", "b"], ["a", "b"], []]
 }
 
+test "a byte order mark isn't part of the first name" {
+  expect write(parse("\u{feff}a 1\na 2").stacks) == "a 3\n"
+}
+
 test "a count of zero is no stack and no mistake" { expect parse("a;b 0") == Reading {} }
 
 test "each line that can't be read is reported, and the rest are kept" {

@@ -1,0 +1,59 @@
+// What the page tests share.
+import test_tabs { BrowserTab, becomes_true, css, open_blank_tab }
+
+// It has 100 samples, so each share can be read off a count. `wrap` is a wrapper, `walk` recurses,
+// `px!` is a library that calls back, and `hash` is in four places.
+pub const capture = """
+  main;wrap;draw;hash 10
+  main;wrap;draw 14
+  main;walk;walk;walk;hash 8
+  main;walk;walk 6
+  main;walk;hash 7
+  main;px!step;px!solve 20
+  main;px!step;px!solve;hit;hash;px!alloc 5
+  idle 26
+  wrap 1
+  3
+  """
+
+pub fn open_page() -> BrowserTab {
+  tab = open_blank_tab()
+  tab.resize(1400, 1000)
+  tab.set_reduced_motion(true)
+  tab.visit("/")
+  expect becomes_true(5s, () => tab.count(css("main")) == 1)
+  tab
+}
+
+pub fn open_with(text: Str) -> BrowserTab {
+  tab = open_page()
+  add_capture(tab, "Mine", text)
+  tab
+}
+
+pub fn add_capture(tab: BrowserTab, name: Str, text: Str) {
+  tab.click("Add a capture")
+  tab.type("Stacks", text)
+  tab.type("Name", name)
+  tab.click(css("dialog .primary"))
+}
+
+pub fn reload(tab: BrowserTab) {
+  tab.reload()
+  expect becomes_true(5s, () => tab.count(css("main")) == 1)
+}
+
+// Each row of the outline, as its name and its figures, with a dot for each level above it.
+pub fn rows(tab: BrowserTab) -> List<Text> {
+  names = tab.texts(css(".outline-row .function-name"))
+  figures = tab.texts(css(".outline-row .figure"))
+  var found = List<Text>()
+  for at, name in names {
+    row = css(".outline-row:nth-child({at + 1} of .outline-row)")
+    level = tab.attribute(row, "aria-level")?.to_int() else panic("each row has a level")
+    width = figures.size / names.size
+    found.push("{".".repeat(level - 1)}{name} {figures[at * width..(at + 1) * width].join(" ")}")
+  }
+
+  found
+}

@@ -1,0 +1,98 @@
+// The captures that a person has added, and which one is open.
+import json { Json }
+import page
+import storage
+import widgets/toasts
+import ../examples/harbor
+import ../rules/folded
+
+data Saved { name: Text, text: Text, added: Moment }
+Saved is Json
+
+pub data Listing { key id: Text, name: Text, is_example: Bool = false }
+
+const examples: List<Listing> = [
+  Listing { id: "slow-frame", name: "Harbor, slow frame", is_example: true },
+  Listing { id: "after-the-fix", name: "Harbor, after the fix", is_example: true },
+]
+
+live saved = storage.records<Saved>("captures")
+
+// Each tab has its own, so that two captures can be seen side by side.
+live choice = storage.slot("open-capture", Text(), area: :session)
+
+pub live is_loading = @saved.is_loading
+
+// The newest come first.
+pub live all = @saved.all
+    .map((id, capture) => (capture.added, Listing { id, name: capture.name }))
+    .sorted_by(it => it.0)
+    .reversed()
+    .map(it => it.1)
+  + examples
+
+pub live current = @all.first_where(it => it.id == @choice.value) else @all[0]
+live current_text = text_of(@current.id)
+pub live reading = folded.parse(@current_text)
+
+// Without this, the tab would jump to any capture that another tab added.
+task settle_choice {
+  run while not @is_loading
+
+  open(@current.id)
+}
+
+fn text_of(id: Str) -> Text {
+  match id {
+    "slow-frame" => harbor.slow_frame()
+    "after-the-fix" => harbor.after_the_fix()
+    else => @saved.all.get(id)?.text else ""
+  }
+}
+
+pub fn open(id: Str) { @choice.set(id) }
+
+pub fn add(name: Str, text: Str) {
+  id = page.uuid()
+  @saved.set(id, Saved { name: unused_name(name), text, added: Clock.now() })
+  open(id)
+}
+
+fn unused_name(typed: Str) -> Text {
+  wanted = if typed.is_blank() { "Capture" } else { typed.trim() }
+  var name = Text(wanted), number = 1
+  while @all.any(it => it.name == name) {
+    number += 1
+    name = "{wanted} {number}"
+  }
+
+  name
+}
+
+pub action add_file(file: File) {
+  queue if running
+
+  name = Files.name(file)
+  bytes =
+    await Files.read_bytes(file) else return toasts.show("{name} couldn't be read.", kind: :error)
+
+  // One symbol with a stray byte in it is no reason to refuse a whole capture.
+  text = bytes.utf8_lossy()
+  if folded.parse(text).stacks.is_empty() {
+    return toasts.show("{name} has no lines like “main;update 42”.", kind: :error)
+  }
+
+  add(name, text)
+}
+
+pub action remove(id: Text) {
+  overlap if running
+
+  capture = copy (@saved.all.get(id) else return)
+  @saved.remove(id)
+  open(@current.id)
+  if await toasts.show_with_button("Deleted {capture.name}.", "Bring it back") {
+    @saved.set(id, capture)
+    open(id)
+  }
+}

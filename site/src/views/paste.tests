@@ -1,0 +1,64 @@
+import test_tabs { becomes_true, css, role }
+import ../helpers { add_capture, open_page, open_with, reload, rows }
+
+with test_tabs
+
+test "the dialog counts what it can read, and names the lines that it can't" {
+  tab = open_page()
+  tab.click("Add a capture")
+  expect tab.is_disabled("Add") and tab.is_visible("No samples yet.")
+  tab.type("Stacks", "a;b 1200\na;c\na 1.5\nd 4")
+  expect tab.is_visible("1,204 samples in 2 stacks.")
+  expect tab.texts(css(".bad-lines li")) == [
+    "Line 2 doesn't end in a space and a count: a;c",
+    "Line 3 has a count that isn't a plain whole number: a 1.5",
+  ]
+  tab.click("Add without 2 lines")
+  expect rows(tab) == ["a 99.7% 1,200 0", ".b 99.7% 1,200 1,200", "d 0.3% 4 4"]
+}
+
+test "what was typed outlasts closing the dialog, but not adding it" {
+  tab = open_page()
+  tab.click("Add a capture")
+  tab.type("Stacks", "a 1")
+  tab.press("escape")
+  tab.click("Add a capture")
+  expect tab.value("Stacks") == "a 1"
+  tab.click("Add")
+  tab.click("Add a capture")
+  expect tab.value("Stacks") == ""
+}
+
+test "pasting on the page offers to add what was pasted" {
+  tab = open_page()
+  tab.paste("Call tree", "a;b 2")
+  tab.click("Add")
+  expect rows(tab) == ["a 100.0% 2 0", ".b 100.0% 2 2"]
+}
+
+test "captures outlast a reload, and no two have the same name" {
+  tab = open_with("a 1")
+  add_capture(tab, "Mine", "b 2")
+  tab.type("Capture", "Mine")
+  reload(tab)
+  expect tab.texts(css("[aria-label=Capture] option"))[..2] == ["Mine 2", "Mine"]
+  expect rows(tab) == ["a 100.0% 1 1"]
+}
+
+test "a double click deletes one capture, which can be brought back" {
+  tab = open_with("a 1")
+  add_capture(tab, "Other", "b 2")
+  tab.double_click("Delete this capture")
+  expect rows(tab) == ["a 100.0% 1 1"]
+  tab.click("Bring it back")
+  expect rows(tab) == ["b 100.0% 2 2"]
+}
+
+test "a dropped file is added, unless it has no stacks" {
+  tab = open_page()
+  tab.add_file("frame.txt", "text/plain", "a 3".bytes)
+  tab.add_file("notes.txt", "text/plain", "hello".bytes)
+  tab.drop_files(css(".app"), ["frame.txt", "notes.txt"])
+  expect becomes_true(5s, () => tab.is_visible("notes.txt has no lines like “main;update 42”."))
+  expect rows(tab) == ["a 100.0% 3 3"]
+}

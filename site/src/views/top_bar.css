@@ -1,0 +1,23 @@
+.top-bar {
+  display: flex;
+  flex-wrap: wrap;
+  gap: 0.5rem 1rem;
+  align-items: center;
+  padding: 0.5rem 1rem;
+  border-bottom: 1px solid var(--border);
+  background: var(--sidebar);
+}
+
+h1 {
+  display: flex;
+  gap: 0.45rem;
+  align-items: center;
+  margin: 0 0.5rem 0 0;
+  font-size: 1.15rem;
+  letter-spacing: -0.02em;
+}
+
+h1 :global(svg) { width: 1.5rem; height: 1.5rem; color: var(--primary-text) }
+
+.choice { flex-wrap: nowrap; min-width: 0; --gap: 0.4rem }
+select { width: auto; min-width: 0; max-width: 17rem; text-overflow: ellipsis }
