@@ -6,11 +6,22 @@
   --radius: 6px;
   --font-code: ui-monospace, "SF Mono", "Cascadia Mono", Menlo, Consolas, "DejaVu Sans Mono", monospace;
 
+  --glide: 550ms cubic-bezier(0.3, 0, 0.1, 1);
+
   /* Only the selected function is ever this color, wherever it's drawn. */
   --ember: light-dark(#d9400b, #ff7a3d);
   --ember-text: light-dark(#b93205, #ff9d6e);
   --on-ember: light-dark(#fff, #1d0b02);
 }
+
+@media (prefers-reduced-motion) {
+  :root { --glide: 0s }
+}
+
+h2:where(main *) { margin: 0; font-size: 0.9rem }
+
+.step-offers { width: min(28rem, 92vw) }
+.step-offers [role="option"] { display: flex; gap: 0.45rem; align-items: center }
 
 .figure {
   font-variant-numeric: tabular-nums;

@@ -2,9 +2,9 @@ import uploads
 import widgets/toasts
 import widgets/tooltips
 import ./state/captures
-import ./views/outline { Outline }
 import ./views/paste { PasteDialog }
 import ./views/top_bar { TopBar }
+import ./views/workspace { Workspace }
 
 view Page() {
   <uploads.DropZone
@@ -15,7 +15,7 @@ view Page() {
     }
   >
     <TopBar/>
-    if not captures.is_loading { <main key={captures.current.id}><Outline/></main> }
+    if not captures.is_loading { <Workspace/> }
     <PasteDialog/>
     <toasts.ToastList/>
     <tooltips.Tooltips/>

@@ -57,3 +57,11 @@ pub fn rows(tab: BrowserTab) -> List<Text> {
 
   found
 }
+
+// Takes a step by typing its title, such as "Dissolve wrap".
+pub fn take_step(tab: BrowserTab, title: Str) {
+  tab.type("Add a step", title)
+  tab.click(css("[role=option][aria-selected=true]"))
+}
+
+pub fn step_titles(tab: BrowserTab) -> List<Text> { tab.texts(css(".step .title")) }

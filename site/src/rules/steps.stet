@@ -5,17 +5,28 @@
 import json { Json }
 
 // A library is the prefix that its functions' names share, such as "physx!" or "std::".
-pub table Step             | verb: Str {
-  dissolve(function: Text) | "dissolve"
-  collapse(library: Text)  | "collapse"
-  fold(function: Text)     | "fold"
-  fold_all                 | "fold"
-  hoist(function: Text)    | "hoist"
-  absorb(function: Text)   | "absorb"
-  exclude(function: Text)  | "exclude"
+pub table Step             | verb: Str  | purpose: Str {
+  dissolve(function: Text) | "Dissolve" | "Give its time and its callees to its callers"
+  collapse(library: Text)  | "Collapse" | "Make each visit to the library one frame"
+  fold(function: Text)     | "Fold"     | "Merge its recursive calls into the outermost one"
+  fold_all                 | "Fold"     | "Merge every recursive call into its outermost one"
+  hoist(function: Text)    | "Hoist"    | "Gather all its calls at the top, and exclude the rest"
+  absorb(function: Text)   | "Absorb"   | "Count all that it calls as its own time"
+  exclude(function: Text)  | "Exclude"  | "Leave out each sample that it's in"
 }
 
 pub Step is Json
+
+// What the verb acts on, as a person reads it.
+pub fn Step.target(self) -> Text {
+  match self {
+    :dissolve(name) | :fold(name) | :hoist(name) | :absorb(name) | :exclude(name) => name
+    :collapse(library) => collapsed_name(library)
+    :fold_all => "all recursion"
+  }
+}
+
+pub fn Step.title(self) -> Text { "{@verb} {@target()}" }
 
 // Returns no frames if the step leaves the sample with nowhere to be in the tree.
 pub fn Step.reshape(self, frames: [Text]) -> List<Text> {

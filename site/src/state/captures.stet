@@ -6,7 +6,8 @@ import widgets/toasts
 import ../examples/harbor
 import ../rules/folded
 
-data Saved { name: Text, text: Text, added: Moment }
+// A later capture has a higher number. Times wouldn't do, since two files can be added at once.
+data Saved { name: Text, text: Text, number: Int }
 Saved is Json
 
 pub data Listing { key id: Text, name: Text, is_example: Bool = false }
@@ -25,9 +26,8 @@ pub live is_loading = @saved.is_loading
 
 // The newest come first.
 pub live all = @saved.all
-    .map((id, capture) => (capture.added, Listing { id, name: capture.name }))
+    .map((id, capture) => (-capture.number, Listing { id, name: capture.name }))
     .sorted_by(it => it.0)
-    .reversed()
     .map(it => it.1)
   + examples
 
@@ -54,7 +54,8 @@ pub fn open(id: Str) { @choice.set(id) }
 
 pub fn add(name: Str, text: Str) {
   id = page.uuid()
-  @saved.set(id, Saved { name: unused_name(name), text, added: Clock.now() })
+  number = (@saved.all.map((_, capture) => capture.number).max() else 0) + 1
+  @saved.set(id, Saved { name: unused_name(name), text, number })
   open(id)
 }
 

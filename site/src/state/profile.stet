@@ -1,16 +1,20 @@
 // Everything that's worked out from the open capture and the steps.
 import ../rules/atlas { Atlas }
-import ../rules/replay { replay, upside_down }
+import ../rules/costs
+import ../rules/recipe { Entry }
+import ../rules/replay { Effect, replay, upside_down }
 import ../rules/stacks { sample_count }
 import ../rules/tree { build }
 import ./captures
+import ./editor
 
 pub var is_upside_down = false
 
 // Every share on the page is out of this, so that it means the same before and after a step.
 pub live captured = sample_count(captures.reading.stacks)
 
-pub live reshaped = replay(captures.reading.stacks, [])
+live steps = editor.recipe.steps()
+pub live reshaped = replay(captures.reading.stacks, @steps)
 
 pub live tree = if @is_upside_down {
   build(upside_down(@reshaped.stacks))
@@ -19,3 +23,18 @@ pub live tree = if @is_upside_down {
 }
 
 pub live atlas = Atlas(@tree)
+
+pub live totals = costs.totals(@reshaped.stacks)
+
+// The functions that are left in the tree, heaviest first.
+pub live functions = @totals.map((name, total) => (-total, name)).sorted().map(it => it.1)
+
+// What each step that's switched on did, by its entry's id.
+pub live effects =
+  effects_by_id(editor.recipe.entries.filter(entry => entry.is_on), @reshaped.effects)
+
+fn effects_by_id(taken: [Entry], done: [Effect]) -> Map<Int, Effect> {
+  var found = Map<Int, Effect>()
+  for at, entry in taken { found[entry.id] = done[at] }
+  found
+}

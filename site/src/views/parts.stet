@@ -1,6 +1,8 @@
 // Small pieces that several views share.
+import icons { Icon }
 import ../rules/figures
 import ../rules/names
+import ../rules/steps { Step }
 
 // The library's prefix is drawn faintly, so that the eye lands on the function.
 pub view FunctionName(name: Str) {
@@ -13,4 +15,24 @@ pub view Share(part: Int, whole: Int) {
   <span class="figure share" style.--share="{figures.percent(part, whole)}%">
     {figures.share(part, whole)}
   </span>
+}
+
+pub view StepIcon(step: Step) {
+  <Icon name={icon_for(step)}/>
+}
+
+table icon_for(step: Step) -> icons.Drawing {
+  :dissolve(_)          => icons.droplets
+  :collapse(_)          => icons.package
+  :fold(_) or :fold_all => icons.fold_vertical
+  :hoist(_)             => icons.arrow_up_to_line
+  :absorb(_)            => icons.shrink
+  :exclude(_)           => icons.ban
+}
+
+// `label` is both its tooltip and its name for screen readers.
+pub view IconButton(icon: icons.Drawing, label: Str, ...button) {
+  <button class="ghost icon small" aria-label={label} data-tip={label} ...>
+    <Icon name={icon}/>
+  </button>
 }

@@ -11,11 +11,13 @@ pub view TopBar() {
         <Options listings={captures.all}/>
       </select>
       if not captures.current.is_example {
+        // The key keeps a double click from deleting the next capture too.
         <button
+          key={captures.current.id}
           class="ghost icon"
           aria-label="Delete this capture"
           data-tip="Delete this capture"
-          on.click={if event.click_count <= 1 { captures.remove(captures.current.id) }}
+          on.click={captures.remove(captures.current.id)}
         >
           <Icon name={icons.trash_2}/>
         </button>

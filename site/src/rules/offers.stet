@@ -1,0 +1,34 @@
+// Which steps to offer a person.
+import ./names
+import ./steps { Step }
+
+const most_offers = 50
+
+pub fn for_function(function: Str) -> List<Step> {
+  var offered: List<Step> = [:hoist(function), :dissolve(function), :fold(function)]
+  if names.library_of(function) is some(library) { offered.push(:collapse(library)) }
+  offered + [:absorb(function), :exclude(function)]
+}
+
+// Returns the steps whose titles have every word that was typed, in the order of their functions.
+// One whose whole title was typed comes first.
+pub fn matching(typed: Str, functions: [Text]) -> List<Step> {
+  wanted = typed.trim().lower_ascii()
+  words = wanted.words().list()
+  var exact = Set<Step>(), others = Set<Step>()
+  for step in [Step.fold_all] + functions.flat_map(function => for_function(function)) {
+    title = step.title().lower_ascii()
+    if title == wanted {
+      exact.add(step)
+    } else if others.size < most_offers and words.all(word => title.contains(word)) {
+      others.add(step)
+    }
+  }
+
+  exact.keys() + others.keys()
+}
+
+expect matching("DIS wrap", ["main", "a::Wrap"]) == [:dissolve("a::Wrap")]
+expect matching("collapse", ["px!a", "px!b", "main"]) == [:collapse("px!")]
+expect matching("hoist f", ["fast", "f"]) == [:hoist("f"), :hoist("fast")]
+expect matching("", []) == [:fold_all]

@@ -1,0 +1,43 @@
+// The list of steps, which is saved, and its history for Undo.
+import storage
+import extra/undo
+import ../rules/recipe { Recipe }
+import ../rules/steps { Step }
+
+var history = undo.History<Recipe>.new()
+
+// Undoing past another tab's change would erase that change.
+live saved = storage.slot("steps", Recipe(), on.outside_change: @history.clear())
+
+pub live recipe = @saved.value
+pub live can_undo = @history.can_undo()
+pub live can_redo = @history.can_redo()
+
+fn change(make_change: fn(edit Recipe)) {
+  var changed = copy @recipe
+  @history.change(edit changed, make_change)
+  @saved.set(changed)
+}
+
+// No step does anything the second time running, so a double click adds only one.
+pub fn add(step: Step) {
+  if @recipe.steps().last() != step { change(it => it.add(step)) }
+}
+
+pub fn remove(id: Int) { change(it => it.remove(id)) }
+
+pub fn switch(id: Int, is_on: Bool) { change(it => it.switch(id, is_on)) }
+
+pub fn move(id: Int, place: Size) { change(it => it.move(id, place)) }
+
+pub fn clear() { change(it => it.clear()) }
+
+pub fn go_back() {
+  var earlier = copy @recipe
+  if @history.undo(edit earlier) { @saved.set(earlier) }
+}
+
+pub fn go_forward() {
+  var later = copy @recipe
+  if @history.redo(edit later) { @saved.set(later) }
+}

@@ -1,0 +1,93 @@
+import test_tabs { BrowserTab, css, open_tab, wait }
+import ../helpers { add_capture, capture, open_with, reload, rows, step_titles, take_step }
+
+with test_tabs
+
+fn ledger(tab: BrowserTab) -> List<Text> {
+  counts = tab.texts(css(".ledger dd"))
+  labels = tab.texts(css(".ledger dt"))
+  List.filled_by(labels.size, at => "{labels[at]} {counts[at]}")
+}
+
+test "each step says what it did, and the ledger adds up to the capture" {
+  tab = open_with(capture)
+  expect ledger(tab) == ["In the tree 97", "Excluded 3", "No stack 3", "Captured 100"]
+  for title in [
+    "Dissolve wrap", "Fold walk", "Collapse px!*", "Exclude idle", "Fold all", "Hoist hash",
+  ] {
+    take_step(tab, title)
+  }
+
+  expect tab.texts(css(".effect")) == [
+    "Moves 24, excludes 1",
+    "Moves 14 samples",
+    "Moves 25 samples",
+    "Excludes 26 samples",
+    "Moves 5 samples",
+    "Moves 25, excludes 45",
+  ]
+  expect rows(tab) == ["hash 25.0% 25 25"]
+  expect ledger(tab) == [
+    "In the tree 25",
+    "Excluded 75",
+    "No stack 3",
+    "Dissolve wrap 1",
+    "Exclude idle 26",
+    "Hoist hash 45",
+    "Captured 100",
+  ]
+}
+
+test "removing a step from the middle, or switching it off, is like never having taken it" {
+  tab = open_with(capture)
+  for title in ["Dissolve wrap", "Fold walk"] { take_step(tab, title) }
+  expected = (rows(tab), ledger(tab))
+  tab.click("Remove all steps")
+
+  for title in ["Dissolve wrap", "Exclude idle", "Fold walk"] { take_step(tab, title) }
+  expect rows(tab) != expected.0
+  tab.click("Exclude idle")
+  expect (rows(tab), ledger(tab)) == expected
+  expect tab.texts(css(".effect")) == ["Moves 24, excludes 1", "Switched off", "Moves 14 samples"]
+  tab.click("Exclude idle")
+  tab.double_click("Remove Exclude idle")
+  expect step_titles(tab) == ["Dissolve wrap", "Fold walk"]
+  expect (rows(tab), ledger(tab)) == expected
+}
+
+test "steps are replayed on the next capture, and outlast a reload" {
+  tab = open_with(capture)
+  for title in ["Dissolve wrap", "Fold walk"] { take_step(tab, title) }
+  add_capture(tab, "Next", "top;wrap;new 3\ntop;new 1\noops")
+  reload(tab)
+  expect rows(tab) == ["top 100.0% 4 0", ".new 100.0% 4 4"]
+  expect tab.texts(css(".effect")) == ["Moves 3 samples", "Changes nothing here"]
+  expect tab.is_visible("1 line couldn't be read")
+}
+
+test "dragging a step changes the order that they're taken in" {
+  tab = open_with(capture)
+  for title in ["Hoist wrap", "Dissolve wrap"] { take_step(tab, title) }
+  expect rows(tab) == ["draw 24.0% 24 14", ".hash 10.0% 10 10"]
+  tab.drag(css(".title", text: "Dissolve wrap"), css(".title", text: "Hoist wrap"))
+  expect step_titles(tab) == ["Dissolve wrap", "Hoist wrap"]
+  expect ledger(tab)[0] == "In the tree 0"
+}
+
+test "Undo and Redo go through the changes, until another tab makes one" {
+  tab = open_with(capture)
+  expect tab.is_disabled("Undo")
+  take_step(tab, "Dissolve wrap")
+  tab.click("Remove all steps")
+  tab.click("Undo")
+  expect step_titles(tab) == ["Dissolve wrap"]
+  tab.click("Undo")
+  expect step_titles(tab) == []
+  tab.click("Redo")
+
+  other = open_tab("/")
+  wait(1s)
+  take_step(other, "Fold all")
+  wait(1s)
+  expect step_titles(tab) == ["Dissolve wrap", "Fold all recursion"] and tab.is_disabled("Undo")
+}
