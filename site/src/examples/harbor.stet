@@ -51,7 +51,7 @@ fn walk(routines: Map<Text, Routine>, frames: List<Text>, edit places: List<(Lis
   depth = frames.map(outer => frames.count(frame => frame == outer)).max() else 1
   if frames.count(frame => frame == name) > deepest_recursion { return }
 
-  places.push((frames, routine.own * 3 / (depth + 2)))
+  places.push((copy frames, routine.own * 3 / (depth + 2)))
   for call in routine.calls { walk(routines, frames + call, edit places) }
 }
 

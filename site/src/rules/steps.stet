@@ -8,8 +8,8 @@ import json { Json }
 pub table Step             | verb: Str  | purpose: Str {
   dissolve(function: Text) | "Dissolve" | "Give its time and its callees to its callers"
   collapse(library: Text)  | "Collapse" | "Make each visit to the library one frame"
-  fold(function: Text)     | "Fold"     | "Merge its recursive calls into the outermost one"
-  fold_all                 | "Fold"     | "Merge every recursive call into its outermost one"
+  fold(function: Text)     | "Fold"     | "Merge nested calls to it, and drop what's between"
+  fold_all                 | "Fold"     | "Merge calls that repeat, and keep every total"
   hoist(function: Text)    | "Hoist"    | "Gather all its calls at the top, and exclude the rest"
   absorb(function: Text)   | "Absorb"   | "Count all that it calls as its own time"
   exclude(function: Text)  | "Exclude"  | "Leave out each sample that it's in"
@@ -92,17 +92,24 @@ fn fold(frames: [Text], function: Text) -> List<Text> {
   frames[..outermost].list() + frames[innermost..].list()
 }
 
-// Whenever a function is entered again, the chain goes back to its first call.
+// When a function is entered again, the chain goes back to its last call, unless that would lose a
+// function. A wrapper that's used at two levels looks like recursion, and nobody asked for what
+// lies between those levels to vanish.
 fn fold_all(frames: [Text]) -> List<Text> {
-  claim every later in 0..result.size {
-    every earlier in 0..later { result[earlier] != result[later] }
-  }
-
+  // No function's total or self time changes.
+  claim every name: Text { result.has(name) == frames.has(name) }
   claim result.first() == frames.first() and result.last() == frames.last()
+  claim every at in 1..result.size { result[at - 1] != result[at] }
 
   var kept = List<Text>()
-  for frame in frames {
-    if kept.find(frame) is some(at) { kept.truncate(at + 1) } else { kept.push(frame) }
+  for done, frame in frames {
+    invariant every name: Text { kept.has(name) == frames[..done].has(name) }
+
+    if kept.find_last(frame) is some(at) and kept[at + 1..].all(name => kept[..at].has(name)) {
+      kept.truncate(at + 1)
+    } else {
+      kept.push(frame)
+    }
   }
 
   kept

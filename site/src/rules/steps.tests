@@ -23,10 +23,14 @@ test "folding one function covers indirect recursion, and leaves other functions
   expect after(:fold("f"), "main g g") == "main g g"
 }
 
-test "folding everything leaves each function once" {
-  expect after(:fold_all, "main f f visit f g g") == "main f g"
-  expect after(:fold_all, "a b a b") == "a b"
-  expect after(:fold_all, "a b c b a") == "a"
+test "folding everything takes out each cycle that repeats" {
+  expect after(:fold_all, "main f f f g g") == "main f g"
+  expect after(:fold_all, "a b a b a b leaf") == "a b leaf"
+  expect after(:fold_all, "a b c a b c a b c a") == "a b c a"
+}
+
+test "folding everything doesn't take a wrapper for recursion" {
+  expect after(:fold_all, "scope update scope think") == "scope update scope think"
 }
 
 test "hoisting starts at the outermost call" {

@@ -23,17 +23,17 @@ test "each step says what it did, and the ledger adds up to the capture" {
     "Moves 14 samples",
     "Moves 25 samples",
     "Excludes 26 samples",
-    "Moves 5 samples",
-    "Moves 25, excludes 45",
+    "Changes nothing here",
+    "Moves 30, excludes 40",
   ]
-  expect rows(tab) == ["hash 25.0% 25 25"]
+  expect rows(tab) == ["hash 30.0% 30 25", ".px!* 5.0% 5 5"]
   expect ledger(tab) == [
-    "In the tree 25",
-    "Excluded 75",
+    "In the tree 30",
+    "Excluded 70",
     "No stack 3",
     "Dissolve wrap 1",
     "Exclude idle 26",
-    "Hoist hash 45",
+    "Hoist hash 40",
     "Captured 100",
   ]
 }
