@@ -38,6 +38,7 @@ h2:where(main *) { margin: 0; font-size: 0.9rem }
 }
 
 .function-name .library { color: var(--muted-foreground) }
+.function-name.lit, .function-name.lit .library { color: var(--ember-text) }
 
 /* A figure with a bar behind it, whose length is --share. */
 .share {

@@ -65,3 +65,8 @@ pub fn take_step(tab: BrowserTab, title: Str) {
 }
 
 pub fn step_titles(tab: BrowserTab) -> List<Text> { tab.texts(css(".step .title")) }
+
+// Selects the outline's row at this position, counted from 1.
+pub fn pick_row(tab: BrowserTab, number: Int) {
+  tab.click(css(".outline-row:nth-child({number} of .outline-row) .function-name"))
+}

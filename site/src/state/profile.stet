@@ -25,6 +25,7 @@ pub live tree = if @is_upside_down {
 pub live atlas = Atlas(@tree)
 
 pub live totals = costs.totals(@reshaped.stacks)
+pub live self_times = costs.self_times(@reshaped.stacks)
 
 // The functions that are left in the tree, heaviest first.
 pub live functions = @totals.map((name, total) => (-total, name)).sorted().map(it => it.1)

@@ -5,6 +5,7 @@ import extra/viewers/trees
 import ../rules/atlas { Atlas }
 import ../rules/tree { Tree }
 import ../state/profile
+import ../state/selection
 import ./parts { FunctionName, Share }
 
 // A branch starts open if it has at least this much of the tree.
@@ -12,7 +13,12 @@ const open_percent = 10
 
 pub view Outline() {
   live content = outline_of(profile.tree, profile.atlas)
-  live rows = tree_view.tree(@content, selects_branches: true)
+  live rows = tree_view.tree(
+    @content,
+    selected: if selection.node is some(at) { profile.atlas.keys[at] } else { none },
+    selects_branches: true,
+    on.select: if profile.atlas.find(value) is some(at) { selection.pick_node(at) },
+  )
 
   <div class="outline" style.--digits={profile.captured.with_commas().size}>
     <div class="outline-head" aria-hidden="true">
@@ -35,9 +41,10 @@ pub view Outline() {
 
 view Cells(at: Size) {
   total = profile.tree.total.get(at) else return
+  name = profile.tree.name(at)
   own = profile.tree.own[at]
 
-  <FunctionName name={profile.tree.name(at)}/>
+  <FunctionName name={name} class.lit={selection.function == name}/>
   <span class="figures">
     <Share part={total} whole={profile.captured}/>
     <span class="figure">{total.with_commas()}</span>

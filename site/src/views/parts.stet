@@ -5,10 +5,10 @@ import ../rules/names
 import ../rules/steps { Step }
 
 // The library's prefix is drawn faintly, so that the eye lands on the function.
-pub view FunctionName(name: Str) {
+pub view FunctionName(name: Str, ...span) {
   (library, rest) = names.split_name(name)
 
-  <span class="function-name" title={name}><span class="library">{library}</span>{rest}</span>
+  <span class="function-name" title={name} ...><span class="library">{library}</span>{rest}</span>
 }
 
 pub view Share(part: Int, whole: Int) {

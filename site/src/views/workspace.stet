@@ -1,6 +1,8 @@
 // How the panels share the window.
 import extra/panes { Pane, Panes }
 import ../state/captures
+import ../state/selection
+import ./inspector { Inspector }
 import ./ledger { Ledger }
 import ./outline { Outline }
 import ./step_list { StepList }
@@ -8,6 +10,7 @@ import ./step_list { StepList }
 const columns = [
   Pane { label: "Steps", size: 300, least: 230, collapses: true },
   Pane { label: "Tree", least: 360 },
+  Pane { label: "Details", size: 340, least: 260, collapses: true },
 ]
 
 pub view Workspace() {
@@ -16,9 +19,16 @@ pub view Workspace() {
       view pane(index) {
         match index {
           0 => <div class="side"><StepList/><Ledger/></div>
-          else => <Outline key={captures.current.id}/>
+          1 => <Outline key={captures.current.id}/>
+          else => <Details/>
         }
       }
     </Panes>
   </main>
+}
+
+view Details() {
+  <aside class="side details" aria-label="Details" tabindex="-1">
+    if selection.function is some(function) { <Inspector function={function}/> }
+  </aside>
 }

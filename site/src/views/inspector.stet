@@ -1,0 +1,103 @@
+// All about the selected function: what it costs, what can be done to it, and who it deals with.
+import icons
+import ../rules/costs
+import ../rules/figures
+import ../rules/offers
+import ../rules/steps { Step }
+import ../state/editor
+import ../state/profile
+import ../state/selection
+import ./parts { FunctionName, IconButton, Share, StepIcon }
+
+const most_neighbors = 6
+
+pub view Inspector(function: Text) {
+  live callers = costs.callers(profile.reshaped.stacks, function)
+  live callees = costs.callees(profile.reshaped.stacks, function)
+
+  <header>
+    <h2>{function}</h2>
+    <IconButton icon={icons.x} label="Deselect" on.click={selection.clear()}/>
+  </header>
+  <dl class="costs">
+    <Cost label="Total" count={profile.totals.get(function) else 0}/>
+    <Cost label="Self" count={profile.self_times.get(function) else 0}/>
+  </dl>
+  <Places/>
+  <div class="actions" role="group" aria-label="Steps for this function">
+    for step in offers.for_function(function) key step { <StepButton step={step}/> }
+  </div>
+  <Neighbors key={function} title="Called by" counts={@callers} nobody="Top of the tree"/>
+  <Neighbors key={function} title="Time goes to" counts={@callees} nobody="Its own code"/>
+}
+
+view Cost(label: Str, count: Int) {
+  <div>
+    <dt>{label}</dt>
+    <dd class="large">{figures.share(count, profile.captured)}</dd>
+    <dd class="muted">{figures.samples(count)}</dd>
+  </div>
+}
+
+view Places() {
+  node = selection.node else return
+  number = (selection.places.find(node) else return) + 1
+  count = selection.places.size
+
+  <div class="places">
+    if count == 1 {
+      <span>"It's in one place."</span>
+    } else {
+      <span>
+        "Place {number.with_commas()} of " <b>{count.with_commas()}</b>
+        " has {figures.share(profile.tree.total[node], profile.captured)}."
+      </span>
+      <IconButton
+        icon={icons.chevron_left}
+        label="Previous place"
+        on.click={selection.move_by(-1)}
+      />
+      <IconButton icon={icons.chevron_right} label="Next place" on.click={selection.move_by(1)}/>
+    }
+  </div>
+}
+
+view StepButton(step: Step) {
+  <button class="plain action" aria-label={step.title()} on.click={editor.add(step)}>
+    <StepIcon step={step}/>
+    <b>
+      {step.verb} if step is :collapse(_) { " " <code>{step.target()}</code> }
+    </b>
+    <small>{step.purpose}</small>
+  </button>
+}
+
+// `nobody` is the label for the samples that have no function on that side.
+view Neighbors(title: Str, counts: Map<Text?, Int>, nobody: Str) {
+  var limit = most_neighbors
+  live heaviest =
+    counts.map((name, count) => (name, count)).sorted_by(((name, count)) => (-count, name else ""))
+
+  <section class="neighbors" aria-label={title}>
+    <h3>{title}</h3>
+    <ul>
+      for (name, count) in @heaviest.first_items(@limit) key name {
+        <li>
+          if name is some(function) {
+            <button class="plain" on.click={selection.pick_function(function)}>
+              <FunctionName name={function}/>
+            </button>
+          } else {
+            <span class="muted">{nobody}</span>
+          }
+          <Share part={count} whole={profile.captured}/>
+        </li>
+      }
+    </ul>
+    if counts.size > @limit {
+      <button class="link" on.click={@limit = counts.size}>
+        "Show {(counts.size - @limit).with_commas()} more"
+      </button>
+    }
+  </section>
+}

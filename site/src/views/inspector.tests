@@ -1,0 +1,64 @@
+import test_tabs { BrowserTab, css }
+import ../helpers { capture, open_with, pick_row, rows, step_titles }
+
+with test_tabs
+
+fn neighbors(tab: BrowserTab, title: Str) -> Text {
+  tab.texts(css("[aria-label='{title}'] li > *")).join(" ")
+}
+
+fn selected_row(tab: BrowserTab) -> Text {
+  tab.texts(css(".outline-row[aria-selected=true] :is(.function-name, .figure)")).join(" ")
+}
+
+test "a recursive function's total has each sample once" {
+  tab = open_with(capture)
+  pick_row(tab, 9)
+  expect tab.texts(css(".details h2")) == ["walk"]
+  expect tab.texts(css(".costs dd")) == ["21.0%", "21 samples", "6.0%", "6 samples"]
+  expect tab.is_visible("Place 2 of 3 has 14.0%.")
+  expect neighbors(tab, "Called by") == "main 21.0%"
+  expect neighbors(tab, "Time goes to") == "hash 15.0% Its own code 6.0%"
+}
+
+test "a function's places can be gone through, even in closed branches" {
+  tab = open_with(capture)
+  pick_row(tab, 7)
+  expect neighbors(tab, "Called by") == "walk 15.0% draw 10.0% hit 5.0%"
+  tab.click("Next place")
+  expect selected_row(tab) == "hash 8.0% 8 8"
+  tab.click("Previous place")
+  tab.click("Previous place")
+  expect selected_row(tab) == "hash 5.0% 5 0" and tab.is_visible("Place 4 of 4 has 5.0%.")
+  tab.click(css("[aria-label='Called by'] button", text: "draw"))
+  expect selected_row(tab) == "draw 24.0% 24 14" and tab.is_visible("It's in one place.")
+}
+
+test "hoisting gathers the function's places into one, which stays selected" {
+  tab = open_with(capture)
+  pick_row(tab, 11)
+  tab.double_click("Hoist hash")
+  expect step_titles(tab) == ["Hoist hash"]
+  expect rows(tab) == ["hash 30.0% 30 25", ".px!alloc 5.0% 5 5"]
+  expect selected_row(tab) == "hash 30.0% 30 25"
+  expect neighbors(tab, "Called by") == "Top of the tree 30.0%"
+}
+
+test "a function that's dissolved is no longer selected, until that's undone" {
+  tab = open_with(capture)
+  pick_row(tab, 5)
+  tab.click("Dissolve wrap")
+  expect not tab.is_visible("Deselect") and selected_row(tab) == ""
+  tab.click("Undo")
+  expect selected_row(tab) == "wrap 24.0% 24 0"
+  tab.click("Deselect")
+  expect selected_row(tab) == ""
+}
+
+test "a long list of callers can be shown in full" {
+  tab = open_with("f 9\na;f 1\nb;f 1\nc;f 1\nd;f 1\ne;f 1\ng;f 1\nh;f 1")
+  pick_row(tab, 1)
+  expect tab.count(css("[aria-label='Called by'] li")) == 6
+  tab.click("Show 2 more")
+  expect tab.count(css("[aria-label='Called by'] li")) == 8
+}
