@@ -39,3 +39,5 @@ fn effects_by_id(taken: [Entry], done: [Effect]) -> Map<Int, Effect> {
   for at, entry in taken { found[entry.id] = done[at] }
   found
 }
+
+pub fn turn(is_upside_down: Bool) { @is_upside_down = is_upside_down }

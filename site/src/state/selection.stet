@@ -30,3 +30,10 @@ pub fn move_by(distance: Int) {
 }
 
 pub fn clear() { @pick = none }
+
+// A place has no twin in the tree that's the other way up, so only the function stays picked.
+pub fn turn(is_upside_down: Bool) {
+  if is_upside_down == profile.is_upside_down { return }
+  profile.turn(is_upside_down)
+  if edit @pick is some(it) { it.key = "" }
+}

@@ -56,5 +56,5 @@ li {
   min-height: 1.5rem;
 }
 
-li button { display: flex; min-width: 0 }
+li button { display: flex; justify-content: start; min-width: 0 }
 li button:hover { text-decoration: underline }

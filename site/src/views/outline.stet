@@ -24,8 +24,10 @@ pub view Outline() {
     <div class="outline-head" aria-hidden="true">
       <span class="figures">
         <span class="figure share">"Share"</span>
-        <span class="figure">"Total"</span>
-        <span class="figure">"Self"</span>
+        <span class="figure">
+          if profile.is_upside_down { "Samples" } else { "Total" }
+        </span>
+        if not profile.is_upside_down { <span class="figure">"Self"</span> }
       </span>
       <span>"Function"</span>
     </div>
@@ -48,7 +50,10 @@ view Cells(at: Size) {
   <span class="figures">
     <Share part={total} whole={profile.captured}/>
     <span class="figure">{total.with_commas()}</span>
-    <span class="figure" class.muted={own == 0}>{own.with_commas()}</span>
+    // Upside down, a chain ends at an outermost caller, so what ends there isn't self time.
+    if not profile.is_upside_down {
+      <span class="figure" class.muted={own == 0}>{own.with_commas()}</span>
+    }
   </span>
 }
 

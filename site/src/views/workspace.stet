@@ -1,10 +1,9 @@
 // How the panels share the window.
 import extra/panes { Pane, Panes }
-import ../state/captures
 import ../state/selection
 import ./inspector { Inspector }
 import ./ledger { Ledger }
-import ./outline { Outline }
+import ./stage { Stage }
 import ./step_list { StepList }
 
 const columns = [
@@ -19,7 +18,7 @@ pub view Workspace() {
       view pane(index) {
         match index {
           0 => <div class="side"><StepList/><Ledger/></div>
-          1 => <Outline key={captures.current.id}/>
+          1 => <Stage/>
           else => <Details/>
         }
       }

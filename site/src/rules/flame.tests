@@ -1,0 +1,38 @@
+import ./folded
+import ./helpers { Drawn, stacks_from }
+import ./tree { build }
+
+fn drawing(tree: Tree, focus: Size, lit: [Size] = []) -> List<Text> {
+  Layout(tree, focus).blocks(tree, lit).map(block => {
+    span = block.span
+    "{tree.name(block.node)} {span.depth} {span.left.to_fixed(0)}+{span.width.to_fixed(0)}"
+  })
+}
+
+test "boxes are as wide as their totals, with the heaviest on the left" {
+  tree = build(folded.parse("m;a 2\nm;b;c 1\nm;b;d 3\nm 1\nz 3").stacks)
+  expect drawing(tree, root)
+    == ["m 0 0+70", "b 1 0+40", "z 0 70+30", "d 2 0+30", "a 1 40+20", "c 2 30+10"]
+  expect drawing(tree, 3, lit: [2]) == ["m 0 0+100", "b 1 0+100", "d 2 0+75", "c 2 75+25"]
+}
+
+test "a sliver is only drawn if it's lit" {
+  tree = build(folded.parse("big 5000\nsliver 1").stacks)
+  expect drawing(tree, root) == ["big 0 0+100"]
+  expect drawing(tree, root, lit: [2]) == ["big 0 0+100", "sliver 0 100+0"]
+}
+
+test "an empty tree has no boxes" { expect drawing(build([]), root) == [] }
+
+test "no two boxes overlap, wherever the focus is" (drawn: List<Drawn>, choice: u8) {
+  tree = build(stacks_from(drawn))
+  every_node = List.filled_by(tree.size() - 1, at => Size(at + 1))
+  blocks = Layout(tree, Int(choice) % tree.size()).blocks(tree, every_node)
+  spans = blocks
+    .map(block => block.span)
+    .sorted_by(span => (span.depth, span.left.to_fixed(9).pad_start(13)))
+  for at in 1..spans.size {
+    before = spans[at - 1]
+    expect before.depth < spans[at].depth or before.left + before.width <= spans[at].left + 1e-9
+  }
+}

@@ -1,0 +1,6 @@
+.stage { display: grid; grid-template: auto minmax(0, 1fr) / minmax(0, 1fr); height: 100% }
+
+header { display: flex; gap: 0.9rem; align-items: center; padding: 0.6rem 0.6rem 0 }
+header p { margin: 0; font-size: 0.8rem; line-height: 1.25 }
+.segmented { flex: none }
+.empty { align-self: center }

@@ -1,0 +1,51 @@
+// The middle of the page, where the tree is drawn.
+import icons { Icon }
+import extra/panes { Pane, Panes }
+import ../state/captures
+import ../state/profile
+import ../state/selection
+import ./flame_graph { FlameGraph }
+import ./outline { Outline }
+
+const halves = [
+  Pane { label: "Flame graph", least: 100, collapses: true },
+  Pane { label: "Outline", least: 140 },
+]
+
+pub view Stage() {
+  <div class="stage">
+    <header>
+      <div class="segmented" role="group" aria-label="Direction">
+        <button aria-pressed={not profile.is_upside_down} on.click={selection.turn(false)}>
+          <Icon name={icons.arrow_down}/>"Callers first"
+        </button>
+        <button aria-pressed={profile.is_upside_down} on.click={selection.turn(true)}>
+          <Icon name={icons.arrow_up}/>"Upside down"
+        </button>
+      </div>
+      <p class="muted">
+        if profile.is_upside_down {
+          "The top row is what was running. Under each function are its callers."
+        } else {
+          "The top row is where stacks begin. Under each function is what it calls."
+        }
+      </p>
+    </header>
+    if profile.tree.samples() == 0 {
+      <div class="empty">
+        <h2>"Every sample is excluded"</h2>
+        <p>"The list of samples says why. Switch a step off, or open another capture."</p>
+      </div>
+    } else {
+      <Panes panes={halves} is_stacked>
+        view pane(index) {
+          if index == 0 {
+            <FlameGraph/>
+          } else {
+            <Outline key={(captures.current.id, profile.is_upside_down)}/>
+          }
+        }
+      </Panes>
+    }
+  </div>
+}
