@@ -1,5 +1,5 @@
 import test_tabs { css }
-import ./helpers { capture, open_page, open_with, rows }
+import ./helpers { capture, open_page, open_with, rows, take_step }
 
 with test_tabs
 
@@ -23,4 +23,11 @@ test "the outline has each chain's share, total and self time, and light branche
     "idle 26.0% 26 26",
     "wrap 1.0% 1 1",
   ]
+}
+
+test "a branch that was closed by hand stays closed through a step" {
+  tab = open_with("m;w;a;b 3\nm;w;c;d 1")
+  tab.click(css(".outline-row:nth-child(3 of .outline-row) .tree-arrow"))
+  take_step(tab, "Dissolve w")
+  expect rows(tab) == ["m 100.0% 4 0", ".a 75.0% 3 0", ".c 25.0% 1 0", "..d 25.0% 1 1"]
 }

@@ -1,6 +1,7 @@
 // Everything that's worked out from the open capture and the steps.
 import ../rules/atlas { Atlas }
 import ../rules/costs
+import ../rules/leads { find }
 import ../rules/recipe { Entry }
 import ../rules/replay { Effect, replay, upside_down }
 import ../rules/stacks { sample_count }
@@ -16,16 +17,17 @@ pub live captured = sample_count(captures.reading.stacks)
 live steps = editor.recipe.steps()
 pub live reshaped = replay(captures.reading.stacks, @steps)
 
-pub live tree = if @is_upside_down {
-  build(upside_down(@reshaped.stacks))
-} else {
-  build(@reshaped.stacks)
-}
+live upright_tree = build(@reshaped.stacks)
+pub live upright_atlas = Atlas(@upright_tree)
 
-pub live atlas = Atlas(@tree)
+// These are what's drawn, whichever way up that is.
+pub live tree = if @is_upside_down { build(upside_down(@reshaped.stacks)) } else { @upright_tree }
+pub live atlas = if @is_upside_down { Atlas(@tree) } else { @upright_atlas }
 
 pub live totals = costs.totals(@reshaped.stacks)
 pub live self_times = costs.self_times(@reshaped.stacks)
+
+pub live leads = find(@reshaped.stacks, @upright_tree, @upright_atlas, @totals)
 
 // The functions that are left in the tree, heaviest first.
 pub live functions = @totals.map((name, total) => (-total, name)).sorted().map(it => it.1)

@@ -14,6 +14,11 @@ pub live function: Text? = if @pick is some(it) and profile.totals.has(it.functi
 
 pub live places: List<Size> = profile.atlas.places.get(@function else "") else []
 
+// With nothing selected, the function that's most scattered is lit.
+pub live lit: Text? = @function else @scattered
+live scattered: Text? = if profile.leads.first() is some(:scattered(it)) { it.name } else { none }
+pub live lit_places: List<Size> = profile.atlas.places.get(@lit else "") else []
+
 // If the place that was picked has gone, the function's heaviest one stands in.
 pub live node: Size? = profile.atlas.find(@pick?.key else "") else @places.first()
 

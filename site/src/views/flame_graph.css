@@ -68,4 +68,5 @@ figcaption {
 }
 
 figcaption button { flex: none }
-.hint { overflow: hidden; text-overflow: ellipsis }
+.hint { flex-shrink: 99; overflow: hidden; text-overflow: ellipsis }
+.swatch { flex: none; width: 0.65rem; height: 0.65rem; margin-inline-end: -0.25rem; border-radius: 2px; background: var(--ember) }

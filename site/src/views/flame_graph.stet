@@ -5,6 +5,7 @@ import ../rules/figures
 import ../rules/flame { Block, Layout }
 import ../rules/names
 import ../rules/shape { root }
+import ../state/captures
 import ../state/profile
 import ../state/selection
 import ./parts { FunctionName }
@@ -24,10 +25,16 @@ pub view FlameGraph() {
   live layout = Layout(profile.tree, @focus)
 
   // Moving an element in the document would cut its glide short, so their order mustn't change.
-  live blocks = @layout.blocks(profile.tree, selection.places)
+  live blocks = @layout.blocks(profile.tree, selection.lit_places)
     .map(block => (profile.atlas.keys[block.node], block))
     .sorted_by(it => it.0[..])
   live levels = (@blocks.map(it => it.1.span.depth).max() else 0) + 1
+
+  task start_zoomed_out {
+    restart on captures.current.id, profile.is_upside_down
+
+    @zoomed_key = ""
+  }
 
   <figure class="flame">
     <div class="scroller">
@@ -64,7 +71,7 @@ view Box(block: Block, ...div) {
 
   <div
     class="box"
-    class.lit={selection.function == name}
+    class.lit={selection.lit == name}
     class.picked={selection.node == block.node}
     style.left="{block.span.left}%"
     style.width="{block.span.width}%"
@@ -82,6 +89,9 @@ view Caption(hovered: Size?) {
     <FunctionName name={profile.tree.name(node)}/>
     <span class="figure">"{figures.share(total, profile.captured)}, {figures.samples(total)}"</span>
   } else {
+    if selection.lit is some(name) {
+      <span class="swatch"></span><FunctionName name={name} class="lit"/>
+    }
     <span class="muted hint">"Click a box to select it, or double-click to zoom."</span>
   }
 }

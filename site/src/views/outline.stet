@@ -8,17 +8,36 @@ import ../state/profile
 import ../state/selection
 import ./parts { FunctionName, Share }
 
-// A branch starts open if it has at least this much of the tree.
+// A branch is open if it has at least this much of the tree, unless the person has closed it.
 const open_percent = 10
 
 pub view Outline() {
+  // Only the person's own choices are kept, so a branch that a step makes heavy opens by itself.
+  var chosen = Map<Text, Bool>()
+
+  live heavy = heavy_branches(profile.tree, profile.atlas)
+  live open = @heavy.filter(key => not @chosen.has(key))
+    + @chosen.filter((_, is_open) => is_open).map((key, _) => key)
   live content = outline_of(profile.tree, profile.atlas)
   live rows = tree_view.tree(
     @content,
     selected: if selection.node is some(at) { profile.atlas.keys[at] } else { none },
+    open: @open,
     selects_branches: true,
+    on.open: note_choices(value),
     on.select: if profile.atlas.find(value) is some(at) { selection.pick_node(at) },
   )
+
+  fn note_choices(now_open: [Text]) {
+    (before, after) = (Set.of(@open), Set.of(now_open))
+    for key in before {
+      if not after.has(key) { @chosen[key] = false }
+    }
+
+    for key in after {
+      if not before.has(key) { @chosen[key] = true }
+    }
+  }
 
   <div class="outline" style.--digits={profile.captured.with_commas().size}>
     <div class="outline-head" aria-hidden="true">
@@ -46,7 +65,7 @@ view Cells(at: Size) {
   name = profile.tree.name(at)
   own = profile.tree.own[at]
 
-  <FunctionName name={name} class.lit={selection.function == name}/>
+  <FunctionName name={name} class.lit={selection.lit == name}/>
   <span class="figures">
     <Share part={total} whole={profile.captured}/>
     <span class="figure">{total.with_commas()}</span>
@@ -55,6 +74,15 @@ view Cells(at: Size) {
       <span class="figure" class.muted={own == 0}>{own.with_commas()}</span>
     }
   </span>
+}
+
+fn heavy_branches(tree: Tree, atlas: Atlas) -> List<Text> {
+  atlas.order
+    .filter(
+      at => tree.total[at] * 100 >= tree.samples() * open_percent
+        and not tree.children[at].is_empty()
+    )
+    .map(at => atlas.keys[at])
 }
 
 fn outline_of(tree: Tree, atlas: Atlas) -> trees.Tree {
@@ -69,7 +97,7 @@ fn outline_of(tree: Tree, atlas: Atlas) -> trees.Tree {
     if tree.children[at].is_empty() {
       builder.leaf(entry)
     } else {
-      builder.begin(entry, tree.total[at] * 100 >= tree.samples() * open_percent)
+      builder.begin(entry, false)
       open_branches += 1
     }
   }

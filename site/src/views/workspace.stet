@@ -2,6 +2,7 @@
 import extra/panes { Pane, Panes }
 import ../state/selection
 import ./inspector { Inspector }
+import ./lead_list { LeadList }
 import ./ledger { Ledger }
 import ./stage { Stage }
 import ./step_list { StepList }
@@ -28,6 +29,10 @@ pub view Workspace() {
 
 view Details() {
   <aside class="side details" aria-label="Details" tabindex="-1">
-    if selection.function is some(function) { <Inspector function={function}/> }
+    if selection.function is some(function) {
+      <Inspector function={function}/>
+    } else {
+      <LeadList/>
+    }
   </aside>
 }

@@ -1,0 +1,35 @@
+import test_tabs { css }
+import ../helpers { open_page, open_with, rows, step_titles }
+
+with test_tabs
+
+const scattered = """
+  m;a;w;f 10
+  m;b;w;f 10
+  m;c;w;f 10
+  m;d;f 8
+  m;e;e;f 7
+  m;x!a;x!b;x!c;x!d 30
+  25
+  """
+
+test "each lead gives its reason, and goes when it's followed" {
+  tab = open_with(scattered)
+  expect tab.texts(css(".lead p")) == [
+    "Takes 45.0% of the capture, scattered over 5 places. The largest has only 10.0%.",
+    "Wraps calls in 3 places.",
+    "Calls repeat in 7.0% of samples.",
+    "Has 3 calls inside it.",
+  ]
+  expect tab.count(css(".box.lit")) == 5
+  tab.click("Dissolve w")
+  expect step_titles(tab) == ["Dissolve w"] and tab.count(css(".lead")) == 3
+}
+
+test "one click gathers the example's two hundred places into one" {
+  tab = open_page()
+  expect tab.count(css(".box.lit")) == 200
+  tab.click("Hoist Core::HashString")
+  expect tab.count(css(".box.lit")) == 1 and tab.texts(css(".details h2")) == ["Core::HashString"]
+  expect rows(tab) == ["Core::HashString 26.4% 4,386 3,721", ".libc!tolower 4.0% 665 665"]
+}
