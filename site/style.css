@@ -6,7 +6,7 @@
   --radius: 6px;
   --font-code: ui-monospace, "SF Mono", "Cascadia Mono", Menlo, Consolas, "DejaVu Sans Mono", monospace;
 
-  --glide: 550ms cubic-bezier(0.3, 0, 0.1, 1);
+  --glide: 750ms ease-in-out;
 
   /* Only the selected function is ever this color, wherever it's drawn. */
   --ember: light-dark(#d9400b, #ff7a3d);

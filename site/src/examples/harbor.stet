@@ -45,14 +45,14 @@ fn read_routine(line: Str) -> (Text, Routine) {
 }
 
 // Lists each chain of calls that starts with `frames`, and its self time.
-fn walk(routines: Map<Text, Routine>, frames: List<Text>, edit places: List<(List<Text>, Int)>) {
+fn walk(routines: Map<Text, Routine>, frames: [Text], edit places: List<(List<Text>, Int)>) {
   name = frames[frames.size - 1]
   routine = routines.get(name) else panic("{name} isn't in engine.txt")
   depth = frames.map(outer => frames.count(frame => frame == outer)).max() else 1
   if frames.count(frame => frame == name) > deepest_recursion { return }
 
-  places.push((copy frames, routine.own * 3 / (depth + 2)))
-  for call in routine.calls { walk(routines, frames + call, edit places) }
+  places.push((frames.list(), routine.own * 3 / (depth + 2)))
+  for call in routine.calls { walk(routines, frames.list() + call, edit places) }
 }
 
 // Only the game's own code would call the culprit.

@@ -4,14 +4,14 @@ import ./shape { root }
 import ./tree { Tree }
 
 // A box that's narrower than this part of the graph is left out, unless it's lit.
-const finest_detail = 1000
+const finest_detail = 2000
 
-// A browser can move about this many boxes smoothly.
-const most_boxes = 1500
-const most_lit_boxes = 600
+// About this many boxes can be moved smoothly.
+const most_boxes = 4000
+const most_lit_boxes = 2000
 
-// `left` and `width` are percentages of the graph.
-pub data Span { left: F64, width: F64, depth: Int }
+// `left` and `width` are percentages of the graph. `depth` is whole unless the box is moving.
+pub data Span { left: F64, width: F64, depth: F64 }
 pub data Block { node: Size, span: Span }
 
 // `focus` is the node that fills the graph's width. `starts` has how many samples lie to the left
@@ -32,26 +32,29 @@ pub fn Layout.new(tree: Tree, focus: Size) -> Layout {
   Layout { focus, starts, depths }
 }
 
-// Returns where some of a node's samples are drawn, or none if they're outside the focus.
-pub fn Layout.span(self, tree: Tree, node: Size, skipped: Int, count: Int) -> Span? {
+// Returns none for a node that isn't the focus or under it.
+fn Layout.span(self, tree: Tree, node: Size) -> Span? {
   whole = tree.total[@focus]
-  start = @starts[node] + skipped - @starts[@focus]
+  start = @starts[node] - @starts[@focus]
   if @depths[node] < @depths[@focus] or not 0 <= start < whole { return none }
-  Span { left: percent(start, whole), width: percent(count, whole), depth: @depths[node] }
+  Span {
+    left: percent(start, whole),
+    width: percent(tree.total[node], whole),
+    depth: F64(@depths[node]),
+  }
 }
 
 // The callers of the focus come first, and fill the width. `lit` has the heaviest first.
 pub fn Layout.blocks(self, tree: Tree, lit: [Size]) -> List<Block> {
   callers = tree.path_to(tree.parent(@focus))
-    .map(node => Block { node, span: Span { left: 0.0, width: 100.0, depth: @depths[node] } })
+    .map(node => Block { node, span: Span { left: 0.0, width: 100.0, depth: F64(@depths[node]) } })
 
   var nodes = Set.of(@widest(tree))
-  for node in lit.filter(it => @span(tree, it, 0, 0) is not none).first_items(most_lit_boxes) {
+  for node in lit.filter(it => @span(tree, it) is not none).first_items(most_lit_boxes) {
     nodes.add(node)
   }
 
-  callers + nodes.keys()
-    .filter_map(node => Block { node, span: try @span(tree, node, 0, tree.total[node]) })
+  callers + nodes.keys().filter_map(node => Block { node, span: try @span(tree, node) })
 }
 
 fn Layout.widest(self, tree: Tree) -> List<Size> {
@@ -66,4 +69,25 @@ fn Layout.widest(self, tree: Tree) -> List<Size> {
   found.sort_by(node => -tree.total[node])
   found.truncate(most_boxes)
   found
+}
+
+// Returns the node that's drawn at a point. A lit box may be a sliver, so it's found from `reach`
+// away, as a percentage.
+pub fn node_at(blocks: [Block], lit: [Size], left: F64, depth: F64, reach: F64) -> Size? {
+  row = blocks.filter(block => block.span.depth == depth.floor())
+  near = row.filter(
+    block => block.span.width < reach and block.span.covers(left, reach) and lit.has(block.node)
+  )
+  near.first()?.node else row.first_where(block => block.span.covers(left, 0.0))?.node
+}
+
+fn Span.covers(self, point: F64, reach: F64) -> Bool {
+  @left - reach <= point < @left + @width + reach
+}
+
+// There's always one, even if it's empty.
+pub fn levels(blocks: [Block]) -> F64 {
+  var deepest = 0.0
+  for block in blocks { deepest = max(deepest, block.span.depth) }
+  deepest + 1.0
 }

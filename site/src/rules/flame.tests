@@ -5,7 +5,7 @@ import ./tree { build }
 fn drawing(tree: Tree, focus: Size, lit: [Size] = []) -> List<Text> {
   Layout(tree, focus).blocks(tree, lit).map(block => {
     span = block.span
-    "{tree.name(block.node)} {span.depth} {span.left.to_fixed(0)}+{span.width.to_fixed(0)}"
+    "{tree.name(block.node)} {span.depth.to_fixed(0)} {span.left.to_fixed(0)}+{span.width.to_fixed(0)}"
   })
 }
 
@@ -22,6 +22,13 @@ test "a sliver is only drawn if it's lit" {
   expect drawing(tree, root, lit: [2]) == ["big 0 0+100", "sliver 0 100+0"]
 }
 
+test "a lit sliver is found from a little way off" {
+  tree = build(folded.parse("big 5000\nsliver 1").stacks)
+  blocks = Layout(tree, root).blocks(tree, [2])
+  expect node_at(blocks, [2], 99.8, 0.5, 0.3) == 2 and node_at(blocks, [2], 99.0, 0.5, 0.3) == 1
+  expect node_at(blocks, [2], 50.0, 1.5, 0.3) is none
+}
+
 test "an empty tree has no boxes" { expect drawing(build([]), root) == [] }
 
 test "no two boxes overlap, wherever the focus is" (drawn: List<Drawn>, choice: u8) {
@@ -30,7 +37,7 @@ test "no two boxes overlap, wherever the focus is" (drawn: List<Drawn>, choice: 
   blocks = Layout(tree, Int(choice) % tree.size()).blocks(tree, every_node)
   spans = blocks
     .map(block => block.span)
-    .sorted_by(span => (span.depth, span.left.to_fixed(9).pad_start(13)))
+    .sorted_by(span => (span.depth * 1e12 + span.left * 1e9).to_int() else 0)
   for at in 1..spans.size {
     before = spans[at - 1]
     expect before.depth < spans[at].depth or before.left + before.width <= spans[at].left + 1e-9

@@ -1,34 +1,46 @@
-// The tree as a flame graph. Boxes keep their keys through a step, so they glide to their new
-// places.
+// The tree as a flame graph. It's on a canvas, since thousands of boxes move at each step.
+import browser
 import icons { Icon }
 import ../rules/figures
 import ../rules/flame { Block, Layout }
-import ../rules/names
+import ../rules/glide { Box }
 import ../rules/shape { root }
 import ../state/captures
 import ../state/profile
 import ../state/selection
+import ./flame_canvas { FlameCanvas }
+import ./flame_paint { Frame }
 import ./parts { FunctionName }
 
-// A box that's narrower than this percentage has no room for a word.
-const narrowest_label = 3.0
+// Rows shrink to fit the pane, until their words would be too small to read.
+const least_row = 15.0
+const most_row = 26.0
 
-// Hues run from yellow-green to pink, since orange is kept for the function that's lit.
-const first_hue = 100
-const hue_range = 240
+// How many pixels the pointer may be from a lit sliver.
+const reach = 2.0
 
 pub view FlameGraph() {
   var zoomed_key = ""
-  var hovered_key = ""
+  var pointer: (F64, F64)? = none
+  var size = (0.0, 0.0)
+  var scrolled = 0.0
 
   live focus = profile.atlas.find(@zoomed_key) else root
   live layout = Layout(profile.tree, @focus)
-
-  // Moving an element in the document would cut its glide short, so their order mustn't change.
   live blocks = @layout.blocks(profile.tree, selection.lit_places)
-    .map(block => (profile.atlas.keys[block.node], block))
-    .sorted_by(it => it.0[..])
-  live levels = (@blocks.map(it => it.1.span.depth).max() else 0) + 1
+  live boxes = @blocks.map(block => box_for(block))
+  live levels = flame.levels(@blocks)
+  live row = (@size.1 / @levels).floor().clamp(least_row, most_row)
+  live hovered = if @pointer is some((x, y)) { node_at(x, y) } else { none }
+
+  live frame = Frame {
+    width: @size.0,
+    height: @size.1,
+    row: @row,
+    scrolled: @scrolled,
+    picked: key_of(selection.node),
+    hovered: key_of(@hovered),
+  }
 
   task start_zoomed_out {
     restart on captures.current.id, profile.is_upside_down
@@ -36,29 +48,53 @@ pub view FlameGraph() {
     @zoomed_key = ""
   }
 
+  fn watch(scroller: HTMLElement) {
+    ResizeObserver(_ => @size = (F64(scroller.client_width), F64(scroller.client_height)))
+      .observe(scroller)
+    scroller.on_scroll(_ => @scrolled = scroller.scroll_top)
+  }
+
+  fn node_at(x: F64, y: F64) -> Size? {
+    pixel = 100.0 / @size.0
+    flame.node_at(@blocks, selection.lit_places, x * pixel, y / @row, reach * pixel)
+  }
+
+  fn pick(event: PointerEvent) {
+    if node_at(event.x, event.y) is some(node) {
+      selection.pick_node(node)
+    } else {
+      selection.clear()
+    }
+  }
+
+  // The first click of a double click has already selected the box, or nothing.
+  fn zoom_to_selection() { @zoomed_key = key_of(selection.node) }
+
   <figure class="flame">
-    <div class="scroller">
+    <div class="scroller" on.mount={watch(element)}>
+      // The outline has the same nodes, for the keyboard and for screen readers.
       <div
         class="graph"
-        role="img"
-        aria-label="Flame graph"
-        style.--levels={@levels}
-        on.pointerleave={@hovered_key = ""}
+        role="presentation"
+        class.on-box={@hovered is not none}
+        style.height="{@levels * @row}px"
+        on.pointermove={@pointer = (event.x, event.y)}
+        on.pointerleave={@pointer = none}
+        on.click={pick(event)}
+        on.dblclick={zoom_to_selection()}
       >
-        for (key, block) in @blocks key key {
-          <Box
-            block={block}
-            on.pointerenter={@hovered_key = key}
-            on.click={selection.pick_node(block.node)}
-            on.dblclick={@zoomed_key = if @zoomed_key == key { "" } else { key }}
-          />
-        }
+        <FlameCanvas boxes={@boxes} frame={@frame} class="picture"/>
       </div>
     </div>
     <figcaption>
-      <Caption hovered={profile.atlas.find(@hovered_key)}/>
+      <p class="caption"><Caption hovered={@hovered}/></p>
+      if selection.node is some(node) and node != @focus {
+        <button class="small ghost" on.click={zoom_to_selection()}>
+          <Icon name={icons.zoom_in}/>"Zoom in"
+        </button>
+      }
       if @focus != root {
-        <button class="small end" on.click={@zoomed_key = ""}>
+        <button class="small ghost" on.click={@zoomed_key = ""}>
           <Icon name={icons.zoom_out}/>"Zoom out"
         </button>
       }
@@ -66,22 +102,12 @@ pub view FlameGraph() {
   </figure>
 }
 
-view Box(block: Block, ...div) {
+fn box_for(block: Block) -> Box {
   name = profile.tree.name(block.node)
-
-  <div
-    class="box"
-    class.lit={selection.lit == name}
-    class.picked={selection.node == block.node}
-    style.left="{block.span.left}%"
-    style.width="{block.span.width}%"
-    style.--depth={block.span.depth}
-    style.--hue={hue_of(name)}
-    ...
-  >
-    if block.span.width >= narrowest_label { <span>{label_of(name, block.span.width)}</span> }
-  </div>
+  Box { key: key_of(block.node), name, span: block.span, is_lit: selection.lit == name }
 }
+
+fn key_of(node: Size?) -> Text { profile.atlas.keys[node else root] }
 
 view Caption(hovered: Size?) {
   if hovered is some(node) {
@@ -94,17 +120,4 @@ view Caption(hovered: Size?) {
     }
     <span class="muted hint">"Click a box to select it, or double-click to zoom."</span>
   }
-}
-
-// The library's prefix is the first thing to go when there's little room.
-fn label_of(name: Str, width: F64) -> Text {
-  (_, rest) = names.split_name(name)
-  if width > F64(name.size) or rest == "*" { name } else { rest }
-}
-
-// A library's functions all get the same color.
-fn hue_of(name: Str) -> Int {
-  var hash = 0
-  for byte in (names.library_of(name) else name).bytes { hash = (hash * 131 + byte) % 9973 }
-  first_hue + hash % hue_range
 }

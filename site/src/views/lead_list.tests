@@ -21,15 +21,16 @@ test "each lead gives its reason, and goes when it's followed" {
     "Calls repeat in 7.0% of samples.",
     "Has 3 calls inside it.",
   ]
-  expect tab.count(css(".box.lit")) == 5
+  expect tab.texts(css("figcaption .lit")) == ["f"]
   tab.click("Dissolve w")
   expect step_titles(tab) == ["Dissolve w"] and tab.count(css(".lead")) == 3
 }
 
 test "one click gathers the example's two hundred places into one" {
   tab = open_page()
-  expect tab.count(css(".box.lit")) == 200
+  expect tab.is_visible("200 places")
   tab.click("Hoist Core::HashString")
-  expect tab.count(css(".box.lit")) == 1 and tab.texts(css(".details h2")) == ["Core::HashString"]
+  expect tab.is_visible("It's in one place.")
+    and tab.texts(css(".details h2")) == ["Core::HashString"]
   expect rows(tab) == ["Core::HashString 26.4% 4,386 3,721", ".libc!tolower 4.0% 665 665"]
 }

@@ -1,42 +1,65 @@
-import test_tabs { BrowserTab, css }
+import test_tabs { BrowserTab, css, wait }
 import ../helpers { capture, open_with, pick_row, rows, take_step }
 
 with test_tabs
 
-// Measures each box on the screen, as its name, its level, and where it starts and ends among the
-// `whole` samples that the graph spans.
-fn boxes(tab: BrowserTab, selector: Str, whole: F64) -> List<Text> {
-  graph = tab.bounding_box(css(".graph"))
-  labels = tab.texts(css(selector))
-  var found = List<Text>()
-  for at, box in tab.bounding_boxes(css(selector)) {
-    level = ((box.y - graph.y) / (box.height + 1.0)).to_fixed(0)
-    start = (box.x - graph.x) / graph.width * whole
-    end = start + box.width / graph.width * whole
-    found.push("{level} {labels[at]} {start.to_fixed(0)}-{end.to_fixed(0)}")
-  }
+const small = "m;a;f 20\nm;b 10\nm;b;f 30\nm 15\nz 25"
 
-  found.sorted()
+// A shallow graph's rows are 26 pixels high. This is near the foot of one, under its words.
+fn point(tab: BrowserTab, level: Int, percent: Int) -> (F64, F64) {
+  (tab.bounding_box(css(".graph")).width * F64(percent) / 100.0, F64(level) * 26.0 + 21.0)
+}
+
+fn point_at(tab: BrowserTab, level: Int, percent: Int) {
+  (x, y) = point(tab, level, percent)
+  tab.point_at(css(".graph"), x, y)
+}
+
+// Reads the pixel in the middle of each tenth of a level, as * if it's lit, or # for another box.
+fn pixels(tab: BrowserTab, level: Int) -> Text {
+  (width, y) = point(tab, level, 100)
+  marks = List.filled_by(10, tenth => {
+    color = tab.color_at(css("canvas"), width * (F64(tenth) + 0.4) / 10.0, y)
+    is_blank = color.a == 0 or min(color.r, min(color.g, color.b)) > 250
+    Text(if is_blank { "." } else if color.b < 60 { "*" } else { "#" })
+  })
+
+  marks.join("")
 }
 
 test "each box spans its samples, and the selected function is lit wherever it is" {
-  tab = open_with("m;a;f 20\nm;b 10\nm;b;f 30\nm 15\nz 25")
-  expect boxes(tab, ".box", 100.0)
-    == ["0 m 0-75", "0 z 75-100", "1 a 40-60", "1 b 0-40", "2 f 0-30", "2 f 40-60"]
+  tab = open_with(small)
   pick_row(tab, 3)
-  expect boxes(tab, ".box.lit", 100.0) == ["2 f 0-30", "2 f 40-60"]
-  expect boxes(tab, ".box.picked", 100.0) == ["2 f 0-30"]
+  expect pixels(tab, 0) == "##########"
+  expect pixels(tab, 1) == "######...."
+  expect pixels(tab, 2) == "***.**...."
+}
+
+test "the boxes end up in their new places after they glide" {
+  tab = open_with(small)
+  pick_row(tab, 3)
+  tab.set_reduced_motion(false)
+  tab.set_frame_rate(10)
+  tab.click("Upside down")
+  wait(1s)
+  expect pixels(tab, 0) == "*****#####" and pixels(tab, 2) == "#####....."
 }
 
 test "a box can be pointed at, selected and zoomed into" {
-  tab = open_with("m;a;f 20\nm;b 10\nm;b;f 30\nm 15\nz 25")
-  tab.hover(css(".box", text: "b"))
-  expect tab.texts(css("figcaption > *")) == ["b", "40.0%, 40 samples"]
-  tab.double_click(css(".box", text: "b"))
+  tab = open_with(small)
+  point_at(tab, 1, 41)
+  expect tab.texts(css(".caption > *")) == ["a", "20.0%, 20 samples"]
+  point_at(tab, 1, 39)
+  expect tab.texts(css(".caption > *")) == ["b", "40.0%, 40 samples"]
+  tab.pointer_down()
+  tab.pointer_up()
+  tab.fire_event(css(".graph"), "dblclick")
   expect tab.texts(css(".details h2")) == ["b"]
-  expect boxes(tab, ".box", 40.0) == ["0 m 0-40", "1 b 0-40", "2 f 0-30"]
+  expect pixels(tab, 1) == "**********" and pixels(tab, 2) == "########.."
   tab.click("Zoom out")
-  expect tab.count(css(".box")) == 6
+  expect pixels(tab, 1) == "****##...."
+  tab.click("Zoom in")
+  expect pixels(tab, 1) == "**********"
 }
 
 test "upside down, the top rows are self times, and their callers are under them" {

@@ -8,7 +8,7 @@ import ./stage { Stage }
 import ./step_list { StepList }
 
 const columns = [
-  Pane { label: "Steps", size: 300, least: 230, collapses: true },
+  Pane { label: "Steps", size: 320, least: 240, collapses: true },
   Pane { label: "Tree", least: 360 },
   Pane { label: "Details", size: 340, least: 260, collapses: true },
 ]

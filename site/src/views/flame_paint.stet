@@ -1,0 +1,104 @@
+// Paints the flame graph's boxes.
+import browser
+import ../rules/glide { Box }
+import ../rules/names
+
+const narrowest_label = 26.0
+const padding = 4.0
+
+// A lit box is never thinner than this, so that the smallest call still shows.
+const narrowest_lit = 1.5
+
+// Hues run from yellow-green to pink, since orange is kept for the function that's lit.
+const first_hue = 100
+const hue_range = 240
+
+// Sizes are in CSS pixels. `picked` and `hovered` are boxes' keys.
+pub data Frame { width: F64, height: F64, row: F64, scrolled: F64, picked: Text, hovered: Text }
+
+// `tone` is a box's lightness and chroma. `ember` is the same as --ember in style.css.
+table Theme | tone: Str    | hovered_tone: Str | ink: Str  | ember: Str | on_ember: Str {
+  light     | "0.88 0.055" | "0.8 0.09"        | "#1c2320" | "#d9400b"  | "#fff"
+  dark      | "0.41 0.055" | "0.51 0.08"       | "#eef3f0" | "#ff7a3d"  | "#1d0b02"
+}
+
+data Rect { x: F64, y: F64, width: F64, height: F64 }
+
+pub fn paint(canvas: HTMLCanvasElement, boxes: [Box], frame: Frame, is_dark: Bool) {
+  ratio = window.device_pixel_ratio
+  canvas.width = (frame.width * ratio).to_int_clamped(1, 16_000)
+  canvas.height = (frame.height * ratio).to_int_clamped(1, 16_000)
+  pen = canvas.get_context("2d") else return
+  pen.scale(ratio, ratio)
+  pen.font = "12px {window.get_computed_style(canvas).get_property_value("font-family")}"
+  pen.text_baseline = :middle
+
+  theme = if is_dark { Theme.dark } else { Theme.light }
+  visible = boxes.filter(box => is_visible(box, frame))
+  for box in visible {
+    if not box.is_lit { paint_box(pen, box, frame, theme) }
+  }
+
+  for box in visible {
+    if box.is_lit { paint_box(pen, box, frame, theme) }
+  }
+
+  if visible.first_where(box => box.key == frame.picked) is some(box) {
+    rect = rect_of(box, frame)
+    pen.global_alpha = box.opacity
+    pen.stroke_style = theme.ink
+    pen.line_width = 1.5
+    pen.stroke_rect(rect.x, rect.y + 0.5, rect.width, rect.height - 1.0)
+  }
+}
+
+fn is_visible(box: Box, frame: Frame) -> Bool {
+  box.opacity > 0.02 and -frame.row < box.span.depth * frame.row - frame.scrolled < frame.height
+}
+
+// Boxes that are wide enough leave a gap between them.
+fn rect_of(box: Box, frame: Frame) -> Rect {
+  width = box.span.width * frame.width / 100.0
+  Rect {
+    x: box.span.left * frame.width / 100.0,
+    y: box.span.depth * frame.row - frame.scrolled,
+    width: max(width - min(1.0, width / 4.0), if box.is_lit { narrowest_lit } else { 0.0 }),
+    height: frame.row - 1.0,
+  }
+}
+
+fn paint_box(pen: CanvasRenderingContext2D, box: Box, frame: Frame, theme: Theme) {
+  rect = rect_of(box, frame)
+  tone = if box.key == frame.hovered { theme.hovered_tone } else { theme.tone }
+  pen.global_alpha = box.opacity
+  pen.fill_style = if box.is_lit { Text(theme.ember) } else { "oklch({tone} {hue_of(box.name)})" }
+  pen.fill_rect(rect.x, rect.y, rect.width, rect.height)
+  if rect.width < narrowest_label { return }
+
+  pen.fill_style = if box.is_lit { theme.on_ember } else { theme.ink }
+  pen.fill_text(
+    label_of(pen, box.name, rect.width - 2.0 * padding),
+    rect.x + padding,
+    rect.y + rect.height / 2.0 + 0.5,
+  )
+}
+
+// The library's prefix is the first thing to go when there's little room, and then the name's end.
+fn label_of(pen: CanvasRenderingContext2D, name: Str, room: F64) -> Text {
+  if pen.measure_text(name).width <= room { return name }
+
+  (_, rest) = names.split_name(name)
+  short = if rest == "*" { Text(name) } else { rest }
+  width = pen.measure_text(short).width
+  if width <= room { return short }
+
+  fitting = (F64(short.size) * room / width - 1.7).to_int_clamped(0, short.size)
+  if fitting < 2 { "" } else { "{short.first_bytes(fitting)}…" }
+}
+
+// A library's functions all get the same color.
+fn hue_of(name: Str) -> Int {
+  var hash = 0
+  for byte in (names.library_of(name) else name).bytes { hash = (hash * 131 + byte) % 9973 }
+  first_hue + hash % hue_range
+}
