@@ -15,6 +15,11 @@ pub fn share(part: Int, whole: Int) -> Text {
 
 pub fn samples(count: Int) -> Text { count.with_noun("sample", "samples") }
 
+pub fn change(count: Int) -> Text {
+  if count > 0 { "+{count.with_commas()}" } else { count.with_commas().replace("-", "−") }
+}
+
+expect change(1200) == "+1,200" and change(-5) == "−5" and change(0) == "0"
 expect share(1, 3) == "33.3%" and share(2, 3) == "66.7%" and share(5, 5) == "100.0%"
 expect share(0, 0) == "0.0%" and share(1, 9999) == "<0.1%" and share(9998, 9999) == ">99.9%"
 expect samples(1) == "1 sample" and samples(1200) == "1,200 samples"

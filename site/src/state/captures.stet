@@ -21,6 +21,7 @@ live saved = storage.records<Saved>("captures")
 
 // Each tab has its own, so that two captures can be seen side by side.
 live choice = storage.slot("open-capture", Text(), area: :session)
+live baseline_choice = storage.slot("baseline-capture", Text(), area: :session)
 
 pub live is_loading = @saved.is_loading
 
@@ -34,6 +35,12 @@ pub live all = @saved.all
 pub live current = @all.first_where(it => it.id == @choice.value) else @all[0]
 live current_text = text_of(@current.id)
 pub live reading = folded.parse(@current_text)
+
+// The baseline is the capture that the open one is compared with.
+pub live others = @all.filter(it => it.id != @current.id)
+pub live baseline: Listing? = @others.first_where(it => it.id == @baseline_choice.value)
+live baseline_text = text_of(@baseline?.id else "")
+pub live baseline_stacks = folded.parse(@baseline_text).stacks
 
 // Without this, the tab would jump to any capture that another tab added.
 task settle_choice {
@@ -51,6 +58,8 @@ fn text_of(id: Str) -> Text {
 }
 
 pub fn open(id: Str) { @choice.set(id) }
+
+pub fn compare_with(id: Str) { @baseline_choice.set(id) }
 
 pub fn add(name: Str, text: Str) {
   id = page.uuid()

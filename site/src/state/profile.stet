@@ -2,6 +2,7 @@
 import ../rules/atlas { Atlas }
 import ../rules/costs
 import ../rules/leads { find }
+import ../rules/ranking { rank }
 import ../rules/recipe { Entry }
 import ../rules/replay { Effect, replay, upside_down }
 import ../rules/stacks { sample_count }
@@ -18,7 +19,7 @@ live steps = editor.recipe.steps()
 pub live reshaped = replay(captures.reading.stacks, @steps)
 
 live upright_tree = build(@reshaped.stacks)
-pub live upright_atlas = Atlas(@upright_tree)
+live upright_atlas = Atlas(@upright_tree)
 
 // These are what's drawn, whichever way up that is.
 pub live tree = if @is_upside_down { build(upside_down(@reshaped.stacks)) } else { @upright_tree }
@@ -31,6 +32,13 @@ pub live leads = find(@reshaped.stacks, @upright_tree, @upright_atlas, @totals)
 
 // The functions that are left in the tree, heaviest first.
 pub live functions = @totals.map((name, total) => (-total, name)).sorted().map(it => it.1)
+
+// The baseline goes through the same steps. It has no samples if none has been chosen.
+pub live baseline_captured = sample_count(captures.baseline_stacks)
+pub live baseline = replay(captures.baseline_stacks, @steps)
+pub live baseline_totals = costs.totals(@baseline.stacks)
+
+pub live ranks = rank(@totals, @self_times, @upright_atlas, @baseline_totals)
 
 // What each step that's switched on did, by its entry's id.
 pub live effects =

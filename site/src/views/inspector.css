@@ -13,6 +13,8 @@ h2 {
 dt, dd { margin: 0; font-size: 0.8rem }
 .large { font-size: 1.6rem; font-weight: 600; letter-spacing: -0.02em; line-height: 1.2 }
 
+.comparison { margin: -0.4rem 0 0; font-size: 0.85rem }
+
 .places { display: flex; align-items: center; min-height: 1.9rem; margin-block: -0.5rem; font-size: 0.85rem }
 .places > span { flex: 1 }
 

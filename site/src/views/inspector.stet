@@ -4,10 +4,11 @@ import ../rules/costs
 import ../rules/figures
 import ../rules/offers
 import ../rules/steps { Step }
+import ../state/captures
 import ../state/editor
 import ../state/profile
 import ../state/selection
-import ./parts { FunctionName, IconButton, Share, StepIcon }
+import ./parts { Change, FunctionName, IconButton, Share, StepIcon }
 
 const most_neighbors = 6
 
@@ -23,6 +24,7 @@ pub view Inspector(function: Text) {
     <Cost label="Total" count={profile.totals.get(function) else 0}/>
     <Cost label="Self" count={profile.self_times.get(function) else 0}/>
   </dl>
+  <Comparison function={function}/>
   <Places/>
   <div class="actions" role="group" aria-label="Steps for this function">
     for step in offers.for_function(function) key step { <StepButton step={step}/> }
@@ -37,6 +39,17 @@ view Cost(label: Str, count: Int) {
     <dd class="large">{figures.share(count, profile.captured)}</dd>
     <dd class="muted">{figures.samples(count)}</dd>
   </div>
+}
+
+view Comparison(function: Text) {
+  baseline = captures.baseline else return
+  before = profile.baseline_totals.get(function) else 0
+
+  <p class="comparison">
+    <b><Change count={(profile.totals.get(function) else 0) - before}/></b>
+    " against {baseline.name}, where its total is {before.with_commas()} "
+    "({figures.share(before, profile.baseline_captured)})."
+  </p>
 }
 
 view Places() {

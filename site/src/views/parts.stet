@@ -17,6 +17,10 @@ pub view Share(part: Int, whole: Int) {
   </span>
 }
 
+pub view Change(count: Int) {
+  <span class="figure" class.success={count < 0} class.danger={count > 0}>{figures.change(count)}</span>
+}
+
 pub view StepIcon(step: Step) {
   <Icon name={icon_for(step)}/>
 }

@@ -1,16 +1,32 @@
 // The middle of the page, where the tree is drawn.
 import icons { Icon }
 import extra/panes { Pane, Panes }
+import widgets/tabs
 import ../state/captures
 import ../state/profile
 import ../state/selection
 import ./flame_graph { FlameGraph }
+import ./function_table { FunctionTable }
 import ./outline { Outline }
 
 const halves = [
   Pane { label: "Flame graph", least: 100, collapses: true },
   Pane { label: "Outline", least: 140 },
 ]
+
+table Sheet | label: Str {
+  outline | "Outline"
+  functions | "Functions"
+}
+
+var sheet = Sheet.outline
+
+// A comparison is in the table of functions, so choosing one brings that forward.
+task show_comparison {
+  restart on captures.baseline
+
+  if captures.baseline is not none { @sheet = :functions }
+}
 
 pub view Stage() {
   <div class="stage">
@@ -39,13 +55,23 @@ pub view Stage() {
     } else {
       <Panes panes={halves} is_stacked>
         view pane(index) {
-          if index == 0 {
-            <FlameGraph/>
-          } else {
-            <Outline key={(captures.current.id, profile.is_upside_down)}/>
-          }
+          if index == 0 { <FlameGraph/> } else { <Lists/> }
         }
       </Panes>
     }
+  </div>
+}
+
+view Lists() {
+  <div class="lists">
+    <tabs.Tabs id="lists" aria-label="Lists" items={Sheet.all} selected={@sheet} on.select={@sheet = value} class="sheets">
+      view label(it) { {it.label} }
+    </tabs.Tabs>
+    <tabs.Panel id="lists" class="sheet">
+      match @sheet {
+        :outline => <Outline key={(captures.current.id, profile.is_upside_down)}/>
+        :functions => <FunctionTable/>
+      }
+    </tabs.Panel>
   </div>
 }

@@ -21,3 +21,13 @@ h1 :global(svg) { width: 1.5rem; height: 1.5rem; color: var(--primary-text) }
 
 .choice { flex-wrap: nowrap; min-width: 0; --gap: 0.4rem }
 select { width: auto; min-width: 0; max-width: 17rem; text-overflow: ellipsis }
+
+.baseline {
+  display: flex;
+  gap: 0.5rem;
+  align-items: center;
+  min-width: 0;
+  color: var(--muted-foreground);
+  font-weight: normal;
+  white-space: nowrap;
+}

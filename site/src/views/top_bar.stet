@@ -23,6 +23,13 @@ pub view TopBar() {
         </button>
       }
     </div>
+    <label class="baseline">
+      "Compare with"
+      <select value={captures.baseline?.id else ""} on.change={captures.compare_with(value)}>
+        <option value="">"Nothing"</option>
+        <Options listings={captures.others}/>
+      </select>
+    </label>
     <button class="primary end" on.click={paste.begin()}>
       <Icon name={icons.clipboard_paste}/>"Add a capture"
     </button>

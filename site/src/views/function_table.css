@@ -1,0 +1,19 @@
+.functions { display: flex; flex-direction: column; height: 100% }
+
+/* The search box sits beside the tabs. */
+.functions > :global(:has(> input), input) {
+  position: absolute;
+  top: 0.25rem;
+  right: 0.6rem;
+  width: min(14rem, 45%);
+}
+
+.search { height: 1.8rem; min-height: 0; font-size: 0.8rem }
+.baseline-note { margin: 0.5rem 0.75rem; font-size: 0.78rem }
+
+.ranks { flex: 1; min-height: 0; padding-inline: 0.75rem; border: 0; border-radius: 0 }
+.ranks :global(:is(td, th)) { height: 1.8rem; padding-block: 0; font-size: 0.8rem }
+
+.pick { display: flex; justify-content: start; width: 100% }
+.pick:hover:enabled { text-decoration: underline }
+.amount { display: grid; grid-template-columns: 1fr 3.5rem; gap: 0.25rem }

@@ -1,0 +1,45 @@
+import test_tabs { BrowserTab, css }
+import ../helpers { add_capture, capture, open_with, take_step }
+
+with test_tabs
+
+fn lines(tab: BrowserTab) -> List<Text> {
+  width = tab.count(css(".ranks th"))
+  tab.texts(css(".ranks tr:has(.pick) td")).chunks(width).list().map(cells => cells.join(" | "))
+}
+
+test "each function is listed once, by self time, whichever way up the tree is" {
+  tab = open_with(capture)
+  tab.click("Upside down")
+  tab.click("Functions")
+  expect lines(tab)[..5] == [
+    "idle | 26 26.0% | 26 26.0% | 1",
+    "hash | 25 25.0% | 30 30.0% | 4",
+    "px!solve | 20 20.0% | 25 25.0% | 1",
+    "draw | 14 14.0% | 24 24.0% | 1",
+    "walk | 6 6.0% | 21 21.0% | 3",
+  ]
+  tab.type("Find a function", "wal")
+  tab.click(css(".pick"))
+  expect tab.texts(css(".details h2")) == ["walk"]
+}
+
+test "a comparison takes both captures through the same steps" {
+  tab = open_with("m;w;gone 6\nm;w;kept 3\nw 1")
+  take_step(tab, "Dissolve w")
+  add_capture(tab, "Next", "m;kept 4\nm;new 1")
+  tab.type("Compare with", "Mine")
+  expect lines(tab) == [
+    "gone | 0 0.0% | 0 0.0% | 6 60.0% | −6",
+    "m | 0 0.0% | 5 100.0% | 9 90.0% | −4",
+    "kept | 4 80.0% | 4 80.0% | 3 30.0% | +1",
+    "new | 1 20.0% | 1 20.0% | 0 0.0% | +1",
+  ]
+  expect tab.has_text(css(".baseline-note"), "That has 10 samples, with 1 excluded.")
+  tab.click(css(".pick", text: "kept"))
+  expect tab.texts(css(".comparison")) == ["+1 against Mine, where its total is 3 (30.0%)."]
+
+  // A capture is never compared with itself.
+  tab.type("Capture", "Mine")
+  expect tab.value("Compare with") == "" and tab.count(css(".comparison")) == 0
+}
