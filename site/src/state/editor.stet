@@ -2,6 +2,7 @@
 import storage
 import extra/undo
 import ../rules/recipe { Recipe }
+import ../rules/script
 import ../rules/steps { Step }
 
 var history = undo.History<Recipe>.new()
@@ -31,6 +32,13 @@ pub fn switch(id: Int, is_on: Bool) { change(it => it.switch(id, is_on)) }
 pub fn move(id: Int, place: Size) { change(it => it.move(id, place)) }
 
 pub fn clear() { change(it => it.clear()) }
+
+pub fn replace_all(lines: [script.Line]) {
+  change(it => {
+    it.clear()
+    for line in lines { it.add(line.step, is_on: line.is_on) }
+  })
+}
 
 pub fn go_back() {
   var earlier = copy @recipe

@@ -10,6 +10,8 @@
   font-size: 0.82rem;
 }
 
+header { display: flex; align-items: center; justify-content: space-between; margin-block: -0.3rem }
+
 .meter {
   height: 0.6rem;
   overflow: hidden;

@@ -1,8 +1,12 @@
 // Says where every sample of the capture is.
+import browser
+import icons
 import ../rules/figures
+import ../rules/folded
 import ../state/captures
 import ../state/editor
 import ../state/profile
+import ./parts { IconButton }
 import ./paste { BadLines }
 
 pub view Ledger() {
@@ -11,7 +15,10 @@ pub view Ledger() {
   bad_lines = captures.reading.bad_lines
 
   <section class="ledger" aria-label="Samples">
-    <h2>"Samples"</h2>
+    <header>
+      <h2>"Samples"</h2>
+      <IconButton icon={icons.download} label="Download the reshaped stacks" on.click={download()}/>
+    </header>
     <div class="meter" aria-hidden="true">
       <div style.width="{figures.percent(in_tree, profile.captured)}%"></div>
     </div>
@@ -42,4 +49,10 @@ pub view Ledger() {
 
 view Line(label: Str, count: Int, ...div) {
   <div ...><dt title={label}>{label}</dt><dd class="figure">{count.with_commas()}</dd></div>
+}
+
+// The comment ends in a full stop, so that no other tool takes its number for a count.
+fn download() {
+  comment = "# Samples excluded by reshaping: {profile.reshaped.excluded()}.\n"
+  Files.download(File([comment, folded.write(profile.reshaped.stacks)], "{captures.current.name} reshaped.txt"))
 }

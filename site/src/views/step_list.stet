@@ -9,8 +9,11 @@ import ../rules/replay { Effect }
 import ../state/editor
 import ../state/profile
 import ./parts { IconButton, StepIcon }
+import ./script_dialog { ScriptDialog }
 
 pub view StepList() {
+  var shows_script = false
+
   <section class="steps" aria-label="Steps" tabindex="-1">
     <header>
       <h2>"Steps"</h2>
@@ -32,7 +35,9 @@ pub view StepList() {
         disabled={editor.recipe.entries.is_empty()}
         on.click={editor.clear()}
       />
+      <IconButton icon={icons.file_code} label="Steps as text" on.click={@shows_script = true}/>
     </header>
+    if @shows_script { <ScriptDialog on.close={@shows_script = false}/> }
     <StepField/>
     if editor.recipe.entries.is_empty() {
       <p class="muted">

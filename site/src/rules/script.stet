@@ -1,0 +1,46 @@
+// Steps as text, one to a line, for sending to someone or keeping beside the code.
+import ./recipe { Entry }
+import ./steps { Step }
+
+// This begins a step that's switched off.
+const off = "off "
+
+pub data Line { step: Step, is_on: Bool }
+pub data UnknownStep { line: Int }
+
+pub fn write(entries: [Entry]) -> Text {
+  entries.map(entry => "{if entry.is_on { "" } else { off }}{write_step(entry.step)}\n").join("")
+}
+
+// A bare "fold" is for all recursion, so that it can't be mistaken for any function's name.
+fn write_step(step: Step) -> Text {
+  verb = step.verb.lower_ascii()
+  if step is :fold_all { verb } else { "{verb} {step.target()}" }
+}
+
+pub fn parse(text: Str) -> List<Line> {
+  var lines = List<Line>()
+  for index, written in text.lines() {
+    line = written.trim()
+    if line.is_empty() or line.starts_with("#") { continue }
+
+    step = parse_step(line.strip_prefix(off) else line) else fail UnknownStep { line: index + 1 }
+    lines.push(Line { step, is_on: not line.starts_with(off) })
+  }
+
+  lines
+}
+
+fn parse_step(text: Str) -> Step? {
+  (verb, rest) = text.trim().cut(' ')
+  target = rest?.trim() else return if verb.lower_ascii() == "fold" { Step.fold_all } else { none }
+  match verb.lower_ascii() {
+    "dissolve" => :dissolve(target)
+    "collapse" => :collapse(target.strip_suffix("*") else target)
+    "fold" => :fold(target)
+    "hoist" => :hoist(target)
+    "absorb" => :absorb(target)
+    "exclude" => :exclude(target)
+    else => none
+  }
+}

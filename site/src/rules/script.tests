@@ -1,0 +1,20 @@
+import ./offers
+
+test "every kind of step reads back as it was written, on or off" {
+  name = each("f", "all recursion", "off x", "#1", "lib!operator new(char *)", "lib!*", "é::ü")
+  for step in offers.for_function(name) + [Step.fold_all] {
+    for is_on in [true, false] {
+      expect parse(write([Entry { id: 1, step, is_on }])) == [Line { step, is_on }]
+    }
+  }
+}
+
+test "a script may have comments, capitals and stray spaces" {
+  expect parse("# Mine\n\n  Collapse  lua_ \r\noff  FOLD")
+    == [Line { step: :collapse("lua_"), is_on: true }, Line { step: :fold_all, is_on: false }]
+}
+
+test "a line that isn't a step is refused" {
+  expect parse("fold\nhoist") fails UnknownStep { line: 2 }
+  expect parse("disolve f") fails UnknownStep { line: 1 }
+}

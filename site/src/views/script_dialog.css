@@ -1,0 +1,2 @@
+.script { width: min(38rem, 100vw - 2rem); max-width: none }
+.copy { margin-inline-end: auto }

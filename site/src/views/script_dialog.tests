@@ -1,0 +1,32 @@
+import test_tabs { wait }
+import ../helpers { capture, open_with, step_titles, take_step }
+
+with test_tabs
+
+test "steps can be copied as text, and replaced by someone else's" {
+  tab = open_with(capture)
+  for title in ["Collapse px!*", "Fold all"] { take_step(tab, title) }
+  tab.click("Fold all recursion")
+  tab.click("Steps as text")
+  tab.click("Copy")
+  wait(100ms)
+  expect tab.copied() == "collapse px!*\noff fold\n"
+
+  tab.type("Script", "dissolve wrap\nmelt draw")
+  expect tab.is_visible("Line 2 isn't a step.") and tab.is_disabled("Use these steps")
+  tab.type("Script", "dissolve wrap\noff hoist draw")
+  tab.click("Use these steps")
+  expect step_titles(tab) == ["Dissolve wrap", "Hoist draw"] and not tab.is_checked("Hoist draw")
+  tab.click("Undo")
+  expect step_titles(tab) == ["Collapse px!*", "Fold all recursion"]
+}
+
+test "the reshaped stacks can be downloaded, with the excluded count in a comment" {
+  tab = open_with("m;w;f 2\nm;f 1\nw 4")
+  take_step(tab, "Dissolve w")
+  tab.click("Download the reshaped stacks")
+  wait(100ms)
+  [file] = tab.downloads() else panic("there's one download")
+  expect file.name == "Mine reshaped.txt"
+  expect file.text() == "# Samples excluded by reshaping: 4.\nm;f 3\n"
+}
