@@ -24,7 +24,7 @@ pub fn parse(text: Str) -> Reading {
   var reading = Reading {}, room = most_samples
   for index, written in (text.strip_prefix(byte_order_mark) else text).lines() {
     line = written.trim()
-    if line.is_empty() or line.starts_with("#") { continue }
+    if line.is_empty() or is_comment(line) { continue }
 
     (chain, count_text) = split_off_count(line)
     number = parse_count(count_text, room) catch flaw {
@@ -39,6 +39,9 @@ pub fn parse(text: Str) -> Reading {
 
   reading
 }
+
+// A name may begin with # too, as a private method's does in JavaScript.
+fn is_comment(line: Str) -> Bool { line == "#" or line.starts_with("# ") }
 
 // Names may have spaces in them, so the count is the last word. A count that stands alone is for
 // samples whose stack the profiler couldn't walk.

@@ -21,6 +21,10 @@ test "a byte order mark isn't part of the first name" {
   expect write(parse("\u{feff}a 1\na 2").stacks) == "a 3\n"
 }
 
+test "a name that begins with # isn't a comment" {
+  expect write(parse("#\n# cpus: 8\n#draw;a 2").stacks) == "#draw;a 2\n"
+}
+
 test "a count of zero is no stack and no mistake" { expect parse("a;b 0") == Reading {} }
 
 test "each line that can't be read is reported, and the rest are kept" {
