@@ -10,17 +10,18 @@ pub fn for_function(function: Str) -> List<Step> {
   offered + [:absorb(function), :exclude(function)]
 }
 
-// Returns the steps whose titles have every word that was typed, in the order of their functions.
+// Returns the steps that fit every word that was typed, in the order of their functions.
 // One whose whole title was typed comes first.
 pub fn matching(typed: Str, functions: [Text]) -> List<Step> {
   wanted = typed.trim().lower_ascii()
   words = wanted.words().list()
   var exact = Set<Step>(), others = Set<Step>()
   for step in [Step.fold_all] + functions.flat_map(function => for_function(function)) {
-    title = step.title().lower_ascii()
-    if title == wanted {
+    (verb, target) = (step.verb.lower_ascii(), step.target().lower_ascii())
+    if "{verb} {target}" == wanted {
       exact.add(step)
-    } else if others.size < most_offers and words.all(word => title.contains(word)) {
+    } else if others.size < most_offers
+        and words.all(word => verb.starts_with(word) or target.contains(word)) {
       others.add(step)
     }
   }
@@ -29,6 +30,7 @@ pub fn matching(typed: Str, functions: [Text]) -> List<Step> {
 }
 
 expect matching("DIS wrap", ["main", "a::Wrap"]) == [:dissolve("a::Wrap")]
+expect matching("solve", ["main", "solve"]).all(step => step.target() == "solve")
 expect matching("collapse", ["px!a", "px!b", "main"]) == [:collapse("px!")]
 expect matching("hoist f", ["fast", "f"]) == [:hoist("f"), :hoist("fast")]
 expect matching("", []) == [:fold_all]
