@@ -20,6 +20,7 @@
 
 h2:where(main *) { margin: 0; font-size: 0.9rem }
 
+.step-menu { max-width: min(28rem, 92vw) }
 .step-offers { width: min(28rem, 92vw) }
 .step-offers [role="option"] { display: flex; gap: 0.45rem; align-items: center }
 

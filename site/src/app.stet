@@ -2,13 +2,17 @@ import uploads
 import widgets/toasts
 import widgets/tooltips
 import ./state/captures
+import ./state/commands
+import ./views/help { Help }
 import ./views/paste { PasteDialog }
+import ./views/step_menu { StepMenu }
 import ./views/top_bar { TopBar }
 import ./views/workspace { Workspace }
 
 view Page() {
   <uploads.DropZone
     class="app"
+    on.keydown={commands.press(event)}
     on.files={paste.add_files(value)}
     on.paste={
       if not event.in_text_field and not event.text.is_blank() { paste.begin_with(event.text) }
@@ -17,6 +21,8 @@ view Page() {
     <TopBar/>
     if not captures.is_loading { <Workspace/> }
     <PasteDialog/>
+    <StepMenu/>
+    <Help/>
     <toasts.ToastList/>
     <tooltips.Tooltips/>
   </uploads.DropZone>

@@ -7,9 +7,21 @@ pub data Rank { name: Text, own: Int, total: Int, places: Int, before: Int, chan
 pub Rank is fields.Fields
 
 // A function that's only in the other capture has a row too, since it may be what a fix removed.
-pub fn rank(totals: Map<Text, Int>, self_times: Map<Text, Int>, atlas: Atlas, earlier: Map<Text, Int>) -> List<Rank> {
+pub fn rank(
+  totals: Map<Text, Int>,
+  self_times: Map<Text, Int>,
+  atlas: Atlas,
+  earlier: Map<Text, Int>,
+) -> List<Rank> {
   Set.of(totals.keys() + earlier.keys()).keys().map(name => {
     (total, before) = (totals.get(name) else 0, earlier.get(name) else 0)
-    Rank { name, own: self_times.get(name) else 0, total, places: atlas.place_count(name), before, change: total - before }
+    Rank {
+      name,
+      own: self_times.get(name) else 0,
+      total,
+      places: atlas.place_count(name),
+      before,
+      change: total - before,
+    }
   })
 }

@@ -11,6 +11,7 @@ import ../state/selection
 import ./flame_canvas { FlameCanvas }
 import ./flame_paint { Frame }
 import ./parts { FunctionName }
+import ./step_menu
 
 // Rows shrink to fit the pane, until their words would be too small to read.
 const least_row = 15.0
@@ -81,6 +82,7 @@ pub view FlameGraph() {
         on.pointermove={@pointer = (event.x, event.y)}
         on.pointerleave={@pointer = none}
         on.click={pick(event)}
+        on.contextmenu={if node_at(event.x, event.y) is some(node) { step_menu.open(node, event) }}
         on.dblclick={zoom_to_selection()}
       >
         <FlameCanvas boxes={@boxes} frame={@frame} class="picture"/>

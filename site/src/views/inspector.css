@@ -29,7 +29,7 @@ dt, dd { margin: 0; font-size: 0.8rem }
 
 .action {
   display: grid;
-  grid-template-columns: auto 1fr;
+  grid-template-columns: auto 1fr auto;
   gap: 0 0.6rem;
   align-items: center;
   padding: 0.35rem 0.6rem;
@@ -44,7 +44,7 @@ dt, dd { margin: 0; font-size: 0.8rem }
 .action :global(svg) { grid-row: span 2; color: var(--primary-text) }
 .action b { font-size: 0.85rem; font-weight: 600; overflow-wrap: anywhere }
 .action code { padding: 0; background: none; font: 0.78rem var(--font-code) }
-.action small { color: var(--muted-foreground); font-size: 0.75rem }
+.action small { grid-column: span 2; color: var(--muted-foreground); font-size: 0.75rem }
 
 .neighbors { font-size: 0.8rem }
 h3 { margin: 0 0 0.3rem; font-size: 0.85rem }

@@ -1,10 +1,12 @@
 // All about the selected function: what it costs, what can be done to it, and who it deals with.
 import icons
+import widgets/shortcuts { KeyCaps }
 import ../rules/costs
 import ../rules/figures
 import ../rules/offers
 import ../rules/steps { Step }
 import ../state/captures
+import ../state/commands
 import ../state/editor
 import ../state/profile
 import ../state/selection
@@ -81,6 +83,7 @@ view StepButton(step: Step) {
     <b>
       {step.verb} if step is :collapse(_) { " " <code>{step.target()}</code> }
     </b>
+    <KeyCaps keys={commands.key_for(step)}/>
     <small>{step.purpose}</small>
   </button>
 }

@@ -54,5 +54,7 @@ view Line(label: Str, count: Int, ...div) {
 // The comment ends in a full stop, so that no other tool takes its number for a count.
 fn download() {
   comment = "# Samples excluded by reshaping: {profile.reshaped.excluded()}.\n"
-  Files.download(File([comment, folded.write(profile.reshaped.stacks)], "{captures.current.name} reshaped.txt"))
+  Files.download(
+    File([comment, folded.write(profile.reshaped.stacks)], "{captures.current.name} reshaped.txt")
+  )
 }

@@ -4,9 +4,11 @@ import extra/viewers/outline
 import extra/viewers/trees
 import ../rules/atlas { Atlas }
 import ../rules/tree { Tree }
+import ../state/commands
 import ../state/profile
 import ../state/selection
 import ./parts { FunctionName, Share }
+import ./step_menu
 
 // A branch is open if it has at least this much of the tree, unless the person has closed it.
 const open_percent = 10
@@ -25,8 +27,24 @@ pub view Outline() {
     open: @open,
     selects_branches: true,
     on.open: note_choices(value),
-    on.select: if profile.atlas.find(value) is some(at) { selection.pick_node(at) },
+    on.select: pick(value),
   )
+
+  fn follow_keys(event: KeyEvent) {
+    // The tree keeps what's typed from the rest of the page, so the shortcuts are run from here.
+    if event.key.size == 1 {
+      event.stop_propagation()
+      return commands.press(event)
+    }
+
+    // The selection follows the arrows, so that a step's key acts on the row that they're on.
+    if not (event.key.starts_with("Arrow") or event.key is "Home" | "End" | "PageUp" | "PageDown") {
+      return
+    }
+
+    current = @rows.shown.nodes.get(@rows.shown.current) else return
+    pick(current.value.id)
+  }
 
   fn note_choices(now_open: [Text]) {
     (before, after) = (Set.of(@open), Set.of(now_open))
@@ -50,15 +68,27 @@ pub view Outline() {
       </span>
       <span>"Function"</span>
     </div>
-    <tree_view.Rows tree={@rows} label="Call tree" class="outline-rows">
+    <tree_view.Rows
+      tree={@rows}
+      label="Call tree"
+      class="outline-rows"
+      on.keydown={follow_keys(event)}
+    >
       view row(it) {
-        <tree_view.TreeRow tree={@rows} row={it} class="outline-row">
+        <tree_view.TreeRow
+          tree={@rows}
+          row={it}
+          class="outline-row"
+          on.contextmenu={if profile.atlas.find(it.id) is some(at) { step_menu.open(at, event) }}
+        >
           if profile.atlas.find(it.id) is some(at) { <Cells at={at}/> }
         </tree_view.TreeRow>
       }
     </tree_view.Rows>
   </div>
 }
+
+fn pick(key: Str) { selection.pick_node(profile.atlas.find(key) else return) }
 
 view Cells(at: Size) {
   total = profile.tree.total.get(at) else return
@@ -93,7 +123,8 @@ fn outline_of(tree: Tree, atlas: Atlas) -> trees.Tree {
       open_branches -= 1
     }
 
-    entry = trees.Entry { id: atlas.keys[at], label: tree.name(at) }
+    // With labels, the letters that take steps would also jump to rows that begin with them.
+    entry = trees.Entry { id: atlas.keys[at], label: "" }
     if tree.children[at].is_empty() {
       builder.leaf(entry)
     } else {

@@ -18,7 +18,9 @@ pub view Share(part: Int, whole: Int) {
 }
 
 pub view Change(count: Int) {
-  <span class="figure" class.success={count < 0} class.danger={count > 0}>{figures.change(count)}</span>
+  <span class="figure" class.success={count < 0} class.danger={count > 0}>
+    {figures.change(count)}
+  </span>
 }
 
 pub view StepIcon(step: Step) {

@@ -15,7 +15,7 @@ const halves = [
 ]
 
 table Sheet | label: Str {
-  outline | "Outline"
+  outline   | "Outline"
   functions | "Functions"
 }
 
@@ -64,7 +64,14 @@ pub view Stage() {
 
 view Lists() {
   <div class="lists">
-    <tabs.Tabs id="lists" aria-label="Lists" items={Sheet.all} selected={@sheet} on.select={@sheet = value} class="sheets">
+    <tabs.Tabs
+      id="lists"
+      aria-label="Lists"
+      items={Sheet.all}
+      selected={@sheet}
+      on.select={@sheet = value}
+      class="sheets"
+    >
       view label(it) { {it.label} }
     </tabs.Tabs>
     <tabs.Panel id="lists" class="sheet">

@@ -1,6 +1,8 @@
 // The bar along the top, where captures are chosen.
 import icons { Icon }
 import ../state/captures { Listing }
+import ../state/commands
+import ./parts { IconButton }
 import ./paste
 
 pub view TopBar() {
@@ -12,15 +14,12 @@ pub view TopBar() {
       </select>
       if not captures.current.is_example {
         // The key keeps a double click from deleting the next capture too.
-        <button
+        <IconButton
           key={captures.current.id}
-          class="ghost icon"
-          aria-label="Delete this capture"
-          data-tip="Delete this capture"
+          icon={icons.trash_2}
+          label="Delete this capture"
           on.click={captures.remove(captures.current.id)}
-        >
-          <Icon name={icons.trash_2}/>
-        </button>
+        />
       }
     </div>
     <label class="baseline">
@@ -30,7 +29,13 @@ pub view TopBar() {
         <Options listings={captures.others}/>
       </select>
     </label>
-    <button class="primary end" on.click={paste.begin()}>
+    <IconButton
+      icon={icons.circle_help}
+      label="Help"
+      class="end"
+      on.click={commands.set_help(true)}
+    />
+    <button class="primary" on.click={paste.begin()}>
       <Icon name={icons.clipboard_paste}/>"Add a capture"
     </button>
   </header>

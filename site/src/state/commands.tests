@@ -1,0 +1,45 @@
+import test_tabs { css, role }
+import ../helpers { capture, open_with, pick_row, rows, step_titles }
+
+with test_tabs
+
+test "the tree can be reshaped without the pointer" {
+  tab = open_with("m;w;a;f 3\nm;w;b;f 1")
+  tab.focus("Call tree")
+  tab.press("down")
+  expect tab.texts(css(".details h2")) == ["w"]
+  tab.press("d")
+  expect step_titles(tab) == ["Dissolve w"]
+  tab.press("end")
+  tab.press("h")
+  expect rows(tab) == ["f 100.0% 4 4"]
+  tab.press("ctrl+z")
+  tab.press("u")
+  expect rows(tab)[..2] == ["f 100.0% 4", ".a 75.0% 3"]
+  tab.press("escape")
+  expect tab.texts(css(".details h2")) == ["Worth a look"]
+}
+
+test "typing in a field takes no steps" {
+  tab = open_with(capture)
+  pick_row(tab, 5)
+  tab.press("/")
+  expect tab.is_focused("Add a step")
+  tab.press("d")
+  expect step_titles(tab) == []
+}
+
+test "a right click offers the steps for that row" {
+  tab = open_with(capture)
+  tab.right_click(css(".outline-row .function-name", text: "px!solve"))
+  tab.click(role(:menuitem, "Collapse px!*"))
+  expect rows(tab)[1] == ".px!* 25.0% 25 20" and tab.count(role(:menu)) == 0
+}
+
+test "the help shows what each step does" {
+  tab = open_with(capture)
+  tab.press("?")
+  expect tab.texts(css(".help li code"))[1] == "main › wrap › draw ⟶ main › draw"
+  tab.click("Close")
+  expect tab.count(role(:dialog)) == 0
+}
