@@ -31,3 +31,11 @@ test "a branch that was closed by hand stays closed through a step" {
   take_step(tab, "Dissolve w")
   expect rows(tab) == ["m 100.0% 4 0", ".a 75.0% 3 0", ".c 25.0% 1 0", "..d 25.0% 1 1"]
 }
+
+test "the page fits a phone, and can still be reshaped there" {
+  tab = open_with(capture)
+  tab.resize(390, 800)
+  take_step(tab, "Hoist hash")
+  expect rows(tab) == ["hash 30.0% 30 25", ".px!alloc 5.0% 5 5"]
+  expect not tab.overflows_horizontally(css("html")) and not tab.overflows_horizontally(css("main"))
+}

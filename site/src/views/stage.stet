@@ -39,7 +39,7 @@ pub view Stage() {
           <Icon name={icons.arrow_up}/>"Upside down"
         </button>
       </div>
-      <p class="muted">
+      <p class="muted wide-only">
         if profile.is_upside_down {
           "The top row is what was running. Under each function are its callers."
         } else {

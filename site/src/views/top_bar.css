@@ -31,3 +31,12 @@ select { width: auto; min-width: 0; max-width: 17rem; text-overflow: ellipsis }
   font-weight: normal;
   white-space: nowrap;
 }
+
+.choices { display: flex; gap: 0.4rem 1rem; min-width: 0 }
+
+@media (width < 1000px) {
+  .top-bar { padding-inline: 0.75rem }
+  .choices { order: 1; width: 100%; column-gap: 0.5rem }
+  .choice { flex: 1 }
+  .baseline { flex: 1; font-size: 0.8rem }
+}

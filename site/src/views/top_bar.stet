@@ -8,27 +8,7 @@ import ./paste
 pub view TopBar() {
   <header class="top-bar">
     <h1><Icon name={icons.shrub}/>"Topiary"</h1>
-    <div class="row choice">
-      <select aria-label="Capture" value={captures.current.id} on.change={captures.open(value)}>
-        <Options listings={captures.all}/>
-      </select>
-      if not captures.current.is_example {
-        // The key keeps a double click from deleting the next capture too.
-        <IconButton
-          key={captures.current.id}
-          icon={icons.trash_2}
-          label="Delete this capture"
-          on.click={captures.remove(captures.current.id)}
-        />
-      }
-    </div>
-    <label class="baseline">
-      "Compare with"
-      <select value={captures.baseline?.id else ""} on.change={captures.compare_with(value)}>
-        <option value="">"Nothing"</option>
-        <Options listings={captures.others}/>
-      </select>
-    </label>
+    <div class="choices"><CaptureChoice/><BaselineChoice/></div>
     <IconButton
       icon={icons.circle_help}
       label="Help"
@@ -39,6 +19,33 @@ pub view TopBar() {
       <Icon name={icons.clipboard_paste}/>"Add a capture"
     </button>
   </header>
+}
+
+view CaptureChoice() {
+  <div class="row choice">
+    <select aria-label="Capture" value={captures.current.id} on.change={captures.open(value)}>
+      <Options listings={captures.all}/>
+    </select>
+    if not captures.current.is_example {
+      // The key keeps a double click from deleting the next capture too.
+      <IconButton
+        key={captures.current.id}
+        icon={icons.trash_2}
+        label="Delete this capture"
+        on.click={captures.remove(captures.current.id)}
+      />
+    }
+  </div>
+}
+
+view BaselineChoice() {
+  <label class="baseline">
+    "Compare with"
+    <select value={captures.baseline?.id else ""} on.change={captures.compare_with(value)}>
+      <option value="">"Nothing"</option>
+      <Options listings={captures.others}/>
+    </select>
+  </label>
 }
 
 view Options(listings: [Listing]) {

@@ -13,18 +13,38 @@ const columns = [
   Pane { label: "Details", size: 340, least: 260, collapses: true },
 ]
 
+// The three columns need about this many pixels.
+const least_width = 1000
+
+var is_narrow = Window.size().0 < least_width
+
+task watch_width {
+  loop {
+    await Window.wait_for(["resize"])
+    @is_narrow = Window.size().0 < least_width
+  }
+}
+
 pub view Workspace() {
-  <main>
-    <Panes panes={columns}>
-      view pane(index) {
-        match index {
-          0 => <div class="side"><StepList/><Ledger/></div>
-          1 => <Stage/>
-          else => <Details/>
+  if @is_narrow {
+    <main class="stacked"><div class="middle"><Stage/></div><Details/><Steps/></main>
+  } else {
+    <main>
+      <Panes panes={columns}>
+        view pane(index) {
+          match index {
+            0 => <Steps/>
+            1 => <Stage/>
+            else => <Details/>
+          }
         }
-      }
-    </Panes>
-  </main>
+      </Panes>
+    </main>
+  }
+}
+
+view Steps() {
+  <div class="side"><StepList/><Ledger/></div>
 }
 
 view Details() {
