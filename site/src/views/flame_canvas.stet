@@ -44,5 +44,13 @@ pub view FlameCanvas(boxes: List<Box>, frame: Frame, ...canvas) {
     dark.on_change(_ => @is_dark = dark.matches)
   }
 
-  <canvas role="img" aria-label="Flame graph" on.mount={attach(element)} ...></canvas>
+  // A size in whole pixels keeps the words sharp.
+  <canvas
+    style.width="{frame.width}px"
+    style.height="{frame.height}px"
+    role="img"
+    aria-label="Flame graph"
+    on.mount={attach(element)}
+    ...
+  ></canvas>
 }

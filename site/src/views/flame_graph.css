@@ -5,14 +5,14 @@
   min-height: 0;
   margin: 0.6rem 0.6rem 0;
   overflow: hidden auto;
-  container-type: size;
+  contain: size;
 }
 
 .graph { min-height: 100%; user-select: none }
 .on-box { cursor: pointer }
 
 /* Only what's in view is painted, so the graph may be taller than a canvas can be. */
-.picture { position: sticky; top: 0; display: block; width: 100%; height: 100cqh }
+.picture { position: sticky; top: 0; display: block }
 
 figcaption {
   display: flex;
@@ -28,5 +28,5 @@ figcaption {
 
 .caption { display: flex; flex: 1; gap: 0.6rem; align-items: center; min-width: 0; margin: 0 }
 figcaption button { flex: none }
-.hint { flex: 1 1 0; overflow: hidden; text-overflow: ellipsis }
+.hint { flex: 1 1 0; overflow: hidden; text-overflow: ellipsis; white-space: nowrap }
 .swatch { flex: none; width: 0.65rem; height: 0.65rem; margin-inline-end: -0.25rem; border-radius: 2px; background: var(--ember) }

@@ -120,6 +120,6 @@ view Caption(hovered: Size?) {
     if selection.lit is some(name) {
       <span class="swatch"></span><FunctionName name={name} class="lit"/>
     }
-    <span class="muted hint">"Click a box to select it, or double-click to zoom."</span>
+    <span class="muted hint wide-only">"Click a box to select it, or double-click to zoom."</span>
   }
 }

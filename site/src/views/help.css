@@ -6,4 +6,10 @@ li { display: grid; grid-template-columns: auto 1fr auto; gap: 0.7rem; align-ite
 li :global(svg) { color: var(--primary-text) }
 code { display: block; padding: 0; background: none; font: 0.78rem/1.6 var(--font-code); white-space: pre-wrap }
 
-.keys { padding-top: 0.75rem; border-top: 1px solid var(--border) }
+.keys {
+  display: grid;
+  grid-template-columns: repeat(auto-fit, minmax(16rem, 1fr));
+  column-gap: 2rem;
+  margin-top: 1rem;
+  border-top: 1px solid var(--border);
+}

@@ -44,7 +44,7 @@
   flex: none;
   grid-auto-columns: var(--count-width);
   grid-auto-flow: column;
-  grid-template-columns: 5rem;
+  grid-template-columns: 4.2rem;
   order: -1;
   align-items: center;
   align-self: stretch;
@@ -52,3 +52,7 @@
 }
 
 .outline-row .figures { background: var(--row-background) }
+
+@media (width < 500px) {
+  .figures { --count-width: max(2.4rem, var(--digits) * 1ch); grid-template-columns: 3.4rem; padding-inline: 0.2rem }
+}

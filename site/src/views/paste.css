@@ -17,3 +17,6 @@ textarea {
 }
 
 .bad-lines code { overflow-wrap: anywhere }
+
+form { gap: 0.8rem }
+form > p { margin: 0 }

@@ -3,6 +3,7 @@ import icons { Icon }
 import extra/panes { Pane, Panes }
 import widgets/tabs
 import ../state/captures
+import ../state/editor
 import ../state/profile
 import ../state/selection
 import ./flame_graph { FlameGraph }
@@ -51,6 +52,9 @@ pub view Stage() {
       <div class="empty">
         <h2>"Every sample is excluded"</h2>
         <p>"The list of samples says why. Switch a step off, or open another capture."</p>
+        if not editor.recipe.entries.is_empty() {
+          <button on.click={editor.clear()}>"Start with no steps"</button>
+        }
       </div>
     } else {
       <Panes panes={halves} is_stacked>

@@ -84,6 +84,6 @@ test "the page says so when no sample is left" {
   tab = open_with("a 1")
   take_step(tab, "Exclude a")
   expect tab.is_visible("Every sample is excluded")
-  tab.click("Undo")
+  tab.click("Start with no steps")
   expect rows(tab) == ["a 100.0% 1 1"]
 }

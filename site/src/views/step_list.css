@@ -13,6 +13,8 @@ header { display: flex; align-items: center }
 h2 { margin-inline-end: auto }
 p { margin: 0.25rem; font-size: 0.85rem; line-height: 1.55 }
 
+.motto { margin-block: 0.75rem 0; font-size: 1.15rem; font-weight: 600; letter-spacing: -0.01em; line-height: 1.3 }
+
 .taken { display: grid; grid-template-columns: minmax(0, 1fr); gap: 0.35rem }
 
 .step {

@@ -40,6 +40,7 @@ pub view StepList() {
     if @shows_script { <ScriptDialog on.close={@shows_script = false}/> }
     <StepField/>
     if editor.recipe.entries.is_empty() {
+      <p class="motto">"Reshape a call tree until its scattered costs gather in one place."</p>
       <p class="muted">
         "This is the capture as it was sampled. Each step that you take is listed here, where you can "
         "switch it off, move it or remove it. Open another capture, and the same steps are replayed on it."
