@@ -14,9 +14,7 @@ view Page() {
     class="app"
     on.keydown={commands.press(event)}
     on.files={paste.add_files(value)}
-    on.paste={
-      if not event.in_text_field and not event.text.is_blank() { paste.begin_with(event.text) }
-    }
+    on.paste={paste.receive(event)}
   >
     <TopBar/>
     if not captures.is_loading { <Workspace/> }

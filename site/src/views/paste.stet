@@ -10,6 +10,9 @@ import ../state/captures
 const placeholder = "main;Game::Update;AI::Think 42\nmain;Render::Draw;vulkan!vkQueueSubmit 17"
 const most_lines_listed = 4
 
+// A browser is slow to lay out more than this in a field, so a larger paste is added as a file is.
+const most_bytes_shown = 500_000
+
 // These outlast the dialog, so that a stray click outside it loses nothing.
 var is_open = false
 var name = ""
@@ -17,9 +20,16 @@ var text = ""
 
 pub fn begin() { @is_open = true }
 
-pub fn begin_with(pasted: Str) {
-  @text = pasted
-  begin()
+// Hears a paste on the page or in the dialog's field.
+pub fn receive(event: TextEvent) {
+  if event.text.size > most_bytes_shown and not folded.parse(event.text).stacks.is_empty() {
+    event.prevent_default()
+    captures.add(@name, event.text)
+    (@is_open, @name) = (false, "")
+  } else if not event.in_text_field and not event.text.is_blank() {
+    @text = event.text
+    begin()
+  }
 }
 
 pub fn add_files(files: [File]) {
@@ -59,6 +69,7 @@ view PasteForm() {
         wrap="off"
         placeholder={placeholder}
         value={edit @text}
+        on.paste={receive(event)}
       ></textarea>
     </label>
     <p role="status" class="muted">

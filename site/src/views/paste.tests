@@ -36,6 +36,13 @@ test "pasting on the page offers to add what was pasted" {
   expect rows(tab) == ["a 100.0% 2 0", ".b 100.0% 2 2"]
 }
 
+test "a large paste is added at once, without going into the field" {
+  tab = open_page()
+  tab.click("Add a capture")
+  tab.paste("Stacks", "main;{"f".repeat(100)} 2\n".repeat(5000))
+  expect tab.count(role(:dialog)) == 0 and rows(tab)[0] == "main 100.0% 10,000 0"
+}
+
 test "captures outlast a reload, and no two have the same name" {
   tab = open_with("a 1")
   add_capture(tab, "Mine", "b 2")
