@@ -39,3 +39,8 @@ test "the page fits a phone, and can still be reshaped there" {
   expect rows(tab) == ["hash 30.0% 30 25", ".px!alloc 5.0% 5 5"]
   expect not tab.overflows_horizontally(css("html")) and not tab.overflows_horizontally(css("main"))
 }
+
+test "no run of clicks and typing breaks the page" {
+  set_time_limit(3m)
+  open_with(capture).run_random_steps(80)
+}

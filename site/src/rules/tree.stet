@@ -15,6 +15,7 @@ pub fn build(stacks: [Stack]) -> Tree {
 
   // Every sample is in the tree exactly once, and at the end of its own chain of calls.
   claim result.own.sum() == stacks.sum(stack => stack.count)
+  claim result.total.get(root) == stacks.sum(stack => stack.count)
   claim result.own.size == paths.size and result.total.size == paths.size
   claim every at in 0..paths.size { result.own[at] == ending_at(stacks, paths[at]) }
   claim every at in 0..paths.size { result.total[at] == passing_through(stacks, paths[at]) }

@@ -62,6 +62,20 @@ test "a box can be pointed at, selected and zoomed into" {
   expect pixels(tab, 1) == "**********"
 }
 
+test "a deep graph scrolls, and the pointer still finds the right box" {
+  chain = List.filled_by(100, level => "f{level}").join(";")
+  tab = open_with("{chain} 1")
+  tab.scroll_by(css(".scroller"), 0.0, 600.0)
+  wait(100ms)
+  tab.point_at(css(".scroller"), 200.0, 20.0)
+  tab.pointer_down()
+  tab.pointer_up()
+
+  // Rows are 15 pixels high here, so 620 pixels down is level 41.
+  expect tab.texts(css(".details h2")) == ["f41"]
+  expect tab.color_at(css("canvas"), 200.0, 22.0).b < 60
+}
+
 test "upside down, the top rows are self times, and their callers are under them" {
   tab = open_with(capture)
   take_step(tab, "Fold walk")

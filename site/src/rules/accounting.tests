@@ -1,0 +1,67 @@
+import ./helpers { Drawn, Name, stacks_from }
+
+type Choice = dissolve(Name) | collapse | fold(Name) | hoist(Name) | absorb(Name) | exclude(Name)
+
+fn step_for(choice: Choice) -> Step {
+  match choice {
+    :dissolve(name) => :dissolve(name.text)
+    :collapse => :collapse("lib!")
+    :fold(name) => :fold(name.text)
+    :hoist(name) => :hoist(name.text)
+    :absorb(name) => :absorb(name.text)
+    :exclude(name) => :exclude(name.text)
+  }
+}
+
+// Says of each frame whether it stays, from the words in the help, and shares no code with the
+// steps.
+fn model(choice: Choice, frames: [Text]) -> List<Text> {
+  var kept = List<Text>()
+  for at, frame in frames {
+    (above, below) = (frames[..at], frames[at + 1..])
+    stays = match choice {
+      :dissolve(name) => frame != name.text
+      :collapse => not (frame.starts_with("lib!") and at > 0 and frames[at - 1].starts_with("lib!"))
+      :fold(name) => not (above.has(name.text) and (frame == name.text or below.has(name.text)))
+      :hoist(name) => frame == name.text or above.has(name.text)
+      :absorb(name) => not above.has(name.text)
+      :exclude(name) => not frames.has(name.text)
+    }
+
+    if stays {
+      kept.push(if choice is :collapse and frame.starts_with("lib!") { "lib!*" } else { frame })
+    }
+  }
+
+  kept
+}
+
+test "each sample ends up where a plain model puts it" (
+  drawn: List<Drawn>,
+  choices: List<Choice>,
+  is_upside_down: Bool,
+) {
+  capture = stacks_from(drawn)
+  var expected = Map<List<Text>, Int>(), excluded = 0
+  for stack in capture {
+    var frames = copy stack.frames
+    for choice in choices { frames = model(choice, frames) }
+    if is_upside_down { frames.reverse() }
+    if frames.is_empty() {
+      excluded += stack.count
+    } else {
+      expected.get_or_insert(frames, 0) += stack.count
+    }
+  }
+
+  done = replay(capture, choices.map(step_for))
+  tree = if is_upside_down { build(upside_down(done.stacks)) } else { build(done.stacks) }
+  var found = Map<List<Text>, Int>()
+  for at, own in tree.own {
+    if own > 0 {
+      found[tree.path_to(at).map(node => Text(tree.name(node)))] = own
+    }
+  }
+
+  expect found == expected and done.excluded() == excluded
+}
