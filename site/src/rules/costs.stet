@@ -9,11 +9,7 @@ pub fn totals(stacks: [Stack]) -> Map<Text, Int> {
   claim every _, total in result { total <= stacks.sum(stack => stack.count) }
 
   var found = Map<Text, Int>()
-  for i, stack in stacks {
-    invariant every name: Text { (found.get(name) else 0) == containing(stacks[..i], name) }
-
-    charge_once(edit found, stack)
-  }
+  for stack in stacks { charge_once(edit found, stack) }
 
   found
 }

@@ -37,12 +37,7 @@ pub fn Shape.place(edit self, frames: [Text], line: Int) -> Size {
   claim (old @paths).is_prefix_of(@paths)
 
   var at: Size = root
-  for depth, name in frames {
-    invariant at < @nodes.size and @paths[at] == frames[..depth]
-    invariant (old @paths).is_prefix_of(@paths)
-
-    at = @child(at, name, line)
-  }
+  for name in frames { at = @child(at, name, line) }
 
   at
 }

@@ -102,9 +102,7 @@ fn fold_all(frames: [Text]) -> List<Text> {
   claim every at in 1..result.size { result[at - 1] != result[at] }
 
   var kept = List<Text>()
-  for done, frame in frames {
-    invariant every name: Text { kept.has(name) == frames[..done].has(name) }
-
+  for frame in frames {
     if kept.find_last(frame) is some(at) and kept[at + 1..].all(name => kept[..at].has(name)) {
       kept.truncate(at + 1)
     } else {

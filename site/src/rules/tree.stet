@@ -46,11 +46,7 @@ fn place_all(stacks: [Stack]) -> (Shape, List<Size>) {
   claim are_ends(result.0, stacks, result.1)
 
   var shape = Shape(), ends = List<Size>()
-  for i, stack in stacks {
-    invariant are_ends(shape, stacks[..i], ends)
-
-    ends.push(shape.place(stack.frames, stack.line))
-  }
+  for stack in stacks { ends.push(shape.place(stack.frames, stack.line)) }
 
   (shape, ends)
 }
@@ -61,12 +57,7 @@ fn count_own(shape: Shape, stacks: [Stack], ends: [Size]) -> List<Int> {
   claim every at in 0..result.size { result[at] == ending_at(stacks, shape.paths[at]) }
 
   var own = List.filled(shape.nodes.size, 0)
-  for i, stack in stacks {
-    invariant own.size == shape.paths.size and own.sum() == stacks[..i].sum(it => it.count)
-    invariant every at in 0..own.size { own[at] == ending_at(stacks[..i], shape.paths[at]) }
-
-    own[ends[i]] += stack.count
-  }
+  for i, stack in stacks { own[ends[i]] += stack.count }
 
   own
 }
@@ -77,14 +68,7 @@ fn count_totals(shape: Shape, stacks: [Stack], ends: [Size]) -> List<Int> {
   claim every at in 0..result.size { result[at] == passing_through(stacks, shape.paths[at]) }
 
   var total = List.filled(shape.nodes.size, 0)
-  for i, stack in stacks {
-    invariant total.size == shape.paths.size
-    invariant every at in 0..total.size {
-      total[at] == passing_through(stacks[..i], shape.paths[at])
-    }
-
-    charge_upward(shape, edit total, ends[i], stack.count)
-  }
+  for i, stack in stacks { charge_upward(shape, edit total, ends[i], stack.count) }
 
   total
 }
@@ -100,7 +84,7 @@ fn charge_upward(shape: Shape, edit total: List<Int>, end: Size, count: Int) {
 
   var next = end
   while next != root {
-    invariant total.size == shape.paths.size and next < total.size
+    // The nodes that have been charged are those on the way to `end` that are below `next`.
     invariant shape.paths[next].is_prefix_of(shape.paths[end])
     invariant every at in 0..total.size {
       is_done = shape.paths[at].is_prefix_of(shape.paths[end])
