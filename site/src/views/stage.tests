@@ -62,6 +62,22 @@ test "a box can be pointed at, selected and zoomed into" {
   expect pixels(tab, 1) == "**********"
 }
 
+test "a box's share is out of the whole capture, even when some of that is excluded" {
+  tab = open_with(small)
+  take_step(tab, "Exclude z")
+  point_at(tab, 0, 99)
+  expect tab.texts(css(".caption > *")) == ["m", "75.0%, 75 samples"]
+}
+
+test "turning the tree over zooms out" {
+  tab = open_with(small)
+  pick_row(tab, 2)
+  tab.click("Zoom in")
+  expect tab.is_visible("Zoom out")
+  tab.click("Upside down")
+  expect not tab.is_visible("Zoom out")
+}
+
 test "a deep graph scrolls, and the pointer still finds the right box" {
   chain = List.filled_by(100, level => "f{level}").join(";")
   tab = open_with("{chain} 1")

@@ -26,6 +26,8 @@ test "each step says what it did, and the ledger adds up to the capture" {
     "Changes nothing here",
     "Moves 30, excludes 40",
   ]
+  meter = tab.bounding_box(css(".meter div")).width / tab.bounding_box(css(".meter")).width
+  expect meter.to_fixed(2) == "0.30"
   expect rows(tab) == ["hash 30.0% 30 25", ".px!* 5.0% 5 5"]
   expect ledger(tab) == [
     "In the tree 30",
