@@ -66,7 +66,7 @@ The rest is only tested:
 - Folding one function drops what lay between its calls. Folding all recursion only takes out
   cycles that repeat, since a wrapper that's used at two levels would otherwise hide real work.
 - Upside down is a way of looking and not a step, so "callers" always means callers.
-- Every share is out of the whole capture, so a step never inflates one.
+- Every share is out of the whole capture, so excluding samples never inflates one.
 - A library is a prefix: a module such as `physx!` or ``libc` ``, or else the outermost namespace.
   As text, a step can collapse any prefix.
 - A count with no names is excluded as "No stack". A line with no whole count can't be counted at

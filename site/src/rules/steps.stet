@@ -35,6 +35,11 @@ pub fn Step.reshape(self, frames: [Text]) -> List<Text> {
     result.is_empty() == frames.is_empty()
   }
 
+  claim if self is :hoist(function) { result.is_empty() == not frames.has(function) }
+  claim if self is :fold_all {
+    result.last() == frames.last() and every name: Text { result.has(name) == frames.has(name) }
+  }
+
   match self {
     :dissolve(function) => dissolve(frames, function)
     :collapse(library) => collapse(frames, library)
