@@ -11,7 +11,7 @@
 .search { height: 1.8rem; min-height: 0; font-size: 0.8rem }
 .baseline-note { margin: 0.5rem 0.75rem; font-size: 0.78rem }
 
-.ranks { flex: 1; min-height: 0; padding-inline: 0.75rem; border: 0; border-radius: 0 }
+.ranks { flex: 1; min-height: 0; margin: 0; padding-inline: 0.75rem; border: 0; border-radius: 0 }
 .ranks :global(:is(td, th)) { height: 1.8rem; padding-block: 0; font-size: 0.8rem }
 
 .pick { display: flex; justify-content: start; width: 100% }
