@@ -54,7 +54,7 @@ The rest is only tested:
 
 - Reading and writing text, so the rules above start from the stacks that were read.
 - That each sample ends up with just the chain that its steps describe. That's compared with a
-  plain model on generated captures, apart from folding all recursion, which has examples.
+  plain model on generated captures.
 - Listing a node's children, naming callers and callees, laying out the flame graph, comparing
   captures, the suggestions, Undo and saving.
 - All that's drawn. Page tests read back the outline, the tables, the counts and the graph's pixels.
@@ -63,8 +63,12 @@ The rest is only tested:
 
 - Hoisting excludes the samples that never reach the function, and starts at its outermost call.
 - Dissolving a function that has no caller excludes its self time, which has nowhere to go.
-- Folding one function drops what lay between its calls. Folding all recursion only takes out
-  cycles that repeat, since a wrapper that's used at two levels would otherwise hide real work.
+- Folding one function drops what lay between its calls.
+- Folding all recursion reads a chain from the outermost call in. When a function is entered again,
+  the chain so far is cut back to that function's latest call, but only if each function that would
+  be cut off is also above that call. So `a;b;a;b;a;b` becomes `a;b`. A cycle needn't repeat to go:
+  `scope;update;lock;scope;lock` becomes `scope;update;lock`. But `scope;update;scope;think` stays,
+  since a wrapper that's used at two levels would otherwise hide real work.
 - Upside down is a way of looking and not a step, so "callers" always means callers.
 - Every share is out of the whole capture, so excluding samples never inflates one.
 - A library is a prefix: a module such as `physx!` or ``libc` ``, or else the outermost namespace.

@@ -1,12 +1,20 @@
 import ./helpers { Drawn, Name, stacks_from }
 
-type Choice = dissolve(Name) | collapse | fold(Name) | hoist(Name) | absorb(Name) | exclude(Name)
+type Choice =
+  | dissolve(Name)
+  | collapse
+  | fold(Name)
+  | fold_all
+  | hoist(Name)
+  | absorb(Name)
+  | exclude(Name)
 
 fn step_for(choice: Choice) -> Step {
   match choice {
     :dissolve(name) => :dissolve(name.text)
     :collapse => :collapse("lib!")
     :fold(name) => :fold(name.text)
+    :fold_all => :fold_all
     :hoist(name) => :hoist(name.text)
     :absorb(name) => :absorb(name.text)
     :exclude(name) => :exclude(name.text)
@@ -23,6 +31,7 @@ fn model(choice: Choice, frames: [Text]) -> List<Text> {
       :dissolve(name) => frame != name.text
       :collapse => not (frame.starts_with("lib!") and at > 0 and frames[at - 1].starts_with("lib!"))
       :fold(name) => not (above.has(name.text) and (frame == name.text or below.has(name.text)))
+      :fold_all => left_by_folding(frames).has(at)
       :hoist(name) => frame == name.text or above.has(name.text)
       :absorb(name) => not above.has(name.text)
       :exclude(name) => not frames.has(name.text)
@@ -34,6 +43,31 @@ fn model(choice: Choice, frames: [Text]) -> List<Text> {
   }
 
   kept
+}
+
+// The step cuts back the chain that it has so far, and this looks ahead instead. From each frame
+// that stays, it skips to that function's last call before any function's first.
+fn left_by_folding(frames: [Text]) -> List<Int> {
+  var left = List<Int>(), at = 0
+  while at < frames.size {
+    left.push(at)
+    for ahead in at + 1..frames.size {
+      if not frames[..ahead].has(frames[ahead]) { break }
+      if frames[ahead] == frames[at] { at = ahead }
+    }
+
+    at += 1
+  }
+
+  left
+}
+
+// Generated steps often exclude a sample before it's folded, so this tries all the short chains.
+test "folding everything agrees with the model on each chain of eight calls to four functions" {
+  for number in 0..4.pow(8) {
+    frames = List.filled_by(8, at => "f{number / 4.pow(at) % 4}")
+    expect Step.fold_all.reshape(frames) == model(:fold_all, frames)
+  }
 }
 
 test "each sample ends up where a plain model puts it" (

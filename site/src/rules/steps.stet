@@ -3,6 +3,7 @@
 // A step names its function or library by text and never by a place in a tree, so it means the same
 // thing in any capture, and whatever steps come before it.
 import json { Json }
+import ./meaning
 
 // A library is the prefix that its functions' names share, such as "physx!" or "std::".
 pub table Step             | verb: Str  | purpose: Str {
@@ -30,6 +31,8 @@ pub fn Step.title(self) -> Text { "{@verb} {@target()}" }
 
 // Returns no frames if the step leaves the sample with nowhere to be in the tree.
 pub fn Step.reshape(self, frames: [Text]) -> List<Text> {
+  claim result == meaning.after_step(self, frames)
+
   // These only tidy the tree, so they must never cost it a sample.
   claim if self is :collapse(_) | :fold(_) | :fold_all | :absorb(_) {
     result.is_empty() == frames.is_empty()
@@ -39,6 +42,11 @@ pub fn Step.reshape(self, frames: [Text]) -> List<Text> {
   claim if self is :fold_all {
     result.last() == frames.last() and every name: Text { result.has(name) == frames.has(name) }
   }
+
+  // Folding leaves no cycle that repeats, spares a chain with no recursion, and makes up no call.
+  claim if self is :fold_all { not meaning.has_repeating_cycle(result) }
+  claim if self is :fold_all and meaning.has_no_recursion(frames) { result == frames }
+  claim if self is :fold(_) | :fold_all { meaning.has_only_calls_of(result, frames) }
 
   match self {
     :dissolve(function) => dissolve(frames, function)
@@ -61,6 +69,7 @@ fn dissolve(frames: [Text], function: Text) -> List<Text> {
 
 // Each run of the library's frames becomes one. What the library calls back stays in view.
 fn collapse(frames: [Text], library: Text) -> List<Text> {
+  claim result == meaning.collapsed(frames, library)
   claim result.filter(it => not it.starts_with(library))
     == frames.filter(it => not it.starts_with(library))
   claim every frame in result {
@@ -101,10 +110,17 @@ fn fold(frames: [Text], function: Text) -> List<Text> {
 // function. A wrapper that's used at two levels looks like recursion, and nobody asked for what
 // lies between those levels to vanish.
 fn fold_all(frames: [Text]) -> List<Text> {
+  claim result == meaning.all_folded(frames)
+
   // No function's total or self time changes.
   claim every name: Text { result.has(name) == frames.has(name) }
   claim result.first() == frames.first() and result.last() == frames.last()
   claim every at in 1..result.size { result[at - 1] != result[at] }
+
+  // It folds all that it can, and nothing else.
+  claim meaning.is_fully_folded(result)
+  claim if meaning.is_fully_folded(frames) { result == frames }
+  claim meaning.has_only_calls_of(result, frames)
 
   var kept = List<Text>()
   for frame in frames {

@@ -33,6 +33,11 @@ test "folding everything doesn't take a wrapper for recursion" {
   expect after(:fold_all, "scope update scope think") == "scope update scope think"
 }
 
+test "folding everything takes out a cycle that's made once, if its functions are above it too" {
+  expect after(:fold_all, "scope update lock scope lock") == "scope update lock"
+  expect after(:fold_all, "scope update lock think lock") == "scope update lock think lock"
+}
+
 test "hoisting starts at the outermost call" {
   expect after(:hoist("f"), "main f g f h") == "f g f h"
   expect after(:hoist("f"), "main g") == ""

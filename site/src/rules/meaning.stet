@@ -1,0 +1,86 @@
+// What the steps mean, for claims to refer to. None of this runs, and it calls none of the code
+// that it judges.
+import ./steps { Step }
+
+// Where one step puts a sample. No frames means that it's excluded.
+pub spec fn after_step(step: Step, frames: [Text]) -> [Text] {
+  match step {
+    :dissolve(function) => frames.filter(frame => frame != function)
+    :collapse(library) => collapsed(frames, library)
+    :fold(function) => folded(frames, function)
+    :fold_all => all_folded(frames)
+    :hoist(function) => frames[outermost_call(frames, function)..]
+    :absorb(function) => frames[..min(outermost_call(frames, function) + 1, frames.size)]
+    :exclude(function) => if frames.has(function) { [] } else { frames }
+  }
+}
+
+// A function that isn't there is past the end.
+spec fn outermost_call(frames: [Text], function: Text) -> Int {
+  frames.find(function) else frames.size
+}
+
+// A call into the library is shown under the library's name, and a call within it isn't shown.
+pub spec fn collapsed(frames: [Text], library: Text) -> [Text] {
+  running = frames.last() else return []
+  callers = frames[..frames.size - 1]
+  if not running.starts_with(library) { return collapsed(callers, library) + [running] }
+
+  is_within = callers.last() is some(caller) and caller.starts_with(library)
+  collapsed(callers, library) + if is_within { [] } else { ["{library}*"] }
+}
+
+// What's below the outermost call goes, down to the innermost.
+spec fn folded(frames: [Text], function: Text) -> [Text] {
+  innermost = frames.find_last_where(frame => frame == function) else return frames
+  frames[..outermost_call(frames, function) + 1] + frames[innermost + 1..]
+}
+
+// The calls are taken from the outermost in, and each is added to the chain so far.
+pub spec fn all_folded(frames: [Text]) -> [Text] {
+  running = frames.last() else return []
+  chain = all_folded(frames[..frames.size - 1])
+  if chain.find_last_where(frame => frame == running) is some(at)
+      and has_nothing_new_below(chain, at) {
+    chain[..at + 1]
+  } else {
+    chain + [running]
+  }
+}
+
+// Each function below this frame is above it too, so cutting the chain there loses none.
+pub spec fn has_nothing_new_below(chain: [Text], at: Int) -> Bool {
+  require 0 <= at < chain.size
+
+  every below in at + 1..chain.size { chain[..at].has(chain[below]) }
+}
+
+// Between any two calls of a function, another function is called for the first time.
+pub spec fn is_fully_folded(chain: [Text]) -> Bool {
+  every later in 0..chain.size {
+    every earlier in 0..later {
+      chain[earlier] != chain[later]
+        or any between in earlier + 1..later { not chain[..between].has(chain[between]) }
+    }
+  }
+}
+
+// Some run of calls comes twice in a row.
+pub spec fn has_repeating_cycle(chain: [Text]) -> Bool {
+  any second in 1..chain.size {
+    any length in 1..=min(second, chain.size - second) {
+      chain[second - length..second] == chain[second..second + length]
+    }
+  }
+}
+
+pub spec fn has_no_recursion(chain: [Text]) -> Bool { chain.all_distinct(frame => frame) }
+
+// Wherever the chain shows one function calling another, the original has that call too.
+pub spec fn has_only_calls_of(chain: [Text], original: [Text]) -> Bool {
+  every at in 1..chain.size { has_call(original, chain[at - 1], chain[at]) }
+}
+
+spec fn has_call(chain: [Text], caller: Text, callee: Text) -> Bool {
+  any at in 1..chain.size { chain[at - 1] == caller and chain[at] == callee }
+}
