@@ -1,4 +1,5 @@
 import ./helpers { Drawn, Name, stacks_from }
+import ./replay { Effect }
 
 type Choice =
   | dissolve(Name)
@@ -77,9 +78,16 @@ test "each sample ends up where a plain model puts it" (
 ) {
   capture = stacks_from(drawn)
   var expected = Map<List<Text>, Int>(), excluded = 0
+  var effects = List.filled(choices.size, Effect {})
   for stack in capture {
     var frames = copy stack.frames
-    for choice in choices { frames = model(choice, frames) }
+    for at, choice in choices {
+      after = model(choice, frames)
+      if after != frames and after.is_empty() { effects[at].excluded += stack.count }
+      if after != frames and not after.is_empty() { effects[at].moved += stack.count }
+      frames = after
+    }
+
     if is_upside_down { frames.reverse() }
     if frames.is_empty() {
       excluded += stack.count
@@ -97,5 +105,5 @@ test "each sample ends up where a plain model puts it" (
     }
   }
 
-  expect found == expected and done.excluded() == excluded
+  expect found == expected and done.excluded() == excluded and done.effects == effects
 }

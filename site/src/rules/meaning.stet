@@ -2,8 +2,16 @@
 // that it judges.
 import ./steps { Step }
 
-// Where one step puts a sample. No frames means that it's excluded.
+// Where a list of steps puts a sample, taken in order. No frames means that it's excluded.
+pub spec fn after_steps(steps: [Step], frames: [Text]) -> [Text] {
+  last = steps.last() else return frames
+  after_step(last, after_steps(steps[..steps.size - 1], frames))
+}
+
 pub spec fn after_step(step: Step, frames: [Text]) -> [Text] {
+  // A sample that's excluded never comes back.
+  claim if frames.is_empty() { result.is_empty() }
+
   match step {
     :dissolve(function) => frames.filter(frame => frame != function)
     :collapse(library) => collapsed(frames, library)
