@@ -27,11 +27,11 @@ pub fn build(stacks: [Stack]) -> Tree {
   Tree { shape, own, total, children }
 }
 
-spec fn ending_at(stacks: [Stack], path: [Text]) -> Int {
+pub spec fn ending_at(stacks: [Stack], path: [Text]) -> Int {
   stacks.sum(stack => if stack.frames == path { stack.count } else { 0 })
 }
 
-spec fn passing_through(stacks: [Stack], path: [Text]) -> Int {
+pub spec fn passing_through(stacks: [Stack], path: [Text]) -> Int {
   stacks.sum(stack => if path.is_prefix_of(stack.frames) { stack.count } else { 0 })
 }
 

@@ -25,6 +25,9 @@ live upright_atlas = Atlas(@upright_tree)
 pub live tree = if @is_upside_down { build(upside_down(@reshaped.stacks)) } else { @upright_tree }
 pub live atlas = if @is_upside_down { Atlas(@tree) } else { @upright_atlas }
 
+// Rule 1 is proved of the functions above. This is for how they're wired together here.
+tested claim @tree.samples() + @reshaped.excluded() == @captured
+
 pub live totals = costs.totals(@reshaped.stacks)
 pub live self_times = costs.self_times(@reshaped.stacks)
 
