@@ -1,8 +1,10 @@
 // The list of steps that a person has taken. It knows nothing of any capture or tree.
 import json { Json }
-import ./replay { replay }
+import ./accounting { every_sample_is_counted_once, is_tree_of }
+import ./replay { replay, upside_down }
 import ./stacks { Stack }
 import ./steps { Step }
+import ./tree { build }
 
 // A step that's switched off stays in the list, but isn't taken.
 pub data Entry { key id: Int, step: Step, is_on: Bool = true }
@@ -10,6 +12,8 @@ pub Entry is Json
 
 pub type Recipe { pub readonly entries: List<Entry> = [], next_id: Int = 1 }
   claim every entry in @entries { entry.id < @next_id }
+  // An id isn't used again, so a click that was meant for an old entry can't reach a new one.
+  claim every method { @next_id >= old @next_id }
   // allow(slow-guard): A person takes these steps by hand, so there are only a few.
   claim every later in 0..@entries.size {
     every earlier in 0..later { @entries[earlier].id != @entries[later].id }
@@ -20,10 +24,10 @@ pub Recipe is Json
 pub fn Recipe.new() -> Recipe { Recipe {} }
 
 // These are all that the tree depends on.
-pub fn Recipe.steps(self) -> List<Step> { steps_taken(@entries) }
+pub fn Recipe.steps(self) -> List<Step> {
+  claim result == steps_on(@entries)
 
-fn steps_taken(entries: [Entry]) -> List<Step> {
-  entries.filter(entry => entry.is_on).map(entry => entry.step)
+  @entries.filter(entry => entry.is_on).map(entry => entry.step)
 }
 
 pub fn Recipe.add(edit self, step: Step, is_on: Bool = true) {
@@ -55,14 +59,23 @@ pub fn Recipe.switch(edit self, id: Int, is_on: Bool) {
 // Afterward, `place` other entries come before it, or else all of them do.
 pub fn Recipe.move(edit self, id: Int, place: Size) {
   claim is_permutation(@entries, old @entries)
+  claim every at, entry in old @entries {
+    to = min(place, @entries.size - 1)
+    entry.id != id or (@entries[to] == entry and @entries.without(to) == (old @entries).without(at))
+  }
+
+  claim (old @entries).any(entry => entry.id == id) or @entries == old @entries
 
   at = @entries.find_where(entry => entry.id == id) else return
   entry = @entries.remove(at)
   @entries.insert(min(place, @entries.size), entry)
 }
 
-// The ids aren't used again, so a click that was meant for an old entry can't reach a new one.
-pub fn Recipe.clear(edit self) { @entries.clear() }
+pub fn Recipe.clear(edit self) {
+  claim @entries.is_empty()
+
+  @entries.clear()
+}
 
 // Removing any step, even from the middle, gives what the steps on each side of it would have given
 // by themselves.
@@ -73,13 +86,54 @@ pub proof fn removal_leaves_no_trace(
   never_had_it: Recipe,
 ) {
   require at < recipe.entries.size
-  require never_had_it.steps()
-    == steps_taken(recipe.entries[..at]) + steps_taken(recipe.entries[at + 1..])
-  claim replay(capture, removed(recipe, recipe.entries[at].id).steps())
-    == replay(capture, never_had_it.steps())
+
+  spec others = steps_on(recipe.entries[..at]) + steps_on(recipe.entries[at + 1..])
+
+  require steps_on(never_had_it.entries) == others
+
+  claim gives(removed(recipe, recipe.entries[at].id), capture, others)
+  claim if replay(capture, removed(recipe, recipe.entries[at].id).steps()) returns done {
+    if replay(capture, never_had_it.steps()) returns expected { done == expected }
+  }
+
+  if removed(recipe, recipe.entries[at].id).steps() returns steps {
+    prove steps == others
+    every_sample_is_counted_once(capture, steps)
+  }
+}
+
+pub proof fn switching_off_leaves_no_trace(capture: [Stack], recipe: Recipe, at: Size) {
+  require at < recipe.entries.size
+
+  spec others = steps_on(recipe.entries[..at]) + steps_on(recipe.entries[at + 1..])
+  claim gives(switched_off(recipe, recipe.entries[at].id), capture, others)
+
+  if switched_off(recipe, recipe.entries[at].id).steps() returns steps {
+    prove steps == others
+    every_sample_is_counted_once(capture, steps)
+  }
+}
+
+// Whichever way up it is, the recipe's tree has each sample where just these steps would put it.
+spec fn gives(recipe: Recipe, capture: [Stack], steps: [Step]) -> Bool {
+  if replay(capture, recipe.steps()) returns done {
+    (if build(done.stacks) returns tree { is_tree_of(tree, capture, steps, false) })
+      and (if build(upside_down(done.stacks)) returns tree {
+        is_tree_of(tree, capture, steps, true)
+      })
+  }
+}
+
+spec fn steps_on(entries: [Entry]) -> [Step] {
+  entries.flat_map(entry => if entry.is_on { [entry.step] } else { [] })
 }
 
 fn removed(take recipe: Recipe, id: Int) -> Recipe {
   recipe.remove(id)
+  recipe
+}
+
+fn switched_off(take recipe: Recipe, id: Int) -> Recipe {
+  recipe.switch(id, false)
   recipe
 }

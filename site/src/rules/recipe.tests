@@ -27,6 +27,16 @@ test "a step can be moved either way" {
   expect recipe.steps() == [:hoist("b"), :fold_all, :dissolve("a")]
 }
 
+test "a click on an entry that has gone doesn't reach the one that took its place" {
+  var recipe = three_steps()
+  recipe.clear()
+  for step in [Step.absorb("c"), Step.exclude("d")] { recipe.add(step) }
+  recipe.switch(1, false)
+  recipe.move(2, 0)
+  recipe.remove(1)
+  expect recipe.steps() == [:absorb("c"), :exclude("d")]
+}
+
 test "a saved recipe reads back, unless two of its entries share an id" {
   saved = json.encode(three_steps())
   expect json.try_decode<Recipe>(saved) == three_steps()
