@@ -1,7 +1,7 @@
 // The list of steps that a person has taken. It knows nothing of any capture or tree.
 import json { Json }
 import ./accounting { every_sample_is_counted_once, is_tree_of }
-import ./replay { replay, upside_down }
+import ./replay { Effect, replay, upside_down }
 import ./stacks { Stack }
 import ./steps { Step }
 import ./tree { build }
@@ -28,6 +28,41 @@ pub fn Recipe.steps(self) -> List<Step> {
   claim result == steps_on(@entries)
 
   @entries.filter(entry => entry.is_on).map(entry => entry.step)
+}
+
+// Matches what a replay of `steps()` did with the entries, by their ids.
+pub fn Recipe.effects_by_id(self, effects: [Effect]) -> Map<Int, Effect> {
+  require effects.size == @entries.count(entry => entry.is_on)
+
+  // An entry has the effect of its own step, or none if it's switched off.
+  claim every at, entry in @entries {
+    result.get(entry.id)
+      == if entry.is_on { effects.get(steps_on(@entries[..at]).size) } else { none }
+  }
+
+  // So the ledger's lines for the steps add up to all that the steps excluded.
+  claim @entries.sum(entry => result.get(entry.id)?.excluded else 0)
+    == effects.sum(effect => effect.excluded)
+
+  var found = Map<Int, Effect>()
+  for done, entry in @entries {
+    invariant found.size == steps_on(@entries[..done]).size
+    invariant every at, other in @entries {
+      found.get(other.id)
+        == if at < done and other.is_on { effects.get(steps_on(@entries[..at]).size) } else { none }
+    }
+
+    if entry.is_on { found[entry.id] = effects[found.size] }
+  }
+
+  prove every done in 0..=@entries.size {
+    @entries[..done].sum(entry => found.get(entry.id)?.excluded else 0)
+      == effects[..min(steps_on(@entries[..done]).size, effects.size)].sum(
+        effect => effect.excluded
+      )
+  }
+
+  found
 }
 
 pub fn Recipe.add(edit self, step: Step, is_on: Bool = true) {
@@ -125,7 +160,7 @@ spec fn gives(recipe: Recipe, capture: [Stack], steps: [Step]) -> Bool {
 }
 
 spec fn steps_on(entries: [Entry]) -> [Step] {
-  entries.flat_map(entry => if entry.is_on { [entry.step] } else { [] })
+  entries.filter(entry => entry.is_on).map(entry => entry.step)
 }
 
 fn removed(take recipe: Recipe, id: Int) -> Recipe {

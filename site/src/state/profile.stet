@@ -3,8 +3,7 @@ import ../rules/atlas { Atlas }
 import ../rules/costs
 import ../rules/leads { find }
 import ../rules/ranking { rank }
-import ../rules/recipe { Entry }
-import ../rules/replay { Effect, replay, upside_down }
+import ../rules/replay { replay, upside_down }
 import ../rules/stacks { sample_count }
 import ../rules/tree { build }
 import ./captures
@@ -44,13 +43,6 @@ pub live baseline_totals = costs.totals(@baseline.stacks)
 pub live ranks = rank(@totals, @self_times, @upright_atlas, @baseline_totals)
 
 // What each step that's switched on did, by its entry's id.
-pub live effects =
-  effects_by_id(editor.recipe.entries.filter(entry => entry.is_on), @reshaped.effects)
-
-fn effects_by_id(taken: [Entry], done: [Effect]) -> Map<Int, Effect> {
-  var found = Map<Int, Effect>()
-  for at, entry in taken { found[entry.id] = done[at] }
-  found
-}
+pub live effects = editor.recipe.effects_by_id(@reshaped.effects)
 
 pub fn turn(is_upside_down: Bool) { @is_upside_down = is_upside_down }
