@@ -35,6 +35,7 @@ pub fn Shape.new() -> Shape {
 pub fn Shape.place(edit self, frames: [Text], line: Int) -> Size {
   claim result < @nodes.size and @paths[result] == frames
   claim (old @paths).is_prefix_of(@paths)
+  claim every added in (old @paths).size..@paths.size { @paths[added].is_prefix_of(frames) }
 
   var at: Size = root
   for name in frames { at = @child(at, name, line) }
@@ -46,6 +47,7 @@ fn Shape.child(edit self, parent: Size, name: Text, line: Int) -> Size {
   proved require parent < @nodes.size
   claim result < @nodes.size and @paths[result] == (old @paths)[parent] + [name]
   claim (old @paths).is_prefix_of(@paths)
+  claim every added in (old @paths).size..@paths.size { added == result }
 
   if @index.get((parent, name)) is some(known) { return known }
 

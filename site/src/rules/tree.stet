@@ -2,12 +2,32 @@
 import ./shape { Shape, root }
 import ./stacks { Stack }
 
-// The lists have an item for each of the shape's nodes. Children are in order, heaviest first.
+// The lists have an item for each of the shape's nodes.
 pub type Tree {
   pub readonly shape: Shape,
   pub readonly own: List<Int>,
   pub readonly total: List<Int>,
   pub readonly children: List<List<Size>>,
+}
+  claim @own.size == @shape.nodes.size and @total.size == @shape.nodes.size
+  claim are_children(@shape, @children)
+  claim every siblings in @children { is_heaviest_first(siblings, @total) }
+
+// Each node but the root is listed once, under its own parent, and nothing else is listed.
+spec fn are_children(shape: Shape, children: [List<Size>]) -> Bool {
+  nodes = shape.nodes
+  children.size == nodes.size
+    and (every at in 1..nodes.size { children[nodes[at].parent].has(at) })
+    and every parent, siblings in children {
+      siblings.all_distinct(at => at)
+        and every at in siblings { root < at < nodes.size and nodes[at].parent == parent }
+    }
+}
+
+pub spec fn is_heaviest_first(nodes: [Size], total: [Int]) -> Bool {
+  every i in 1..nodes.size {
+    (total.get(nodes[i - 1]) else 0) >= (total.get(nodes[i]) else 0)
+  }
 }
 
 pub fn build(stacks: [Stack]) -> Tree {
@@ -16,9 +36,12 @@ pub fn build(stacks: [Stack]) -> Tree {
   // Every sample is in the tree exactly once, and at the end of its own chain of calls.
   claim result.own.sum() == stacks.sum(stack => stack.count)
   claim result.total.get(root) == stacks.sum(stack => stack.count)
-  claim result.own.size == paths.size and result.total.size == paths.size
   claim every at in 0..paths.size { result.own[at] == ending_at(stacks, paths[at]) }
   claim every at in 0..paths.size { result.total[at] == passing_through(stacks, paths[at]) }
+
+  // Each stack has a node, and no node but the root is without a sample.
+  claim every stack in stacks { paths.has(stack.frames) }
+  claim every at in 1..paths.size { result.total[at] > 0 }
 
   (shape, ends) = place_all(stacks)
   own = count_own(shape, stacks, ends)
@@ -44,6 +67,7 @@ spec fn are_ends(shape: Shape, stacks: [Stack], ends: [Size]) -> Bool {
 // Also returns the node where each stack ends.
 fn place_all(stacks: [Stack]) -> (Shape, List<Size>) {
   claim are_ends(result.0, stacks, result.1)
+  claim every at in 1..result.0.paths.size { passing_through(stacks, result.0.paths[at]) > 0 }
 
   var shape = Shape(), ends = List<Size>()
   for stack in stacks { ends.push(shape.place(stack.frames, stack.line)) }
@@ -101,8 +125,19 @@ fn charge_upward(shape: Shape, edit total: List<Int>, end: Size, count: Int) {
 
 // Ties go by name, so that the order of a capture's lines makes no difference.
 fn order_children(shape: Shape, total: [Int]) -> List<List<Size>> {
+  claim are_children(shape, result)
+  claim every siblings in result { is_heaviest_first(siblings, total) }
+
   var children = List.filled(shape.nodes.size, List<Size>())
-  for at in 1..shape.nodes.size { children[shape.nodes[at].parent].push(at) }
+  for at in 1..shape.nodes.size {
+    invariant every parent, siblings in children {
+      siblings.all_distinct(it => it)
+        and every it in siblings { root < it < at and shape.nodes[it].parent == parent }
+    }
+
+    children[shape.nodes[at].parent].push(at)
+  }
+
   for edit siblings in children {
     siblings.sort_by(at => (-total[at], shape.nodes[at].name[..]))
   }
@@ -115,14 +150,28 @@ pub fn Tree.size(self) -> Size { @shape.nodes.size }
 
 pub fn Tree.samples(self) -> Int { @total[root] }
 
-pub fn Tree.name(self, at: Size) -> Str { @shape.nodes[at].name }
+pub fn Tree.name(self, at: Size) -> Str {
+  claim at == root or @shape.paths[at].last() == result
+
+  @shape.nodes[at].name
+}
 
 pub fn Tree.parent(self, at: Size) -> Size { @shape.nodes[at].parent }
 
 // Returns the nodes from an outermost call down to this one.
 pub fn Tree.path_to(self, end: Size) -> List<Size> {
+  require end < @shape.nodes.size
+  claim result.size == @shape.paths[end].size
+  claim every depth, at in result { @shape.paths.get(at) == @shape.paths[end][..depth + 1] }
+
   var path = List<Size>(), at = end
   while at != root {
+    invariant at < @shape.paths.size and @shape.paths[at].is_prefix_of(@shape.paths[end])
+    invariant path.size + @shape.paths[at].size == @shape.paths[end].size
+    invariant every up, it in path {
+      @shape.paths.get(it) == @shape.paths[end][..@shape.paths[end].size - up]
+    }
+
     path.push(at)
     at = @parent(at)
   }
