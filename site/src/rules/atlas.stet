@@ -1,6 +1,8 @@
 // Ways to find a tree's nodes, for the views that draw it.
 import ./shape { root }
-import ./tree { Tree }
+import ./tree { Tree, is_heaviest_first }
+
+part proofs/atlas
 
 // A node's key is made of its function and the first line of the capture that reaches it. Most
 // steps change neither, so open branches and the selection outlast them.
@@ -16,6 +18,11 @@ pub type Atlas {
 }
 
 pub fn Atlas.new(tree: Tree) -> Atlas {
+  claim lists_each_node_once(tree, result.order)
+  claim nests_by_depth(tree, result.order)
+  claim result.depths.size == tree.size() and result.keys.size == tree.size()
+  claim every at, path in tree.shape.paths { result.depths[at] == path.size - 1 }
+
   var depths: List<Int> = [-1], keys: List<Text> = [""]
   var by_key = Map<Text, Size>(), places = Map<Text, List<Size>>()
   for at in 1..tree.size() {
@@ -37,15 +44,47 @@ pub fn Atlas.new(tree: Tree) -> Atlas {
 }
 
 fn top_down(tree: Tree) -> List<Size> {
+  claim lists_each_node_once(tree, result)
+  claim nests_by_depth(tree, result)
+
   var order = List<Size>(), waiting = tree.children[root].reversed()
   while waiting.pop() is some(at) {
+    invariant has_reached_children(tree, order, waiting)
+    invariant nests_by_depth(tree, order) and would_nest(tree, order, waiting)
+
+    spec (listed, others) = (order, waiting)
     order.push(at)
     for child in reverse tree.children[at] { waiting.push(child) }
+    prove waiting == others + tree.children[at].reversed()
+    proof still_reached(tree, listed, others, at)
+    proof still_nests(tree, listed, others, at)
   }
 
+  proof all_are_reached(tree, order)
   order
 }
 
 pub fn Atlas.find(self, key: Str) -> Size? { try @by_key.get(key) }
 
 pub fn Atlas.place_count(self, function: Str) -> Int { @places.get(function)?.size else 0 }
+
+spec fn lists_each_node_once(tree: Tree, order: [Size]) -> Bool {
+  (every at in order { root < at < tree.shape.nodes.size })
+    and every at in 1..tree.shape.nodes.size { order.count_of(at) == 1 }
+}
+
+// An outline that's indented by depth shows each node under its own parent.
+spec fn nests_by_depth(tree: Tree, order: [Size]) -> Bool {
+  every row, at in order { is_under_parent(tree, order[..row], at) }
+}
+
+spec fn is_under_parent(tree: Tree, rows_above: [Size], at: Size) -> Bool {
+  tree.shape.nodes.get(at)?.parent == last_shallower(tree, rows_above, level(tree, at))
+}
+
+spec fn last_shallower(tree: Tree, rows: [Size], than: Int) -> Size {
+  last = rows.last() else return root
+  if level(tree, last) < than { last } else { last_shallower(tree, rows[..rows.size - 1], than) }
+}
+
+spec fn level(tree: Tree, at: Size) -> Int { tree.shape.paths.get(at)?.size else 0 }
