@@ -1,5 +1,5 @@
 // The "folded stacks" format, which most profilers can write: `main;update;tick 42` on each line.
-import ./stacks { Count, Stack }
+import ./stacks { Count, Stack, are_in_line_order }
 
 // Counts may be nanoseconds. This many is eleven days of them, and is still exact as a float.
 const most_samples = 1_000_000_000_000_000
@@ -21,8 +21,14 @@ pub data Reading { stacks: List<Stack> = [], bad_lines: List<BadLine> = [] }
 
 // Blank lines, comments and counts of zero hold no samples, and are passed over.
 pub fn parse(text: Str) -> Reading {
+  // No line is read twice, and the counts stay within the limit, so that no total overflows.
+  claim are_in_line_order(result.stacks)
+  claim result.stacks.sum(stack => stack.count) <= 1_000_000_000_000_000
+
   var reading = Reading {}, room = most_samples
   for index, written in (text.strip_prefix(byte_order_mark) else text).lines() {
+    invariant room >= 0 and room + reading.stacks.sum(stack => stack.count) == most_samples
+
     line = written.trim()
     if line.is_empty() or is_comment(line) { continue }
 

@@ -1,6 +1,6 @@
 // Takes a capture through a list of steps, and accounts for every sample on the way.
 import ./meaning { after_step, after_steps }
-import ./stacks { Stack }
+import ./stacks { Stack, are_in_line_order }
 import ./steps { Step }
 
 // How many samples a step moved, and how many it left with no place in the tree.
@@ -15,6 +15,7 @@ pub fn Replay.excluded(self) -> Int { @stackless + @effects.sum(effect => effect
 pub fn replay(capture: [Stack], steps: [Step]) -> Replay {
   // Each stack that's kept has the chain that the steps give it, and its own count and line.
   claim as_traced(result.stacks) == traced(capture, steps)
+  claim if are_in_line_order(capture) { are_in_line_order(result.stacks) }
 
   // Each step is charged with just the samples that it moved or excluded.
   claim result.effects.size == steps.size
@@ -46,6 +47,7 @@ pub fn replay(capture: [Stack], steps: [Step]) -> Replay {
 
 fn apply(step: Step, stacks: [Stack]) -> (List<Stack>, Effect) {
   claim as_traced(result.0) == taken_through(step, as_traced(stacks))
+  claim if are_in_line_order(stacks) { are_in_line_order(result.0) }
   claim result.1.moved == moved_by(step, as_traced(stacks))
   claim result.1.excluded == excluded_by(step, as_traced(stacks))
   claim samples(result.0) + result.1.excluded == samples(stacks)

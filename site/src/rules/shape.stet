@@ -35,7 +35,10 @@ pub fn Shape.new() -> Shape {
 pub fn Shape.place(edit self, frames: [Text], line: Int) -> Size {
   claim result < @nodes.size and @paths[result] == frames
   claim (old @paths).is_prefix_of(@paths)
-  claim every added in (old @paths).size..@paths.size { @paths[added].is_prefix_of(frames) }
+  claim (old @nodes).is_prefix_of(@nodes)
+  claim every added in (old @paths).size..@paths.size {
+    @paths[added].is_prefix_of(frames) and @nodes[added].line == line
+  }
 
   var at: Size = root
   for name in frames { at = @child(at, name, line) }
@@ -47,7 +50,10 @@ fn Shape.child(edit self, parent: Size, name: Text, line: Int) -> Size {
   proved require parent < @nodes.size
   claim result < @nodes.size and @paths[result] == (old @paths)[parent] + [name]
   claim (old @paths).is_prefix_of(@paths)
-  claim every added in (old @paths).size..@paths.size { added == result }
+  claim (old @nodes).is_prefix_of(@nodes)
+  claim every added in (old @paths).size..@paths.size {
+    added == result and @nodes[added].line == line
+  }
 
   if @index.get((parent, name)) is some(known) { return known }
 
@@ -56,4 +62,10 @@ fn Shape.child(edit self, parent: Size, name: Text, line: Int) -> Size {
   @paths = proof_only(@paths + [@paths[parent] + [name]])
   @index[(parent, name)] = added
   added
+}
+
+pub spec fn has_lines_in_order(shape: Shape) -> Bool {
+  every later in 1..shape.nodes.size {
+    every earlier in 1..later { shape.nodes[earlier].line <= shape.nodes[later].line }
+  }
 }

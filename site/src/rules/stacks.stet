@@ -7,3 +7,9 @@ pub type Count = Int where it >= 1
 pub data Stack { frames: List<Text>, count: Count, line: Int = 0 }
 
 pub fn sample_count(stacks: [Stack]) -> Int { stacks.sum(stack => stack.count) }
+
+pub spec fn are_in_line_order(stacks: [Stack]) -> Bool {
+  every later in 0..stacks.size {
+    every earlier in 0..later { stacks[earlier].line < stacks[later].line }
+  }
+}

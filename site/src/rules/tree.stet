@@ -1,6 +1,6 @@
 // A call tree: one node for each chain of calls, with the samples that end there or pass through.
-import ./shape { Shape, root }
-import ./stacks { Stack }
+import ./shape { Shape, has_lines_in_order, root }
+import ./stacks { Stack, are_in_line_order }
 
 // The lists have an item for each of the shape's nodes.
 pub type Tree {
@@ -43,6 +43,9 @@ pub fn build(stacks: [Stack]) -> Tree {
   claim every stack in stacks { paths.has(stack.frames) }
   claim every at in 1..paths.size { result.total[at] > 0 }
 
+  // The atlas makes its keys from these lines.
+  claim if are_in_line_order(stacks) { has_lines_in_order(result.shape) }
+
   (shape, ends) = place_all(stacks)
   own = count_own(shape, stacks, ends)
   total = count_totals(shape, stacks, ends)
@@ -68,9 +71,17 @@ spec fn are_ends(shape: Shape, stacks: [Stack], ends: [Size]) -> Bool {
 fn place_all(stacks: [Stack]) -> (Shape, List<Size>) {
   claim are_ends(result.0, stacks, result.1)
   claim every at in 1..result.0.paths.size { passing_through(stacks, result.0.paths[at]) > 0 }
+  claim if are_in_line_order(stacks) { has_lines_in_order(result.0) }
 
   var shape = Shape(), ends = List<Size>()
-  for stack in stacks { ends.push(shape.place(stack.frames, stack.line)) }
+  for i, stack in stacks {
+    invariant if are_in_line_order(stacks) {
+      has_lines_in_order(shape)
+        and every at in 1..shape.nodes.size { i > 0 and shape.nodes[at].line <= stacks[i - 1].line }
+    }
+
+    ends.push(shape.place(stack.frames, stack.line))
+  }
 
   (shape, ends)
 }

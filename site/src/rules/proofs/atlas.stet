@@ -51,3 +51,77 @@ proof fn all_are_reached(tree: Tree, order: [Size]) {
     every at in 1..end { order.count_of(at) == 1 }
   }
 }
+
+spec fn namesakes_before(tree: Tree, name: Text, end: Int) -> [Int] {
+  range_list(1, end).filter(at => tree.shape.nodes.get(at)?.name == name)
+}
+
+// How many nodes before this one have its function and its line.
+spec fn earlier_calls(tree: Tree, at: Int) -> Int {
+  require 0 <= at < tree.shape.nodes.size
+
+  node = tree.shape.nodes[at]
+  namesakes_before(tree, node.name, at).count(it => tree.shape.nodes.get(it)?.line == node.line)
+}
+
+spec fn key_of(tree: Tree, at: Int) -> [u8] {
+  require 0 <= at < tree.shape.nodes.size
+
+  "{tree.shape.nodes[at].line}.{earlier_calls(tree, at)} {tree.shape.nodes[at].name}"
+}
+
+proof fn earlier_calls_are_last(tree: Tree, at: Size, namesakes: [Size], first: Int) {
+  spec nodes = tree.shape.nodes
+
+  require 1 <= at < nodes.size and has_lines_in_order(tree.shape)
+  require namesakes == namesakes_before(tree, nodes[at].name, at)
+  require 0 <= first <= namesakes.size
+  require first == 0 or (nodes.get(namesakes[first - 1])?.line else 0) < nodes[at].line
+  require first == namesakes.size or (nodes.get(namesakes[first])?.line else 0) >= nodes[at].line
+
+  claim earlier_calls(tree, at) == namesakes.size - first
+
+  prove every j in 0..namesakes.size {
+    1 <= namesakes[j] < at and every i in 0..j { namesakes[i] < namesakes[j] }
+  }
+
+  prove every i, it in namesakes { (nodes[it].line == nodes[at].line) == (i >= first) }
+  spec listed = namesakes_before(tree, nodes[at].name, at)
+  prove listed == listed[..first] + listed[first..]
+  prove listed[..first].count(it => tree.shape.nodes.get(it)?.line == nodes[at].line) == 0
+  prove listed[first..].count(it => tree.shape.nodes.get(it)?.line == nodes[at].line)
+    == listed.size - first
+}
+
+proof fn key_is_new(tree: Tree, at: Size) {
+  spec nodes = tree.shape.nodes
+
+  require 1 <= at < nodes.size
+
+  claim every it in 1..at { key_of(tree, it) != key_of(tree, at) }
+
+  prove every it in 1..at { key_of(tree, it) != key_of(tree, at) } by {
+    if key_of(tree, it) == key_of(tree, at) {
+      keys_differ(
+        nodes[it].line,
+        earlier_calls(tree, it),
+        nodes[it].name,
+        nodes[at].line,
+        earlier_calls(tree, at),
+        nodes[at].name,
+      )
+      prove range_list(1, at) == range_list(1, it) + [it] + range_list(it + 1, at)
+      prove namesakes_before(tree, nodes[at].name, at)
+        == namesakes_before(tree, nodes[at].name, it)
+          + [it]
+          + range_list(it + 1, at)
+            .filter(other => tree.shape.nodes.get(other)?.name == nodes[at].name)
+      prove earlier_calls(tree, it) < earlier_calls(tree, at)
+    }
+  }
+}
+
+proof fn keys_differ(a: Int, b: Int, name: Text, c: Int, d: Int, other: Text) {
+  require "{a}.{b} {name}" == "{c}.{d} {other}"
+  claim a == c and b == d and name == other
+}
