@@ -1,5 +1,8 @@
 // What each function costs, wherever it's called from.
+import ./meaning { after_steps }
+import ./replay { as_traced, replay, traced }
 import ./stacks { Stack }
+import ./steps { Step }
 
 // A function's total has each sample that it appears in, once, however deeply it recurses there.
 pub fn totals(stacks: [Stack]) -> Map<Text, Int> {
@@ -7,6 +10,9 @@ pub fn totals(stacks: [Stack]) -> Map<Text, Int> {
 
   // So no function can ever seem to take more than all of the time.
   claim every _, total in result { total <= stacks.sum(stack => stack.count) }
+
+  // A function that isn't there isn't listed.
+  claim every _, total in result { total > 0 }
 
   var found = Map<Text, Int>()
   for stack in stacks { charge_once(edit found, stack) }
@@ -39,7 +45,14 @@ pub fn self_times(stacks: [Stack]) -> Map<Text, Int> {
 
 // Shares out a function's total by who made its outermost call. None is for the top of the tree.
 pub fn callers(stacks: [Stack], function: Text) -> Map<Text?, Int> {
+  claim every caller: Text? {
+    (result.get(caller) else 0) == called_by(stacks, function, caller)
+  }
+
   claim result.values().sum() == containing(stacks, function)
+
+  // Recursion never hides the real callers, and nobody is listed who made no call.
+  claim every caller, count in result { caller != function and count > 0 }
 
   var found = Map<Text?, Int>()
   for stack in stacks {
@@ -52,7 +65,15 @@ pub fn callers(stacks: [Stack], function: Text) -> Map<Text?, Int> {
 
 // Shares out a function's total by what its innermost call was calling. None is for its self time.
 pub fn callees(stacks: [Stack], function: Text) -> Map<Text?, Int> {
+  claim every callee: Text? {
+    (result.get(callee) else 0) == calling(stacks, function, callee)
+  }
+
   claim result.values().sum() == containing(stacks, function)
+  claim every callee, count in result { callee != function and count > 0 }
+
+  // "Its own code" agrees with the self time that's shown above it.
+  claim (result.get(none) else 0) == running(stacks, function)
 
   var found = Map<Text?, Int>()
   for stack in stacks {
@@ -65,10 +86,60 @@ pub fn callees(stacks: [Stack], function: Text) -> Map<Text?, Int> {
 
 fn name_at(frames: [Text], at: Int) -> Text? { copy try frames.get(at) }
 
+// The page's second rule, from the capture on: after any steps, a function's total has each of the
+// capture's samples once if it's still on that sample's chain.
+pub proof fn a_function_is_charged_once(capture: [Stack], steps: [Step], name: Text) {
+  claim if replay(capture, steps) returns done {
+    if totals(done.stacks) returns found {
+      (found.get(name) else 0)
+        == capture.sum(stack => if after_steps(steps, stack.frames).has(name) {
+          stack.count
+        } else {
+          0
+        })
+    }
+  }
+
+  if replay(capture, steps) returns done {
+    prove containing(done.stacks, name)
+      == as_traced(done.stacks).sum(it => if it.frames.has(name) { it.count } else { 0 })
+    prove traced(capture, steps).sum(it => if it.frames.has(name) { it.count } else { 0 })
+      == capture.sum(stack => if after_steps(steps, stack.frames).has(name) {
+        stack.count
+      } else {
+        0
+      })
+  }
+}
+
 spec fn containing(stacks: [Stack], name: Text) -> Int {
   stacks.sum(stack => if stack.frames.has(name) { stack.count } else { 0 })
 }
 
 spec fn running(stacks: [Stack], name: Text) -> Int {
   stacks.sum(stack => if stack.frames.last() == name { stack.count } else { 0 })
+}
+
+spec fn called_by(stacks: [Stack], function: Text, caller: Text?) -> Int {
+  stacks.sum(stack => if is_first_called_by(stack.frames, function, caller) {
+    stack.count
+  } else {
+    0
+  })
+}
+
+spec fn calling(stacks: [Stack], function: Text, callee: Text?) -> Int {
+  stacks.sum(stack => if last_calls(stack.frames, function, callee) { stack.count } else { 0 })
+}
+
+spec fn is_first_called_by(frames: [Text], function: Text, caller: Text?) -> Bool {
+  any at, frame in frames {
+    frame == function and not frames[..at].has(function) and frames[..at].last() == caller
+  }
+}
+
+spec fn last_calls(frames: [Text], function: Text, callee: Text?) -> Bool {
+  any at, frame in frames {
+    frame == function and not frames[at + 1..].has(function) and frames[at + 1..].first() == callee
+  }
 }

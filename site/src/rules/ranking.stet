@@ -13,6 +13,20 @@ pub fn rank(
   atlas: Atlas,
   earlier: Map<Text, Int>,
 ) -> List<Rank> {
+  // Each function has one row, with its own figures.
+  claim result.all_distinct(row => row.name)
+  claim every name: Text {
+    result.any(row => row.name == name) == (totals.has(name) or earlier.has(name))
+  }
+
+  claim every row in result {
+    row.total == (totals.get(row.name) else 0)
+      and row.own == (self_times.get(row.name) else 0)
+      and row.places == (atlas.places.get(row.name)?.size else 0)
+      and row.before == (earlier.get(row.name) else 0)
+      and row.before + row.change == row.total
+  }
+
   Set.of(totals.keys() + earlier.keys()).keys().map(name => {
     (total, before) = (totals.get(name) else 0, earlier.get(name) else 0)
     Rank {
