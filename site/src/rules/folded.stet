@@ -87,6 +87,12 @@ pub fn write(stacks: [Stack]) -> Text {
     counts.get_or_insert(stack.frames.join(";"), 0) += stack.count
   }
 
-  for chain, count in counts { text.add("{chain} {count}\n") }
+  for chain, count in counts {
+    // A step can bring a name such as "#" to the front, where a space after it would make a
+    // comment.
+    line = "{chain} {count}\n"
+    text.add(if line.strip_prefix("# ") is some(rest) { "#\t{rest}" } else { line })
+  }
+
   text
 }

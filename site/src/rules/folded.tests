@@ -60,3 +60,9 @@ test "what's written reads back with the same count for each chain" (drawn: List
 fn samples_of(stacks: [Stack], frames: [Text]) -> Int {
   stacks.filter(stack => stack.frames == frames).sum(stack => stack.count)
 }
+
+test "a chain that would read as a comment keeps its samples when it's written" {
+  chain = each("#", "# native")
+  stacks = parse("main;{chain} 3").stacks.map(it => Stack { ..it, frames: it.frames[1..].list() })
+  expect parse(write(stacks)).stacks.map(it => it.count) == [3]
+}

@@ -14,15 +14,21 @@ pub live recipe = @saved.value
 pub live can_undo = @history.can_undo()
 pub live can_redo = @history.can_redo()
 
+// A tab that was frozen may have missed another's change, and saving its old list would undo that.
+fn newest() -> Recipe {
+  @saved.read_again()
+  @recipe
+}
+
 fn change(make_change: fn(edit Recipe)) {
-  var changed = copy @recipe
+  var changed = newest()
   @history.change(edit changed, make_change)
   @saved.set(changed)
 }
 
 // No step does anything the second time running, so a double click adds only one.
 pub fn add(step: Step) {
-  if @recipe.steps().last() != step { change(it => it.add(step)) }
+  if newest().steps().last() != step { change(it => it.add(step)) }
 }
 
 pub fn remove(id: Int) { change(it => it.remove(id)) }
@@ -41,11 +47,11 @@ pub fn replace_all(lines: [script.Line]) {
 }
 
 pub fn go_back() {
-  var earlier = copy @recipe
+  var earlier = newest()
   if @history.undo(edit earlier) { @saved.set(earlier) }
 }
 
 pub fn go_forward() {
-  var later = copy @recipe
+  var later = newest()
   if @history.redo(edit later) { @saved.set(later) }
 }

@@ -1,5 +1,7 @@
+import json
 import test_tabs { BrowserTab, css, open_tab, wait }
 import ../helpers { add_capture, capture, open_with, reload, rows, step_titles, take_step }
+import ../rules/recipe { Recipe }
 
 with test_tabs
 
@@ -92,4 +94,61 @@ test "Undo and Redo go through the changes, until another tab makes one" {
   take_step(other, "Fold all")
   wait(1s)
   expect step_titles(tab) == ["Dissolve wrap", "Fold all recursion"] and tab.is_disabled("Undo")
+}
+
+test "a step that one tab removes stays removed, though another changes the list at the same time" {
+  tab = open_with(capture)
+  for title in ["Dissolve wrap", "Exclude idle", "Fold walk"] { take_step(tab, title) }
+  other = open_tab("/")
+  wait(1s)
+  tab.click("Remove Exclude idle")
+  other.click("Remove Dissolve wrap")
+  wait(1s)
+  expect step_titles(tab) == ["Fold walk"] and step_titles(other) == ["Fold walk"]
+  expect ledger(tab) == ["In the tree 97", "Excluded 3", "No stack 3", "Captured 100"]
+}
+
+test "the largest capture is counted exactly" {
+  tab = open_with("m;f;f 999999999999996\nm;g 1\nw 2\n1\nlate 1")
+  take_step(tab, "Exclude w")
+  expect ledger(tab) == [
+    "In the tree 999,999,999,999,997",
+    "Excluded 3",
+    "No stack 1",
+    "Exclude w 2",
+    "Captured 1,000,000,000,000,000",
+  ]
+  expect rows(tab) == [
+    "m >99.9% 999,999,999,999,997 0",
+    ".f >99.9% 999,999,999,999,996 0",
+    "..f >99.9% 999,999,999,999,996 999,999,999,999,996",
+    ".g <0.1% 1 1",
+  ]
+  expect tab.is_visible("1 line couldn't be read")
+}
+
+// Takes a step out of what's saved, as another tab would while this one was frozen.
+fn remove_unheard(tab: BrowserTab, id: Int) {
+  saved = tab.stored(:local, "steps") else panic("the steps are saved")
+  var recipe = json.try_decode<Recipe>(saved) else panic("the steps can be read")
+  recipe.remove(id)
+  tab.store(:local, "steps", json.encode(recipe), is_heard: false)
+}
+
+test "a tab that hasn't heard that a step was removed doesn't bring it back" {
+  (button, expected) =
+    each(("Remove Dissolve wrap", "Fold walk"), ("Undo", "Dissolve wrap, Fold walk"))
+  tab = open_with(capture)
+  for title in ["Dissolve wrap", "Exclude idle", "Fold walk"] { take_step(tab, title) }
+  remove_unheard(tab, 2)
+  tab.click(button)
+  expect step_titles(tab).join(", ") == expected
+}
+
+test "steps can still be taken and undone when they can't be saved" {
+  tab = open_with(capture)
+  tab.set_storage_full(true)
+  for title in ["Dissolve wrap", "Exclude idle", "Fold walk"] { take_step(tab, title) }
+  tab.click("Undo")
+  expect step_titles(tab) == ["Dissolve wrap", "Exclude idle"]
 }
