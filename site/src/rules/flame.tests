@@ -43,3 +43,26 @@ test "no two boxes overlap, wherever the focus is" (drawn: List<Drawn>, choice: 
     expect before.depth < spans[at].depth or before.left + before.width <= spans[at].left + 1e-9
   }
 }
+
+test "each node under the focus has one box, as wide as its total and under its caller's" (
+  drawn: List<Drawn>,
+  choice: u8,
+) {
+  tree = build(stacks_from(drawn))
+  focus = Int(choice) % tree.size()
+  every_node = List.filled_by(tree.size() - 1, at => Size(at + 1))
+  blocks = Layout(tree, focus).blocks(tree, every_node)
+  callers = tree.path_to(focus).filter(at => at != focus)
+  inside = every_node.filter(at => focus == root or tree.path_to(at).has(focus))
+  expect blocks.map(block => block.node).sorted() == (callers + inside).sorted()
+
+  spans = Map.of(blocks, block => (block.node, block.span))
+  for node, span in spans {
+    samples = if callers.has(node) { tree.total[focus] } else { tree.total[node] }
+    expect (span.width * F64(tree.total[focus]) - 100.0 * F64(samples)).abs() < 1e-6
+    expect span.depth == F64(tree.path_to(node).size - 1)
+
+    above = spans.get(tree.parent(node)) else Span { left: 0.0, width: 100.0, depth: -1.0 }
+    expect above.left <= span.left and span.left + span.width <= above.left + above.width + 1e-9
+  }
+}

@@ -44,6 +44,44 @@ test "any text can be read" (text: Text) {
   expect reading.stacks.size + reading.bad_lines.size <= text.lines().size
 }
 
+type Written = stack(Drawn) | zero(Drawn) | fraction(Drawn) | uncounted | comment | blank
+
+test "each line of a capture is read as what it was written as" (
+  lines: List<Written>,
+  has_tabs: Bool,
+  is_from_windows: Bool,
+) {
+  var text = if is_from_windows { Text("\u{feff}") } else { Text() }
+  var stacks = List<Stack>(), bad = List<(Int, Flaw)>()
+  gap = if has_tabs { "\t" } else { " " }
+  for index, written in lines {
+    match written {
+      :stack(drawn) => {
+        stack = Stack { ..stacks_from([drawn])[0], line: index + 1 }
+        text.add("{stack.frames.join(";")}{gap}{stack.count}")
+        stacks.push(stack)
+      }
+      :zero(drawn) => text.add("{chain_of(drawn)}{gap}0")
+      :fraction(drawn) => {
+        text.add("{chain_of(drawn)}{gap}{drawn.extra}.5")
+        bad.push((index + 1, :not_whole))
+      }
+      :uncounted => {
+        text.add("a;b2")
+        bad.push((index + 1, :no_count))
+      }
+      :comment => text.add("# a;b{gap}7")
+      :blank => text.add(gap)
+    }
+
+    text.add(if is_from_windows { "\r\n" } else { "\n" })
+  }
+
+  expect parse(text).stacks == stacks and flaws(text) == bad
+}
+
+fn chain_of(drawn: Drawn) -> Text { drawn.names.map(name => name.text).join(";") }
+
 test "writing joins stacks that are the same" {
   expect write(parse("a;b 1\na 2\na;b 4").stacks) == "a;b 5\na 2\n"
 }

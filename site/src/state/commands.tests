@@ -20,6 +20,20 @@ test "the tree can be reshaped without the pointer" {
   expect tab.texts(css(".details h2")) == ["Worth a look"]
 }
 
+test "keys go through a function's places, and redo a step" {
+  tab = open_with(capture)
+  pick_row(tab, 7)
+  tab.press("n")
+  expect tab.is_visible("Place 2 of 4 has 8.0%.")
+  tab.press("p")
+  expect tab.is_visible("Place 1 of 4 has 10.0%.")
+  tab.press("x")
+  tab.press("ctrl+z")
+  expect step_titles(tab) == []
+  tab.press("ctrl+shift+z")
+  expect step_titles(tab) == ["Exclude hash"]
+}
+
 test "typing in a field takes no steps" {
   tab = open_with(capture)
   pick_row(tab, 5)
