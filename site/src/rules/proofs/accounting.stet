@@ -22,16 +22,8 @@ proof fn counts_carry_over(
     ending_at(drawn, path) == put_at(path, capture, steps, is_turned)
       and passing_through(drawn, path) == put_under(path, capture, steps, is_turned)
   } by {
-    sums_of_traced(drawn, path)
     sums_of_capture(capture, steps, is_turned, path)
   }
-}
-
-proof fn sums_of_traced(drawn: [Stack], path: [Text]) {
-  claim ending_at(drawn, path)
-    == as_traced(drawn).sum(it => if it.frames == path { it.count } else { 0 })
-  claim passing_through(drawn, path)
-    == as_traced(drawn).sum(it => if path.is_prefix_of(it.frames) { it.count } else { 0 })
 }
 
 proof fn sums_of_capture(capture: [Stack], steps: [Step], is_turned: Bool, path: [Text]) {

@@ -85,9 +85,9 @@ proof fn earlier_calls_are_last(tree: Tree, at: Size, namesakes: [Size], first: 
     1 <= namesakes[j] < at and every i in 0..j { namesakes[i] < namesakes[j] }
   }
 
+  // The lines are in order, so the search has found where this node's line begins.
   prove every i, it in namesakes { (nodes[it].line == nodes[at].line) == (i >= first) }
   spec listed = namesakes_before(tree, nodes[at].name, at)
-  prove listed == listed[..first] + listed[first..]
   prove listed[..first].count(it => tree.shape.nodes.get(it)?.line == nodes[at].line) == 0
   prove listed[first..].count(it => tree.shape.nodes.get(it)?.line == nodes[at].line)
     == listed.size - first
@@ -116,11 +116,14 @@ proof fn key_is_new(tree: Tree, at: Size) {
           + [it]
           + range_list(it + 1, at)
             .filter(other => tree.shape.nodes.get(other)?.name == nodes[at].name)
+
+      // The earlier node is itself one of the later one's earlier calls, so their numbers differ.
       prove earlier_calls(tree, it) < earlier_calls(tree, at)
     }
   }
 }
 
+// A key can be taken apart in only one way, whatever its name holds.
 proof fn keys_differ(a: Int, b: Int, name: Text, c: Int, d: Int, other: Text) {
   require "{a}.{b} {name}" == "{c}.{d} {other}"
   claim a == c and b == d and name == other
