@@ -1,5 +1,5 @@
 import test_tabs { BrowserTab, css }
-import ../helpers { capture, open_with, pick_row, rows, step_titles }
+import ../helpers { capture, open_with, pick_row, rows, step_titles, take_step }
 
 with test_tabs
 
@@ -19,6 +19,18 @@ test "a recursive function's total has each sample once" {
   expect tab.is_visible("Place 2 of 3 has 14.0%.")
   expect neighbors(tab, "Called by") == "main 21.0%"
   expect neighbors(tab, "Time goes to") == "hash 15.0% Its own code 6.0%"
+}
+
+test "a function's costs and neighbors are those after the steps, whichever way up the tree is" {
+  tab = open_with("m;w;f;g 3\nm;w;f;w;h 2\nm;f 1\nm 4")
+  for title in ["Dissolve w", "Dissolve g"] { take_step(tab, title) }
+  pick_row(tab, 2)
+  for direction in ["Callers first", "Upside down"] {
+    tab.click(direction)
+    expect tab.texts(css(".costs dd")) == ["60.0%", "6 samples", "40.0%", "4 samples"]
+    expect neighbors(tab, "Called by") == "m 60.0%"
+    expect neighbors(tab, "Time goes to") == "Its own code 40.0% h 20.0%"
+  }
 }
 
 test "a function's places can be gone through, even in closed branches" {

@@ -26,6 +26,15 @@ test "each lead gives its reason, and goes when it's followed" {
   expect step_titles(tab) == ["Dissolve w"] and tab.count(css(".lead")) == 3
 }
 
+test "a lead charges a recursive function once, whichever way up the tree is" {
+  tab = open_with("a;f;f 1\nb;f 1\nc;f 1\nd;f 1\nidle 6")
+  for direction in ["Callers first", "Upside down"] {
+    tab.click(direction)
+    expect tab.texts(css(".scattered p"))
+      == ["Takes 40.0% of the capture, scattered over 5 places. The largest has only 10.0%."]
+  }
+}
+
 test "one click gathers the example's two hundred places into one" {
   tab = open_page()
   expect tab.is_visible("200 places")

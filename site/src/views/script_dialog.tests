@@ -22,11 +22,11 @@ test "steps can be copied as text, and replaced by someone else's" {
 }
 
 test "the reshaped stacks can be downloaded, with the excluded count in a comment" {
-  tab = open_with("m;w;f 2\nm;f 1\nw 4")
+  tab = open_with("m;w;f 2\nm;f 1\nw 4\n5")
   take_step(tab, "Dissolve w")
   tab.click("Download the reshaped stacks")
   wait(100ms)
   [file] = tab.downloads() else panic("there's one download")
   expect file.name == "Mine reshaped.txt"
-  expect file.text() == "# Samples excluded by reshaping: 4.\nm;f 3\n"
+  expect file.text() == "# Samples excluded by reshaping: 9.\nm;f 3\n"
 }

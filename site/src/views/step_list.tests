@@ -59,6 +59,12 @@ test "removing a step from the middle, or switching it off, is like never having
   expect (rows(tab), ledger(tab)) == expected
 }
 
+test "a step can be taken again after another, which may have given it more to do" {
+  tab = open_with("px!a;back;px!b 1")
+  for title in ["Collapse px!*", "Dissolve back", "Collapse px!*"] { take_step(tab, title) }
+  expect rows(tab) == ["px!* 100.0% 1 1"]
+}
+
 test "steps are replayed on the next capture, and outlast a reload" {
   tab = open_with(capture)
   for title in ["Dissolve wrap", "Fold walk"] { take_step(tab, title) }
@@ -143,6 +149,15 @@ test "a tab that hasn't heard that a step was removed doesn't bring it back" {
   remove_unheard(tab, 2)
   tab.click(button)
   expect step_titles(tab).join(", ") == expected
+}
+
+test "Redo doesn't bring back a step that another tab has removed either" {
+  tab = open_with(capture)
+  for title in ["Dissolve wrap", "Exclude idle", "Fold walk"] { take_step(tab, title) }
+  tab.click("Undo")
+  remove_unheard(tab, 2)
+  tab.click("Redo")
+  expect step_titles(tab) == ["Dissolve wrap"] and tab.is_disabled("Redo")
 }
 
 test "steps can still be taken and undone when they can't be saved" {
