@@ -34,30 +34,56 @@ with** takes a second capture through the same steps and shows what changed.
 
 ## The rules
 
-These three are proved, for every capture and every list of steps, on calls that return.
+These three are proved, for every capture and every list of steps. What each step does to a chain is
+written out in site/src/rules/meaning.stet, which shares no code with the steps.
 
 1. **Every sample is in the tree exactly once, or in a stated excluded count,** whichever way up
-   the tree is. No chain of calls has two nodes. A node's self count is exactly the samples with
-   its chain, and its total is exactly those that begin with it (`accounting`, `tree`, `shape`).
+   the tree is. A node's self count is exactly the capture's samples that the steps put on its
+   chain, and its total is exactly those that they put on or under it. No chain has two nodes, and
+   no node but the root is empty. The functions that give the page "In the tree", "Excluded" and
+   "Captured" return just those counts, and the first two add up to the third. Each step is charged
+   with just the samples that it moved or excluded, and the steps' counts and "No stack" add up to
+   "Excluded" (`accounting`, `replay`, `tree`, `shape`, `recipe`).
 2. **A recursive function is charged once per sample.** A function's total is exactly the samples
-   that it appears in. Its callers' counts add up to that, and so do its callees' with its self
-   time (`costs`).
-3. **Removing a step gives the same tree as never having applied it.** Removing an entry leaves
-   just the others, in order, and replaying them gives the same stacks and counts (`recipe`). The
-   page builds the tree afresh from those, which is tested.
+   that it appears in after the steps, and its self time those in which it's running. Each sample
+   of the total is charged to the caller of the function's outermost call, and to the callee of its
+   innermost, or else to the top of the tree or its own code. So each of those lists adds up to
+   the total. The table has one row for each function, with the figures that it was given for that
+   function (`costs`, `ranking`).
+3. **Removing a step gives the same tree as never having applied it.** After an entry is removed
+   or switched off, each sample is on the chain that the other steps give it, in their order.
+   After a removal, the stacks and counts are those of any list that has just the other steps
+   (`recipe`).
 
-It's also proved that collapsing, folding and absorbing never exclude a sample, that hoisting
-excludes just the samples without the function, and that folding all recursion keeps each stack's
-set of functions and the one that was running (`steps`).
+It's also proved that:
+
+- The tree lists each node once, under its own parent, heaviest first. The order that the outline
+  is drawn from has each node once, with its parent as the nearest shallower row above it. For any
+  pasted text, each row's key finds its own node. A function's places are all its nodes, once each
+  and heaviest first (`tree`, `atlas`).
+- Collapsing, folding and absorbing never exclude a sample, and hoisting excludes just the samples
+  without the function. Folding never shows a call that wasn't made. Folding all recursion leaves
+  no cycle twice in a row, leaves a chain with no recursion alone, and keeps each stack's set of
+  functions and the one that was running (`steps`).
+- The stacks that are read are in the order of their lines, and have at most 10^15 samples
+  (`folded`).
+
+The proofs stop in three places:
+
+- They're about calls that return, and don't rule out a panic or running out of memory. Indexes and
+  sums are checked as the page runs, and so is that the saved steps' ids are distinct.
+- They start from the stacks that were read. That a line is read as the right stack is only tested.
+- They end at the functions in rules/. That the page gives those the right values, and draws what
+  they return, is only tested. So is that it builds the tree afresh when a step is removed.
 
 The rest is only tested:
 
-- Reading and writing text, so the rules above start from the stacks that were read.
-- That each sample ends up with just the chain that its steps describe. That's compared with a
-  plain model on generated captures.
-- Listing a node's children, naming callers and callees, laying out the flame graph, comparing
-  captures, the suggestions, Undo and saving.
-- All that's drawn. Page tests read back the outline, the tables, the counts and the graph's pixels.
+- On generated captures: reading and writing stacks, the outline's rows and the order of siblings
+  in them, the flame graph's boxes, and that a step does nothing the second time running. A plain
+  model of all seven steps is a second opinion on meaning.stet.
+- By examples: steps as text, the suggestions, comparing captures, Undo, saving and several tabs.
+- All that's drawn. Page tests read back the outline, the tables, the counts and the graph's pixels,
+  and check after each event that the tree and the excluded count add up to the capture.
 
 ## Where the brief was silent
 
@@ -76,16 +102,20 @@ The rest is only tested:
 - A count with no names is excluded as "No stack". A line with no whole count can't be counted at
   all, so the page says how many there were, and quotes the first few. `# ` begins a comment. A
   capture may have up to 10^15 samples.
+- A downloaded line that would begin with `# ` has a tab for that space, so it isn't a comment.
 - A comparison is in samples, so both captures should cover as much time.
 - Captures and steps are saved in the browser. Tabs share them, but each has its own capture open.
+  A tab reads the steps again before it changes them. Browsers have no lock on this storage, so of
+  two changes within a few milliseconds, one may still be lost.
 
 The work is done on the page's own thread. On the machine that it was built on, a 25 MB capture
 of 30,000 stacks took about 3 seconds to open, 1.5 for each step and 4 to turn over.
 
 ## The code
 
-In site/src, rules/ has the plain functions and their claims, state/ has what the page remembers,
-views/ has what it draws, and examples/ makes up the two captures.
+In site/src, rules/ has the plain functions and their claims, with the longer proofs in
+rules/proofs/. state/ has what the page remembers, views/ has what it draws, and examples/ makes up
+the two captures.
 
 It uses Stet's look, tree_view, data_table, sortable, panes, undo, code_view, uploads, icons and
 widgets. Three parts were left out. extra/zoomable scales a picture, while a flame graph has to be

@@ -11,7 +11,7 @@ part proofs/atlas
 // A node's key is made of its function and the first line of the capture that reaches it. Most
 // steps change neither, so open branches and the selection outlast them.
 //
-// `order` has every node but the root, each before its children. `places` has each function's
+// `order` has every node but the root, as the outline lists them. `places` has each function's
 // nodes, heaviest first.
 pub type Atlas {
   pub readonly order: List<Size>,

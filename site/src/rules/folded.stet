@@ -21,7 +21,7 @@ pub data Reading { stacks: List<Stack> = [], bad_lines: List<BadLine> = [] }
 
 // Blank lines, comments and counts of zero hold no samples, and are passed over.
 pub fn parse(text: Str) -> Reading {
-  // No line is read twice, and the counts stay within the limit, so that no total overflows.
+  // No line is read twice, and the counts stay within the limit.
   claim are_in_line_order(result.stacks)
   claim result.stacks.sum(stack => stack.count) <= 1_000_000_000_000_000
 

@@ -12,7 +12,7 @@ pub Entry is Json
 
 pub type Recipe { pub readonly entries: List<Entry> = [], next_id: Int = 1 }
   claim every entry in @entries { entry.id < @next_id }
-  // An id isn't used again, so a click that was meant for an old entry can't reach a new one.
+  // No edit uses an id again, so a click that was meant for a removed entry can't reach a new one.
   claim every method { @next_id >= old @next_id }
   // allow(slow-guard): A person takes these steps by hand, so there are only a few.
   claim every later in 0..@entries.size {
