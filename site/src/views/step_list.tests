@@ -167,3 +167,18 @@ test "steps can still be taken and undone when they can't be saved" {
   tab.click("Undo")
   expect step_titles(tab) == ["Dissolve wrap", "Exclude idle"]
 }
+
+test "a click on a step that another tab has undone doesn't reach the step that was taken next" {
+  tab = open_with(capture)
+  take_step(tab, "Dissolve wrap")
+  before = tab.stored(:local, "steps")
+  tab.click("Undo")
+  take_step(tab, "Exclude idle")
+  after = tab.stored(:local, "steps")
+
+  // Now it plays a tab that was frozen through the Undo and the second step.
+  tab.store(:local, "steps", before)
+  tab.store(:local, "steps", after, is_heard: false)
+  tab.click("Remove Dissolve wrap")
+  expect step_titles(tab) == ["Exclude idle"]
+}
