@@ -112,6 +112,13 @@ pub fn Recipe.clear(edit self) {
   @entries.clear()
 }
 
+// This is for Undo and Redo. Assigning the other version would give out its later ids again.
+pub fn Recipe.restore(edit self, version: Recipe) {
+  claim @entries == version.entries
+
+  self = Recipe { entries: version.entries, next_id: max(@next_id, version.next_id) }
+}
+
 // Removing any step, even from the middle, gives what the steps on each side of it would have given
 // by themselves.
 pub proof fn removal_leaves_no_trace(

@@ -48,10 +48,16 @@ pub fn replace_all(lines: [script.Line]) {
 
 pub fn go_back() {
   var earlier = newest()
-  if @history.undo(edit earlier) { @saved.set(earlier) }
+  if @history.undo(edit earlier) { restore(earlier) }
 }
 
 pub fn go_forward() {
   var later = newest()
-  if @history.redo(edit later) { @saved.set(later) }
+  if @history.redo(edit later) { restore(later) }
+}
+
+fn restore(version: Recipe) {
+  var restored = copy @recipe
+  restored.restore(version)
+  @saved.set(restored)
 }
