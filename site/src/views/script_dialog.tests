@@ -30,3 +30,13 @@ test "the reshaped stacks can be downloaded, with the excluded count in a commen
   expect file.name == "Mine reshaped.txt"
   expect file.text() == "# Samples excluded by reshaping: 9.\nm;f 3\n"
 }
+
+test "a teammate's steps can be used without the pointer" {
+  tab = open_with(capture)
+  tab.press_in("Steps as text", "enter")
+  tab.type("Script", "dissolve wrap")
+  for _ in 0..3 { tab.press("tab") }
+  expect tab.is_focused("Use these steps")
+  tab.press("enter")
+  expect step_titles(tab) == ["Dissolve wrap"]
+}
