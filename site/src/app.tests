@@ -44,3 +44,22 @@ test "no run of clicks and typing breaks the page" {
   set_time_limit(3m)
   open_with(capture).run_random_steps(80)
 }
+
+// These are the buttons that open a dialog.
+const dialogs: List<Text> = ["Add a capture", "Steps as text", "Help"]
+
+test "Tab goes from where each dialog starts to every one of its buttons" {
+  tab = open_with(capture)
+  for opener in dialogs {
+    tab.press_in(opener, "enter")
+    var reached = Set<Text>()
+    for _ in 0..10 {
+      tab.press("tab")
+      for label in tab.texts(css("dialog button:focus")) { reached.add(label) }
+    }
+
+    expect reached.keys().sorted() == tab.texts(css("dialog button:enabled")).sorted()
+    tab.press("escape")
+    expect tab.count(css("dialog")) == 0
+  }
+}
