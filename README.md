@@ -117,7 +117,8 @@ In site/src, rules/ has the plain functions and their claims, with the longer pr
 rules/proofs/. state/ has what the page remembers, views/ has what it draws, and examples/ makes up
 the two captures.
 
-It uses Stet's look, tree_view, data_table, sortable, panes, undo, code_view, uploads, icons and
-widgets. Three parts were left out. extra/zoomable scales a picture, while a flame graph has to be
-laid out again for the box that's zoomed into. extra/diff_view compares text and not counts. And
-captures are pasted into a plain field and not code_view's, since they're long and aren't code.
+It uses Stet's look, tree_view, data_table, sortable, panes, undo, uploads, icons and widgets. Three
+parts were left out. extra/zoomable scales a picture, while a flame graph has to be laid out again
+for the box that's zoomed into. extra/diff_view compares text and not counts. And extra/code_view's
+field keeps Tab until Escape is pressed, which closes a dialog, so captures and steps are typed in
+plain fields.

@@ -1,6 +1,5 @@
 // The dialog in which the steps are copied, pasted or edited as text.
 import icons { Icon }
-import extra/code_view
 import widgets/dialog
 import widgets/toasts
 import ../rules/script
@@ -39,7 +38,7 @@ pub view ScriptDialog(on.close) {
         <code>"lua_*"</code> ". "
         <code>"fold"</code> " by itself is for all recursion."
       </p>
-      <code_view.CodeField aria-label="Script" rows="8" value={edit @text}/>
+      <textarea aria-label="Script" spellcheck="false" wrap="off" value={edit @text}></textarea>
       if @bad_line is some(number) {
         <p class="alert warning" role="status">"Line {number} isn't a step."</p>
       }
