@@ -40,3 +40,12 @@ test "a teammate's steps can be used without the pointer" {
   tab.press("enter")
   expect step_titles(tab) == ["Dissolve wrap"]
 }
+
+test "a script that's being written outlasts narrowing the window" {
+  tab = open_with(capture)
+  tab.click("Steps as text")
+  tab.type("Script", "dissolve wrap")
+  tab.resize(900, 1000)
+  tab.click("Use these steps")
+  expect step_titles(tab) == ["Dissolve wrap"]
+}
