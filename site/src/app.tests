@@ -63,3 +63,20 @@ test "Tab goes from where each dialog starts to every one of its buttons" {
     expect tab.count(css("dialog")) == 0
   }
 }
+
+test "each dialog stays open when the layout changes, with all that was typed in it" {
+  tab = open_with(capture)
+  for opener in dialogs {
+    tab.click(opener)
+    fields = [css("dialog textarea"), css("dialog input:not([type=file])")].filter(
+      field => tab.count(field) > 0
+    )
+    for field in fields { tab.type(field, "half done") }
+    for width in [390, 1400] {
+      tab.resize(width, 1000)
+      expect tab.count(css("dialog")) == 1 and fields.all(field => tab.value(field) == "half done")
+    }
+
+    tab.press("escape")
+  }
+}
