@@ -5,6 +5,7 @@ import ./state/captures
 import ./state/commands
 import ./views/help { Help }
 import ./views/paste { PasteDialog }
+import ./views/script_dialog { ScriptDialog }
 import ./views/step_menu { StepMenu }
 import ./views/top_bar { TopBar }
 import ./views/workspace { Workspace }
@@ -19,6 +20,7 @@ view Page() {
     <TopBar/>
     if not captures.is_loading { <Workspace/> }
     <PasteDialog/>
+    <ScriptDialog/>
     <StepMenu/>
     <Help/>
     <toasts.ToastList/>

@@ -5,8 +5,17 @@ import widgets/toasts
 import ../rules/script
 import ../state/editor
 
+var is_open = false
+
+pub fn begin() { @is_open = true }
+
+// It's drawn outside the workspace, which starts afresh when the window's layout changes.
+pub view ScriptDialog() {
+  if @is_open { <ScriptForm on.close={@is_open = false}/> }
+}
+
 // A stray click outside it would lose the edits, so only Escape and its buttons close it.
-pub view ScriptDialog(on.close) {
+view ScriptForm(on.close) {
   var text = script.write(editor.recipe.entries)
   live bad_line = first_bad_line(@text)
 

@@ -9,11 +9,9 @@ import ../rules/replay { Effect }
 import ../state/editor
 import ../state/profile
 import ./parts { IconButton, StepIcon }
-import ./script_dialog { ScriptDialog }
+import ./script_dialog
 
 pub view StepList() {
-  var shows_script = false
-
   <section class="steps" aria-label="Steps" tabindex="-1">
     <header>
       <h2>"Steps"</h2>
@@ -35,9 +33,8 @@ pub view StepList() {
         disabled={editor.recipe.entries.is_empty()}
         on.click={editor.clear()}
       />
-      <IconButton icon={icons.file_code} label="Steps as text" on.click={@shows_script = true}/>
+      <IconButton icon={icons.file_code} label="Steps as text" on.click={script_dialog.begin()}/>
     </header>
-    if @shows_script { <ScriptDialog on.close={@shows_script = false}/> }
     <StepField/>
     if editor.recipe.entries.is_empty() {
       <p class="motto">"Reshape a call tree until its scattered costs gather in one place."</p>
