@@ -69,3 +69,11 @@ test "a dropped file is added, unless it has no stacks" {
   expect becomes_true(5s, () => tab.is_visible("notes.txt has no lines like “main;update 42”."))
   expect rows(tab) == ["a 100.0% 3 3"]
 }
+
+test "a large paste is added with the stacks that were in the field already" {
+  tab = open_page()
+  tab.click("Add a capture")
+  tab.type("Stacks", "audio;mix 10000\n")
+  tab.paste("Stacks", "main;{"f".repeat(100)} 2\n".repeat(5000))
+  expect rows(tab)[0] == "audio 50.0% 10,000 0"
+}
