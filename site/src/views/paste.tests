@@ -77,3 +77,28 @@ test "a large paste is added with the stacks that were in the field already" {
   tab.paste("Stacks", "main;{"f".repeat(100)} 2\n".repeat(5000))
   expect rows(tab)[0] == "audio 50.0% 10,000 0"
 }
+
+// Each gives what's in the field, the key that's pressed there, and how many of its samples stay.
+const drafts: List<(Text, Text, Int)> = [
+  ("", "ctrl+end", 0),
+  ("é;ü 7\nb 30\n", "ctrl+end", 37),
+  ("é;ü 7\nb 30", "ctrl+home", 37),
+  ("é;ü 7\nb 30", "shift+home", 7),
+  ("é;ü 7\nb 30", "ctrl+a", 0),
+]
+
+test "a paste of any size replaces just what's selected, and the capture has every other sample" {
+  set_time_limit(3m)
+  tab = open_page()
+  for (draft, key, kept) in drafts {
+    for padding in [1, most_bytes_shown] {
+      tab.click("Add a capture")
+      expect tab.value("Stacks") == ""
+      tab.type("Stacks", draft)
+      tab.press_in("Stacks", key)
+      tab.paste("Stacks", "main 100\n# {"x".repeat(padding)}\n")
+      if padding == 1 { tab.click("Add") }
+      expect tab.texts(css(".ledger .sum dd")) == ["{100 + kept}"]
+    }
+  }
+}
