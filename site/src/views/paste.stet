@@ -20,16 +20,36 @@ var text = ""
 
 pub fn begin() { @is_open = true }
 
-// Hears a paste on the page or in the dialog's field.
+// Hears a paste on the page, outside any dialog.
 pub fn receive(event: TextEvent) {
-  if event.text.size > most_bytes_shown and not folded.parse(event.text).stacks.is_empty() {
+  if is_large_capture(event.text) {
     event.prevent_default()
     captures.add(@name, event.text)
-    (@is_open, @name) = (false, "")
+    @name = ""
   } else if not event.in_text_field and not event.text.is_blank() {
     @text = event.text
     begin()
   }
+}
+
+fn receive_in_field(event: TextEvent, shown: Str) {
+  if not is_large_capture(event.text) { return }
+
+  event.prevent_default()
+  (start, end) = event.selection else panic("a textarea reports its selection")
+
+  // Nobody sees the result before it's added, so the paste gets lines of its own.
+  parts: List<Str> = [shown[..start], event.text, shown[end..]]
+  add_and_close(parts.filter(part => not part.is_empty()).join("\n"))
+}
+
+fn is_large_capture(pasted: Str) -> Bool {
+  pasted.size > most_bytes_shown and not folded.parse(pasted).stacks.is_empty()
+}
+
+fn add_and_close(capture: Text) {
+  captures.add(@name, capture)
+  (@is_open, @name, @text) = (false, "", "")
 }
 
 pub fn add_files(files: [File]) {
@@ -49,13 +69,7 @@ view PasteForm() {
   live reading = folded.parse(@text)
   live skipped = @reading.bad_lines.size
 
-  fn add() {
-    if @reading.stacks.is_empty() { return }
-    captures.add(@name, @text)
-    (@is_open, @name, @text) = (false, "", "")
-  }
-
-  <form on.submit={add()}>
+  <form on.submit={if not @reading.stacks.is_empty() { add_and_close(@text) }}>
     <h2>"Add a capture"</h2>
     <p class="muted">
       "Give each stack a line: its functions from the outermost in, with semicolons between them, "
@@ -69,7 +83,7 @@ view PasteForm() {
         wrap="off"
         placeholder={placeholder}
         value={edit @text}
-        on.paste={receive(event)}
+        on.paste={receive_in_field(event, value)}
       ></textarea>
     </label>
     <p role="status" class="muted">
