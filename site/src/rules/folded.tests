@@ -104,3 +104,11 @@ test "a chain that would read as a comment keeps its samples when it's written" 
   stacks = parse("main;{chain} 3").stacks.map(it => Stack { ..it, frames: it.frames[1..].list() })
   expect parse(write(stacks)).stacks.map(it => it.count) == [3]
 }
+
+test "a carriage return by itself ends a line" {
+  expect write(parse("a;b 3\ra;c 4\r").stacks) == "a;b 3\na;c 4\n"
+}
+
+test "two files from Windows can be joined into one capture" {
+  expect write(parse("\u{feff}a 1\r\n\u{feff}a 2\r\n\u{feff}# cpus: 8\r\n").stacks) == "a 3\n"
+}
