@@ -46,15 +46,21 @@ test "any text can be read" (text: Text) {
 
 type Written = stack(Drawn) | zero(Drawn) | fraction(Drawn) | uncounted | comment | blank
 
-test "each line of a capture is read as what it was written as" (
-  lines: List<Written>,
-  has_tabs: Bool,
-  is_from_windows: Bool,
-) {
-  var text = if is_from_windows { Text("\u{feff}") } else { Text() }
+table Ending | text: Str {
+  lf         | "\n"
+  cr_lf      | "\r\n"
+  cr         | "\r"
+}
+
+// A capture may be joined from several tools' files, so each line has a style of its own.
+data Style { has_mark: Bool, has_tabs: Bool, ending: Ending }
+
+test "each line of a capture is read as what it was written as" (lines: List<(Written, Style)>) {
+  var text = ""
   var stacks = List<Stack>(), bad = List<(Int, Flaw)>()
-  gap = if has_tabs { "\t" } else { " " }
-  for index, written in lines {
+  for index, (written, style) in lines {
+    gap = if style.has_tabs { "\t" } else { " " }
+    if style.has_mark { text.add("\u{feff}") }
     match written {
       :stack(drawn) => {
         stack = Stack { ..stacks_from([drawn])[0], line: index + 1 }
@@ -74,7 +80,7 @@ test "each line of a capture is read as what it was written as" (
       :blank => text.add(gap)
     }
 
-    text.add(if is_from_windows { "\r\n" } else { "\n" })
+    text.add(style.ending.text)
   }
 
   expect parse(text).stacks == stacks and flaws(text) == bad
