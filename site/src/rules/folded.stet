@@ -7,7 +7,7 @@ const most_samples = 1_000_000_000_000_000
 // This stands for a frame with no name, as it does in perf.
 const unknown_frame = "[unknown]"
 
-// Windows tools often begin a file with this.
+// Windows tools often begin a file with this, and it stays there when files are joined.
 const byte_order_mark = "\u{feff}"
 
 pub table Flaw | explanation: Str {
@@ -25,8 +25,11 @@ pub fn parse(text: Str) -> Reading {
   claim are_in_line_order(result.stacks)
   claim result.stacks.sum(stack => stack.count) <= 1_000_000_000_000_000
 
+  // A file's lines end where they would if it were pasted into a field.
+  plain = text.replace(byte_order_mark, "").replace("\r\n", "\n").replace("\r", "\n")
+
   var reading = Reading {}, room = most_samples
-  for index, written in (text.strip_prefix(byte_order_mark) else text).lines() {
+  for index, written in plain.lines() {
     invariant room >= 0 and room + reading.stacks.sum(stack => stack.count) == most_samples
 
     line = written.trim()

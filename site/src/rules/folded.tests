@@ -41,7 +41,8 @@ test "the total can't overflow" {
 
 test "any text can be read" (text: Text) {
   reading = parse(text)
-  expect reading.stacks.size + reading.bad_lines.size <= text.lines().size
+  bare_returns = text.replace("\r\n", "\n").bytes.count(byte => byte == '\r')
+  expect reading.stacks.size + reading.bad_lines.size <= text.lines().size + bare_returns
 }
 
 type Written = stack(Drawn) | zero(Drawn) | fraction(Drawn) | uncounted | comment | blank
