@@ -34,3 +34,4 @@ expect matching("solve", ["main", "solve"]).all(step => step.target() == "solve"
 expect matching("collapse", ["px!a", "px!b", "main"]) == [:collapse("px!")]
 expect matching("hoist f", ["fast", "f"]) == [:hoist("f"), :hoist("fast")]
 expect matching("", []) == [:fold_all]
+expect matching("exclude update", ["Update", "update"]) == [:exclude("update"), :exclude("Update")]

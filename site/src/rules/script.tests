@@ -18,3 +18,7 @@ test "a line that isn't a step is refused" {
   expect parse("fold\nhoist") fails UnknownStep { line: 2 }
   expect parse("disolve f") fails UnknownStep { line: 1 }
 }
+
+test "folding all recursion can be written as the list of steps shows it" {
+  expect parse("Fold all recursion") == [Line { step: :fold_all, is_on: true }]
+}
