@@ -22,3 +22,22 @@ test "a line that isn't a step is refused" {
 test "folding all recursion can be written as the list of steps shows it" {
   expect parse("Fold all recursion") == [Line { step: :fold_all, is_on: true }]
 }
+
+// Some differ only in case, contain another, or look like a verb.
+table Tricky     | text: Str {
+  update         | "update"
+  capital        | "Update"
+  longer         | "update all"
+  all_word       | "all"
+  verb           | "fold"
+  member         | "ui::update"
+  capital_member | "UI::update"
+}
+
+test "a step's title means that step, in a script and in the field" (drawn: List<Tricky>) {
+  functions = drawn.map(name => Text(name.text))
+  for step in [Step.fold_all] + functions.flat_map(function => offers.for_function(function)) {
+    expect offers.matching(step.title(), functions).first() == step
+    expect parse(step.title()) == [Line { step, is_on: true }]
+  }
+}
