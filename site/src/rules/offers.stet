@@ -11,7 +11,7 @@ pub fn for_function(function: Str) -> List<Step> {
 }
 
 // Returns the steps that fit every word that was typed, in the order of their functions.
-// One whose whole title was typed comes first.
+// Those whose whole title was typed come first, led by the one that has the same capitals.
 pub fn matching(typed: Str, functions: [Text]) -> List<Step> {
   wanted = typed.trim().lower_ascii()
   words = wanted.words().list()
@@ -26,7 +26,7 @@ pub fn matching(typed: Str, functions: [Text]) -> List<Step> {
     }
   }
 
-  exact.keys() + others.keys()
+  exact.keys().sorted_by(step => not typed.trim().ends_with(step.target())) + others.keys()
 }
 
 expect matching("DIS wrap", ["main", "a::Wrap"]) == [:dissolve("a::Wrap")]

@@ -12,11 +12,18 @@ pub fn write(entries: [Entry]) -> Text {
   entries.map(entry => "{if entry.is_on { "" } else { off }}{write_step(entry.step)}\n").join("")
 }
 
-// A bare "fold" is for all recursion, so that it can't be mistaken for any function's name.
+// A bare "fold" is for all recursion, and so is that step's title. A function that has those words
+// for its name is told apart by a semicolon, which no name contains.
 fn write_step(step: Step) -> Text {
   verb = step.verb.lower_ascii()
-  if step is :fold_all { verb } else { "{verb} {step.target()}" }
+  match step {
+    :fold_all => verb
+    :fold(function) if means_all_recursion(function) => "{verb} {function};"
+    else => "{verb} {step.target()}"
+  }
 }
+
+fn means_all_recursion(target: Str) -> Bool { target.equals_no_case_ascii(Step.fold_all.target()) }
 
 pub fn parse(text: Str) -> List<Line> {
   var lines = List<Line>()
@@ -37,7 +44,8 @@ fn parse_step(text: Str) -> Step? {
   match verb.lower_ascii() {
     "dissolve" => :dissolve(target)
     "collapse" => :collapse(target.strip_suffix("*") else target)
-    "fold" => :fold(target)
+    "fold" if means_all_recursion(target) => :fold_all
+    "fold" => :fold(target.strip_suffix(";") else target)
     "hoist" => :hoist(target)
     "absorb" => :absorb(target)
     "exclude" => :exclude(target)
