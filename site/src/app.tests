@@ -80,3 +80,14 @@ test "each dialog stays open when the layout changes, with all that was typed in
     tab.press("escape")
   }
 }
+
+fn chain(depth: Int) -> Text { List.filled_by(depth, level => "f{level}").join(";") }
+
+test "deep in the outline, a function's callee doesn't look like its sibling" {
+  tab = open_with("{chain(30)};draw;hash 1\n{chain(30)};hash 1")
+  tab.press_in("Call tree", "end")
+  is_hash = ".outline-row:has([title=hash])"
+  [callee, sibling] = tab.bounding_boxes(css("{is_hash} .function-name")) else panic("both show")
+  words = tab.texts(css(is_hash))
+  expect callee.x > sibling.x or words[0] != words[1]
+}
