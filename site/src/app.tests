@@ -91,3 +91,17 @@ test "deep in the outline, a function's callee doesn't look like its sibling" {
   words = tab.texts(css(is_hash))
   expect callee.x > sibling.x or words[0] != words[1]
 }
+
+test "each row's level can be seen, from its indent or else from a number beside it" {
+  tab = open_with("{chain(60)} 1")
+  for width in [1400, 1000] {
+    tab.resize(width, 4000)
+    arrows = tab.bounding_boxes(css(".outline-row .tree-arrow")).map(it => it.x + it.width)
+    expect arrows.size == 60
+    for at, edge in arrows {
+      number = tab.texts(css(".outline-row:nth-child({at + 1} of .outline-row) .level")).first()
+      indents = ((edge - arrows[0]) / (arrows[1] - arrows[0])).round().to_int()
+      expect if number is some(shown) { shown == "{at + 1}" } else { indents == at }
+    }
+  }
+}
