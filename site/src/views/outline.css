@@ -35,6 +35,8 @@
 .outline-row :global(.tree-text) { display: contents }
 .outline-row :global(.function-name) { max-width: 44rem }
 
+.level { margin-inline-end: 0.4rem; color: var(--muted-foreground); font-variant-numeric: tabular-nums }
+
 .figures {
   --count-width: max(3.2rem, var(--digits) * 1ch + 0.6rem);
   position: sticky;

@@ -13,6 +13,9 @@ import ./step_menu
 // A branch is open if it has at least this much of the tree, unless the person has closed it.
 const open_percent = 10
 
+// tree_view indents no further than this, so from here down each row says what level it's on.
+const last_indented_level = 25
+
 pub view Outline() {
   // Only the person's own choices are kept, so a branch that a step makes heavy opens by itself.
   var chosen = Map<Text, Bool>()
@@ -94,7 +97,12 @@ view Cells(at: Size) {
   total = profile.tree.total.get(at) else return
   name = profile.tree.name(at)
   own = profile.tree.own[at]
+  level = profile.atlas.depths[at] + 1
 
+  // A screen reader is told the level already.
+  if level >= last_indented_level {
+    <span class="level" title="Level {level}" aria-hidden="true">"{level}"</span>
+  }
   <FunctionName name={name} class.lit={selection.lit == name}/>
   <span class="figures">
     <Share part={total} whole={profile.captured}/>
