@@ -1,4 +1,4 @@
-import test_tabs { becomes_true, css, role }
+import test_tabs { becomes_true, css, open_tab, role, wait }
 import ../helpers { add_capture, open_page, open_with, reload, rows }
 
 with test_tabs
@@ -101,4 +101,24 @@ test "a paste of any size replaces just what's selected, and the capture has eve
       expect tab.texts(css(".ledger .sum dd")) == ["{100 + kept}"]
     }
   }
+}
+
+test "a capture that's brought back doesn't take the name of one that was added meanwhile" {
+  tab = open_with("a 1")
+  tab.click("Delete this capture")
+  add_capture(tab, "Mine", "b 2")
+  tab.click("Bring it back")
+  expect tab.texts(css("[aria-label=Capture] option"))[..2].sorted() == ["Mine", "Mine 2"]
+  expect rows(tab) == ["a 100.0% 1 1"]
+}
+
+test "a tab stays on its capture when another adds one, even after its first was deleted" {
+  tab = open_with("a 1")
+  other = open_tab("/")
+  wait(1s)
+  other.click("Delete this capture")
+  expect becomes_true(5s, () => tab.value("Capture") == "slow-frame")
+  add_capture(other, "Theirs", "b 2")
+  expect becomes_true(5s, () => tab.count(css("[aria-label=Capture] option")) == 3)
+  expect tab.value("Capture") == "slow-frame"
 }
