@@ -32,6 +32,9 @@ pub live all = @saved.all
     .map(it => it.1)
   + examples
 
+// A person has only the names to tell them apart by.
+tested claim Set.of(@all.map(it => it.name)).size == @all.size
+
 pub live current = @all.first_where(it => it.id == @choice.value) else @all[0]
 live current_text = text_of(@current.id)
 pub live reading = folded.parse(@current_text)
@@ -41,6 +44,9 @@ pub live others = @all.filter(it => it.id != @current.id)
 pub live baseline: Listing? = @others.first_where(it => it.id == @baseline_choice.value)
 live baseline_text = text_of(@baseline?.id else "")
 pub live baseline_stacks = folded.parse(@baseline_text).stacks
+
+// The open capture is the one that this tab has chosen, and not just whichever is newest.
+tested claim @is_loading or @current.id == @choice.value
 
 // Without this, the tab would jump to any capture that another tab added.
 task settle_choice {
