@@ -51,6 +51,7 @@ tested claim @is_loading or @current.id == @choice.value
 // Without this, the tab would jump to any capture that another tab added.
 task settle_choice {
   run while not @is_loading
+  restart on @current.id
 
   open(@current.id)
 }
@@ -106,9 +107,8 @@ pub action remove(id: Text) {
 
   capture = copy (@saved.all.get(id) else return)
   @saved.remove(id)
-  open(@current.id)
   if await toasts.show_with_button("Deleted {capture.name}.", "Bring it back") {
-    @saved.set(id, capture)
+    @saved.set(id, Saved { ..capture, name: unused_name(capture.name) })
     open(id)
   }
 }
