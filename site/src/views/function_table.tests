@@ -43,3 +43,10 @@ test "a comparison takes both captures through the same steps" {
   tab.type("Capture", "Mine")
   expect tab.value("Compare with") == "" and tab.count(css(".comparison")) == 0
 }
+
+test "a comparison says that some of the other capture's lines couldn't be read" {
+  tab = open_with("m;f 1,200\nm;g 5")
+  add_capture(tab, "Next", "m;f 1200\nm;g 5")
+  tab.type("Compare with", "Mine")
+  expect tab.has_text(css(".baseline-note"), "1 line couldn't be read")
+}
