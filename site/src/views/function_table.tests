@@ -1,5 +1,5 @@
 import test_tabs { BrowserTab, css }
-import ../helpers { add_capture, capture, open_with, take_step }
+import ../helpers { add_capture, capture, open_page, open_with, take_step }
 
 with test_tabs
 
@@ -49,4 +49,23 @@ test "a comparison says that some of the other capture's lines couldn't be read"
   add_capture(tab, "Next", "m;f 1200\nm;g 5")
   tab.type("Compare with", "Mine")
   expect tab.has_text(css(".baseline-note"), "1 line couldn't be read")
+}
+
+test "a capture is accounted for in the same figures, whether it's open or compared with" {
+  tab = open_page()
+  take_step(tab, "Exclude main")
+  for bad_lines in 0..3 {
+    name = "With {bad_lines}"
+    add_capture(tab, name, "main 4\nidle 2\n1\n{"idle 1.5\n".repeat(bad_lines)}")
+    [captured] = tab.texts(css(".ledger .sum dd")) else panic("the ledger has one sum")
+    excluded = tab.texts(css(".ledger dd"))[1]
+    warnings = tab.texts(css(".warning"))
+    expect warnings.size == min(bad_lines, 1)
+
+    tab.type("Capture", "Harbor, slow frame (example)")
+    tab.type("Compare with", name)
+    expect tab.has_text(css(".baseline-note"), "has {captured} samples, with {excluded} excluded.")
+    expect tab.texts(css(".warning")) == warnings
+    tab.type("Compare with", "Nothing")
+  }
 }
