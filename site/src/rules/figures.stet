@@ -15,6 +15,8 @@ pub fn share(part: Int, whole: Int) -> Text {
 
 pub fn samples(count: Int) -> Text { count.with_noun("sample", "samples") }
 
+pub fn unread(lines: Int) -> Text { "{lines.with_noun("line", "lines")} couldn't be read" }
+
 pub fn change(count: Int) -> Text {
   if count > 0 { "+{count.with_commas()}" } else { count.with_commas().replace("-", "−") }
 }

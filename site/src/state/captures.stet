@@ -43,7 +43,7 @@ pub live reading = folded.parse(@current_text)
 pub live others = @all.filter(it => it.id != @current.id)
 pub live baseline: Listing? = @others.first_where(it => it.id == @baseline_choice.value)
 live baseline_text = text_of(@baseline?.id else "")
-pub live baseline_stacks = folded.parse(@baseline_text).stacks
+pub live baseline_reading = folded.parse(@baseline_text)
 
 // The open capture is the one that this tab has chosen, and not just whichever is newest.
 tested claim @is_loading or @current.id == @choice.value

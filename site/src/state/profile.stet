@@ -36,8 +36,8 @@ pub live leads = find(@reshaped.stacks, @upright_tree, @upright_atlas, @totals)
 pub live functions = @totals.map((name, total) => (-total, name)).sorted().map(it => it.1)
 
 // The baseline goes through the same steps. It has no samples if none has been chosen.
-pub live baseline_captured = sample_count(captures.baseline_stacks)
-pub live baseline = replay(captures.baseline_stacks, @steps)
+pub live baseline_captured = sample_count(captures.baseline_reading.stacks)
+pub live baseline = replay(captures.baseline_reading.stacks, @steps)
 pub live baseline_totals = costs.totals(@baseline.stacks)
 
 pub live ranks = rank(@totals, @self_times, @upright_atlas, @baseline_totals)

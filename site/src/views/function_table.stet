@@ -24,9 +24,11 @@ view Ranks(is_comparing: Bool) {
   <div class="functions">
     <data_table.Search table={@table} label="Find a function" class="search"/>
     if captures.baseline is some(baseline) {
+      unread = captures.baseline_reading.bad_lines.size
       <p class="muted baseline-note">
         "Before is the total in {baseline.name}, after the same steps. That has "
         "{figures.samples(profile.baseline_captured)}, with {profile.baseline.excluded().with_commas()} excluded. "
+        if unread > 0 { <b class="warning">{figures.unread(unread)}</b> " there. " }
         "Counts are only comparable if both captures cover as much time."
       </p>
     }

@@ -38,9 +38,7 @@ pub view Ledger() {
     </dl>
     if not bad_lines.is_empty() {
       <details>
-        <summary class="warning">
-          "{bad_lines.size.with_noun("line", "lines")} couldn't be read"
-        </summary>
+        <summary class="warning">{figures.unread(bad_lines.size)}</summary>
         <BadLines lines={bad_lines}/>
       </details>
     }
