@@ -64,7 +64,7 @@ It's also proved that:
 - Collapsing, folding and absorbing never exclude a sample, and hoisting excludes just the samples
   without the function. Folding never shows a call that wasn't made. Folding all recursion leaves
   no cycle twice in a row, leaves a chain with no recursion alone, and keeps each stack's set of
-  functions and the one that was running (`steps`).
+  functions and the one that was running. No step does anything the second time running (`steps`).
 - The stacks that are read are in the order of their lines, and have at most 10^15 samples
   (`folded`).
 
@@ -79,8 +79,8 @@ The proofs stop in three places:
 The rest is only tested:
 
 - On generated captures: reading and writing stacks, the outline's rows and the order of siblings
-  in them, the flame graph's boxes, and that a step does nothing the second time running. A plain
-  model of all seven steps is a second opinion on meaning.stet.
+  in them, and the flame graph's boxes. A plain model of all seven steps is a second opinion on
+  meaning.stet.
 - By examples: steps as text, the suggestions, comparing captures, Undo, saving and several tabs.
 - All that's drawn. Page tests read back the outline, the tables, the counts and the graph's pixels,
   and check after each event that the tree and the excluded count add up to the capture.

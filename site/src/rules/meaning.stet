@@ -38,6 +38,14 @@ pub spec fn collapsed(frames: [Text], library: Text) -> [Text] {
   collapsed(callers, library) + if is_within { [] } else { ["{library}*"] }
 }
 
+// The library shows only under its own name, and never calls itself.
+pub spec fn is_fully_collapsed(chain: [Text], library: Text) -> Bool {
+  every at, frame in chain {
+    not frame.starts_with(library)
+      or (frame == "{library}*" and (at == 0 or not chain[at - 1].starts_with(library)))
+  }
+}
+
 // What's below the outermost call goes, down to the innermost.
 spec fn folded(frames: [Text], function: Text) -> [Text] {
   innermost = frames.find_last_where(frame => frame == function) else return frames

@@ -78,6 +78,10 @@ fn collapse(frames: [Text], library: Text) -> List<Text> {
 
   claim result.is_empty() == frames.is_empty()
 
+  // It collapses all that it can, and nothing else.
+  claim meaning.is_fully_collapsed(result, library)
+  claim if meaning.is_fully_collapsed(frames, library) { result == frames }
+
   var kept = List<Text>(), was_inside = false
   for frame in frames {
     is_inside = frame.starts_with(library)
@@ -161,4 +165,12 @@ fn exclude(frames: [Text], function: Text) -> List<Text> {
   claim if frames.has(function) { result.is_empty() } else { result == frames }
 
   if frames.has(function) { [] } else { frames.list() }
+}
+
+// The page leaves out a step that's the same as the last, which must make no difference to the
+// tree.
+pub proof fn twice_is_the_same_as_once(step: Step, frames: [Text]) {
+  claim if step.reshape(frames) returns once {
+    if step.reshape(once) returns twice { twice == once }
+  }
 }
