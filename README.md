@@ -32,6 +32,23 @@ Steps can be switched off, reordered, removed, undone, and shared as text. They'
 whichever capture is open. **Upside down** starts the tree at what was running, and **Compare
 with** takes a second capture through the same steps and shows what changed.
 
+## Questions for the owner
+
+- **Should tabs share one list of steps?** They do, and browsers have no lock on that storage. A tab
+  reads the list again before it changes it, but can't see a change that was made while it was busy.
+  With a 25 MB capture that lasts for seconds, and a click in the busy tab then undoes what another
+  tab has just done, so a removed step can come back. Both tabs show the list that won, and its
+  tree. A list for each tab would end this, and so would saving each step separately.
+- **Should Steps as text notice another tab's change?** "Use these steps" replaces the whole list,
+  including a step that was added elsewhere after the dialog opened. Undo brings that back.
+- **Should unfinished work be kept?** A paste on the page replaces stacks that were left in the
+  closed dialog, Escape discards a script, and a reload discards both. The outline's open branches
+  start afresh after a visit to Functions. They and the zoom do when the window's layout changes.
+- **Should Fold all recursion take out a cycle that's made only once?** It does (see below). Totals
+  and self times stay, but "Time goes to" can change. It could fold only cycles that repeat.
+- **Can a stack's first name begin with `# `?** Such a line is a comment, so its samples are in no
+  count. The page could report comments that end in a number, but perf's headers do that too.
+
 ## The rules
 
 These three are proved, for every capture and every list of steps. What each step does to a chain is
@@ -81,7 +98,10 @@ The rest is only tested:
 - On generated captures: reading and writing stacks, the outline's rows and the order of siblings
   in them, and the flame graph's boxes. A plain model of all seven steps is a second opinion on
   meaning.stet.
-- By examples: steps as text, the suggestions, comparing captures, Undo, saving and several tabs.
+- On generated names and edits: that typing a step's title takes that step, and that no edit, Undo
+  or Redo gives one step's id to another.
+- By examples: steps as text, pasting, the suggestions, comparing captures, Undo, saving, several
+  tabs, and the keyboard.
 - All that's drawn. Page tests read back the outline, the tables, the counts and the graph's pixels,
   and check after each event that the tree and the excluded count add up to the capture.
 
@@ -102,14 +122,18 @@ The rest is only tested:
 - A count with no names is excluded as "No stack". A line with no whole count can't be counted at
   all, so the page says how many there were, and quotes the first few. `# ` begins a comment. A
   capture may have up to 10^15 samples.
-- A downloaded line that would begin with `# ` has a tab for that space, so it isn't a comment.
+- A line ends in LF, CR LF or CR, and byte order marks are dropped, so files can be joined.
+- A paste of over 500 KB is added at once, with any stacks that are around it in the dialog's field.
+- A downloaded line that would begin with `# ` has a tab for that space, so it isn't a comment. The
+  name has the tab when it's read back.
+- The outline indents 25 levels, and numbers the levels from there down.
+- As text, `fold` and `fold all recursion` are the same step. `fold all recursion;` is for a function
+  of that name.
 - A comparison is in samples, so both captures should cover as much time.
 - Captures and steps are saved in the browser. Tabs share them, but each has its own capture open.
-  A tab reads the steps again before it changes them. Browsers have no lock on this storage, so of
-  two changes within a few milliseconds, one may still be lost.
 
-The work is done on the page's own thread. On the machine that it was built on, a 25 MB capture
-of 30,000 stacks took about 3 seconds to open, 1.5 for each step and 4 to turn over.
+The work is done on the page's own thread. A 25 MB capture of 30,000 stacks takes 3 to 4 seconds
+to open, 1.5 to 3 for each step and about 4 to turn over.
 
 ## The code
 
