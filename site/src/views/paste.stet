@@ -20,12 +20,12 @@ var text = ""
 
 pub fn begin() { @is_open = true }
 
-// Hears a paste on the page, outside any dialog.
+// Hears a paste on the page. The dialog's field hears its own.
 pub fn receive(event: TextEvent) {
   if is_large_capture(event.text) {
     event.prevent_default()
     captures.add(@name, event.text)
-    @name = ""
+    (@is_open, @name) = (false, "")
   } else if not event.in_text_field and not event.text.is_blank() {
     @text = event.text
     begin()
