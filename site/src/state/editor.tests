@@ -1,7 +1,7 @@
 import json
 import random
-import test_tabs { BrowserTab }
-import ../helpers { open_with, take_step }
+import test_tabs { BrowserTab, css, open_blank_tab, wait }
+import ../helpers { open_page, open_with, reload, rows, step_titles, take_step }
 
 with test_tabs
 
@@ -40,4 +40,64 @@ test "an id names the same step in every list that's ever saved" {
       expect named.get_or_insert(entry.id, entry.step) == entry.step
     }
   }
+}
+
+// The tab's steps, as in "Hoist a, Dissolve b (off)".
+fn listed(tab: BrowserTab) -> Text {
+  off = tab.texts(css(".step.off .title"))
+  step_titles(tab).map(title => if off.has(title) { "{title} (off)" } else { title }).join(", ")
+}
+
+test "a step that one tab removes stays removed, while another switches steps off" {
+  first = open_with("main;a;b;c;d 5")
+  for name in ["a", "b", "c", "d"] { take_step(first, "Dissolve {name}") }
+  second = open_page()
+  second.click("Dissolve a")
+  wait(500ms)
+  first.click("Remove Dissolve d")
+  wait(500ms)
+  second.click("Dissolve b")
+  for _ in 0..2 {
+    wait(1s)
+    expect listed(first) == "Dissolve a, Dissolve b, Dissolve c"
+    expect listed(second) == "Dissolve a (off), Dissolve b (off), Dissolve c, Dissolve d"
+    for tab in [first, second] { reload(tab) }
+  }
+}
+
+test "a tab that has no steps keeps none, and a new tab copies the last list that was changed" {
+  (first, second) = (open_with("main;a;b 5"), open_page())
+  take_step(first, "Dissolve a")
+  expect rows(first) == ["main 100.0% 5 0", ".b 100.0% 5 5"]
+  for _ in 0..2 {
+    wait(1s)
+    expect listed(second) == ""
+    expect rows(second) == ["main 100.0% 5 0", ".a 100.0% 5 0", "..b 100.0% 5 5"]
+    reload(second)
+  }
+
+  third = open_page()
+  expect listed(third) == "Dissolve a" and third.is_disabled("Undo")
+}
+
+test "each tab has its own Undo and Redo, and the last list that was changed outlives its tab" {
+  (first, second) = (open_with("main;a;b 5"), open_page())
+  take_step(first, "Dissolve a")
+  take_step(second, "Exclude b")
+  first.click("Undo")
+  wait(1s)
+  expect listed(first) == "" and first.texts(css(".ledger dd"))[..2] == ["5", "0"]
+  expect listed(second) == "Exclude b" and second.texts(css(".ledger dd"))[..2] == ["0", "5"]
+  first.click("Redo")
+  for tab in [first, second] { tab.close() }
+  expect listed(open_page()) == "Dissolve a"
+}
+
+test "a list that was saved while tabs shared one is there when the page opens" {
+  entries = [
+    `{"id":1,"step":{"hoist":"a"},"is_on":true}`,
+    `{"id":2,"step":{"dissolve":"b"},"is_on":false}`,
+  ]
+  open_blank_tab().store(:local, "steps", `{"entries":[` + entries.join(",") + `],"next_id":3}`)
+  expect listed(open_page()) == "Hoist a, Dissolve b (off)"
 }
