@@ -101,3 +101,79 @@ test "a list that was saved while tabs shared one is there when the page opens" 
   open_blank_tab().store(:local, "steps", `{"entries":[` + entries.join(",") + `],"next_id":3}`)
   expect listed(open_page()) == "Hoist a, Dissolve b (off)"
 }
+
+// What one tab should have, worked out from just what was done in it. A step is written as it's
+// listed.
+data Model { steps: List<Text>, earlier: List<List<Text>> = [], later: List<List<Text>> = [] }
+
+fn Model.change_to(edit self, take steps: List<Text>) {
+  if steps == @steps { return }
+  @earlier.push(replace(edit @steps, steps))
+  @later.clear()
+}
+
+// Makes the edit in the tab and in its model. No step has named `function` yet.
+fn make(chosen: Edit, tab: BrowserTab, edit model: Model, function: Str) {
+  match chosen {
+    :take_new => {
+      take_step(tab, "Exclude {function}")
+      model.change_to(model.steps + ["Exclude {function}"])
+    }
+    :remove_all => {
+      click_if_enabled(tab, "Remove all steps")
+      model.change_to([])
+    }
+    :rewrite => {
+      tab.click("Steps as text")
+      tab.type("Script", "off hoist {function}\ndissolve {function}")
+      tab.click("Use these steps")
+      model.change_to(["Hoist {function} (off)", "Dissolve {function}"])
+    }
+    :undo => {
+      click_if_enabled(tab, "Undo")
+      if model.earlier.pop() is some(steps) { model.later.push(replace(edit model.steps, steps)) }
+    }
+    :redo => {
+      click_if_enabled(tab, "Redo")
+      if model.later.pop() is some(steps) { model.earlier.push(replace(edit model.steps, steps)) }
+    }
+  }
+}
+
+test "a tab's steps change only by what's done in it, however tabs are used, reloaded and opened" {
+  set_time_limit(3m)
+  turns = 50
+  var rng = random.new(each(1, 2))
+  var tabs = [
+    open_with(List.filled_by(turns, at => "m;f{at} 1").join("\n")),
+    open_page(),
+    open_page(),
+  ]
+  var models = List.filled(tabs.size, Model { steps: [] }), last_changed = List<Text>()
+  for turn in 0..turns {
+    at = rng.below(tabs.size)
+    match rng.below(8) {
+      0 => {
+        reload(tabs[at])
+        models[at] = Model { steps: models[at].steps }
+      }
+      1 => {
+        tabs[at].close()
+        tabs[at] = open_page()
+        models[at] = Model { steps: last_changed }
+      }
+      else => {
+        before = copy models[at].steps
+        make(Edit.all[rng.below(Edit.all.size)], tabs[at], edit models[at], "f{turn}")
+        if models[at].steps != before { last_changed = models[at].steps }
+      }
+    }
+
+    wait(500ms)
+    for number, tab in tabs {
+      expect listed(tab) == models[number].steps.join(", ")
+      expect tab.is_disabled("Undo") == models[number].earlier.is_empty()
+      expect tab.is_disabled("Redo") == models[number].later.is_empty()
+    }
+  }
+}
