@@ -34,13 +34,6 @@ with** takes a second capture through the same steps and shows what changed.
 
 ## Questions for the owner
 
-- **Should tabs share one list of steps?** They do, and browsers have no lock on that storage. A tab
-  reads the list again before it changes it, but can't see a change that was made while it was busy.
-  With a 25 MB capture that lasts for seconds, and a click in the busy tab then undoes what another
-  tab has just done, so a removed step can come back. Both tabs show the list that won, and its
-  tree. A list for each tab would end this, and so would saving each step separately.
-- **Should Steps as text notice another tab's change?** "Use these steps" replaces the whole list,
-  including a step that was added elsewhere after the dialog opened. Undo brings that back.
 - **Should unfinished work be kept?** A paste on the page replaces stacks that were left in the
   closed dialog, Escape discards a script, and a reload discards both. The outline's open branches
   start afresh after a visit to Functions. They and the zoom do when the window's layout changes.
@@ -100,10 +93,25 @@ The rest is only tested:
   meaning.stet.
 - On generated names and edits: that typing a step's title takes that step, and that no edit, Undo
   or Redo gives one step's id to another.
-- By examples: steps as text, pasting, the suggestions, comparing captures, Undo, saving, several
-  tabs, and the keyboard.
+- On drawn runs of edits, reloads and new tabs: that each of three tabs has the steps, the Undo and
+  the Redo that a plain model gives it.
+- By examples: steps as text, pasting, the suggestions, comparing captures, saving, and the keyboard.
 - All that's drawn. Page tests read back the outline, the tables, the counts and the graph's pixels,
   and check after each event that the tree and the excluded count add up to the capture.
+
+## Tabs
+
+**A tab's steps change only by what's done in that tab.** This is tested, and not proved.
+
+- Each tab has its own steps, its own Undo and Redo, and its own capture open. The captures
+  themselves are saved in the browser, and shared by all tabs.
+- A reload keeps the tab's steps, though not its Undo and Redo.
+- A new tab starts with a copy of the list that was last changed in any tab, even a closed one. The
+  copy is then its own, whether or not it's edited. A duplicated tab may have its original's list.
+- Undo and Redo are changes. Opening or reloading a tab isn't one, and nor is an edit that leaves
+  the steps as they were.
+- **Only the list that was last changed is sure to outlive its tab.** To keep another, copy it from
+  Steps as text.
 
 ## Where the brief was silent
 
@@ -130,7 +138,6 @@ The rest is only tested:
 - As text, `fold` and `fold all recursion` are the same step. `fold all recursion;` is for a function
   of that name.
 - A comparison is in samples, so both captures should cover as much time.
-- Captures and steps are saved in the browser. Tabs share them, but each has its own capture open.
 
 The work is done on the page's own thread. A 25 MB capture of 30,000 stacks takes 3 to 4 seconds
 to open, 1.5 to 3 for each step and about 4 to turn over.

@@ -72,7 +72,7 @@ pub fn Recipe.add(edit self, step: Step, is_on: Bool = true) {
   @next_id += 1
 }
 
-// Like `switch` and `move`, this does nothing if the entry has gone, as it may have in another tab.
+// Like `switch` and `move`, this does nothing if the entry has gone.
 pub fn Recipe.remove(edit self, id: Int) {
   claim every at, entry in old @entries { entry.id != id or @entries == (old @entries).without(at) }
   claim (old @entries).any(entry => entry.id == id) or @entries == old @entries

@@ -8,7 +8,7 @@ with test_tabs
 type Edit = take_new | remove_all | rewrite | undo | redo
 
 fn saved_recipe(tab: BrowserTab) -> Recipe {
-  text = tab.stored(:local, "steps") else return Recipe()
+  text = tab.stored(:session, "tab-steps") else panic("the steps are saved")
   json.try_decode<Recipe>(text) else panic("the steps can be read")
 }
 
@@ -16,8 +16,8 @@ fn click_if_enabled(tab: BrowserTab, button: Str) {
   if tab.is_enabled(button) { tab.click(button) }
 }
 
-// A click names its entry by id, and may come from a tab that shows any earlier list. Opening the
-// page is the slow part, so this draws one long run of edits.
+// A click names its entry by id, and may be on a list that has changed since it was drawn. Opening
+// the page is the slow part, so this draws one long run of edits.
 test "an id names the same step in every list that's ever saved" {
   set_time_limit(3m)
   edits = 60
@@ -102,6 +102,29 @@ test "a list that was saved while tabs shared one is there when the page opens" 
   expect listed(open_page()) == "Hoist a, Dissolve b (off)"
 }
 
+test "using a script that wasn't edited isn't a change" {
+  (first, second) = (open_with("main;a;b 5"), open_page())
+  take_step(first, "Dissolve a")
+  take_step(second, "Exclude b")
+  first.click("Steps as text")
+  first.click("Use these steps")
+  expect listed(open_page()) == "Exclude b"
+}
+
+test "a tab that was frozen keeps its steps, and its next change is the last one" {
+  tab = open_with("main;a;b 5")
+  for title in ["Dissolve a", "Exclude b"] { take_step(tab, title) }
+  var next = saved_recipe(tab)
+  next.remove(2)
+
+  // It hears that another tab has the list that it's about to make, and misses the next change.
+  tab.store(:local, "steps", json.encode(next))
+  tab.store(:local, "steps", json.encode(Recipe()), is_heard: false)
+  expect listed(tab) == "Dissolve a, Exclude b"
+  tab.click("Remove Exclude b")
+  expect listed(tab) == "Dissolve a" and listed(open_page()) == "Dissolve a"
+}
+
 // What one tab should have, worked out from just what was done in it. A step is written as it's
 // listed.
 data Model { steps: List<Text>, earlier: List<List<Text>> = [], later: List<List<Text>> = [] }
@@ -149,7 +172,7 @@ test "a tab's steps change only by what's done in it, however tabs are used, rel
     open_page(),
     open_page(),
   ]
-  var models = List.filled(tabs.size, Model { steps: [] }), last_changed = List<Text>()
+  var models = List.filled(tabs.size, Model { steps: [] }), latest = List<Text>()
   for turn in 0..turns {
     at = rng.below(tabs.size)
     match rng.below(8) {
@@ -160,12 +183,12 @@ test "a tab's steps change only by what's done in it, however tabs are used, rel
       1 => {
         tabs[at].close()
         tabs[at] = open_page()
-        models[at] = Model { steps: last_changed }
+        models[at] = Model { steps: latest }
       }
       else => {
         before = copy models[at].steps
         make(Edit.all[rng.below(Edit.all.size)], tabs[at], edit models[at], "f{turn}")
-        if models[at].steps != before { last_changed = models[at].steps }
+        if models[at].steps != before { latest = models[at].steps }
       }
     }
 

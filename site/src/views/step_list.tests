@@ -1,7 +1,5 @@
-import json
 import test_tabs { BrowserTab, css, open_tab, wait }
 import ../helpers { add_capture, capture, open_with, reload, rows, step_titles, take_step }
-import ../rules/recipe { Recipe }
 
 with test_tabs
 
@@ -84,7 +82,7 @@ test "dragging a step changes the order that they're taken in" {
   expect ledger(tab)[0] == "In the tree 0"
 }
 
-test "Undo and Redo go through the changes, until another tab makes one" {
+test "Undo and Redo go through the changes, even after another tab makes one" {
   tab = open_with(capture)
   expect tab.is_disabled("Undo")
   take_step(tab, "Dissolve wrap")
@@ -99,10 +97,12 @@ test "Undo and Redo go through the changes, until another tab makes one" {
   wait(1s)
   take_step(other, "Fold all")
   wait(1s)
-  expect step_titles(tab) == ["Dissolve wrap", "Fold all recursion"] and tab.is_disabled("Undo")
+  expect step_titles(tab) == ["Dissolve wrap"]
+  tab.click("Undo")
+  expect step_titles(tab) == [] and step_titles(other) == ["Dissolve wrap", "Fold all recursion"]
 }
 
-test "a step that one tab removes stays removed, though another changes the list at the same time" {
+test "a step that one tab removes stays removed, though another changes its list at the same time" {
   tab = open_with(capture)
   for title in ["Dissolve wrap", "Exclude idle", "Fold walk"] { take_step(tab, title) }
   other = open_tab("/")
@@ -110,8 +110,10 @@ test "a step that one tab removes stays removed, though another changes the list
   tab.click("Remove Exclude idle")
   other.click("Remove Dissolve wrap")
   wait(1s)
-  expect step_titles(tab) == ["Fold walk"] and step_titles(other) == ["Fold walk"]
-  expect ledger(tab) == ["In the tree 97", "Excluded 3", "No stack 3", "Captured 100"]
+  expect step_titles(tab) == ["Dissolve wrap", "Fold walk"]
+  expect step_titles(other) == ["Exclude idle", "Fold walk"]
+  expect ledger(tab)
+    == ["In the tree 96", "Excluded 4", "No stack 3", "Dissolve wrap 1", "Captured 100"]
 }
 
 test "the largest capture is counted exactly" {
@@ -133,52 +135,10 @@ test "the largest capture is counted exactly" {
   expect tab.is_visible("1 line couldn't be read")
 }
 
-// Takes a step out of what's saved, as another tab would while this one was frozen.
-fn remove_unheard(tab: BrowserTab, id: Int) {
-  saved = tab.stored(:local, "steps") else panic("the steps are saved")
-  var recipe = json.try_decode<Recipe>(saved) else panic("the steps can be read")
-  recipe.remove(id)
-  tab.store(:local, "steps", json.encode(recipe), is_heard: false)
-}
-
-test "a tab that hasn't heard that a step was removed doesn't bring it back" {
-  (button, expected) =
-    each(("Remove Dissolve wrap", "Fold walk"), ("Undo", "Dissolve wrap, Fold walk"))
-  tab = open_with(capture)
-  for title in ["Dissolve wrap", "Exclude idle", "Fold walk"] { take_step(tab, title) }
-  remove_unheard(tab, 2)
-  tab.click(button)
-  expect step_titles(tab).join(", ") == expected
-}
-
-test "Redo doesn't bring back a step that another tab has removed either" {
-  tab = open_with(capture)
-  for title in ["Dissolve wrap", "Exclude idle", "Fold walk"] { take_step(tab, title) }
-  tab.click("Undo")
-  remove_unheard(tab, 2)
-  tab.click("Redo")
-  expect step_titles(tab) == ["Dissolve wrap"] and tab.is_disabled("Redo")
-}
-
 test "steps can still be taken and undone when they can't be saved" {
   tab = open_with(capture)
   tab.set_storage_full(true)
   for title in ["Dissolve wrap", "Exclude idle", "Fold walk"] { take_step(tab, title) }
   tab.click("Undo")
   expect step_titles(tab) == ["Dissolve wrap", "Exclude idle"]
-}
-
-test "a click on a step that another tab has undone doesn't reach the step that was taken next" {
-  tab = open_with(capture)
-  take_step(tab, "Dissolve wrap")
-  before = tab.stored(:local, "steps")
-  tab.click("Undo")
-  take_step(tab, "Exclude idle")
-  after = tab.stored(:local, "steps")
-
-  // Now it plays a tab that was frozen through the Undo and the second step.
-  tab.store(:local, "steps", before)
-  tab.store(:local, "steps", after, is_heard: false)
-  tab.click("Remove Dissolve wrap")
-  expect step_titles(tab) == ["Exclude idle"]
 }
