@@ -1,0 +1,145 @@
+import test_tabs { BrowserTab, css, wait }
+import ../helpers { add_capture, open_with, pick_row, rows, take_step }
+
+with test_tabs
+
+const two_lines = "main;big 95\nmain;small;inner;leaf 5"
+
+// The outline's functions, with a dot for each level above them.
+fn outline(tab: BrowserTab) -> Text { rows(tab).map(row => Text(row.cut(' ').0)).join(" ") }
+
+// Opens or closes a row, counted from 1, without selecting it.
+fn toggle_row(tab: BrowserTab, number: Int) {
+  tab.click(css(".outline-row:nth-child({number} of .outline-row) .tree-arrow"))
+}
+
+// What the flame graph has near each end of its second level, whose rows are 26 pixels high.
+fn second_level(tab: BrowserTab) -> List<Text> {
+  width = tab.bounding_box(css(".graph")).width
+  [4.0, width - 4.0].map(x => {
+    tab.point_at(css(".graph"), x, 40.0)
+    tab.texts(css(".caption > *")).join(" ")
+  })
+}
+
+// Each row under Functions, as its name and its total.
+fn totals(tab: BrowserTab) -> List<Text> {
+  tab.texts(css(".ranks tr:has(.pick) td:is(:nth-child(1), :nth-child(3))"))
+    .chunks(2)
+    .list()
+    .map(cells => cells.join(" "))
+}
+
+// A first click sorts from the smallest.
+fn sort_by_largest_total(tab: BrowserTab) {
+  for _ in 0..2 { tab.click(css(".ranks th button", text: "Total")) }
+}
+
+test "branches that were opened stay open, until another capture is opened" {
+  tab = open_with(two_lines)
+  expect outline(tab) == "main .big .small"
+  for number in [3, 4] { toggle_row(tab, number) }
+  opened = "main .big .small ..inner ...leaf"
+  expect outline(tab) == opened
+
+  for sheet in ["Functions", "Outline"] { tab.click(sheet) }
+  expect outline(tab) == opened
+  for width in [1500, 900, 1500] {
+    tab.resize(width, 1000)
+    expect outline(tab) == opened
+  }
+
+  take_step(tab, "Exclude main")
+  tab.click("Undo")
+  expect outline(tab) == opened
+
+  for name in ["Harbor, slow frame (example)", "Mine"] { tab.type("Capture", name) }
+  expect outline(tab) == "main .big .small"
+}
+
+// A click on the row itself selects it too.
+test "each way up has its own branches" {
+  is_by_its_arrow = each(true, false)
+  tab = open_with(two_lines)
+  toggle_row(tab, 1)
+  expect outline(tab) == "main"
+  tab.click("Upside down")
+  expect outline(tab) == "big .main leaf"
+  if is_by_its_arrow { toggle_row(tab, 3) } else { pick_row(tab, 3) }
+  expect outline(tab) == "big .main leaf .inner"
+  tab.click("Callers first")
+  expect outline(tab) == "main"
+  tab.click("Upside down")
+  expect outline(tab) == "big .main leaf .inner"
+}
+
+test "each way up has its own zoom, until another capture is opened" {
+  tab = open_with(two_lines)
+  pick_row(tab, 3)
+  tab.click("Zoom in")
+  zoomed: List<Text> = ["small 5.0%, 5 samples", "small 5.0%, 5 samples"]
+  tab.resize(900, 1000)
+  expect second_level(tab) == zoomed
+  tab.click("Upside down")
+  expect second_level(tab) == ["main 95.0%, 95 samples", "inner 5.0%, 5 samples"]
+  tab.click("Callers first")
+  expect second_level(tab) == zoomed
+
+  for name in ["Harbor, slow frame (example)", "Mine"] { tab.type("Capture", name) }
+  expect second_level(tab) == ["big 95.0%, 95 samples", "small 5.0%, 5 samples"]
+}
+
+test "the search and the sorting outlast a visit to the outline" {
+  tab = open_with(two_lines)
+  tab.click("Functions")
+  sort_by_largest_total(tab)
+  tab.type("Find a function", "i")
+  for sheet in ["Outline", "Functions"] { tab.click(sheet) }
+  expect tab.value("Find a function") == "i"
+  expect tab.texts(css(".ranks th[aria-sort=descending]")) == ["Total"]
+  expect totals(tab) == ["main 100 100.0%", "big 95 95.0%", "inner 5 5.0%"]
+}
+
+test "a branch that was closed over the selection stays closed, until something in it is selected" {
+  tab = open_with(two_lines)
+  pick_row(tab, 2)
+  toggle_row(tab, 1)
+  for sheet in ["Functions", "Outline"] { tab.click(sheet) }
+  expect outline(tab) == "main"
+
+  tab.click("Functions")
+  tab.click(css(".pick", text: "big"))
+  tab.click("Outline")
+  expect outline(tab) == "main .big .small"
+  expect tab.texts(css(".outline-row[aria-selected=true] .function-name")) == ["big"]
+}
+
+test "the place that was selected is still selected after turning over and back" {
+  tab = open_with("m;a;f 6\nm;b;f 3\nm;c 91")
+  for number in [4, 5] { pick_row(tab, number) }
+  for direction in ["Upside down", "Callers first"] { tab.click(direction) }
+  expect outline(tab) == "m .c .a .b ..f" and tab.is_visible("Place 2 of 2 has 3.0%.")
+}
+
+test "turning over opens the way to the selected function" {
+  tab = open_with(two_lines)
+  pick_row(tab, 3)
+  tab.click("Upside down")
+  tab.click("Deselect")
+  expect outline(tab) == "big .main leaf .inner ..small"
+}
+
+test "starting or ending a comparison starts the table afresh, even from the outline" {
+  tab = open_with("main;big 90\nmain;small;inner;leaf 7")
+  add_capture(tab, "Next", two_lines)
+  for (baseline, usual) in [("Mine", "Change"), ("Nothing", "Self")] {
+    tab.click("Functions")
+    sort_by_largest_total(tab)
+    tab.type("Find a function", "i")
+    tab.click("Outline")
+    tab.type("Compare with", baseline)
+    tab.click("Functions")
+    expect tab.texts(css(".ranks th:is([aria-sort=ascending], [aria-sort=descending])")) == [usual]
+    expect tab.value("Find a function") == "" and totals(tab).size == 5
+  }
+}
