@@ -1,3 +1,4 @@
+import random
 import test_tabs { BrowserTab, css, wait }
 import ../helpers { add_capture, open_with, pick_row, rows, take_step }
 
@@ -141,5 +142,62 @@ test "starting or ending a comparison starts the table afresh, even from the out
     tab.click("Functions")
     expect tab.texts(css(".ranks th:is([aria-sort=ascending], [aria-sort=descending])")) == [usual]
     expect tab.value("Find a function") == "" and totals(tab).size == 5
+  }
+}
+
+// These are done on purpose.
+type Move = toggle_branch | select_row | zoom | turn_over | search | sort_column
+
+// These should leave no trace.
+type Detour = other_sheet | other_way_up | narrow_window | phone | exclude_everything
+
+fn make_move(tab: BrowserTab, move: Move, edit rng: random.Rng) {
+  if move == :turn_over { return tab.click(css(".segmented [aria-pressed=false]")) }
+  tab.click(if move is :search | :sort_column { "Functions" } else { "Outline" })
+  match move {
+    :search => tab.type("Find a function", ["", "a", "W ", "none"][rng.below(4)])
+    :sort_column => tab.click(css(".ranks th:nth-child({1 + rng.below(4)}) button"))
+    :toggle_branch => {
+      branches = css(".outline-row[aria-expanded]")
+      number = 1 + rng.below(tab.count(branches))
+      tab.click(css(".outline-row:nth-child({number} of [aria-expanded]) .tree-arrow"))
+    }
+    else => pick_row(tab, 1 + rng.below(rows(tab).size))
+  }
+
+  if move == :zoom and tab.is_visible("Zoom in") { tab.click("Zoom in") }
+}
+
+// The first call goes away, and the second comes back.
+fn go(tab: BrowserTab, detour: Detour, is_away: Bool) {
+  match detour {
+    :other_sheet => tab.click(css(".sheets [aria-selected=false]"))
+    :other_way_up => tab.click(css(".segmented [aria-pressed=false]"))
+    :narrow_window => tab.resize(if is_away { 900 } else { 1400 }, 1000)
+    :phone => tab.resize(if is_away { 390 } else { 1400 }, 1000)
+    :exclude_everything => if is_away { take_step(tab, "Exclude main") } else { tab.click("Undo") }
+  }
+}
+
+// Every word and figure in the three panels, with what's zoomed into, selected and typed.
+fn all_that_shows(tab: BrowserTab) -> List<Text> {
+  search = if tab.count(css(".ranks")) > 0 { tab.value("Find a function") } else { "" }
+  marked =
+    tab.texts(css("main :is([aria-selected=true], [aria-sort=ascending], [aria-sort=descending])"))
+  second_level(tab) + marked + [search] + tab.texts(css(".sheet, .flame button, .side"))
+}
+
+test "wherever a person has got to, the page is the same after any detour" {
+  set_time_limit(3m)
+  var rng = random.new(each(1, 2))
+  tab = open_with(
+    "main;wrap;draw;hash 50\nmain;walk;walk;hash 5\nmain;walk;wrap;draw 4\nmain;idle 41"
+  )
+  for _ in 0..30 {
+    make_move(tab, Move.all[rng.below(Move.all.size)], edit rng)
+    before = all_that_shows(tab)
+    detour = Detour.all[rng.below(Detour.all.size)]
+    for is_away in [true, false] { go(tab, detour, is_away) }
+    expect (detour, all_that_shows(tab)) == (detour, before)
   }
 }
