@@ -35,8 +35,7 @@ with** takes a second capture through the same steps and shows what changed.
 ## Questions for the owner
 
 - **Should unfinished work be kept?** A paste on the page replaces stacks that were left in the
-  closed dialog, Escape discards a script, and a reload discards both. The outline's open branches
-  start afresh after a visit to Functions. They and the zoom do when the window's layout changes.
+  closed dialog, Escape discards a script, and a reload discards both.
 - **Should Fold all recursion take out a cycle that's made only once?** It does (see below). Totals
   and self times stay, but "Time goes to" can change. It could fold only cycles that repeat.
 - **Can a stack's first name begin with `# `?** Such a line is a comment, so its samples are in no
@@ -95,6 +94,8 @@ The rest is only tested:
   or Redo gives one step's id to another.
 - On drawn runs of edits, reloads and new tabs: that each of three tabs has the steps, the Undo and
   the Redo that a plain model gives it.
+- On drawn runs of opening, selecting, zooming, searching and sorting: that the panels show the same
+  after each kind of detour.
 - By examples: steps as text, pasting, the suggestions, comparing captures, saving, and the keyboard.
 - All that's drawn. Page tests read back the outline, the tables, the counts and the graph's pixels,
   and check after each event that the tree and the excluded count add up to the capture.
@@ -112,6 +113,24 @@ The rest is only tested:
   the steps as they were.
 - **Only the list that was last changed is sure to outlive its tab.** To keep another, copy it from
   Steps as text.
+
+## Keeping your place
+
+**Looking at something else, or resizing the window, never changes a figure or loses your place.**
+This is tested, and not proved.
+
+- The branches that you opened or closed, and the flame graph's zoom, stay as you left them. Each
+  way up has its own. They last through a visit to Functions, turning over and back, any change of
+  the window's size, and a step that excludes everything and is then undone.
+- The selected place, and the search and the sorting under Functions, last through the same things.
+- A branch with a tenth of the tree opens by itself, unless you closed it.
+- Selecting a function opens the way to it, even through a branch that you closed. When a step or
+  turning over puts the selection somewhere new, the way opens too, but your closed branches stay
+  closed. Opening the one that hides the selection scrolls to it.
+- Opening another capture starts the branches and the zoom afresh. Starting or ending a comparison
+  gives the table its usual order, and clears its search. A reload keeps none of this.
+- How far a panel is scrolled isn't kept, and nor is where a divider was dragged to. The outline
+  comes back scrolled to the selection.
 
 ## Where the brief was silent
 

@@ -63,7 +63,7 @@ pub fn press(event: KeyEvent) {
   match chosen {
     :take_step(step) => editor.add(step)
     :search => Window.focus("add-step")
-    :turn_over => selection.turn(not profile.is_upside_down)
+    :turn_over => profile.turn(not profile.is_upside_down)
     :move_place(distance) => selection.move_by(distance)
     :deselect => selection.clear()
     :undo => editor.go_back()

@@ -5,7 +5,7 @@ import ../rules/figures
 import ../rules/flame { Block, Layout }
 import ../rules/glide { Box }
 import ../rules/shape { root }
-import ../state/captures
+import ../state/place
 import ../state/profile
 import ../state/selection
 import ./flame_canvas { FlameCanvas }
@@ -21,12 +21,11 @@ const most_row = 26.0
 const reach = 2.0
 
 pub view FlameGraph() {
-  var zoomed_key = ""
   var pointer: (F64, F64)? = none
   var size = (0.0, 0.0)
   var scrolled = 0.0
 
-  live focus = profile.atlas.find(@zoomed_key) else root
+  live focus = profile.atlas.find(place.zoomed_key) else root
   live layout = Layout(profile.tree, @focus)
   live blocks = @layout.blocks(profile.tree, selection.lit_places)
   live boxes = @blocks.map(block => box_for(block))
@@ -41,12 +40,6 @@ pub view FlameGraph() {
     scrolled: @scrolled,
     picked: key_of(selection.node),
     hovered: key_of(@hovered),
-  }
-
-  task start_zoomed_out {
-    restart on captures.current.id, profile.is_upside_down
-
-    @zoomed_key = ""
   }
 
   fn watch(scroller: HTMLElement) {
@@ -69,7 +62,7 @@ pub view FlameGraph() {
   }
 
   // The first click of a double click has already selected the box, or nothing.
-  fn zoom_to_selection() { @zoomed_key = key_of(selection.node) }
+  fn zoom_to_selection() { place.zoom_to(key_of(selection.node)) }
 
   <figure class="flame">
     <div class="scroller" on.mount={watch(element)}>
@@ -96,7 +89,7 @@ pub view FlameGraph() {
         </button>
       }
       if @focus != root {
-        <button class="small ghost" on.click={@zoomed_key = ""}>
+        <button class="small ghost" on.click={place.zoom_to("")}>
           <Icon name={icons.zoom_out}/>"Zoom out"
         </button>
       }

@@ -3,6 +3,7 @@ import extra/data_table
 import ../rules/figures
 import ../rules/ranking { Rank }
 import ../state/captures
+import ../state/place
 import ../state/profile
 import ../state/selection
 import ./parts { Change, FunctionName, Share }
@@ -17,8 +18,10 @@ view Ranks(is_comparing: Bool) {
     profile.ranks,
     rank => rank.name,
     @columns,
+    query: place.query,
     default_sort: if is_comparing { "change" } else { "-own" },
     is_paged: false,
+    on.query: place.set_query(value),
   )
 
   <div class="functions">

@@ -5,29 +5,28 @@ import extra/viewers/trees
 import ../rules/atlas { Atlas }
 import ../rules/tree { Tree }
 import ../state/commands
+import ../state/place
 import ../state/profile
 import ../state/selection
 import ./parts { FunctionName, Share }
 import ./step_menu
 
-// A branch is open if it has at least this much of the tree, unless the person has closed it.
-const open_percent = 10
-
 // tree_view indents no further than this, so from here down each row says what level it's on.
 const last_indented_level = 25
 
 pub view Outline() {
-  // Only the person's own choices are kept, so a branch that a step makes heavy opens by itself.
-  var chosen = Map<Text, Bool>()
-
-  live heavy = heavy_branches(profile.tree, profile.atlas)
-  live open = @heavy.filter(key => not @chosen.has(key))
-    + @chosen.filter((_, is_open) => is_open).map((key, _) => key)
   live content = outline_of(profile.tree, profile.atlas)
+
+  // tree_view opens the way to whatever it's told is selected, even through a branch that was
+  // closed.
   live rows = tree_view.tree(
     @content,
-    selected: if selection.node is some(at) { profile.atlas.keys[at] } else { none },
-    open: @open,
+    selected: if selection.node is some(at) and not selection.is_hidden {
+      profile.atlas.keys[at]
+    } else {
+      none
+    },
+    open: place.open_keys,
     selects_branches: true,
     on.open: note_choices(value),
     on.select: pick(value),
@@ -50,13 +49,13 @@ pub view Outline() {
   }
 
   fn note_choices(now_open: [Text]) {
-    (before, after) = (Set.of(@open), Set.of(now_open))
+    (before, after) = (Set.of(place.open_keys), Set.of(now_open))
     for key in before {
-      if not after.has(key) { @chosen[key] = false }
+      if not after.has(key) { place.set_open(key, false) }
     }
 
     for key in after {
-      if not before.has(key) { @chosen[key] = true }
+      if not before.has(key) { place.set_open(key, true) }
     }
   }
 
@@ -112,15 +111,6 @@ view Cells(at: Size) {
       <span class="figure" class.muted={own == 0}>{own.with_commas()}</span>
     }
   </span>
-}
-
-fn heavy_branches(tree: Tree, atlas: Atlas) -> List<Text> {
-  atlas.order
-    .filter(
-      at => tree.total[at] * 100 >= tree.samples() * open_percent
-        and not tree.children[at].is_empty()
-    )
-    .map(at => atlas.keys[at])
 }
 
 fn outline_of(tree: Tree, atlas: Atlas) -> trees.Tree {

@@ -5,7 +5,6 @@ import widgets/tabs
 import ../state/captures
 import ../state/editor
 import ../state/profile
-import ../state/selection
 import ./flame_graph { FlameGraph }
 import ./function_table { FunctionTable }
 import ./outline { Outline }
@@ -33,10 +32,10 @@ pub view Stage() {
   <div class="stage">
     <header>
       <div class="segmented" role="group" aria-label="Direction">
-        <button aria-pressed={not profile.is_upside_down} on.click={selection.turn(false)}>
+        <button aria-pressed={not profile.is_upside_down} on.click={profile.turn(false)}>
           <Icon name={icons.arrow_down}/>"Callers first"
         </button>
-        <button aria-pressed={profile.is_upside_down} on.click={selection.turn(true)}>
+        <button aria-pressed={profile.is_upside_down} on.click={profile.turn(true)}>
           <Icon name={icons.arrow_up}/>"Upside down"
         </button>
       </div>
