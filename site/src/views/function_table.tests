@@ -1,4 +1,4 @@
-import test_tabs { BrowserTab, css }
+import test_tabs { BrowserTab, css, wait }
 import ../helpers { add_capture, capture, open_page, open_with, take_step }
 
 with test_tabs
@@ -68,4 +68,15 @@ test "a capture is accounted for in the same figures, whether it's open or compa
     expect tab.texts(css(".warning")) == warnings
     tab.type("Compare with", "Nothing")
   }
+}
+
+test "on a phone, a function's shares show whole with no scrolling sideways" {
+  tab = open_page()
+  tab.resize(390, 844)
+  tab.click("Functions")
+  wait(100ms)
+  shares = css(".ranks tr:has([title='Core::HashString']) .share")
+  expect tab.texts(shares) == ["22.4%", "26.4%"]
+  expect tab.bounding_boxes(shares).all(box => box.x + box.width <= 390.0)
+  expect not tab.overflows_horizontally(css(".ranks"))
 }
