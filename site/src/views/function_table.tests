@@ -80,3 +80,28 @@ test "on a phone, a function's shares show whole with no scrolling sideways" {
   expect tab.bounding_boxes(shares).all(box => box.x + box.width <= 390.0)
   expect not tab.overflows_horizontally(css(".ranks"))
 }
+
+// A test's browser has no scroll bars, so this leaves room for one.
+const scroll_bar = 15.0
+
+test "Function, Self and Total show whole at any width, however long the counts and names are" {
+  set_time_limit(3m)
+  (count, is_comparing) = (each(7, 1_234_567, 999_999_999_999_999), each(false, true))
+  tab = open_with("main;{"Long::".repeat(20)}name {count}\nmain 1")
+  if is_comparing { tab.type("Compare with", "Harbor, slow frame (example)") }
+  tab.click("Functions")
+  cells = ".ranks :is(th, tr:has(.pick) td):nth-child(-n + 3)"
+  for width in [320, 390, 430, 520, 700, 999, 1000, 1100, 1200, 1400] {
+    tab.resize(width, 844)
+    wait(100ms)
+    table = tab.bounding_box(css(".ranks"))
+    edge = min(table.x + table.width, F64(width)) - scroll_bar
+    shown = tab.bounding_boxes(css("{cells} :is(button, .figure)"))
+    expect (width, shown.all(box => box.x + box.width <= edge)) == (width, true)
+    expect not tab.overflows_horizontally(css("{cells}, {cells} .figure"))
+  }
+
+  // There's room for the counts again.
+  tab.type("Find a function", "Long")
+  expect lines(tab)[0].contains(count.with_commas())
+}
