@@ -153,6 +153,8 @@ This is tested, and not proved.
 - A paste of over 500 KB is added at once, with any stacks that are around it in the dialog's field.
 - A downloaded line that would begin with `# ` has a tab for that space, so it isn't a comment. The
   name has the tab when it's read back.
+- Where the table of functions is too narrow for Function, Self and Total, as on a phone, it shows
+  shares without their counts. Later columns may still have to be scrolled to.
 - The outline indents 25 levels, and numbers the levels from there down.
 - As text, `fold` and `fold all recursion` are the same step. `fold all recursion;` is for a function
   of that name.

@@ -17,3 +17,7 @@
 .pick { display: flex; justify-content: start; width: 100% }
 .pick:hover:enabled { text-decoration: underline }
 .amount { display: grid; grid-template-columns: 1fr 3.5rem; gap: 0.25rem }
+
+.tight .ranks :global(:is(td, th):not(:first-child)) { padding-inline: 0.375rem }
+.tight .amount { grid-template-columns: 1fr }
+.tight .count { display: none }

@@ -1,4 +1,5 @@
 // Every function once, with its costs from all its places added up.
+import browser
 import extra/data_table
 import ../rules/figures
 import ../rules/ranking { Rank }
@@ -8,12 +9,24 @@ import ../state/profile
 import ../state/selection
 import ./parts { Change, FunctionName, Share }
 
+// The table's padding and its scroll bar take this many pixels from the columns.
+const gutters = 28
+
+// A share fits in this many pixels when it has no count beside it.
+const tight_width = 70
+
 pub view FunctionTable() {
   <Ranks key={captures.baseline is none} is_comparing={captures.baseline is not none}/>
 }
 
 view Ranks(is_comparing: Bool) {
-  live columns = columns_for(is_comparing, max(profile.captured, profile.baseline_captured))
+  var room: Int? = none
+
+  // The counts are left out if Function, Self and Total wouldn't fit with them.
+  live largest = max(profile.captured, profile.baseline_captured)
+  live is_tight = @room is some(room)
+    and room < data_table.total_width(columns_for(is_comparing, @largest, is_tight: false)[..3])
+  live columns = columns_for(is_comparing, @largest, is_tight: @is_tight)
   live table = data_table.table(
     profile.ranks,
     rank => rank.name,
@@ -24,7 +37,11 @@ view Ranks(is_comparing: Bool) {
     on.query: place.set_query(value),
   )
 
-  <div class="functions">
+  fn watch(box: HTMLElement) {
+    ResizeObserver(_ => @room = box.client_width - gutters).observe(box)
+  }
+
+  <div class="functions" class.tight={@is_tight} on.mount={watch(element)}>
     <data_table.Search table={@table} label="Find a function" class="search"/>
     if captures.baseline is some(baseline) {
       unread = captures.baseline_reading.bad_lines.size
@@ -40,17 +57,20 @@ view Ranks(is_comparing: Bool) {
 }
 
 // The columns are wide enough for `largest`, so that no count is cut off.
-fn columns_for(is_comparing: Bool, largest: Int) -> List<data_table.Column> {
+fn columns_for(is_comparing: Bool, largest: Int, is_tight: Bool) -> List<data_table.Column> {
   count_width = max(largest.with_commas().size, 6) * 8
+  amount_width = if is_tight { tight_width } else { count_width + 80 }
   usual = [
     data_table.column("name", "Function"),
-    figure_column("own", "Self", count_width + 80),
-    figure_column("total", "Total", count_width + 80),
+    figure_column("own", "Self", amount_width),
+    figure_column("total", "Total", amount_width),
   ]
-  if not is_comparing { return usual + [figure_column("places", "Places", 96)] }
+  if not is_comparing {
+    return usual + [figure_column("places", "Places", if is_tight { tight_width } else { 96 })]
+  }
 
   usual + [
-    figure_column("before", "Before", count_width + 80),
+    figure_column("before", "Before", amount_width),
     figure_column("change", "Change", count_width + 56),
   ]
 }
@@ -80,6 +100,7 @@ view Cell(rank: Rank, field: Text) {
 
 view Amount(count: Int, whole: Int) {
   <span class="amount">
-    <span class="figure muted">{count.with_commas()}</span>" "<Share part={count} whole={whole}/>
+    <span class="figure muted count">{count.with_commas()}</span>" "
+    <Share part={count} whole={whole}/>
   </span>
 }
