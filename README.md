@@ -32,15 +32,6 @@ Steps can be switched off, reordered, removed, undone, and shared as text. They'
 whichever capture is open. **Upside down** starts the tree at what was running, and **Compare
 with** takes a second capture through the same steps and shows what changed.
 
-## Questions for the owner
-
-- **Should unfinished work be kept?** A paste on the page replaces stacks that were left in the
-  closed dialog, Escape discards a script, and a reload discards both.
-- **Should Fold all recursion take out a cycle that's made only once?** It does (see below). Totals
-  and self times stay, but "Time goes to" can change. It could fold only cycles that repeat.
-- **Can a stack's first name begin with `# `?** Such a line is a comment, so its samples are in no
-  count. The page could report comments that end in a number, but perf's headers do that too.
-
 ## The rules
 
 These three are proved, for every capture and every list of steps. What each step does to a chain is
@@ -96,11 +87,11 @@ The rest is only tested:
   the Redo that a plain model gives it.
 - On drawn runs of opening, selecting, zooming, searching and sorting: that the panels show the same
   after each kind of detour.
-- By examples: steps as text, pasting, the suggestions, comparing captures, saving, and the keyboard.
+- By examples: steps as text, pasting, the suggestions, comparing captures, saving and the keyboard.
 - All that's drawn. Page tests read back the outline, the tables, the counts and the graph's pixels,
   and check after each event that the tree and the excluded count add up to the capture.
 
-## Tabs
+### Tabs
 
 **A tab's steps change only by what's done in that tab.** This is tested, and not proved.
 
@@ -114,7 +105,7 @@ The rest is only tested:
 - **Only the list that was last changed is sure to outlive its tab.** To keep another, copy it from
   Steps as text.
 
-## Keeping your place
+### Keeping your place
 
 **Looking at something else, or resizing the window, never changes a figure or loses your place.**
 This is tested, and not proved.
@@ -124,32 +115,36 @@ This is tested, and not proved.
   the window's size, and a step that excludes everything and is then undone.
 - The selected place, and the search and the sorting under Functions, last through the same things.
 - A branch with a tenth of the tree opens by itself, unless you closed it.
-- Selecting a function opens the way to it, even through a branch that you closed. When a step or
-  turning over puts the selection somewhere new, the way opens too, but your closed branches stay
-  closed. Opening the one that hides the selection scrolls to it.
+- Selecting a function opens the way to it, even through a branch that you closed. When a step,
+  turning over or another capture puts the selection somewhere new, the way opens too, but your
+  closed branches stay closed. Opening the one that hides the selection scrolls to it.
 - Opening another capture starts the branches and the zoom afresh. Starting or ending a comparison
   gives the table its usual order, and clears its search. A reload keeps none of this.
 - How far a panel is scrolled isn't kept, and nor is where a divider was dragged to. The outline
   comes back scrolled to the selection.
 
-## Where the brief was silent
+### Where the brief was silent
 
 - Hoisting excludes the samples that never reach the function, and starts at its outermost call.
 - Dissolving a function that has no caller excludes its self time, which has nowhere to go.
 - Folding one function drops what lay between its calls.
 - Folding all recursion reads a chain from the outermost call in. When a function is entered again,
   the chain so far is cut back to that function's latest call, but only if each function that would
-  be cut off is also above that call. So `a;b;a;b;a;b` becomes `a;b`. A cycle needn't repeat to go:
-  `scope;update;lock;scope;lock` becomes `scope;update;lock`. But `scope;update;scope;think` stays,
-  since a wrapper that's used at two levels would otherwise hide real work.
+  be cut off is also above that call. So `a;b;a;b;a;b` becomes `a;b`. It also takes out a cycle
+  that's made only once, so `scope;update;lock;scope;lock` becomes `scope;update;lock`. But
+  `scope;update;scope;think` stays, since a wrapper that's used at two levels would otherwise hide
+  real work.
 - Upside down is a way of looking and not a step, so "callers" always means callers.
 - Every share is out of the whole capture, so excluding samples never inflates one.
 - A library is a prefix: a module such as `physx!` or ``libc` ``, or else the outermost namespace.
   As text, a step can collapse any prefix.
 - A count with no names is excluded as "No stack". A line with no whole count can't be counted at
-  all, so the page says how many there were, and quotes the first few. `# ` begins a comment. A
-  capture may have up to 10^15 samples.
+  all, so the page says how many there were, and quotes the first few. A capture may have up to
+  10^15 samples.
+- A line that begins with `# ` is a comment, even if it ends in a number.
 - A line ends in LF, CR LF or CR, and byte order marks are dropped, so files can be joined.
+- A paste on the page replaces stacks that were left in the closed dialog. Escape discards a script,
+  and a reload discards both.
 - A paste of over 500 KB is added at once, with any stacks that are around it in the dialog's field.
 - A downloaded line that would begin with `# ` has a tab for that space, so it isn't a comment. The
   name has the tab when it's read back.

@@ -36,6 +36,18 @@ test "pasting on the page offers to add what was pasted" {
   expect rows(tab) == ["a 100.0% 2 0", ".b 100.0% 2 2"]
 }
 
+test "a paste on the page replaces stacks that were left in the dialog, and a reload discards them" {
+  tab = open_page()
+  tab.click("Add a capture")
+  tab.type("Stacks", "a 1")
+  tab.press("escape")
+  tab.paste("Call tree", "b 2")
+  expect tab.value("Stacks") == "b 2"
+  reload(tab)
+  tab.click("Add a capture")
+  expect tab.value("Stacks") == ""
+}
+
 test "a large paste is added at once, without going into the field" {
   tab = open_page()
   tab.click("Add a capture")

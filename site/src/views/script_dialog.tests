@@ -1,5 +1,5 @@
 import test_tabs { wait }
-import ../helpers { capture, open_with, step_titles, take_step }
+import ../helpers { capture, open_with, reload, step_titles, take_step }
 
 with test_tabs
 
@@ -48,4 +48,15 @@ test "a script that's being written outlasts narrowing the window" {
   tab.resize(900, 1000)
   tab.click("Use these steps")
   expect step_titles(tab) == ["Dissolve wrap"]
+}
+
+test "Escape or a reload discards a script" {
+  tab = open_with(capture)
+  tab.click("Steps as text")
+  for is_reloaded in [false, true] {
+    tab.type("Script", "dissolve wrap")
+    if is_reloaded { reload(tab) } else { tab.press("escape") }
+    tab.click("Steps as text")
+    expect tab.value("Script") == "" and step_titles(tab) == []
+  }
 }
