@@ -27,10 +27,45 @@ outline or the table of functions, and take a step on it. `?` lists the keys.
 | Hoist `hash` | `main;draw;hash;strlen` | `hash;strlen` |
 | Absorb `hash` | `main;hash;strlen` | `main;hash` |
 | Exclude `wait` | `main;wait;futex` | excluded |
+| Trim offsets | `main+0x10;Hash(int) [clone .cold]` | `main;Hash(int)` |
+| Trim names | `main+0x10;int Map<Id>::Find<Key>(Key) const` | `main;Map::Find` |
+| Merge `*alloc*` into `Memory` | `main;Pool::alloc;malloc` | `main;Memory;Memory` |
 
 Steps can be switched off, reordered, removed, undone, and shared as text. They're replayed on
 whichever capture is open. **Upside down** starts the tree at what was running, and **Compare
 with** takes a second capture through the same steps and shows what changed.
+
+### Gathering a function that goes by many names
+
+The last three steps rename functions, and are under **Add a step**. Functions that end up with one
+name are one function, and later steps see the new names. Each moves the samples in which it changed
+a name.
+
+- `trim offsets` drops every ending that's `+0x` and hex digits, or ` [clone …]`.
+- `trim names` drops those too. It also drops each `<…>` and `(…)`, any `const`, `volatile`, `&` or
+  `&&` after a parameter list, and the return type of a function that had `<…>(…)`, though not a
+  module in front. Brackets stay whole if they begin the name, or follow a space, `::`, `!` or a
+  backtick. An operator keeps its signs, and loses its template arguments even after a space. A name
+  whose brackets don't pair up loses only its endings. Neither trim leaves a name empty.
+- `merge *alloc* into Memory` renames every function that matches the pattern. That has to match the
+  whole name, with the same capitals, and only `*` is special: it stands for any characters, or none.
+  The new name is what follows the last ` into `, and may be a function that's already there. The
+  pattern and the name can't be empty, and the name can't have a semicolon. As you type it, the page
+  says how many of the tree's functions match.
+
+**Made from** lists the names that the selected function had in the capture, unless that's only its
+own. Each sample of its total is charged to the captured name of its outermost call that the steps
+left, and a collapsed frame counts as the call that entered the library.
+
+**Worth a look** suggests Trim names first, whenever that would join two or more of the tree's
+functions into one with at least 3% of the tree. It names the one that joins the most. A tie goes to
+the heaviest, and then by name.
+
+These must always hold:
+
+- Renaming changes only names. It never excludes a sample, or adds, drops or reorders a call.
+- A function's Made from list adds up to exactly its total, after any steps.
+- A sample counts once in a joined function's total, however many of its old names the sample had.
 
 ## The rules
 
