@@ -23,6 +23,11 @@ pub spec fn after_step(step: Step, frames: [Text]) -> [Text] {
   }
 }
 
+// The names at these positions.
+pub spec fn picked(names: [Text], calls: [Size]) -> [Text] {
+  calls.map(at => names.get(at) else "")
+}
+
 // A function that isn't there is past the end.
 spec fn outermost_call(frames: [Text], function: Text) -> Int {
   frames.find(function) else frames.size

@@ -3,7 +3,7 @@
 // A step names its function or library by text and never by a place in a tree, so it means the same
 // thing in any capture, and whatever steps come before it.
 import json { Json }
-import ./meaning
+import ./meaning { picked }
 
 // A library is the prefix that its functions' names share, such as "physx!" or "std::".
 pub table Step             | verb: Str  | purpose: Str {
@@ -48,6 +48,11 @@ pub fn Step.reshape(self, frames: [Text]) -> List<Text> {
   claim if self is :fold_all and meaning.has_no_recursion(frames) { result == frames }
   claim if self is :fold(_) | :fold_all { meaning.has_only_calls_of(result, frames) }
 
+  @names_of(frames, @calls_left(frames))
+}
+
+// Returns the positions of the frames that stay. Where several become one, the outermost stays.
+pub fn Step.calls_left(self, frames: [Text]) -> List<Size> {
   match self {
     :dissolve(function) => dissolve(frames, function)
     :collapse(library) => collapse(frames, library)
@@ -59,113 +64,128 @@ pub fn Step.reshape(self, frames: [Text]) -> List<Text> {
   }
 }
 
-// The function's callees, and its own time, go to its caller.
-fn dissolve(frames: [Text], function: Text) -> List<Text> {
-  claim not result.has(function)
-  claim every frame in frames { frame == function or result.has(frame) }
+// What the frames at these positions are called after the step.
+pub fn Step.names_of(self, frames: [Text], calls: [Size]) -> List<Text> {
+  calls.map(at => @rename(frames[at]))
+}
 
-  frames.filter(frame => frame != function)
+fn Step.rename(self, name: Text) -> Text {
+  match self {
+    :collapse(library) if name.starts_with(library) => collapsed_name(library)
+    else => name
+  }
+}
+
+// The function's callees, and its own time, go to its caller.
+fn dissolve(frames: [Text], function: Text) -> List<Size> {
+  spec chain = picked(frames, result)
+  claim not chain.has(function)
+  claim every frame in frames { frame == function or chain.has(frame) }
+
+  positions(0, frames.size).filter(at => frames[at] != function)
 }
 
 // Each run of the library's frames becomes one. What the library calls back stays in view.
-fn collapse(frames: [Text], library: Text) -> List<Text> {
-  claim result == meaning.collapsed(frames, library)
-  claim result.filter(it => not it.starts_with(library))
+fn collapse(frames: [Text], library: Text) -> List<Size> {
+  spec chain = picked(frames, result)
+    .map(it => if it.starts_with(library) { collapsed_name(library) } else { it })
+  claim chain == meaning.collapsed(frames, library)
+  claim chain.filter(it => not it.starts_with(library))
     == frames.filter(it => not it.starts_with(library))
-  claim every frame in result {
+  claim every frame in chain {
     not frame.starts_with(library) or frame == collapsed_name(library)
   }
 
-  claim result.is_empty() == frames.is_empty()
+  claim chain.is_empty() == frames.is_empty()
 
   // It collapses all that it can, and nothing else.
-  claim meaning.is_fully_collapsed(result, library)
-  claim if meaning.is_fully_collapsed(frames, library) { result == frames }
+  claim meaning.is_fully_collapsed(chain, library)
+  claim if meaning.is_fully_collapsed(frames, library) { chain == frames }
 
-  var kept = List<Text>(), was_inside = false
-  for frame in frames {
+  var left = List<Size>(), was_inside = false
+  for at, frame in frames {
     is_inside = frame.starts_with(library)
-    if not is_inside {
-      kept.push(frame)
-    } else if not was_inside {
-      kept.push(collapsed_name(library))
-    }
-
+    if not (is_inside and was_inside) { left.push(at) }
     was_inside = is_inside
   }
 
-  kept
+  left
 }
 
 pub fn collapsed_name(library: Str) -> Text { "{library}*" }
 
 // The outermost call takes over the innermost one's callees, and whatever lay between them goes.
-fn fold(frames: [Text], function: Text) -> List<Text> {
-  claim result.has(function) == frames.has(function)
-  claim result.find(function) == result.find_last(function)
-  claim result.first() == frames.first() and result.last() == frames.last()
+fn fold(frames: [Text], function: Text) -> List<Size> {
+  spec chain = picked(frames, result)
+  claim chain.has(function) == frames.has(function)
+  claim chain.find(function) == chain.find_last(function)
+  claim chain.first() == frames.first() and chain.last() == frames.last()
 
-  outermost = frames.find(function) else return frames.list()
-  innermost = frames.find_last(function) else return frames.list()
-  frames[..outermost].list() + frames[innermost..].list()
+  outermost = frames.find(function) else return positions(0, frames.size)
+  innermost = frames.find_last(function) else return positions(0, frames.size)
+  positions(0, outermost + 1) + positions(innermost + 1, frames.size)
 }
 
 // When a function is entered again, the chain goes back to its last call, unless that would lose a
 // function. A wrapper that's used at two levels looks like recursion, and nobody asked for what
 // lies between those levels to vanish.
-fn fold_all(frames: [Text]) -> List<Text> {
-  claim result == meaning.all_folded(frames)
+fn fold_all(frames: [Text]) -> List<Size> {
+  spec chain = picked(frames, result)
+  claim chain == meaning.all_folded(frames)
 
   // No function's total or self time changes.
-  claim every name: Text { result.has(name) == frames.has(name) }
-  claim result.first() == frames.first() and result.last() == frames.last()
-  claim every at in 1..result.size { result[at - 1] != result[at] }
+  claim every name: Text { chain.has(name) == frames.has(name) }
+  claim chain.first() == frames.first() and chain.last() == frames.last()
+  claim every at in 1..chain.size { chain[at - 1] != chain[at] }
 
   // It folds all that it can, and nothing else.
-  claim meaning.is_fully_folded(result)
-  claim if meaning.is_fully_folded(frames) { result == frames }
-  claim meaning.has_only_calls_of(result, frames)
+  claim meaning.is_fully_folded(chain)
+  claim if meaning.is_fully_folded(frames) { chain == frames }
+  claim meaning.has_only_calls_of(chain, frames)
 
-  var kept = List<Text>()
-  for frame in frames {
+  var kept = List<Text>(), left = List<Size>()
+  for position, frame in frames {
     if kept.find_last(frame) is some(at) and kept[at + 1..].all(name => kept[..at].has(name)) {
       kept.truncate(at + 1)
+      left.truncate(at + 1)
     } else {
       kept.push(frame)
+      left.push(position)
     }
   }
 
-  kept
+  left
 }
 
 // The chain starts at the function's outermost call, so that all its calls meet at one root.
-fn hoist(frames: [Text], function: Text) -> List<Text> {
-  claim result.is_empty() == not frames.has(function)
-  claim result.is_empty() or (result[0] == function and frames.ends_with(result))
-  claim not frames[..frames.size - result.size].has(function)
+fn hoist(frames: [Text], function: Text) -> List<Size> {
+  spec chain = picked(frames, result)
+  claim chain.is_empty() == not frames.has(function)
+  claim chain.is_empty() or (chain[0] == function and frames.ends_with(chain))
+  claim not frames[..frames.size - chain.size].has(function)
 
   outermost = frames.find(function) else return []
-  frames[outermost..].list()
+  positions(outermost, frames.size)
 }
 
 // The chain ends at the function's outermost call, so that its callees' time becomes its own.
-fn absorb(frames: [Text], function: Text) -> List<Text> {
-  claim frames.starts_with(result)
-  claim if frames.has(function) {
-    result.find(function) == result.size - 1
-  } else {
-    result == frames
-  }
+fn absorb(frames: [Text], function: Text) -> List<Size> {
+  spec chain = picked(frames, result)
+  claim frames.starts_with(chain)
+  claim if frames.has(function) { chain.find(function) == chain.size - 1 } else { chain == frames }
 
-  outermost = frames.find(function) else return frames.list()
-  frames[..outermost + 1].list()
+  outermost = frames.find(function) else return positions(0, frames.size)
+  positions(0, outermost + 1)
 }
 
-fn exclude(frames: [Text], function: Text) -> List<Text> {
-  claim if frames.has(function) { result.is_empty() } else { result == frames }
+fn exclude(frames: [Text], function: Text) -> List<Size> {
+  spec chain = picked(frames, result)
+  claim if frames.has(function) { chain.is_empty() } else { chain == frames }
 
-  if frames.has(function) { [] } else { frames.list() }
+  if frames.has(function) { [] } else { positions(0, frames.size) }
 }
+
+fn positions(from: Size, to: Size) -> List<Size> { List.filled_by(to - from, it => from + it) }
 
 // The page leaves out a step that's the same as the last, which must make no difference to the
 // tree.

@@ -53,6 +53,12 @@ test "excluding takes out the whole sample" {
   expect after(:exclude("wait"), "main work") == "main work"
 }
 
+test "where several frames become one, the outermost is the one that's left" {
+  expect Step.fold("f").calls_left(["main", "f", "g", "f", "g"]) == [0, 1, 4]
+  expect Step.fold_all.calls_left(["a", "b", "a", "b", "a", "b", "leaf"]) == [0, 1, 6]
+  expect Step.collapse("px!").calls_left(["px!a", "px!b", "hit", "px!c", "px!d"]) == [0, 2, 3]
+}
+
 test "folding never shows a call that wasn't made" (names: List<Name>) {
   frames = names.map(name => Text(name.text))
   for step in [Step.fold("a"), Step.fold_all] {
