@@ -16,6 +16,15 @@ pub const capture = """
   3
   """
 
+// It has 100 samples too, and templates and offsets split `Map::Find` into three names.
+pub const templated = """
+  main+0x10;void Tick<Mesh>(Mesh&)+0x8;Map<Mesh>::Find(int) const+0x4 30
+  main+0x10;void Tick<Light>(Light&)+0x8;Map<Light>::Find(int) const+0x4 20
+  main+0x10;void Tick<Light>(Light&)+0x8;Map<Light>::Find(int) const+0x1c 10
+  main+0x30;Draw() 35
+  idle 5
+  """
+
 pub fn open_page() -> BrowserTab {
   tab = open_blank_tab()
   tab.resize(1400, 1000)

@@ -1,6 +1,7 @@
 // What the steps mean, for claims to refer to. None of this runs, and it calls none of the code
-// that it judges.
+// that it judges. It takes on trust what a name is trimmed to.
 import ./steps { Step }
+import ./trimming
 
 // Where a list of steps puts a sample, taken in order. No frames means that it's excluded.
 pub spec fn after_steps(steps: [Step], frames: [Text]) -> [Text] {
@@ -20,6 +21,8 @@ pub spec fn after_step(step: Step, frames: [Text]) -> [Text] {
     :hoist(function) => frames[outermost_call(frames, function)..]
     :absorb(function) => frames[..min(outermost_call(frames, function) + 1, frames.size)]
     :exclude(function) => if frames.has(function) { [] } else { frames }
+    :trim_offsets => frames.map(frame => trimming.trim_offsets(frame))
+    :trim_names => frames.map(frame => trimming.trim_names(frame))
   }
 }
 

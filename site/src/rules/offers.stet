@@ -3,6 +3,7 @@ import ./names
 import ./steps { Step }
 
 const most_offers = 50
+const trims: List<Step> = [:trim_names, :trim_offsets]
 
 pub fn for_function(function: Str) -> List<Step> {
   var offered: List<Step> = [:hoist(function), :dissolve(function), :fold(function)]
@@ -15,8 +16,15 @@ pub fn for_function(function: Str) -> List<Step> {
 pub fn matching(typed: Str, functions: [Text]) -> List<Step> {
   wanted = typed.trim().lower_ascii()
   words = wanted.words().list()
+
+  // Somebody who types "set" is after a function, and not "offsets".
+  fitting_trims =
+    trims.filter(step => words.all(word => " {step.title()}".lower_ascii().contains(" {word}")))
+
   var exact = Set<Step>(), others = Set<Step>()
-  for step in [Step.fold_all] + functions.flat_map(function => for_function(function)) {
+  for step in [Step.fold_all]
+      + fitting_trims
+      + functions.flat_map(function => for_function(function)) {
     (verb, target) = (step.verb.lower_ascii(), step.target().lower_ascii())
     if "{verb} {target}" == wanted {
       exact.add(step)
@@ -33,5 +41,7 @@ expect matching("DIS wrap", ["main", "a::Wrap"]) == [:dissolve("a::Wrap")]
 expect matching("solve", ["main", "solve"]).all(step => step.target() == "solve")
 expect matching("collapse", ["px!a", "px!b", "main"]) == [:collapse("px!")]
 expect matching("hoist f", ["fast", "f"]) == [:hoist("f"), :hoist("fast")]
-expect matching("", []) == [:fold_all]
+expect matching("", []) == [:fold_all, :trim_names, :trim_offsets]
+expect matching("trim", ["trim"])[..3] == [:trim_names, :trim_offsets, :hoist("trim")]
+expect matching("off", []) == [:trim_offsets] and matching("set", ["set"])[0] == :hoist("set")
 expect matching("exclude update", ["Update", "update"]) == [:exclude("update"), :exclude("Update")]

@@ -49,6 +49,8 @@ fn parse_step(text: Str) -> Step? {
     "hoist" => :hoist(target)
     "absorb" => :absorb(target)
     "exclude" => :exclude(target)
+    "trim" if target.equals_no_case_ascii("offsets") => :trim_offsets
+    "trim" if target.equals_no_case_ascii("names") => :trim_names
     else => none
   }
 }

@@ -4,6 +4,7 @@
 // thing in any capture, and whatever steps come before it.
 import json { Json }
 import ./meaning { picked }
+import ./trimming
 
 // A library is the prefix that its functions' names share, such as "physx!" or "std::".
 pub table Step             | verb: Str  | purpose: Str {
@@ -14,6 +15,8 @@ pub table Step             | verb: Str  | purpose: Str {
   hoist(function: Text)    | "Hoist"    | "Gather all its calls at the top, and exclude the rest"
   absorb(function: Text)   | "Absorb"   | "Count all that it calls as its own time"
   exclude(function: Text)  | "Exclude"  | "Leave out each sample that it's in"
+  trim_offsets | "Trim" | "Drop each name's offset, and any note of a clone"
+  trim_names | "Trim" | "Drop offsets, template arguments and parameters"
 }
 
 pub Step is Json
@@ -24,6 +27,8 @@ pub fn Step.target(self) -> Text {
     :dissolve(name) | :fold(name) | :hoist(name) | :absorb(name) | :exclude(name) => name
     :collapse(library) => collapsed_name(library)
     :fold_all => "all recursion"
+    :trim_offsets => "offsets"
+    :trim_names => "names"
   }
 }
 
@@ -48,6 +53,11 @@ pub fn Step.reshape(self, frames: [Text]) -> List<Text> {
   claim if self is :fold_all and meaning.has_no_recursion(frames) { result == frames }
   claim if self is :fold(_) | :fold_all { meaning.has_only_calls_of(result, frames) }
 
+  // Renaming changes only names, so it excludes no sample and every call stays where it was.
+  claim if self is :trim_offsets | :trim_names {
+    result.size == frames.size and every at, frame in frames { result[at] == @rename(frame) }
+  }
+
   @names_of(frames, @calls_left(frames))
 }
 
@@ -61,6 +71,7 @@ pub fn Step.calls_left(self, frames: [Text]) -> List<Size> {
     :hoist(function) => hoist(frames, function)
     :absorb(function) => absorb(frames, function)
     :exclude(function) => exclude(frames, function)
+    :trim_offsets | :trim_names => positions(0, frames.size)
   }
 }
 
@@ -72,6 +83,8 @@ pub fn Step.names_of(self, frames: [Text], calls: [Size]) -> List<Text> {
 fn Step.rename(self, name: Text) -> Text {
   match self {
     :collapse(library) if name.starts_with(library) => collapsed_name(library)
+    :trim_offsets => trimming.trim_offsets(name)
+    :trim_names => trimming.trim_names(name)
     else => name
   }
 }

@@ -30,13 +30,14 @@ const with_selection: List<Command<Action>> = [
   Command { id: :deselect, label: "Deselect", keys: "escape" },
 ]
 
-pub table key_for(step: Step) -> Keys {
+pub table key_for(step: Step) -> Keys? {
   :dissolve(_)          => "d"
   :collapse(_)          => "c"
   :fold(_) or :fold_all => "f"
   :hoist(_)             => "h"
   :absorb(_)            => "a"
   :exclude(_)           => "x"
+  :trim_offsets or :trim_names => none
 }
 
 pub const general = always + with_selection
@@ -52,7 +53,7 @@ live available = if selection.function is some(function) {
 
 fn steps_for(function: Str) -> List<Command<Action>> {
   offers.for_function(function)
-    .map(step => Command { id: Action.take_step(step), label: step.title(), keys: key_for(step) })
+    .filter_map(step => Command { id: Action.take_step(step), label: step.title(), keys: try key_for(step) })
 }
 
 pub fn press(event: KeyEvent) {

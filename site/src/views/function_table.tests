@@ -44,6 +44,15 @@ test "a comparison takes both captures through the same steps" {
   expect tab.value("Compare with") == "" and tab.count(css(".comparison")) == 0
 }
 
+test "a comparison renames the functions of both captures" {
+  tab = open_with("main;Hash+0x4 10")
+  add_capture(tab, "Next", "main;Hash+0x9 25")
+  tab.type("Compare with", "Mine")
+  take_step(tab, "Trim offsets")
+  expect lines(tab).filter(line => line.starts_with("Hash"))
+    == ["Hash | 25 100.0% | 25 100.0% | 10 100.0% | +15"]
+}
+
 test "a comparison says that some of the other capture's lines couldn't be read" {
   tab = open_with("m;f 1,200\nm;g 5")
   add_capture(tab, "Next", "m;f 1200\nm;g 5")

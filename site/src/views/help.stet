@@ -43,6 +43,6 @@ view Example(step: Step, frames: [Text]) {
         "{frames.join(" › ")}  ⟶  " if after.is_empty() { "excluded" } else { {after.join(" › ")} }
       </code>
     </div>
-    <KeyCaps keys={commands.key_for(step)}/>
+    if commands.key_for(step) is some(keys) { <KeyCaps keys={keys}/> }
   </li>
 }

@@ -83,7 +83,7 @@ view StepButton(step: Step) {
     <b>
       {step.verb} if step is :collapse(_) { " " <code>{step.target()}</code> }
     </b>
-    <KeyCaps keys={commands.key_for(step)}/>
+    if commands.key_for(step) is some(keys) { <KeyCaps keys={keys}/> }
     <small>{step.purpose}</small>
   </button>
 }

@@ -34,6 +34,7 @@ table icon_for(step: Step) -> icons.Drawing {
   :hoist(_)             => icons.arrow_up_to_line
   :absorb(_)            => icons.shrink
   :exclude(_)           => icons.ban
+  :trim_offsets or :trim_names => icons.scissors
 }
 
 // `label` is both its tooltip and its name for screen readers.

@@ -1,5 +1,7 @@
 import test_tabs { BrowserTab, css, open_tab, wait }
-import ../helpers { add_capture, capture, open_with, reload, rows, step_titles, take_step }
+import ../helpers {
+  add_capture, capture, open_with, reload, rows, step_titles, take_step, templated,
+}
 
 with test_tabs
 
@@ -141,4 +143,40 @@ test "steps can still be taken and undone when they can't be saved" {
   for title in ["Dissolve wrap", "Exclude idle", "Fold walk"] { take_step(tab, title) }
   tab.click("Undo")
   expect step_titles(tab) == ["Dissolve wrap", "Exclude idle"]
+}
+
+test "trimming joins functions, in the tree and in the downloaded stacks" {
+  tab = open_with(templated)
+  take_step(tab, "Trim offsets")
+  expect rows(tab).filter(row => row.starts_with(".."))
+    == ["..Map<Light>::Find(int) const 30.0% 30 30", "..Map<Mesh>::Find(int) const 30.0% 30 30"]
+  tab.click("Undo")
+
+  for _ in 0..2 { take_step(tab, "Trim names") }
+  reload(tab)
+  expect tab.texts(css(".effect")) == ["Moves 95 samples"]
+  expect rows(tab) == [
+    "main 95.0% 95 0",
+    ".Tick 60.0% 60 0",
+    "..Map::Find 60.0% 60 60",
+    ".Draw 35.0% 35 35",
+    "idle 5.0% 5 5",
+  ]
+  tab.click("Download the reshaped stacks")
+  wait(100ms)
+  expect tab.downloads()[0].text()
+    == "# Samples excluded by reshaping: 0.\nmain;Tick;Map::Find 60\nmain;Draw 35\nidle 5\n"
+}
+
+test "only the steps after a trim see its names" {
+  tab = open_with(templated)
+  for title in ["Trim names", "Hoist Map::Find"] { take_step(tab, title) }
+  expect ledger(tab)[..2] == ["In the tree 60", "Excluded 40"]
+  tab.click("Remove Trim names")
+  expect ledger(tab)[..2] == ["In the tree 0", "Excluded 100"]
+  tab.click("Undo")
+  expect ledger(tab)[..2] == ["In the tree 60", "Excluded 40"]
+  tab.drag(css(".title", text: "Hoist Map::Find"), css(".title", text: "Trim names"))
+  expect step_titles(tab) == ["Hoist Map::Find", "Trim names"]
+  expect ledger(tab)[..2] == ["In the tree 0", "Excluded 100"]
 }
