@@ -9,6 +9,9 @@ type Choice =
   | hoist(Name)
   | absorb(Name)
   | exclude(Name)
+  | trim_offsets
+  | trim_names
+  | merge_library(Name)
 
 fn step_for(choice: Choice) -> Step {
   match choice {
@@ -19,6 +22,9 @@ fn step_for(choice: Choice) -> Step {
     :hoist(name) => :hoist(name.text)
     :absorb(name) => :absorb(name.text)
     :exclude(name) => :exclude(name.text)
+    :trim_offsets => :trim_offsets
+    :trim_names => :trim_names
+    :merge_library(name) => :merge("*!*", name.text)
   }
 }
 
@@ -36,14 +42,23 @@ fn model(choice: Choice, frames: [Text]) -> List<Text> {
       :hoist(name) => frame == name.text or above.has(name.text)
       :absorb(name) => not above.has(name.text)
       :exclude(name) => not frames.has(name.text)
+      :trim_offsets | :trim_names | :merge_library(_) => true
     }
 
-    if stays {
-      kept.push(if choice is :collapse and frame.starts_with("lib!") { "lib!*" } else { frame })
-    }
+    if stays { kept.push(renamed(choice, frame)) }
   }
 
   kept
+}
+
+fn renamed(choice: Choice, frame: Str) -> Text {
+  match choice {
+    :collapse if frame.starts_with("lib!") => "lib!*"
+    :trim_offsets => frame.cut('+').0
+    :trim_names if frame.starts_with("a") or frame.starts_with("void a") => "a"
+    :merge_library(name) if frame.starts_with("lib!") => name.text
+    else => frame
+  }
 }
 
 // The step cuts back the chain that it has so far, and this looks ahead instead. From each frame

@@ -7,6 +7,8 @@ pub table Name | text: Str {
   c            | "c"
   open         | "lib!open"
   seek         | "lib!seek"
+  a_offset     | "a+0x8"
+  a_template   | "void a<T>(T)+0x4"
 }
 
 pub data Drawn { names: List<Name>, extra: u8 }

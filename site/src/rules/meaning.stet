@@ -1,5 +1,6 @@
 // What the steps mean, for claims to refer to. None of this runs, and it calls none of the code
-// that it judges. It takes on trust what a name is trimmed to.
+// that it judges. It takes on trust what a name is trimmed to, and whether it matches a pattern.
+import ./patterns
 import ./steps { Step }
 import ./trimming
 
@@ -23,6 +24,8 @@ pub spec fn after_step(step: Step, frames: [Text]) -> [Text] {
     :exclude(function) => if frames.has(function) { [] } else { frames }
     :trim_offsets => frames.map(frame => trimming.trim_offsets(frame))
     :trim_names => frames.map(frame => trimming.trim_names(frame))
+    :merge(pattern, name) =>
+      frames.map(frame => if patterns.matches(pattern, frame) { name } else { frame })
   }
 }
 

@@ -51,6 +51,14 @@ fn parse_step(text: Str) -> Step? {
     "exclude" => :exclude(target)
     "trim" if target.equals_no_case_ascii("offsets") => :trim_offsets
     "trim" if target.equals_no_case_ascii("names") => :trim_names
+    "merge" => parse_merge(target)
     else => none
   }
+}
+
+// Reads what follows the verb. A semicolon would split the name in two in the downloaded stacks.
+pub fn parse_merge(target: Str) -> Step? {
+  (pattern, some(name)) = target.cut_last_text(" into ") else return none
+  if pattern.is_blank() or name.is_blank() or name.has(';') { return none }
+  :merge(pattern.trim(), name.trim())
 }

@@ -2,7 +2,8 @@ import ./offers
 
 test "every kind of step reads back as it was written, on or off" {
   name = each("f", "all recursion", "off x", "#1", "lib!operator new(char *)", "lib!*", "é::ü")
-  for step in offers.for_function(name) + [Step.fold_all, Step.trim_offsets, Step.trim_names] {
+  others: List<Step> = [:fold_all, :trim_offsets, :trim_names, :merge("{name} into *", name)]
+  for step in offers.for_function(name) + others {
     for is_on in [true, false] {
       expect parse(write([Entry { id: 1, step, is_on }])) == [Line { step, is_on }]
     }
@@ -14,10 +15,20 @@ test "a script may have comments, capitals and stray spaces" {
     == [Line { step: :collapse("lua_"), is_on: true }, Line { step: :fold_all, is_on: false }]
 }
 
+test "a merge's name is what follows the last “into”" {
+  expect parse("merge cast into * into Casts")[0].step == :merge("cast into *", "Casts")
+  expect parse("Merge  a into into  b* ")[0].step == :merge("a into", "b*")
+}
+
 test "a line that isn't a step is refused" {
   expect parse("fold\nhoist") fails UnknownStep { line: 2 }
   expect parse("disolve f") fails UnknownStep { line: 1 }
-  for line in ["trim", "trim Hash"] { expect parse(line) fails UnknownStep { line: 1 } }
+  for line in [
+    "trim", "trim Hash", "merge", "merge a", "merge a into", "merge a into  ", "merge  into b",
+    "merge a into b;c",
+  ] {
+    expect parse(line) fails UnknownStep { line: 1 }
+  }
 }
 
 test "folding all recursion can be written as the list of steps shows it" {

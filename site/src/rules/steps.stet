@@ -4,19 +4,21 @@
 // thing in any capture, and whatever steps come before it.
 import json { Json }
 import ./meaning { picked }
+import ./patterns
 import ./trimming
 
 // A library is the prefix that its functions' names share, such as "physx!" or "std::".
-pub table Step             | verb: Str  | purpose: Str {
-  dissolve(function: Text) | "Dissolve" | "Give its time and its callees to its callers"
-  collapse(library: Text)  | "Collapse" | "Make each visit to the library one frame"
-  fold(function: Text)     | "Fold"     | "Merge nested calls to it, and drop what's between"
-  fold_all                 | "Fold"     | "Merge calls that repeat, and keep every total"
-  hoist(function: Text)    | "Hoist"    | "Gather all its calls at the top, and exclude the rest"
-  absorb(function: Text)   | "Absorb"   | "Count all that it calls as its own time"
-  exclude(function: Text)  | "Exclude"  | "Leave out each sample that it's in"
-  trim_offsets | "Trim" | "Drop each name's offset, and any note of a clone"
-  trim_names | "Trim" | "Drop offsets, template arguments and parameters"
+pub table Step                     | verb: Str  | purpose: Str {
+  dissolve(function: Text)         | "Dissolve" | "Give its time and its callees to its callers"
+  collapse(library: Text)          | "Collapse" | "Make each visit to the library one frame"
+  fold(function: Text)             | "Fold"     | "Merge nested calls to it, and drop what's between"
+  fold_all                         | "Fold"     | "Merge calls that repeat, and keep every total"
+  hoist(function: Text)            | "Hoist"    | "Gather all its calls at the top, and exclude the rest"
+  absorb(function: Text)           | "Absorb"   | "Count all that it calls as its own time"
+  exclude(function: Text)          | "Exclude"  | "Leave out each sample that it's in"
+  trim_offsets                     | "Trim"     | "Drop each name's offset, and any note of a clone"
+  trim_names                       | "Trim"     | "Drop offsets, template arguments and parameters"
+  merge(pattern: Text, name: Text) | "Merge"    | "Give one name to all that match, with * for anything"
 }
 
 pub Step is Json
@@ -29,6 +31,7 @@ pub fn Step.target(self) -> Text {
     :fold_all => "all recursion"
     :trim_offsets => "offsets"
     :trim_names => "names"
+    :merge(pattern, name) => "{pattern} into {name}"
   }
 }
 
@@ -54,7 +57,7 @@ pub fn Step.reshape(self, frames: [Text]) -> List<Text> {
   claim if self is :fold(_) | :fold_all { meaning.has_only_calls_of(result, frames) }
 
   // Renaming changes only names, so it excludes no sample and every call stays where it was.
-  claim if self is :trim_offsets | :trim_names {
+  claim if self is :trim_offsets | :trim_names | :merge(_, _) {
     result.size == frames.size and every at, frame in frames { result[at] == @rename(frame) }
   }
 
@@ -71,7 +74,7 @@ pub fn Step.calls_left(self, frames: [Text]) -> List<Size> {
     :hoist(function) => hoist(frames, function)
     :absorb(function) => absorb(frames, function)
     :exclude(function) => exclude(frames, function)
-    :trim_offsets | :trim_names => positions(0, frames.size)
+    :trim_offsets | :trim_names | :merge(_, _) => positions(0, frames.size)
   }
 }
 
@@ -85,6 +88,7 @@ fn Step.rename(self, name: Text) -> Text {
     :collapse(library) if name.starts_with(library) => collapsed_name(library)
     :trim_offsets => trimming.trim_offsets(name)
     :trim_names => trimming.trim_names(name)
+    :merge(pattern, merged) if patterns.matches(pattern, name) => merged
     else => name
   }
 }

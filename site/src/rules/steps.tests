@@ -53,6 +53,13 @@ test "excluding takes out the whole sample" {
   expect after(:exclude("wait"), "main work") == "main work"
 }
 
+test "merging renames each frame that matches, and the other steps read a star as they did" {
+  chain = "main Pool::alloc malloc Allocate"
+  expect after(:merge("*alloc*", "Memory"), chain) == "main Memory Memory Allocate"
+  expect after(:merge("*", "a*"), "a b") == "a* a*"
+  expect after(:dissolve("*alloc*"), chain) == chain and after(:collapse("*all"), chain) == chain
+}
+
 test "where several frames become one, the outermost is the one that's left" {
   expect Step.fold("f").calls_left(["main", "f", "g", "f", "g"]) == [0, 1, 4]
   expect Step.fold_all.calls_left(["a", "b", "a", "b", "a", "b", "leaf"]) == [0, 1, 6]
@@ -72,7 +79,7 @@ test "folding never shows a call that wasn't made" (names: List<Name>) {
 test "taking a step twice is the same as taking it once" (names: List<Name>) {
   steps: List<Step> = [
     :dissolve("a"), :collapse("lib!"), :fold("a"), :fold_all, :hoist("a"), :absorb("a"),
-    :exclude("a"),
+    :exclude("a"), :trim_offsets, :trim_names, :merge("lib!*", "lib!all"), :merge("a", "b"),
   ]
   for step in steps {
     once = step.reshape(names.map(name => Text(name.text)))

@@ -31,13 +31,13 @@ const with_selection: List<Command<Action>> = [
 ]
 
 pub table key_for(step: Step) -> Keys? {
-  :dissolve(_)          => "d"
-  :collapse(_)          => "c"
-  :fold(_) or :fold_all => "f"
-  :hoist(_)             => "h"
-  :absorb(_)            => "a"
-  :exclude(_)           => "x"
-  :trim_offsets or :trim_names => none
+  :dissolve(_)                                 => "d"
+  :collapse(_)                                 => "c"
+  :fold(_) or :fold_all                        => "f"
+  :hoist(_)                                    => "h"
+  :absorb(_)                                   => "a"
+  :exclude(_)                                  => "x"
+  :trim_offsets or :trim_names or :merge(_, _) => none
 }
 
 pub const general = always + with_selection
@@ -52,8 +52,11 @@ live available = if selection.function is some(function) {
 }
 
 fn steps_for(function: Str) -> List<Command<Action>> {
-  offers.for_function(function)
-    .filter_map(step => Command { id: Action.take_step(step), label: step.title(), keys: try key_for(step) })
+  offers.for_function(function).filter_map(step => Command {
+    id: Action.take_step(step),
+    label: step.title(),
+    keys: try key_for(step),
+  })
 }
 
 pub fn press(event: KeyEvent) {

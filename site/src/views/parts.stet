@@ -28,13 +28,14 @@ pub view StepIcon(step: Step) {
 }
 
 table icon_for(step: Step) -> icons.Drawing {
-  :dissolve(_)          => icons.droplets
-  :collapse(_)          => icons.package
-  :fold(_) or :fold_all => icons.fold_vertical
-  :hoist(_)             => icons.arrow_up_to_line
-  :absorb(_)            => icons.shrink
-  :exclude(_)           => icons.ban
+  :dissolve(_)                 => icons.droplets
+  :collapse(_)                 => icons.package
+  :fold(_) or :fold_all        => icons.fold_vertical
+  :hoist(_)                    => icons.arrow_up_to_line
+  :absorb(_)                   => icons.shrink
+  :exclude(_)                  => icons.ban
   :trim_offsets or :trim_names => icons.scissors
+  :merge(_, _)                 => icons.merge
 }
 
 // `label` is both its tooltip and its name for screen readers.

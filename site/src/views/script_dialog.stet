@@ -45,7 +45,11 @@ view ScriptForm(on.close) {
         <code>"collapse"</code>
         " and any prefix, such as "
         <code>"lua_*"</code> ". "
-        <code>"fold"</code> " by itself is for all recursion."
+        <code>"fold"</code> " by itself is for all recursion. To rename functions, write "
+        <code>"trim offsets"</code> ", "
+        <code>"trim names"</code>
+        " or "
+        <code>"merge *alloc* into Memory"</code> "."
       </p>
       <textarea aria-label="Script" spellcheck="false" wrap="off" value={edit @text}></textarea>
       if @bad_line is some(number) {

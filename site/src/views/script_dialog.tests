@@ -1,5 +1,5 @@
 import test_tabs { wait }
-import ../helpers { capture, open_with, reload, step_titles, take_step }
+import ../helpers { capture, open_with, reload, rows, step_titles, take_step }
 
 with test_tabs
 
@@ -59,4 +59,16 @@ test "Escape or a reload discards a script" {
     tab.click("Steps as text")
     expect tab.value("Script") == "" and step_titles(tab) == []
   }
+}
+
+test "a script that renames functions reads the same after a reload" {
+  text = "off trim offsets\ntrim names\nmerge cast into * into Casts\n"
+  tab = open_with("cast into int 3\ncast 1")
+  tab.click("Steps as text")
+  tab.type("Script", text)
+  tab.click("Use these steps")
+  reload(tab)
+  expect rows(tab) == ["Casts 75.0% 3 3", "cast 25.0% 1 1"]
+  tab.click("Steps as text")
+  expect tab.value("Script") == text
 }
