@@ -25,6 +25,8 @@ pub const templated = """
   idle 5
   """
 
+pub const allocators = "main;malloc 4\nmain;Pool::alloc;malloc 3\nmain;Allocate 2\nmain;Memory 1"
+
 pub fn open_page() -> BrowserTab {
   tab = open_blank_tab()
   tab.resize(1400, 1000)

@@ -30,3 +30,5 @@ p { margin: 0.25rem; font-size: 0.85rem; line-height: 1.55 }
 .title code { padding: 0; background: none; font: 0.78rem var(--font-code) }
 .effect { color: var(--muted-foreground); font-size: 0.75rem }
 .off .title { color: var(--muted-foreground); text-decoration: line-through }
+
+.match-count { flex: none; margin-inline-start: auto; color: var(--muted-foreground); font-size: 0.75rem }

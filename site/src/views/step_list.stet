@@ -3,9 +3,11 @@ import icons
 import extra/sortable { Sortable }
 import widgets/combobox
 import ../rules/figures
-import ../rules/offers
+import ../rules/offers { Offer }
+import ../rules/patterns
 import ../rules/recipe { Entry }
 import ../rules/replay { Effect }
+import ../rules/steps { Step }
 import ../state/editor
 import ../state/profile
 import ./parts { IconButton, StepIcon }
@@ -59,7 +61,18 @@ pub view StepList() {
 
 view StepField() {
   var typed = ""
-  live offered = offers.matching(@typed, profile.functions)
+  live offered = offers.for_typing(@typed, profile.functions)
+
+  fn pick(offer: Offer) {
+    match offer {
+      :step(step) => {
+        editor.add(step)
+        @typed = ""
+      }
+      :unfinished_merge("") => @typed = "merge "
+      :unfinished_merge(pattern) => @typed = "merge {pattern} into "
+    }
+  }
 
   <combobox.Combobox
     id="add-step"
@@ -70,15 +83,31 @@ view StepField() {
     text={@typed}
     options={@offered}
     on.input={@typed = value}
-    on.pick={
-      editor.add(value)
-      @typed = ""
-    }
+    on.pick={pick(value)}
   >
-    view row(step) {
-      <StepIcon step={step}/><b>{step.verb}</b><span class="function-name">{step.target()}</span>
+    view row(offer) {
+      match offer {
+        :step(step) => <OfferRow step={step}/>
+        :unfinished_merge(pattern) => <OfferRow step={:merge(pattern, "…")}/>
+      }
     }
   </combobox.Combobox>
+}
+
+view OfferRow(step: Step) {
+  <StepIcon step={step}/><b>{step.verb}</b>
+  if step is :merge("", _) {
+    <span class="function-name muted">"*pattern* into a name"</span>
+  } else {
+    <span class="function-name">{step.target()}</span>
+    if step is :merge(pattern, _) { <MatchCount pattern={pattern}/> }
+  }
+}
+
+view MatchCount(pattern: Text) {
+  live count = profile.functions.count(function => patterns.matches(pattern, function))
+
+  <small class="match-count">{@count.with_noun("function matches", "functions match")}</small>
 }
 
 view StepRow(entry: Entry) {

@@ -1,6 +1,7 @@
 import test_tabs { BrowserTab, css, open_tab, wait }
 import ../helpers {
-  add_capture, capture, open_with, reload, rows, step_titles, take_step, templated,
+  add_capture, allocators, capture, open_page, open_with, reload, rows, step_titles, take_step,
+  templated,
 }
 
 with test_tabs
@@ -179,4 +180,47 @@ test "only the steps after a trim see its names" {
   tab.drag(css(".title", text: "Hoist Map::Find"), css(".title", text: "Trim names"))
   expect step_titles(tab) == ["Hoist Map::Find", "Trim names"]
   expect ledger(tab)[..2] == ["In the tree 0", "Excluded 100"]
+}
+
+test "a merge says how many functions match as it's typed, and later steps see its name" {
+  tab = open_with(allocators)
+  for typed in ["merge *alloc*", "merge *alloc* into", "merge *alloc* into Memory"] {
+    tab.type("Add a step", typed)
+    expect tab.texts(css(".match-count")) == ["2 functions match"]
+  }
+
+  tab.press("enter")
+  expect step_titles(tab) == ["Merge *alloc* into Memory"]
+  expect tab.texts(css(".effect")) == ["Moves 7 samples"]
+  expect rows(tab)
+    == ["main 100.0% 10 0", ".Memory 80.0% 8 5", "..Memory 30.0% 3 3", ".Allocate 20.0% 2 2"]
+
+  // The count is of the functions that the steps have left.
+  tab.type("Add a step", "merge *llo* into x")
+  expect tab.texts(css(".match-count")) == ["1 function matches"]
+  take_step(tab, "Dissolve Memory")
+  expect rows(tab) == ["main 100.0% 10 8", ".Allocate 20.0% 2 2"]
+}
+
+test "a merge can be taken though nothing matches" {
+  tab = open_page()
+  tab.paste("Call tree", "{"a".repeat(5000)} 1")
+  tab.click(css("dialog .primary"))
+  expect ledger(tab)[0] == "In the tree 1"
+  tab.type("Add a step", "merge *a*a*a*a*a*a*a*a*a*a*b into x")
+  expect tab.texts(css(".match-count")) == ["0 functions match"]
+  tab.press("enter")
+  expect tab.texts(css(".effect")) == ["Changes nothing here"]
+}
+
+test "the field offers the renaming steps, and takes no merge until it's finished" {
+  tab = open_with(allocators)
+  tab.press_in("Add a step", "down")
+  expect tab.texts(css("[role=option] > b"))[..5] == ["Fold", "Trim", "Trim", "Merge", "Hoist"]
+  tab.click(css("[role=option] > b", text: "Merge"))
+  expect tab.value("Add a step") == "merge " and tab.is_focused("Add a step")
+  for typed in ["merge m*", "merge m* into", "merge m* into b;c"] {
+    take_step(tab, typed)
+    expect tab.value("Add a step") == "merge m* into " and step_titles(tab) == []
+  }
 }
