@@ -1,3 +1,4 @@
+import ./costs
 import ./helpers { Drawn, Name, stacks_from }
 import ./replay { Effect }
 
@@ -30,8 +31,8 @@ fn step_for(choice: Choice) -> Step {
 
 // Says of each frame whether it stays, from the words in the help, and shares no code with the
 // steps.
-fn model(choice: Choice, frames: [Text]) -> List<Text> {
-  var kept = List<Text>()
+fn left_by(choice: Choice, frames: [Text]) -> List<Int> {
+  var left = List<Int>()
   for at, frame in frames {
     (above, below) = (frames[..at], frames[at + 1..])
     stays = match choice {
@@ -45,10 +46,14 @@ fn model(choice: Choice, frames: [Text]) -> List<Text> {
       :trim_offsets | :trim_names | :merge_library(_) => true
     }
 
-    if stays { kept.push(renamed(choice, frame)) }
+    if stays { left.push(at) }
   }
 
-  kept
+  left
+}
+
+fn model(choice: Choice, frames: [Text]) -> List<Text> {
+  left_by(choice, frames).map(at => renamed(choice, frames[at]))
 }
 
 fn renamed(choice: Choice, frame: Str) -> Text {
@@ -121,4 +126,33 @@ test "each sample ends up where a plain model puts it" (
   }
 
   expect found == expected and done.excluded() == excluded and done.effects == effects
+}
+
+test "each function is made from the names that a plain model gives it, which add up to its total" (
+  drawn: List<Drawn>,
+  choices: List<Choice>,
+) {
+  capture = stacks_from(drawn)
+
+  // A long list of steps leaves few samples, so each beginning of it is tried too.
+  for taken in 0..=min(choices.size, 8) {
+    var expected = Map<Text, Map<Text, Int>>()
+    for stack in capture {
+      var frames = copy stack.frames, captured = copy stack.frames
+      for choice in choices[..taken] {
+        (frames, captured) =
+          (model(choice, frames), left_by(choice, frames).map(at => captured[at]))
+      }
+
+      for at, frame in frames {
+        if frames[..at].has(frame) { continue }
+        expected.get_or_insert(frame, Map()).get_or_insert(captured[at], 0) += stack.count
+      }
+    }
+
+    stacks = replay(capture, choices[..taken].map(step_for)).stacks
+    expect costs.totals(stacks)
+      == Map.of(expected.keys(), name => (name, expected[name].values().sum()))
+    for function, names in expected { expect costs.made_from(stacks, function) == names }
+  }
 }

@@ -1,6 +1,6 @@
 // What each function costs, wherever it's called from.
-import ./meaning { after_steps }
-import ./replay { as_traced, replay, traced }
+import ./meaning { after_steps, captured_names }
+import ./replay { Traced, as_traced, replay, traced }
 import ./stacks { Stack }
 import ./steps { Step }
 
@@ -84,6 +84,30 @@ pub fn callees(stacks: [Stack], function: Text) -> Map<Text?, Int> {
   found
 }
 
+// Shares out a function's total by the name that its outermost call had in the capture. The stacks
+// have to be a replay's.
+pub fn made_from(stacks: [Stack], function: Text) -> Map<Text, Int> {
+  claim every name: Text {
+    (result.get(name) else 0)
+      == stacks.sum(stack => if was_named(stack.frames, stack.captured, function, name) {
+        stack.count
+      } else {
+        0
+      })
+  }
+
+  claim result.values().sum() == containing(stacks, function)
+  claim every _, count in result { count > 0 }
+
+  var found = Map<Text, Int>()
+  for stack in stacks {
+    outermost = stack.frames.find(function) else continue
+    found.get_or_insert(stack.captured[outermost], 0) += stack.count
+  }
+
+  found
+}
+
 fn name_at(frames: [Text], at: Int) -> Text? { copy try frames.get(at) }
 
 // The page's second rule, from the capture on: after any steps, a function's total has each of the
@@ -110,6 +134,33 @@ pub proof fn a_function_is_charged_once(capture: [Stack], steps: [Step], name: T
         0
       })
   }
+}
+
+// From the capture on: after any steps, a function's Made from list adds up to its total, and each
+// name in it has just the samples whose outermost call had that name.
+pub proof fn made_from_shares_out_the_total(
+  capture: [Stack],
+  steps: [Step],
+  function: Text,
+  name: Text,
+) {
+  claim if replay(capture, steps) returns done {
+    if made_from(done.stacks, function) returns found {
+      (if totals(done.stacks) returns all { found.values().sum() == (all.get(function) else 0) })
+        and (found.get(name) else 0) == capture.sum(stack => {
+          chain = after_steps(steps, stack.frames)
+          if was_named(chain, captured_names(steps, stack.frames), function, name) {
+            stack.count
+          } else {
+            0
+          }
+        })
+    }
+  }
+}
+
+spec fn was_named(frames: [Text], captured: [Text], function: Text, name: Text) -> Bool {
+  frames.find(function) is some(outermost) and captured.get(outermost) == name
 }
 
 spec fn containing(stacks: [Stack], name: Text) -> Int {

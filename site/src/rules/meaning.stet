@@ -29,8 +29,44 @@ pub spec fn after_step(step: Step, frames: [Text]) -> [Text] {
   }
 }
 
+// For each frame that the steps leave, the name that it had in the capture.
+pub spec fn captured_names(steps: [Step], frames: [Text]) -> [Text] {
+  last = steps.last() else return frames
+  earlier = steps[..steps.size - 1]
+  picked(captured_names(earlier, frames), calls_left(last, after_steps(earlier, frames)))
+}
+
+// The positions of the calls that a step leaves. Where several become one, that's the outermost.
+pub spec fn calls_left(step: Step, frames: [Text]) -> [Int] {
+  all = range_list(0, frames.size)
+  match step {
+    :dissolve(function) => all.filter(at => frames.get(at) != function)
+    :collapse(library) => all.filter(at => not (is_in(frames, at, library) and is_in(frames, at - 1, library)))
+    :fold(function) => {
+      innermost = frames.find_last_where(frame => frame == function) else return all
+      all[..outermost_call(frames, function) + 1] + all[innermost + 1..]
+    }
+    :fold_all => left_by_folding(frames)
+    :hoist(function) => all[outermost_call(frames, function)..]
+    :absorb(function) => all[..min(outermost_call(frames, function) + 1, frames.size)]
+    :exclude(function) => if frames.has(function) { [] } else { all }
+    :trim_offsets | :trim_names | :merge(_, _) => all
+  }
+}
+
+pub spec fn is_in(frames: [Text], at: Int, library: Text) -> Bool {
+  frames.get(at) is some(frame) and frame.starts_with(library)
+}
+
+// A call that cuts the chain back leaves the earlier call in its place.
+pub spec fn left_by_folding(frames: [Text]) -> [Int] {
+  if frames.is_empty() { return [] }
+  left = left_by_folding(frames[..frames.size - 1]) + [frames.size - 1]
+  left[..min(all_folded(frames).size, left.size)]
+}
+
 // The names at these positions.
-pub spec fn picked(names: [Text], calls: [Size]) -> [Text] {
+pub spec fn picked(names: [Text], calls: [Int]) -> [Text] {
   calls.map(at => names.get(at) else "")
 }
 

@@ -1,5 +1,5 @@
 // Takes a capture through a list of steps, and accounts for every sample on the way.
-import ./meaning { after_step, after_steps }
+import ./meaning { after_step, after_steps, calls_left, captured_names, picked }
 import ./stacks { Stack, are_in_line_order }
 import ./steps { Step }
 
@@ -13,7 +13,8 @@ pub fn Replay.excluded(self) -> Int { @stackless + @effects.sum(effect => effect
 
 // This always starts from the capture itself, so a step that's no longer listed leaves no trace.
 pub fn replay(capture: [Stack], steps: [Step]) -> Replay {
-  // Each stack that's kept has the chain that the steps give it, and its own count and line.
+  // Each stack that's kept has the chain that the steps give it, their captured names, and its own
+  // count and line.
   claim as_traced(result.stacks) == traced(capture, steps)
   claim if are_in_line_order(capture) { are_in_line_order(result.stacks) }
 
@@ -31,7 +32,9 @@ pub fn replay(capture: [Stack], steps: [Step]) -> Replay {
   claim every effect in result.effects { effect.excluded >= 0 }
 
   stackless = capture.filter(stack => stack.frames.is_empty()).sum(stack => stack.count)
-  var stacks = capture.filter(stack => not stack.frames.is_empty())
+  var stacks = capture
+    .filter(stack => not stack.frames.is_empty())
+    .map(stack => Stack { ..stack, captured: stack.frames })
   var effects = List<Effect>()
   for at, step in steps {
     invariant as_traced(stacks) == traced(capture, steps[..at])
@@ -55,23 +58,26 @@ fn apply(step: Step, stacks: [Stack]) -> (List<Stack>, Effect) {
 
   var kept = List<Stack>(), effect = Effect {}
   for stack in stacks {
-    frames = step.reshape(stack.frames)
+    calls = step.calls_left(stack.frames)
+    frames = step.names_of(stack.frames, calls)
     if frames.is_empty() {
       effect.excluded += stack.count
       continue
     }
 
     if frames != stack.frames { effect.moved += stack.count }
-    kept.push(Stack { frames, count: stack.count, line: stack.line })
+    captured = calls.map(at => stack.captured[at])
+    kept.push(Stack { frames, count: stack.count, line: stack.line, captured })
   }
 
   (kept, effect)
 }
 
-// Each chain then runs from the function that was running out to its outermost caller.
+// Each chain then runs from the function that was running out to its outermost caller. It's only
+// for drawing, so it has no captured names.
 pub fn upside_down(stacks: [Stack]) -> List<Stack> {
   claim as_traced(result)
-    == as_traced(stacks).map(it => Traced { ..it, frames: it.frames.reversed() })
+    == as_traced(stacks).map(it => Traced { ..it, frames: it.frames.reversed(), captured: [] })
   claim samples(result) == samples(stacks)
 
   stacks.map(stack => Stack {
@@ -84,22 +90,22 @@ pub fn upside_down(stacks: [Stack]) -> List<Stack> {
 spec fn samples(stacks: [Stack]) -> Int { stacks.sum(stack => stack.count) }
 
 // A stack as a claim works it out, which can't be put in a Stack.
-pub spec data Traced { frames: [Text], count: Int, line: Int }
+pub spec data Traced { frames: [Text], count: Int, line: Int, captured: [Text] }
 
 pub spec fn as_traced(stacks: [Stack]) -> [Traced] {
-  stacks.map(stack => Traced { frames: stack.frames, count: stack.count, line: stack.line })
+  stacks.map(stack => Traced { frames: stack.frames, count: stack.count, line: stack.line, captured: stack.captured })
 }
 
 // The capture's stacks that the steps keep, each with the chain that they give it.
 pub spec fn traced(capture: [Stack], steps: [Step]) -> [Traced] {
   as_traced(capture)
-    .map(it => Traced { ..it, frames: after_steps(steps, it.frames) })
+    .map(it => Traced { ..it, frames: after_steps(steps, it.frames), captured: captured_names(steps, it.frames) })
     .filter(it => not it.frames.is_empty())
 }
 
 spec fn taken_through(step: Step, stacks: [Traced]) -> [Traced] {
   stacks
-    .map(it => Traced { ..it, frames: after_step(step, it.frames) })
+    .map(it => Traced { ..it, frames: after_step(step, it.frames), captured: picked(it.captured, calls_left(step, it.frames)) })
     .filter(it => not it.frames.is_empty())
 }
 

@@ -66,6 +66,8 @@ pub fn Step.reshape(self, frames: [Text]) -> List<Text> {
 
 // Returns the positions of the frames that stay. Where several become one, the outermost stays.
 pub fn Step.calls_left(self, frames: [Text]) -> List<Size> {
+  claim result == meaning.calls_left(self, frames)
+
   match self {
     :dissolve(function) => dissolve(frames, function)
     :collapse(library) => collapse(frames, library)
