@@ -46,7 +46,7 @@ dt, dd { margin: 0; font-size: 0.8rem }
 .action code { padding: 0; background: none; font: 0.78rem var(--font-code) }
 .action small { grid-column: span 2; color: var(--muted-foreground); font-size: 0.75rem }
 
-.neighbors { font-size: 0.8rem }
+.shares { font-size: 0.8rem }
 h3 { margin: 0 0 0.3rem; font-size: 0.85rem }
 ul { margin: 0; padding: 0; list-style: none }
 
@@ -60,3 +60,5 @@ li {
 
 li button { display: flex; justify-content: start; min-width: 0 }
 li button:hover { text-decoration: underline }
+
+.captured { padding-block: 0.15rem; line-height: 1.3; white-space: normal; overflow-wrap: anywhere }

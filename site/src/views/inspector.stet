@@ -12,7 +12,7 @@ import ../state/profile
 import ../state/selection
 import ./parts { Change, FunctionName, IconButton, Share, StepIcon }
 
-const most_neighbors = 6
+const most_shares = 6
 
 pub view Inspector(function: Text) {
   live callers = costs.callers(profile.reshaped.stacks, function)
@@ -31,6 +31,7 @@ pub view Inspector(function: Text) {
   <div class="actions" role="group" aria-label="Steps for this function">
     for step in offers.for_function(function) key step { <StepButton step={step}/> }
   </div>
+  <MadeFrom key={function} function={function}/>
   <Neighbors key={function} title="Called by" counts={@callers} nobody="Top of the tree"/>
   <Neighbors key={function} title="Time goes to" counts={@callees} nobody="Its own code"/>
 }
@@ -88,31 +89,48 @@ view StepButton(step: Step) {
   </button>
 }
 
+// These names may not be in the tree any more, so they can't be selected. They wrap, since they
+// often differ only at the end.
+view MadeFrom(function: Text) {
+  live counts = costs.made_from(profile.reshaped.stacks, function)
+
+  if @counts.all((name, _) => name == function) { return }
+
+  <Shares title="Made from" parts={@counts.map((name, count) => (name, count))}>
+    view label(name) { <span class="function-name captured">{name}</span> }
+  </Shares>
+}
+
 // `nobody` is the label for the samples that have no function on that side.
 view Neighbors(title: Str, counts: Map<Text?, Int>, nobody: Str) {
-  var limit = most_neighbors
-  live heaviest =
-    counts.map((name, count) => (name, count)).sorted_by(((name, count)) => (-count, name else ""))
+  // No function's name is empty.
+  <Shares title={title} parts={counts.map((name, count) => (name else "", count))}>
+    view label(name) {
+      if name.is_empty() {
+        <span class="muted">{nobody}</span>
+      } else {
+        <button class="plain" on.click={selection.pick_function(name)}>
+          <FunctionName name={name}/>
+        </button>
+      }
+    }
+  </Shares>
+}
 
-  <section class="neighbors" aria-label={title}>
+view Shares(title: Str, parts: [(Text, Int)], label: view(Text)) {
+  var limit = most_shares
+  live heaviest = parts.sorted_by(((name, count)) => (-count, name[..]))
+
+  <section class="shares" aria-label={title}>
     <h3>{title}</h3>
     <ul>
       for (name, count) in @heaviest.first_items(@limit) key name {
-        <li>
-          if name is some(function) {
-            <button class="plain" on.click={selection.pick_function(function)}>
-              <FunctionName name={function}/>
-            </button>
-          } else {
-            <span class="muted">{nobody}</span>
-          }
-          <Share part={count} whole={profile.captured}/>
-        </li>
+        <li>label(name) <Share part={count} whole={profile.captured}/></li>
       }
     </ul>
-    if counts.size > @limit {
-      <button class="link" on.click={@limit = counts.size}>
-        "Show {(counts.size - @limit).with_commas()} more"
+    if parts.size > @limit {
+      <button class="link" on.click={@limit = parts.size}>
+        "Show {(parts.size - @limit).with_commas()} more"
       </button>
     }
   </section>

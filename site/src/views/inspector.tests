@@ -1,5 +1,7 @@
 import test_tabs { BrowserTab, css }
-import ../helpers { capture, open_with, pick_row, rows, step_titles, take_step }
+import ../helpers {
+  allocators, capture, open_with, pick_row, rows, step_titles, take_step, templated,
+}
 
 with test_tabs
 
@@ -73,4 +75,49 @@ test "a long list of callers can be shown in full" {
   expect tab.count(css("[aria-label='Called by'] li")) == 6
   tab.click("Show 2 more")
   expect tab.count(css("[aria-label='Called by'] li")) == 8
+}
+
+test "a joined function lists its captured names, and any other has no such list" {
+  tab = open_with(templated)
+  take_step(tab, "Trim names")
+  pick_row(tab, 5)
+  expect tab.texts(css(".details h2")) == ["idle"] and not tab.is_visible("Made from")
+
+  pick_row(tab, 3)
+  expected = "Map<Mesh>::Find(int) const+0x4 30.0% Map<Light>::Find(int) const+0x4 20.0% "
+    + "Map<Light>::Find(int) const+0x1c 10.0%"
+  expect tab.is_visible("Made from") and neighbors(tab, "Made from") == expected
+  take_step(tab, "Hoist Map::Find")
+  expect neighbors(tab, "Made from") == expected
+  tab.click("Upside down")
+  expect neighbors(tab, "Made from") == expected
+}
+
+test "Made from follows the steps, and lists a single name that isn't the function's own" {
+  tab = open_with("main;Walk<A>();Walk<B>();hash 6\nmain;Walk<B>() 4")
+  take_step(tab, "Trim names")
+  pick_row(tab, 2)
+  expect tab.texts(css(".costs dd")) == ["100.0%", "10 samples", "40.0%", "4 samples"]
+  expect neighbors(tab, "Made from") == "Walk<A>() 60.0% Walk<B>() 40.0%"
+  tab.click("Fold Walk")
+  expect rows(tab) == ["main 100.0% 10 0", ".Walk 100.0% 10 4", "..hash 60.0% 6 6"]
+  expect neighbors(tab, "Made from") == "Walk<A>() 60.0% Walk<B>() 40.0%"
+
+  tab.click("Steps as text")
+  tab.type("Script", "dissolve Walk<A>()\ntrim names\nfold Walk")
+  tab.click("Use these steps")
+  expect neighbors(tab, "Made from") == "Walk<B>() 100.0%"
+}
+
+test "a merged function lists its own name among the others, and a library the call into it" {
+  tab = open_with(allocators)
+  take_step(tab, "merge *alloc* into Memory")
+  pick_row(tab, 2)
+  expect tab.texts(css(".costs dd")) == ["80.0%", "8 samples", "80.0%", "8 samples"]
+  expect neighbors(tab, "Made from") == "malloc 40.0% Pool::alloc 30.0% Memory 10.0%"
+
+  tab.click("Undo")
+  take_step(tab, "Collapse Pool::*")
+  tab.click(css(".outline-row [title='Pool::*']"))
+  expect neighbors(tab, "Made from") == "Pool::alloc 30.0%"
 }
