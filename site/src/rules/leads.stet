@@ -1,10 +1,12 @@
 // Guesses at which steps would pay. They're rules of thumb, and no figure depends on them.
 import ./atlas { Atlas }
+import ./costs
 import ./names
 import ./replay { replay }
 import ./stacks { Stack }
 import ./steps { Step }
 import ./tree { Tree }
+import ./trimming
 
 // Anything with less of the tree than this isn't worth a mention.
 const least_percent = 3
@@ -13,7 +15,11 @@ const most_wrappers = 3
 // `heaviest` is the total of the function's heaviest place.
 pub data Suspect { name: Text, total: Int, own: Int, places: Int, heaviest: Int }
 
+// `function` is what Trim names would make of this many of the tree's functions.
+pub data Joining { function: Text, names: Int, total: Int }
+
 pub type Lead =
+  | many_names(Joining)
   | scattered(Suspect)
   | wrapper(Suspect)
   | recursion(samples: Int)
@@ -21,6 +27,7 @@ pub type Lead =
 
 pub fn Lead.step(self) -> Step {
   match self {
+    :many_names(_) => :trim_names
     :scattered(suspect) => :hoist(suspect.name)
     :wrapper(suspect) => :dissolve(suspect.name)
     :recursion(_) => :fold_all
@@ -32,6 +39,7 @@ pub fn Lead.step(self) -> Step {
 pub fn find(stacks: [Stack], tree: Tree, atlas: Atlas, totals: Map<Text, Int>) -> List<Lead> {
   suspects = weigh(tree, atlas, totals)
   var leads = List<Lead>()
+  if widest_joining(stacks, tree, totals) is some(joining) { leads.push(:many_names(joining)) }
   if suspects.first_where(is_scattered) is some(suspect) { leads.push(:scattered(suspect)) }
   for suspect in suspects.filter(is_wrapper).first_items(most_wrappers) {
     leads.push(:wrapper(suspect))
@@ -45,6 +53,25 @@ pub fn find(stacks: [Stack], tree: Tree, atlas: Atlas, totals: Map<Text, Int>) -
 
 fn matters(samples: Int, tree: Tree) -> Bool {
   samples > 0 and samples * 100 >= tree.samples() * least_percent
+}
+
+fn widest_joining(stacks: [Stack], tree: Tree, totals: Map<Text, Int>) -> Joining? {
+  var trimmed = Map<Text, Text>(), name_counts = Map<Text, Int>()
+  for name, _ in totals {
+    function = trimming.trim_names(name)
+    trimmed[name] = function
+    name_counts.get_or_insert(function, 0) += 1
+  }
+
+  if name_counts.size == trimmed.size { return none }
+
+  // A sample may have several of the names, so their totals can't just be added up.
+  renamed =
+    stacks.map(it => Stack { frames: it.frames.map(name => trimmed[name]), count: it.count })
+  costs.totals(renamed)
+    .map((function, total) => Joining { function, names: name_counts[function], total })
+    .filter(it => it.names >= 2 and matters(it.total, tree))
+    .min_by(it => (-it.names, -it.total, it.function))
 }
 
 // The heaviest come first.

@@ -1,6 +1,6 @@
 // Suggests steps, for while no function is selected.
 import ../rules/figures
-import ../rules/leads { Lead, Suspect }
+import ../rules/leads { Joining, Lead, Suspect }
 import ../state/editor
 import ../state/profile
 import ../state/selection
@@ -26,6 +26,7 @@ view LeadCard(lead: Lead) {
   <li class="lead" class.scattered={lead is :scattered(_)}>
     <div>
       match lead {
+        :many_names(joining) => <ManyNames joining={joining}/>
         :scattered(suspect) => <Scattered suspect={suspect}/>
         :wrapper(suspect) => {
           <Name name={suspect.name}/>
@@ -42,9 +43,21 @@ view LeadCard(lead: Lead) {
       }
     </div>
     <button class="small" aria-label={step.title()} data-tip={step.purpose} on.click={follow(lead)}>
-      <StepIcon step={step}/>{step.verb}
+      <StepIcon step={step}/>{if lead is :many_names(_) { step.title() } else { step.verb }}
     </button>
   </li>
+}
+
+// The function may not be in the tree yet, so it can't be selected.
+view ManyNames(joining: Joining) {
+  <b class="code" title={joining.function}>{joining.function}</b>
+  <p>
+    "Takes "
+    <b>{figures.share(joining.total, profile.captured)}</b>
+    " of the capture, under "
+    <b>"{joining.names.with_commas()} names"</b>
+    "."
+  </p>
 }
 
 view Scattered(suspect: Suspect) {

@@ -1,5 +1,5 @@
 import test_tabs { css }
-import ../helpers { open_page, open_with, rows, step_titles }
+import ../helpers { open_page, open_with, rows, step_titles, templated }
 
 with test_tabs
 
@@ -42,4 +42,20 @@ test "one click gathers the example's two hundred places into one" {
   expect tab.is_visible("It's in one place.")
     and tab.texts(css(".details h2")) == ["Core::HashString"]
   expect rows(tab) == ["Core::HashString 26.4% 4,386 3,721", ".libc!tolower 4.0% 665 665"]
+}
+
+test "Trim names is suggested for the function that it would gather, until it's taken" {
+  tab = open_with(templated)
+  expect tab.texts(css(".lead > div > *"))
+    == ["Map::Find", "Takes 60.0% of the capture, under 3 names."]
+  tab.click(css(".lead [aria-label='Trim names']"))
+  expect tab.texts(css(".effect")) == ["Moves 95 samples"]
+  expect tab.texts(css(".details h2")) == ["Worth a look"] and tab.count(css(".lead")) == 0
+}
+
+test "Trim names comes first, with a share of the capture, and the scattered function stays lit" {
+  tab = open_with("{scattered}\ng<A>() 10\ng<B>() 10\n80")
+  expect tab.texts(css(".lead .code"))[..2] == ["g", "f"]
+  expect tab.texts(css(".lead p"))[0] == "Takes 10.0% of the capture, under 2 names."
+  expect tab.texts(css("figcaption .lit")) == ["f"]
 }
