@@ -5,7 +5,7 @@
 import random
 
 const engine: Str = embed "engine.txt"
-const culprit = "Core::HashString"
+pub const culprit = "Core::HashString"
 const deepest_recursion = 6
 
 data Routine { own: Int, calls: List<List<Text>> }

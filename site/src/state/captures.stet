@@ -4,6 +4,7 @@ import page
 import storage
 import widgets/toasts
 import ../examples/harbor
+import ../examples/symbols
 import ../rules/folded
 
 // A later capture has a higher number. Times wouldn't do, since two files can be added at once.
@@ -15,6 +16,7 @@ pub data Listing { key id: Text, name: Text, is_example: Bool = false }
 const examples: List<Listing> = [
   Listing { id: "slow-frame", name: "Harbor, slow frame", is_example: true },
   Listing { id: "after-the-fix", name: "Harbor, after the fix", is_example: true },
+  Listing { id: "raw-names", name: "Harbor, raw C++ names", is_example: true },
 ]
 
 live saved = storage.records<Saved>("captures")
@@ -60,6 +62,7 @@ fn text_of(id: Str) -> Text {
   match id {
     "slow-frame" => harbor.slow_frame()
     "after-the-fix" => harbor.after_the_fix()
+    "raw-names" => symbols.raw_names()
     else => @saved.all.get(id)?.text else ""
   }
 }

@@ -59,3 +59,15 @@ test "Trim names comes first, with a share of the capture, and the scattered fun
   expect tab.texts(css(".lead p"))[0] == "Takes 10.0% of the capture, under 2 names."
   expect tab.texts(css("figcaption .lit")) == ["f"]
 }
+
+test "two clicks gather the third example's many names, and then their places" {
+  tab = open_page()
+  tab.type("Capture", "Harbor, raw C++ names (example)")
+  expect tab.texts(css(".lead:first-child > div > *"))
+    == ["Core::Map::Find", "Takes 26.4% of the capture, under 309 names."]
+  for title in ["Trim names", "Hoist Core::Map::Find"] {
+    tab.click(css(".lead [aria-label='{title}']"))
+  }
+
+  expect rows(tab)[0] == "Core::Map::Find 26.4% 4,386 4,386" and tab.is_visible("Made from")
+}
