@@ -12,6 +12,9 @@ const examples: List<(Step, List<Text>)> = [
   (:collapse("px!"), ["main", "px!step", "px!solve", "hit"]),
   (:absorb("hash"), ["main", "hash", "strlen"]),
   (:exclude("wait"), ["main", "wait", "futex"]),
+  (:trim_offsets, ["main+0x10", "Hash(int) [clone .cold]"]),
+  (:trim_names, ["main+0x10", "Map<Id>::Find(Id) const"]),
+  (:merge("*alloc*", "Memory"), ["main", "Pool::alloc", "malloc"]),
 ]
 
 pub view Help() {
@@ -27,6 +30,11 @@ pub view Help() {
     <ul>
       for (step, frames) in examples key step { <Example step={step} frames={frames}/> }
     </ul>
+    <p class="renaming muted">
+      "The last three rename functions, and are under Add a step. Functions that end up with one name "
+      "are one function, and Made from lists the names that it had in the capture. A pattern has to "
+      "match the whole name, with the same capitals."
+    </p>
     <shortcuts.Sheet commands={commands.general} class="keys"/>
     <footer><button on.click={commands.set_help(false)}>"Close"</button></footer>
   </dialog.Dialog>
