@@ -61,4 +61,4 @@ li {
 li button { display: flex; justify-content: start; min-width: 0 }
 li button:hover { text-decoration: underline }
 
-.captured { padding-block: 0.15rem; line-height: 1.3; white-space: normal; overflow-wrap: anywhere }
+.captured { padding-block: 0.25rem; line-height: 1.3; white-space: normal; overflow-wrap: anywhere }

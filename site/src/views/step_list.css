@@ -31,4 +31,5 @@ p { margin: 0.25rem; font-size: 0.85rem; line-height: 1.55 }
 .effect { color: var(--muted-foreground); font-size: 0.75rem }
 .off .title { color: var(--muted-foreground); text-decoration: line-through }
 
-.match-count { flex: none; margin-inline-start: auto; color: var(--muted-foreground); font-size: 0.75rem }
+.merge { display: grid; max-width: min(22rem, 60vw) }
+.match-count { color: var(--muted-foreground); font-size: 0.75rem }

@@ -98,9 +98,12 @@ view OfferRow(step: Step) {
   <StepIcon step={step}/><b>{step.verb}</b>
   if step is :merge("", _) {
     <span class="function-name muted">"*pattern* into a name"</span>
+  } else if step is :merge(pattern, _) {
+    <span class="merge">
+      <span class="function-name">{step.target()}</span><MatchCount pattern={pattern}/>
+    </span>
   } else {
     <span class="function-name">{step.target()}</span>
-    if step is :merge(pattern, _) { <MatchCount pattern={pattern}/> }
   }
 }
 

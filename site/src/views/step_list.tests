@@ -224,3 +224,11 @@ test "the field offers the renaming steps, and takes no merge until it's finishe
     expect tab.value("Add a step") == "merge m* into " and step_titles(tab) == []
   }
 }
+
+test "the count of matches can be seen on a phone, however long the pattern is" {
+  tab = open_with(allocators)
+  tab.resize(390, 800)
+  tab.type("Add a step", "merge Core::Map<*, Handle<Texture>>::Find(*) const* into Lookup")
+  count = tab.bounding_box(css(".match-count"))
+  expect count.x >= 0.0 and count.x + count.width <= 390.0
+}
