@@ -1,8 +1,6 @@
 // Guesses at which steps would pay. They're rules of thumb, and no figure depends on them.
 import ./atlas { Atlas }
-import ./costs
 import ./names
-import ./replay { replay }
 import ./stacks { Stack }
 import ./steps { Step }
 import ./tree { Tree }
@@ -39,13 +37,18 @@ pub fn Lead.step(self) -> Step {
 pub fn find(stacks: [Stack], tree: Tree, atlas: Atlas, totals: Map<Text, Int>) -> List<Lead> {
   suspects = weigh(tree, atlas, totals)
   var leads = List<Lead>()
-  if widest_joining(stacks, tree, totals) is some(joining) { leads.push(:many_names(joining)) }
+  if widest_joining(tree, atlas) is some(joining) { leads.push(:many_names(joining)) }
   if suspects.first_where(is_scattered) is some(suspect) { leads.push(:scattered(suspect)) }
   for suspect in suspects.filter(is_wrapper).first_items(most_wrappers) {
     leads.push(:wrapper(suspect))
   }
 
-  recursive = replay(stacks, [:fold_all]).effects[0].moved
+  recursive = stacks.sum(it => if Step.fold_all.calls_left(it.frames).size < it.frames.size {
+    it.count
+  } else {
+    0
+  })
+
   if matters(recursive, tree) { leads.push(:recursion(recursive)) }
   if busiest_library(tree, suspects) is some(lead) { leads.push(lead) }
   leads
@@ -55,23 +58,36 @@ fn matters(samples: Int, tree: Tree) -> Bool {
   samples > 0 and samples * 100 >= tree.samples() * least_percent
 }
 
-fn widest_joining(stacks: [Stack], tree: Tree, totals: Map<Text, Int>) -> Joining? {
-  var trimmed = Map<Text, Text>(), name_counts = Map<Text, Int>()
-  for name, _ in totals {
-    function = trimming.trim_names(name)
-    trimmed[name] = function
-    name_counts.get_or_insert(function, 0) += 1
-  }
-
-  if name_counts.size == trimmed.size { return none }
-
-  // A sample may have several of the names, so their totals can't just be added up.
-  renamed =
-    stacks.map(it => Stack { frames: it.frames.map(name => trimmed[name]), count: it.count })
-  costs.totals(renamed)
-    .map((function, total) => Joining { function, names: name_counts[function], total })
+fn widest_joining(tree: Tree, atlas: Atlas) -> Joining? {
+  joinings(tree, atlas)
     .filter(it => it.names >= 2 and matters(it.total, tree))
     .min_by(it => (-it.names, -it.total, it.function))
+}
+
+// This is worked out on the tree, which is much quicker than taking the step.
+fn joinings(tree: Tree, atlas: Atlas) -> List<Joining> {
+  var found = List<Joining>(), numbers = Map<Text, Size>()
+  var number_of = List.filled(tree.size(), 0)
+  for name, nodes in atlas.places {
+    function = trimming.trim_names(name)
+    number = copy numbers.get_or_insert(function, found.size)
+    if number == found.size { found.push(Joining { function, names: 0, total: 0 }) }
+    found[number].names += 1
+    for at in nodes { number_of[at] = number }
+  }
+
+  // A sample may have several of the names, so a node counts only if none above it does.
+  var path = List<Size>(), calls_above = List.filled(found.size, 0)
+  for at in atlas.order {
+    for done in path[atlas.depths[at]..] { calls_above[number_of[done]] -= 1 }
+    path.truncate(atlas.depths[at])
+
+    if calls_above[number_of[at]] == 0 { found[number_of[at]].total += tree.total[at] }
+    calls_above[number_of[at]] += 1
+    path.push(at)
+  }
+
+  found
 }
 
 // The heaviest come first.

@@ -1,6 +1,8 @@
 import ../examples/harbor
 import ./costs
 import ./folded
+import ./helpers { Drawn, stacks_from }
+import ./replay { replay }
 import ./tree { build }
 
 fn leads_after(text: Str, steps: [Step]) -> List<Lead> {
@@ -54,4 +56,13 @@ test "the function that's named joins the most, then is heaviest, and then is fi
   expect joining_in("a+0x1;a+0x2 90\nb+0x1;b+0x2;b+0x3 9\nc+0x1;c+0x2;c+0x3;c 1") == ("b", 3, 9)
   expect joining_in("a+0x1;a+0x2 4\nb+0x1;b+0x2 5") == ("b", 2, 5)
   expect joining_in("b+0x1;b+0x2 5\na+0x1;a+0x2 5\nc+0x1;c+0x2 5") == ("a", 2, 5)
+}
+
+test "each joining has the total that taking the step gives its function" (drawn: List<Drawn>) {
+  stacks = replay(stacks_from(drawn), []).stacks
+  tree = build(stacks)
+  found = joinings(tree, Atlas(tree))
+  expect Map.of(found, it => (it.function, it.total))
+    == costs.totals(replay(stacks, [:trim_names]).stacks)
+  expect found.sum(it => it.names) == costs.totals(stacks).size
 }
