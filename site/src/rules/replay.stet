@@ -1,7 +1,7 @@
 // Takes a capture through a list of steps, and accounts for every sample on the way.
 import ./meaning { after_step, after_steps, calls_left, captured_names, picked }
 import ./stacks { Stack, are_in_line_order }
-import ./steps { Step }
+import ./steps { Renamer, Step }
 
 // How many samples a step moved, and how many it left with no place in the tree.
 pub data Effect { moved: Int = 0, excluded: Int = 0 }
@@ -56,10 +56,10 @@ fn apply(step: Step, stacks: [Stack]) -> (List<Stack>, Effect) {
   claim samples(result.0) + result.1.excluded == samples(stacks)
   claim every stack in result.0 { not stack.frames.is_empty() }
 
-  var kept = List<Stack>(), effect = Effect {}
+  var kept = List<Stack>(), effect = Effect {}, renamer = Renamer(step)
   for stack in stacks {
     calls = step.calls_left(stack.frames)
-    frames = step.names_of(stack.frames, calls)
+    frames = calls.map(at => renamer.rename(stack.frames[at]))
     if frames.is_empty() {
       effect.excluded += stack.count
       continue

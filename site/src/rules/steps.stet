@@ -61,7 +61,7 @@ pub fn Step.reshape(self, frames: [Text]) -> List<Text> {
     result.size == frames.size and every at, frame in frames { result[at] == @rename(frame) }
   }
 
-  @names_of(frames, @calls_left(frames))
+  @calls_left(frames).map(at => @rename(frames[at]))
 }
 
 // Returns the positions of the frames that stay. Where several become one, the outermost stays.
@@ -80,11 +80,6 @@ pub fn Step.calls_left(self, frames: [Text]) -> List<Size> {
   }
 }
 
-// What the frames at these positions are called after the step.
-pub fn Step.names_of(self, frames: [Text], calls: [Size]) -> List<Text> {
-  calls.map(at => @rename(frames[at]))
-}
-
 fn Step.rename(self, name: Text) -> Text {
   match self {
     :collapse(library) if name.starts_with(library) => collapsed_name(library)
@@ -93,6 +88,23 @@ fn Step.rename(self, name: Text) -> Text {
     :merge(pattern, merged) if patterns.matches(pattern, name) => merged
     else => name
   }
+}
+
+// Trimming is slow, and a capture has far fewer names than frames, so this trims each name once.
+pub type Renamer { pub readonly step: Step, trimmed: Map<Text, Text> = Map() }
+  claim every name, renamed in @trimmed { renamed == @step.rename(name) }
+
+pub fn Renamer.new(step: Step) -> Renamer { Renamer { step } }
+
+pub fn Renamer.rename(edit self, name: Text) -> Text {
+  claim result == @step.rename(name) and @step == old @step
+
+  if @step is not :trim_offsets | :trim_names { return @step.rename(name) }
+  if @trimmed.get(name) is some(known) { return known }
+
+  renamed = @step.rename(name)
+  @trimmed[name] = renamed
+  renamed
 }
 
 // The function's callees, and its own time, go to its caller.
