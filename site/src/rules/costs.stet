@@ -88,12 +88,7 @@ pub fn callees(stacks: [Stack], function: Text) -> Map<Text?, Int> {
 // have to be a replay's.
 pub fn made_from(stacks: [Stack], function: Text) -> Map<Text, Int> {
   claim every name: Text {
-    (result.get(name) else 0)
-      == stacks.sum(stack => if was_named(stack.frames, stack.captured, function, name) {
-        stack.count
-      } else {
-        0
-      })
+    (result.get(name) else 0) == captured_as(as_traced(stacks), function, name)
   }
 
   claim result.values().sum() == containing(stacks, function)
@@ -147,16 +142,25 @@ pub proof fn made_from_shares_out_the_total(
   claim if replay(capture, steps) returns done {
     if made_from(done.stacks, function) returns found {
       (if totals(done.stacks) returns all { found.values().sum() == (all.get(function) else 0) })
-        and (found.get(name) else 0) == capture.sum(stack => {
-          chain = after_steps(steps, stack.frames)
-          if was_named(chain, captured_names(steps, stack.frames), function, name) {
-            stack.count
-          } else {
-            0
-          }
-        })
+        and (found.get(name) else 0) == charged_to(name, function, capture, steps)
     }
   }
+
+  if replay(capture, steps) returns _ {
+    prove captured_as(traced(capture, steps), function, name)
+      == charged_to(name, function, capture, steps)
+  }
+}
+
+spec fn charged_to(name: Text, function: Text, capture: [Stack], steps: [Step]) -> Int {
+  capture.sum(stack => {
+    (chain, captured) = (after_steps(steps, stack.frames), captured_names(steps, stack.frames))
+    if was_named(chain, captured, function, name) { stack.count } else { 0 }
+  })
+}
+
+spec fn captured_as(stacks: [Traced], function: Text, name: Text) -> Int {
+  stacks.sum(it => if was_named(it.frames, it.captured, function, name) { it.count } else { 0 })
 }
 
 spec fn was_named(frames: [Text], captured: [Text], function: Text, name: Text) -> Bool {

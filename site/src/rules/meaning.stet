@@ -22,10 +22,20 @@ pub spec fn after_step(step: Step, frames: [Text]) -> [Text] {
     :hoist(function) => frames[outermost_call(frames, function)..]
     :absorb(function) => frames[..min(outermost_call(frames, function) + 1, frames.size)]
     :exclude(function) => if frames.has(function) { [] } else { frames }
-    :trim_offsets => frames.map(frame => trimming.trim_offsets(frame))
-    :trim_names => frames.map(frame => trimming.trim_names(frame))
-    :merge(pattern, name) =>
-      frames.map(frame => if patterns.matches(pattern, frame) { name } else { frame })
+    :trim_offsets | :trim_names | :merge(_, _) => frames.map(frame => renamed(step, frame))
+  }
+}
+
+pub spec fn renamed(step: Step, name: Text) -> Text {
+  // Only a proof can make up a name that's too long to pass to code.
+  if name.size > Size.max_items() { return name }
+
+  match step {
+    :collapse(library) if name.starts_with(library) => "{library}*"
+    :trim_offsets => trimming.trim_offsets(name)
+    :trim_names => trimming.trim_names(name)
+    :merge(pattern, merged) if patterns.matches(pattern, name) => merged
+    else => name
   }
 }
 
@@ -41,7 +51,8 @@ pub spec fn calls_left(step: Step, frames: [Text]) -> [Int] {
   all = range_list(0, frames.size)
   match step {
     :dissolve(function) => all.filter(at => frames.get(at) != function)
-    :collapse(library) => all.filter(at => not (is_in(frames, at, library) and is_in(frames, at - 1, library)))
+    :collapse(library) =>
+      all.filter(at => not (is_in(frames, at, library) and is_in(frames, at - 1, library)))
     :fold(function) => {
       innermost = frames.find_last_where(frame => frame == function) else return all
       all[..outermost_call(frames, function) + 1] + all[innermost + 1..]
@@ -66,9 +77,7 @@ pub spec fn left_by_folding(frames: [Text]) -> [Int] {
 }
 
 // The names at these positions.
-pub spec fn picked(names: [Text], calls: [Int]) -> [Text] {
-  calls.map(at => names.get(at) else "")
-}
+pub spec fn picked(names: [Text], calls: [Int]) -> [Text] { calls.map(at => names.get(at) else "") }
 
 // A function that isn't there is past the end.
 spec fn outermost_call(frames: [Text], function: Text) -> Int {

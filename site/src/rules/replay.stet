@@ -58,8 +58,11 @@ fn apply(step: Step, stacks: [Stack]) -> (List<Stack>, Effect) {
 
   var kept = List<Stack>(), effect = Effect {}, renamer = Renamer(step)
   for stack in stacks {
+    invariant renamer.step == step
+
     calls = step.calls_left(stack.frames)
-    frames = calls.map(at => renamer.rename(stack.frames[at]))
+    frames = renamer.names_of(stack.frames, calls)
+    prove frames == after_step(step, stack.frames)
     if frames.is_empty() {
       effect.excluded += stack.count
       continue
@@ -67,6 +70,7 @@ fn apply(step: Step, stacks: [Stack]) -> (List<Stack>, Effect) {
 
     if frames != stack.frames { effect.moved += stack.count }
     captured = calls.map(at => stack.captured[at])
+    prove captured == picked(stack.captured, calls_left(step, stack.frames))
     kept.push(Stack { frames, count: stack.count, line: stack.line, captured })
   }
 
@@ -93,19 +97,32 @@ spec fn samples(stacks: [Stack]) -> Int { stacks.sum(stack => stack.count) }
 pub spec data Traced { frames: [Text], count: Int, line: Int, captured: [Text] }
 
 pub spec fn as_traced(stacks: [Stack]) -> [Traced] {
-  stacks.map(stack => Traced { frames: stack.frames, count: stack.count, line: stack.line, captured: stack.captured })
+  stacks.map(stack => Traced {
+    frames: stack.frames,
+    count: stack.count,
+    line: stack.line,
+    captured: stack.captured,
+  })
 }
 
 // The capture's stacks that the steps keep, each with the chain that they give it.
 pub spec fn traced(capture: [Stack], steps: [Step]) -> [Traced] {
   as_traced(capture)
-    .map(it => Traced { ..it, frames: after_steps(steps, it.frames), captured: captured_names(steps, it.frames) })
+    .map(it => Traced {
+      ..it,
+      frames: after_steps(steps, it.frames),
+      captured: captured_names(steps, it.frames),
+    })
     .filter(it => not it.frames.is_empty())
 }
 
 spec fn taken_through(step: Step, stacks: [Traced]) -> [Traced] {
   stacks
-    .map(it => Traced { ..it, frames: after_step(step, it.frames), captured: picked(it.captured, calls_left(step, it.frames)) })
+    .map(it => Traced {
+      ..it,
+      frames: after_step(step, it.frames),
+      captured: picked(it.captured, calls_left(step, it.frames)),
+    })
     .filter(it => not it.frames.is_empty())
 }
 

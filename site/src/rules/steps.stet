@@ -46,6 +46,12 @@ pub fn Step.reshape(self, frames: [Text]) -> List<Text> {
     result.is_empty() == frames.is_empty()
   }
 
+  claim if self is :collapse(library) {
+    every frame in result {
+      not frame.starts_with(library) or frame == collapsed_name(library)
+    }
+  }
+
   claim if self is :hoist(function) { result.is_empty() == not frames.has(function) }
   claim if self is :fold_all {
     result.last() == frames.last() and every name: Text { result.has(name) == frames.has(name) }
@@ -67,6 +73,8 @@ pub fn Step.reshape(self, frames: [Text]) -> List<Text> {
 // Returns the positions of the frames that stay. Where several become one, the outermost stays.
 pub fn Step.calls_left(self, frames: [Text]) -> List<Size> {
   claim result == meaning.calls_left(self, frames)
+  claim picked(frames, result).map(it => meaning.renamed(self, it))
+    == meaning.after_step(self, frames)
 
   match self {
     :dissolve(function) => dissolve(frames, function)
@@ -81,6 +89,8 @@ pub fn Step.calls_left(self, frames: [Text]) -> List<Size> {
 }
 
 fn Step.rename(self, name: Text) -> Text {
+  claim result == meaning.renamed(self, name)
+
   match self {
     :collapse(library) if name.starts_with(library) => collapsed_name(library)
     :trim_offsets => trimming.trim_offsets(name)
@@ -92,12 +102,23 @@ fn Step.rename(self, name: Text) -> Text {
 
 // Trimming is slow, and a capture has far fewer names than frames, so this trims each name once.
 pub type Renamer { pub readonly step: Step, trimmed: Map<Text, Text> = Map() }
-  claim every name, renamed in @trimmed { renamed == @step.rename(name) }
+  claim every name, renamed in @trimmed { renamed == meaning.renamed(@step, name) }
 
 pub fn Renamer.new(step: Step) -> Renamer { Renamer { step } }
 
-pub fn Renamer.rename(edit self, name: Text) -> Text {
-  claim result == @step.rename(name) and @step == old @step
+// What the frames at these positions are called after the step.
+pub fn Renamer.names_of(edit self, frames: [Text], calls: [Size]) -> List<Text> {
+  claim result == picked(frames, calls).map(it => meaning.renamed(@step, it))
+  claim @step == old @step
+
+  var names = List<Text>()
+  for at in calls { names.push(@rename(frames[at])) }
+
+  names
+}
+
+fn Renamer.rename(edit self, name: Text) -> Text {
+  claim result == meaning.renamed(@step, name) and @step == old @step
 
   if @step is not :trim_offsets | :trim_names { return @step.rename(name) }
   if @trimmed.get(name) is some(known) { return known }
@@ -110,23 +131,29 @@ pub fn Renamer.rename(edit self, name: Text) -> Text {
 // The function's callees, and its own time, go to its caller.
 fn dissolve(frames: [Text], function: Text) -> List<Size> {
   spec chain = picked(frames, result)
+  claim result == meaning.calls_left(:dissolve(function), frames)
+  claim chain == frames.filter(frame => frame != function)
   claim not chain.has(function)
   claim every frame in frames { frame == function or chain.has(frame) }
 
-  positions(0, frames.size).filter(at => frames[at] != function)
+  var left = List<Size>()
+  for at, frame in frames {
+    invariant left == range_list(0, at).filter(it => frames.get(it) != function)
+    invariant picked(frames, left) == frames[..at].filter(it => it != function)
+
+    if frame != function { left.push(at) }
+  }
+
+  left
 }
 
 // Each run of the library's frames becomes one. What the library calls back stays in view.
 fn collapse(frames: [Text], library: Text) -> List<Size> {
-  spec chain = picked(frames, result)
-    .map(it => if it.starts_with(library) { collapsed_name(library) } else { it })
+  spec chain = as_collapsed(frames, result, library)
+  claim result == meaning.calls_left(:collapse(library), frames)
   claim chain == meaning.collapsed(frames, library)
   claim chain.filter(it => not it.starts_with(library))
     == frames.filter(it => not it.starts_with(library))
-  claim every frame in chain {
-    not frame.starts_with(library) or frame == collapsed_name(library)
-  }
-
   claim chain.is_empty() == frames.is_empty()
 
   // It collapses all that it can, and nothing else.
@@ -135,12 +162,35 @@ fn collapse(frames: [Text], library: Text) -> List<Size> {
 
   var left = List<Size>(), was_inside = false
   for at, frame in frames {
+    invariant was_inside == meaning.is_in(frames, at - 1, library)
+    invariant left == range_list(0, at).filter(
+      it => not (meaning.is_in(frames, it, library) and meaning.is_in(frames, it - 1, library))
+    )
+    invariant as_collapsed(frames, left, library) == meaning.collapsed(frames[..at], library)
+    invariant meaning.is_fully_collapsed(as_collapsed(frames, left, library), library)
+    invariant if meaning.is_fully_collapsed(frames, library) {
+      as_collapsed(frames, left, library) == frames[..at]
+    }
+
+    invariant as_collapsed(frames, left, library).filter(it => not it.starts_with(library))
+      == frames[..at].filter(it => not it.starts_with(library))
+
     is_inside = frame.starts_with(library)
-    if not (is_inside and was_inside) { left.push(at) }
+    if not (is_inside and was_inside) {
+      spec before = as_collapsed(frames, left, library)
+      left.push(at)
+      prove as_collapsed(frames, left, library)
+        == before + [if is_inside { collapsed_name(library) } else { frame }]
+    }
+
     was_inside = is_inside
   }
 
   left
+}
+
+spec fn as_collapsed(frames: [Text], calls: [Size], library: Text) -> [Text] {
+  picked(frames, calls).map(it => if it.starts_with(library) { "{library}*" } else { it })
 }
 
 pub fn collapsed_name(library: Str) -> Text { "{library}*" }
@@ -162,6 +212,7 @@ fn fold(frames: [Text], function: Text) -> List<Size> {
 // lies between those levels to vanish.
 fn fold_all(frames: [Text]) -> List<Size> {
   spec chain = picked(frames, result)
+  claim result == meaning.left_by_folding(frames)
   claim chain == meaning.all_folded(frames)
 
   // No function's total or self time changes.
@@ -170,12 +221,17 @@ fn fold_all(frames: [Text]) -> List<Size> {
   claim every at in 1..chain.size { chain[at - 1] != chain[at] }
 
   // It folds all that it can, and nothing else.
-  claim meaning.is_fully_folded(chain)
+  claim meaning.is_fully_folded(chain) and not meaning.has_repeating_cycle(chain)
   claim if meaning.is_fully_folded(frames) { chain == frames }
   claim meaning.has_only_calls_of(chain, frames)
 
   var kept = List<Text>(), left = List<Size>()
   for position, frame in frames {
+    invariant left == meaning.left_by_folding(frames[..position])
+    invariant kept == meaning.all_folded(frames[..position]) and kept == picked(frames, left)
+    invariant meaning.is_fully_folded(kept)
+    invariant if meaning.is_fully_folded(frames) { kept == frames[..position] }
+
     if kept.find_last(frame) is some(at) and kept[at + 1..].all(name => kept[..at].has(name)) {
       kept.truncate(at + 1)
       left.truncate(at + 1)
@@ -216,7 +272,11 @@ fn exclude(frames: [Text], function: Text) -> List<Size> {
   if frames.has(function) { [] } else { positions(0, frames.size) }
 }
 
-fn positions(from: Size, to: Size) -> List<Size> { List.filled_by(to - from, it => from + it) }
+fn positions(from: Size, to: Size) -> List<Size> {
+  claim result == range_list(from, to)
+
+  List.filled_by(to - from, it => from + it)
+}
 
 // The page leaves out a step that's the same as the last, which must make no difference to the
 // tree.

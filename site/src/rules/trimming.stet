@@ -13,6 +13,7 @@ const operator_signs: List<Text> = [
 pub fn trim_offsets(name: Str) -> Text {
   claim result.is_empty() == name.is_empty()
   claim before_ending(result) is none
+  claim if before_ending(name) is none { result == name }
 
   var rest = name
   while before_ending(rest) is some(shorter) { rest = shorter }
@@ -39,6 +40,8 @@ fn before_clone(name: Str) -> Str? {
 // Drops the endings, the template arguments, the parameters and a template's return type.
 pub fn trim_names(name: Str) -> Text {
   claim result.is_empty() == name.is_empty()
+  claim is_fully_trimmed(result)
+  claim if is_fully_trimmed(name) { result == name }
 
   // One cut can uncover another, as in "f+0x8(int)".
   var trimmed = trim_offsets(name)
@@ -47,6 +50,11 @@ pub fn trim_names(name: Str) -> Text {
   }
 
   trimmed
+}
+
+spec fn is_fully_trimmed(name: Str) -> Bool {
+  before_ending(name) is none
+    and not (without_signature(name) is some(bare) and 0 < bare.size < name.size)
 }
 
 // It's none if the brackets don't pair up.

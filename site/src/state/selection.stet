@@ -18,7 +18,10 @@ pub live places: List<Size> = profile.atlas.places.get(@function else "") else [
 
 // With nothing selected, the function that's most scattered is lit.
 pub live lit: Text? = @function else @scattered
-live scattered: Text? = profile.leads.filter_map(lead => if lead is :scattered(it) { it.name } else { none }).first()
+
+live scattered: Text? =
+  profile.leads.filter_map(lead => if lead is :scattered(it) { it.name } else { none }).first()
+
 pub live lit_places: List<Size> = profile.atlas.places.get(@lit else "") else []
 
 // If the place that was picked has gone, the function's heaviest one stands in.

@@ -9,8 +9,7 @@ proof fn counts_carry_over(
   steps: [Step],
   is_turned: Bool,
 ) {
-  require as_traced(drawn)
-    == traced(capture, steps).map(it => Traced { ..it, frames: turned(it.frames, is_turned) })
+  require as_traced(drawn) == as_drawn(capture, steps, is_turned)
   require every at, path in tree.shape.paths {
     tree.own.get(at) == ending_at(drawn, path)
       and tree.total.get(at) == passing_through(drawn, path)
@@ -27,10 +26,17 @@ proof fn counts_carry_over(
 }
 
 proof fn sums_of_capture(capture: [Stack], steps: [Step], is_turned: Bool, path: [Text]) {
-  spec drawn =
-    traced(capture, steps).map(it => Traced { ..it, frames: turned(it.frames, is_turned) })
+  spec drawn = as_drawn(capture, steps, is_turned)
   claim put_at(path, capture, steps, is_turned)
     == drawn.sum(it => if it.frames == path { it.count } else { 0 })
   claim put_under(path, capture, steps, is_turned)
     == drawn.sum(it => if path.is_prefix_of(it.frames) { it.count } else { 0 })
+}
+
+spec fn as_drawn(capture: [Stack], steps: [Step], is_turned: Bool) -> [Traced] {
+  traced(capture, steps).map(it => Traced {
+    ..it,
+    frames: turned(it.frames, is_turned),
+    captured: if is_turned { [] } else { it.captured },
+  })
 }
