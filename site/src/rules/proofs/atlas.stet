@@ -88,6 +88,8 @@ proof fn earlier_calls_are_last(tree: Tree, at: Size, namesakes: [Size], first: 
   // The lines are in order, so the search has found where this node's line begins.
   prove every i, it in namesakes { (nodes[it].line == nodes[at].line) == (i >= first) }
   spec listed = namesakes_before(tree, nodes[at].name, at)
+
+  // None of the namesakes before that is on this line, and all the rest are.
   prove listed[..first].count(it => tree.shape.nodes.get(it)?.line == nodes[at].line) == 0
   prove listed[first..].count(it => tree.shape.nodes.get(it)?.line == nodes[at].line)
     == listed.size - first
