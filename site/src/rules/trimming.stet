@@ -105,7 +105,12 @@ fn without_signature(name: Str) -> Text? {
   }
 
   (from, to) = return_type
-  if from == to { kept } else { kept[..from] + kept[to..].trim_start_chars(pointer_signs) }
+  if from < to {
+    kept = kept[..from] + kept[to..].trim_start_chars(pointer_signs)
+  }
+
+  // A space at either end would keep it apart from its namesakes.
+  kept.trim()
 }
 
 // Brackets here are a part of the name, as in "(anonymous namespace)::Load" or "tick (game.js:12)".

@@ -97,6 +97,10 @@ test "one trim takes off an ending that it uncovers, but never the whole name" {
   check([("f+0x8(int)", "f"), ("(int)", "(int)"), ("void *<a>(b)+0x8", "void *<a>(b)")])
 }
 
+test "a trim leaves no space at the end" {
+  check([("operator  <T>", "operator"), ("operator new  <T>(T)", "operator new"), ("f +0x8", "f")])
+}
+
 test "a name may be long, and its brackets deep" {
   expect trim_names("f{"<".repeat(50_000)}{">".repeat(50_000)}") == "f"
   expect trim_names("f{"(a)".repeat(50_000)}{"+0x1 [clone .a]".repeat(50_000)}") == "f"
@@ -107,10 +111,8 @@ const pieces: List<Text> = [
   "*", "+0x1", " [clone .a]", "\{", "}", "-",
 ]
 
-test "whatever the name, a trim only takes characters out, leaves some, and is done" (
-  drawn: List<u8>,
-) {
-  name = drawn.map(at => pieces[at % pieces.size]).join("").trim()
+// A trim only takes characters out, leaves some, bares no space at either end, and is then done.
+fn check_any(name: Str) {
   for (once, twice) in [
     (trim_offsets(name), trim_offsets(trim_offsets(name))),
     (trim_names(name), trim_names(trim_names(name))),
@@ -123,5 +125,18 @@ test "whatever the name, a trim only takes characters out, leaves some, and is d
     }
 
     expect found == once.size
+  }
+}
+
+test "any name can be trimmed" (drawn: List<u8>) {
+  check_any(drawn.map(at => pieces[at % pieces.size]).join("").trim())
+}
+
+// The brackets of a long generated name seldom pair up.
+test "every name of four pieces can be trimmed" {
+  set_time_limit(2m)
+  count = pieces.size
+  for number in 0..count.pow(4) {
+    check_any(List.filled_by(4, at => pieces[number / count.pow(at) % count]).join("").trim())
   }
 }
