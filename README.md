@@ -12,7 +12,8 @@ It's written in Stet, whose pages are experimental. It has only been tried in Ch
 
 ## Using it
 
-The page opens on a made-up capture. Press **Hoist** on the right to see the idea.
+The page opens on a made-up capture. Press **Hoist** on the right to see the idea. The example
+**Harbor, raw C++ names** has a function that goes by 309 names, which **Trim names** gathers.
 
 For your own, press **Add a capture**, paste anywhere, or drop a file. It reads folded stacks, one
 to a line, such as `main;Game::Update;AI::Think 42`. Select a function in the flame graph, the
@@ -61,7 +62,21 @@ left, and a collapsed frame counts as the call that entered the library.
 functions into one with at least 3% of the tree. It names the one that joins the most. A tie goes to
 the heaviest, and then by name.
 
-These must always hold:
+Where that doesn't settle a name:
+
+- Only `<>` and `()` are brackets. Each `<` and `>` counts unless it's an operator's sign, so
+  `f<(1>2)>()` and a name with a bare `->` don't pair up.
+- A return type is all that's before the last space ahead of the function's name, with any `*` or `&`
+  just after it. Spaces in an operator's name, in `{…}` and in `` `anonymous namespace' `` don't
+  count. A function that isn't a template keeps its return type, as in `void Map::Find`.
+- A module runs to the first `!` or backtick, and may have spaces. So `void game!Load<int>()` keeps
+  its `void`.
+- Brackets that stay aren't a parameter list or template arguments, so `f (int) const` is unchanged.
+- The rules are for C++. Go's `main.(*Server).Run` becomes `main..Run`, so use Trim offsets there.
+- A trim also drops any ending that it uncovers, and any space that it leaves at either end.
+- Spaces around a merge's pattern and its name are dropped, and ` into ` is in small letters.
+
+These must always hold, and are proved, as the next section says:
 
 - Renaming changes only names. It never excludes a sample, or adds, drops or reorders a call.
 - A function's Made from list adds up to exactly its total, after any steps.
@@ -70,7 +85,8 @@ These must always hold:
 ## The rules
 
 These three are proved, for every capture and every list of steps. What each step does to a chain is
-written out in site/src/rules/meaning.stet, which shares no code with the steps.
+written out in site/src/rules/meaning.stet. That shares no code with the steps, except for what a
+name is trimmed to and whether it matches a pattern, which are only tested.
 
 1. **Every sample is in the tree exactly once, or in a stated excluded count,** whichever way up
    the tree is. A node's self count is exactly the capture's samples that the steps put on its
@@ -100,6 +116,11 @@ It's also proved that:
   without the function. Folding never shows a call that wasn't made. Folding all recursion leaves
   no cycle twice in a row, leaves a chain with no recursion alone, and keeps each stack's set of
   functions and the one that was running. No step does anything the second time running (`steps`).
+- A renaming step leaves each call where it was, so it excludes no sample, and neither trim makes a
+  name empty. Rule 2 holds of the names after the steps, so a joined function has each sample once
+  (`steps`, `trimming`, `costs`).
+- After any steps, a function's Made from list adds up to its total. Each name in it has just the
+  samples in which that was the captured name of the outermost call that the steps left (`costs`).
 - The stacks that are read are in the order of their lines, and have at most 10^15 samples
   (`folded`).
 
@@ -114,15 +135,18 @@ The proofs stop in three places:
 The rest is only tested:
 
 - On generated captures: reading and writing stacks, the outline's rows and the order of siblings
-  in them, and the flame graph's boxes. A plain model of all seven steps is a second opinion on
-  meaning.stet.
+  in them, and the flame graph's boxes. A plain model of all ten steps and of Made from is a second
+  opinion on meaning.stet.
+- By examples and on generated names: what each trim makes of a name. Against a plain model, on every
+  short pattern and name: what a pattern matches.
 - On generated names and edits: that typing a step's title takes that step, and that no edit, Undo
   or Redo gives one step's id to another.
 - On drawn runs of edits, reloads and new tabs: that each of three tabs has the steps, the Undo and
   the Redo that a plain model gives it.
 - On drawn runs of opening, selecting, zooming, searching and sorting: that the panels show the same
   after each kind of detour.
-- By examples: steps as text, pasting, the suggestions, comparing captures, saving and the keyboard.
+- By examples: steps as text, the count of a merge's matches, pasting, the suggestions, comparing
+  captures, saving and the keyboard.
 - All that's drawn. Page tests read back the outline, the tables, the counts and the graph's pixels,
   and check after each event that the tree and the excluded count add up to the capture.
 
@@ -188,16 +212,20 @@ This is tested, and not proved.
 - The outline indents 25 levels, and numbers the levels from there down.
 - As text, `fold` and `fold all recursion` are the same step. `fold all recursion;` is for a function
   of that name.
+- A function that a step renames is no longer selected, and its branches open or close afresh.
+- The suggestion to trim needs 3% of the tree, but gives its share of the capture, as all shares do.
+- Picking a merge that has no name yet fills in the field, and takes no step.
 - A comparison is in samples, so both captures should cover as much time.
 
 The work is done on the page's own thread. A 25 MB capture of 30,000 stacks takes 3 to 4 seconds
-to open, 1.5 to 3 for each step and about 4 to turn over.
+to open, 1.5 to 3 for each step and about 4 to turn over. A renaming step takes about as long as
+any other.
 
 ## The code
 
 In site/src, rules/ has the plain functions and their claims, with the longer proofs in
 rules/proofs/. state/ has what the page remembers, views/ has what it draws, and examples/ makes up
-the two captures.
+the three captures.
 
 It uses Stet's look, tree_view, data_table, sortable, panes, undo, uploads, icons and widgets. Three
 parts were left out. extra/zoomable scales a picture, while a flame graph has to be laid out again
