@@ -131,6 +131,6 @@ test "a tab stays on its capture when another adds one, even after its first was
   other.click("Delete this capture")
   expect becomes_true(5s, () => tab.value("Capture") == "slow-frame")
   add_capture(other, "Theirs", "b 2")
-  expect becomes_true(5s, () => tab.count(css("[aria-label=Capture] option")) == 3)
+  expect becomes_true(5s, () => tab.count(css("[aria-label=Capture] option")) == 4)
   expect tab.value("Capture") == "slow-frame"
 }
