@@ -36,6 +36,24 @@ Steps can be switched off, reordered, removed, undone, and shared as text. They'
 whichever capture is open. **Upside down** starts the tree at what was running, and **Compare
 with** takes a second capture through the same steps and shows what changed.
 
+### What the functions that you searched for cost together
+
+While the search under **Functions** has a word in it and finds something, one line stays in view
+with the rows. It says how many functions were found, and gives their figures together. It isn't a
+function, and can't be selected.
+
+- **Self** is the samples in which one of them was running.
+- **Total** is the samples that have any of them. A sample counts once, even if one of them calls
+  another, so this can be less than the sum of the rows.
+- **Places** is the sum of the rows' places.
+- In a comparison, **Before** is their total in the baseline, counted in the same way, and **Change**
+  is the difference. A function that's only in the baseline counts as found.
+
+These must always hold:
+
+- The line is for exactly the functions that the search finds, even those that are out of view.
+- Searching never changes the steps, the tree or the excluded count.
+
 ### Gathering a function that goes by many names
 
 The last three steps rename functions, and are under **Add a step**. Functions that end up with one
@@ -54,9 +72,10 @@ a name.
   pattern and the name can't be empty, and the name can't have a semicolon. As you type it, the page
   says how many of the tree's functions match.
 
-**Made from** lists the names that the selected function had in the capture, unless that's only its
-own. Each sample of its total is charged to the captured name of its outermost call that the steps
-left, and a collapsed frame counts as the call that entered the library.
+**Made from** comes after Called by and Time goes to. It lists the names that the selected function
+had in the capture, unless that's only its own. Each sample of its total is charged to the captured
+name of its outermost call that the steps left, and a collapsed frame counts as the call that
+entered the library.
 
 **Worth a look** suggests Trim names first, whenever that would join two or more of the tree's
 functions into one with at least 3% of the tree. It names the one that joins the most. A tie goes to
