@@ -31,9 +31,9 @@ pub view Inspector(function: Text) {
   <div class="actions" role="group" aria-label="Steps for this function">
     for step in offers.for_function(function) key step { <StepButton step={step}/> }
   </div>
-  <MadeFrom key={function} function={function}/>
   <Neighbors key={function} title="Called by" counts={@callers} nobody="Top of the tree"/>
   <Neighbors key={function} title="Time goes to" counts={@callees} nobody="Its own code"/>
+  <MadeFrom key={function} function={function}/>
 }
 
 view Cost(label: Str, count: Int) {

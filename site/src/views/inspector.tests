@@ -1,6 +1,6 @@
 import test_tabs { BrowserTab, css }
 import ../helpers {
-  allocators, capture, open_with, pick_row, rows, step_titles, take_step, templated,
+  allocators, capture, open_page, open_with, pick_row, rows, step_titles, take_step, templated,
 }
 
 with test_tabs
@@ -120,4 +120,16 @@ test "a merged function lists its own name among the others, and a library the c
   take_step(tab, "Collapse Pool::*")
   tab.click(css(".outline-row [title='Pool::*']"))
   expect neighbors(tab, "Made from") == "Pool::alloc 30.0%"
+}
+
+test "Made from comes last, so its long names don't push the callers out of view" {
+  tab = open_page()
+  tab.resize(1500, 950)
+  tab.type("Capture", "Harbor, raw C++ names (example)")
+  take_step(tab, "Trim names")
+  tab.click("Functions")
+  tab.click(css(".pick", text: "Core::Map::Find"))
+  expect tab.texts(css(".details h3")) == ["Called by", "Time goes to", "Made from"]
+  caller = tab.bounding_boxes(css("[aria-label='Called by'] li"))[0]
+  expect caller.y >= 0.0 and caller.y + caller.height <= 950.0
 }
