@@ -4,29 +4,53 @@ import ./replay { Traced, as_traced, replay, traced }
 import ./stacks { Stack }
 import ./steps { Step }
 
+// Which stacks each function appears in, by their positions. With it, a total needs no look at the
+// frames, of which a large capture has millions.
+pub type Appearances {
+  pub readonly stacks: ProofOnly<List<Stack>>,
+  counts: List<Int>,
+  positions: Map<Text, List<Size>>,
+}
+  claim @counts.size == @stacks.size and every at, stack in @stacks { @counts[at] == stack.count }
+  claim every name: Text {
+    are_positions_of(name, @stacks, @positions.get(name) else [])
+  }
+  claim every _, found in @positions { not found.is_empty() }
+
+spec fn are_positions_of(name: Text, stacks: [Stack], positions: [Size]) -> Bool {
+  positions == range_list(0, stacks.size).filter(at => stacks[at].frames.has(name))
+}
+
+pub fn Appearances.new(stacks: [Stack]) -> Appearances {
+  claim result.stacks == stacks
+
+  var positions = Map<Text, List<Size>>()
+  for at, stack in stacks { note_once(edit positions, stack.frames, at) }
+
+  Appearances { stacks: proof_only(stacks), counts: stacks.map(stack => stack.count), positions }
+}
+
+fn note_once(edit positions: Map<Text, List<Size>>, frames: [Text], at: Size) {
+  for name in frames {
+    edit found = positions.get_or_insert(name, [])
+    if found.last() != at { found.push(at) }
+  }
+}
+
 // A function's total has each sample that it appears in, once, however deeply it recurses there.
-pub fn totals(stacks: [Stack]) -> Map<Text, Int> {
-  claim every name: Text { (result.get(name) else 0) == containing(stacks, name) }
+pub fn Appearances.totals(self) -> Map<Text, Int> {
+  claim every name: Text { (result.get(name) else 0) == containing(@stacks, name) }
 
   // So no function can ever seem to take more than all of the time.
-  claim every _, total in result { total <= stacks.sum(stack => stack.count) }
+  claim every _, total in result { total <= @stacks.sum(stack => stack.count) }
 
   // A function that isn't there isn't listed.
   claim every _, total in result { total > 0 }
 
-  var found = Map<Text, Int>()
-  for stack in stacks { charge_once(edit found, stack) }
+  var totals = Map<Text, Int>()
+  for name, found in @positions { totals[name] = found.sum(at => @counts[at]) }
 
-  found
-}
-
-fn charge_once(edit found: Map<Text, Int>, stack: Stack) {
-  claim every name: Text {
-    charge = if stack.frames.has(name) { stack.count } else { 0 }
-    (found.get(name) else 0) == ((old found).get(name) else 0) + charge
-  }
-
-  for name in Set.of(stack.frames) { found.get_or_insert(name, 0) += stack.count }
+  totals
 }
 
 // A function's self time has the samples in which it was the one running.
@@ -109,7 +133,7 @@ fn name_at(frames: [Text], at: Int) -> Text? { copy try frames.get(at) }
 // capture's samples once if it's still on that sample's chain.
 pub proof fn a_function_is_charged_once(capture: [Stack], steps: [Step], name: Text) {
   claim if replay(capture, steps) returns done {
-    if totals(done.stacks) returns found {
+    if Appearances(done.stacks).totals() returns found {
       (found.get(name) else 0)
         == capture.sum(stack => if after_steps(steps, stack.frames).has(name) {
           stack.count
@@ -141,8 +165,9 @@ pub proof fn made_from_shares_out_the_total(
 ) {
   claim if replay(capture, steps) returns done {
     if made_from(done.stacks, function) returns found {
-      (if totals(done.stacks) returns all { found.values().sum() == (all.get(function) else 0) })
-        and (found.get(name) else 0) == charged_to(name, function, capture, steps)
+      (if Appearances(done.stacks).totals() returns all {
+        found.values().sum() == (all.get(function) else 0)
+      }) and (found.get(name) else 0) == charged_to(name, function, capture, steps)
     }
   }
 

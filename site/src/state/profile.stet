@@ -1,6 +1,6 @@
 // Everything that's worked out from the open capture and the steps.
 import ../rules/atlas { Atlas }
-import ../rules/costs
+import ../rules/costs { Appearances }
 import ../rules/leads { find }
 import ../rules/ranking { rank }
 import ../rules/replay { replay, upside_down }
@@ -27,7 +27,8 @@ pub live atlas = if @is_upside_down { Atlas(@tree) } else { @upright_atlas }
 // Rule 1 is proved of the functions above. This is for how they're wired together here.
 tested claim @tree.samples() + @reshaped.excluded() == @captured
 
-pub live totals = costs.totals(@reshaped.stacks)
+pub live appearances = Appearances(@reshaped.stacks)
+pub live totals = @appearances.totals()
 pub live self_times = costs.self_times(@reshaped.stacks)
 
 pub live leads = find(@reshaped.stacks, @upright_tree, @upright_atlas, @totals)
@@ -38,7 +39,8 @@ pub live functions = @totals.map((name, total) => (-total, name)).sorted().map(i
 // The baseline goes through the same steps. It has no samples if none has been chosen.
 pub live baseline_captured = sample_count(captures.baseline_reading.stacks)
 pub live baseline = replay(captures.baseline_reading.stacks, @steps)
-pub live baseline_totals = costs.totals(@baseline.stacks)
+pub live baseline_appearances = Appearances(@baseline.stacks)
+pub live baseline_totals = @baseline_appearances.totals()
 
 pub live ranks = rank(@totals, @self_times, @upright_atlas, @baseline_totals)
 
