@@ -53,6 +53,27 @@ pub fn Appearances.totals(self) -> Map<Text, Int> {
   totals
 }
 
+// The total of several functions has each sample once too, even if one of them calls another.
+pub fn Appearances.total_of(self, names: [Text]) -> Int {
+  claim result == containing_any(@stacks, names)
+
+  // So together they never seem to take more than all of the time, or less than one of them does.
+  claim result <= @stacks.sum(stack => stack.count)
+  claim every name in names { result >= containing(@stacks, name) }
+
+  var is_charged = List.filled(@counts.size, false)
+  for name in names {
+    for at in @positions.get(name) else continue { is_charged[at] = true }
+  }
+
+  var total = 0
+  for at, count in @counts {
+    if is_charged[at] { total += count }
+  }
+
+  total
+}
+
 // A function's self time has the samples in which it was the one running.
 pub fn self_times(stacks: [Stack]) -> Map<Text, Int> {
   claim every name: Text { (result.get(name) else 0) == running(stacks, name) }
@@ -194,6 +215,10 @@ spec fn was_named(frames: [Text], captured: [Text], function: Text, name: Text) 
 
 spec fn containing(stacks: [Stack], name: Text) -> Int {
   stacks.sum(stack => if stack.frames.has(name) { stack.count } else { 0 })
+}
+
+pub spec fn containing_any(stacks: [Stack], names: [Text]) -> Int {
+  stacks.sum(stack => if names.any(name => stack.frames.has(name)) { stack.count } else { 0 })
 }
 
 spec fn running(stacks: [Stack], name: Text) -> Int {

@@ -1,6 +1,7 @@
 // A row for each function, beside what it cost in another capture.
 import fields
 import ./atlas { Atlas }
+import ./costs { Appearances, containing_any }
 
 // `before` is its total in the other capture, and `change` is how many samples it has gained.
 pub data Rank { name: Text, own: Int, total: Int, places: Int, before: Int, change: Int }
@@ -38,4 +39,25 @@ pub fn rank(
       change: total - before,
     }
   })
+}
+
+// What some of the rows cost together. In place of a name, it says how many they are.
+pub fn together(rows: [Rank], now: Appearances, earlier: Appearances) -> Rank {
+  claim result.own == rows.sum(row => row.own) and result.places == rows.sum(row => row.places)
+  claim result.total == containing_any(now.stacks, rows.map(row => row.name))
+  claim result.before == containing_any(earlier.stacks, rows.map(row => row.name))
+  claim result.before + result.change == result.total
+
+  // A sample has one function running, but may have several of these on its stack. So self times
+  // can be added up, and totals can't.
+  names = rows.map(row => row.name)
+  (total, before) = (now.total_of(names), earlier.total_of(names))
+  Rank {
+    name: rows.size.with_noun("function", "functions"),
+    own: rows.sum(row => row.own),
+    total,
+    places: rows.sum(row => row.places),
+    before,
+    change: total - before,
+  }
 }

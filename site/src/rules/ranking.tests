@@ -1,0 +1,54 @@
+import ./folded
+import ./helpers { Drawn, Name, stacks_from }
+import ./stacks { Stack }
+import ./tree { build }
+
+fn line_for(names: [Text], stacks: [Stack], baseline: [Stack]) -> Rank {
+  (now, earlier) = (Appearances(stacks), Appearances(baseline))
+  rows = rank(now.totals(), costs.self_times(stacks), Atlas(build(stacks)), earlier.totals())
+  together(rows.filter(row => names.has(row.name)), now, earlier)
+}
+
+test "a sample counts once when one of the functions calls another, in both captures" {
+  stacks = folded.parse("m;mix;decode 6\nm;mix;copy;mix 3\nm;decode;copy 2\nm 9").stacks
+  baseline = folded.parse("m;mix;reverb;mix 4\nm;reverb 1\nm 7").stacks
+  expect line_for(["mix", "decode", "reverb"], stacks, baseline)
+    == Rank { name: "3 functions", own: 9, total: 11, places: 4, before: 5, change: 6 }
+}
+
+// Goes through the frames, and shares no code with the line.
+fn model(names: [Text], stacks: [Stack], baseline: [Stack]) -> Rank {
+  var found = Set<Text>(), chains = Set<List<Text>>(), own = 0, total = 0, before = 0
+  for stack in stacks {
+    if stack.frames.last() is some(running) and names.has(running) { own += stack.count }
+    if stack.frames.any(frame => names.has(frame)) { total += stack.count }
+    for at, frame in stack.frames {
+      if not names.has(frame) { continue }
+      found.add(frame)
+      chains.add(stack.frames[..at + 1])
+    }
+  }
+
+  for stack in baseline {
+    hits = stack.frames.filter(frame => names.has(frame))
+    if not hits.is_empty() { before += stack.count }
+    for frame in hits { found.add(frame) }
+  }
+
+  name = if found.size == 1 { "1 function" } else { "{found.size} functions" }
+  Rank { name, own, total, places: chains.size, before, change: total - before }
+}
+
+test "any functions cost together what a plain model says" (
+  picked: List<Name>,
+  drawn: List<Drawn>,
+  drawn_before: List<Drawn>,
+) {
+  (stacks, baseline) = (stacks_from(drawn), stacks_from(drawn_before))
+
+  // A long list has every name, so each beginning of it is tried too.
+  for taken in 0..=min(picked.size, 8) {
+    names = picked[..taken].map(name => Text(name.text))
+    expect line_for(names, stacks, baseline) == model(names, stacks, baseline)
+  }
+}
