@@ -4,66 +4,63 @@ import ./replay { Traced, as_traced, replay, traced }
 import ./stacks { Stack }
 import ./steps { Step }
 
-// Which stacks each function appears in, by their positions. With it, a total needs no look at the
-// frames, of which a large capture has millions.
+// Each function's total, and which stacks it appears in. With that, the total of several functions
+// needs no look at the frames, of which a large capture has millions.
+//
+// A function's number is its position in `totals`, and `lists` has its stacks' positions there.
 pub type Appearances {
   pub readonly stacks: ProofOnly<List<Stack>>,
+  pub readonly totals: Map<Text, Int>,
+  lists: List<List<Size>>,
   counts: List<Int>,
-  positions: Map<Text, List<Size>>,
 }
+  // A function's total has each sample that it appears in, once, however deeply it recurses there.
+  claim every name: Text { (@totals.get(name) else 0) == containing(@stacks, name) }
+  // So no function can ever seem to take more than all of the time.
+  claim every _, total in @totals { total <= @stacks.sum(stack => stack.count) }
+  // A function that isn't there isn't listed.
+  claim every _, total in @totals { total > 0 }
+  claim @lists.size == @totals.size
+  claim every number, list in @lists { lists_stacks_of(@totals.key_at(number), @stacks, list) }
   claim @counts.size == @stacks.size and every at, stack in @stacks { @counts[at] == stack.count }
-  claim every name: Text {
-    are_positions_of(name, @stacks, @positions.get(name) else [])
-  }
-  claim every _, found in @positions { not found.is_empty() }
 
-spec fn are_positions_of(name: Text, stacks: [Stack], positions: [Size]) -> Bool {
-  positions == range_list(0, stacks.size).filter(at => stacks[at].frames.has(name))
+spec fn lists_stacks_of(name: Text, stacks: [Stack], list: [Size]) -> Bool {
+  (every at in list { at < stacks.size })
+    and every at, stack in stacks { list.has(at) == stack.frames.has(name) }
 }
 
 pub fn Appearances.new(stacks: [Stack]) -> Appearances {
   claim result.stacks == stacks
 
-  var positions = Map<Text, List<Size>>()
-  for at, stack in stacks { note_once(edit positions, stack.frames, at) }
+  var totals = Map<Text, Int>(), lists = List<List<Size>>()
+  for at, stack in stacks { charge_once(edit totals, edit lists, stack, at) }
 
-  Appearances { stacks: proof_only(stacks), counts: stacks.map(stack => stack.count), positions }
+  Appearances { stacks: proof_only(stacks), totals, lists, counts: stacks.map(it => it.count) }
 }
 
-fn note_once(edit positions: Map<Text, List<Size>>, frames: [Text], at: Size) {
-  for name in frames {
-    edit found = positions.get_or_insert(name, [])
-    if found.last() != at { found.push(at) }
+fn charge_once(edit totals: Map<Text, Int>, edit lists: List<List<Size>>, stack: Stack, at: Size) {
+  for name in stack.frames {
+    number = totals.position_or_insert(name, 0)
+    if number == lists.size { lists.push([]) }
+    if lists[number].last() == at { continue }
+
+    lists[number].push(at)
+    totals.value_at(number) += stack.count
   }
 }
 
-// A function's total has each sample that it appears in, once, however deeply it recurses there.
-pub fn Appearances.totals(self) -> Map<Text, Int> {
-  claim every name: Text { (result.get(name) else 0) == containing(@stacks, name) }
-
-  // So no function can ever seem to take more than all of the time.
-  claim every _, total in result { total <= @stacks.sum(stack => stack.count) }
-
-  // A function that isn't there isn't listed.
-  claim every _, total in result { total > 0 }
-
-  var totals = Map<Text, Int>()
-  for name, found in @positions { totals[name] = found.sum(at => @counts[at]) }
-
-  totals
-}
-
-// The total of several functions has each sample once too, even if one of them calls another.
-pub fn Appearances.total_of(self, names: [Text]) -> Int {
-  claim result == containing_any(@stacks, names)
-
-  // So together they never seem to take more than all of the time, or less than one of them does.
-  claim result <= @stacks.sum(stack => stack.count)
-  claim every name in names { result >= containing(@stacks, name) }
+// The total of several functions has each sample once too, even if one of them calls another. They
+// go by number, since looking up 100,000 names would hold up typing.
+pub fn Appearances.total_of(self, numbers: [Int?]) -> Int {
+  claim every names: [Text] {
+    if numbers == names.map(name => @totals.position(name)) {
+      result == containing_any(@stacks, names)
+    }
+  }
 
   var is_charged = List.filled(@counts.size, false)
-  for name in names {
-    for at in @positions.get(name) else continue { is_charged[at] = true }
+  for number in numbers {
+    for at in @lists[number else continue] { is_charged[at] = true }
   }
 
   var total = 0
@@ -154,8 +151,8 @@ fn name_at(frames: [Text], at: Int) -> Text? { copy try frames.get(at) }
 // capture's samples once if it's still on that sample's chain.
 pub proof fn a_function_is_charged_once(capture: [Stack], steps: [Step], name: Text) {
   claim if replay(capture, steps) returns done {
-    if Appearances(done.stacks).totals() returns found {
-      (found.get(name) else 0)
+    if Appearances(done.stacks) returns found {
+      (found.totals.get(name) else 0)
         == capture.sum(stack => if after_steps(steps, stack.frames).has(name) {
           stack.count
         } else {
@@ -186,8 +183,8 @@ pub proof fn made_from_shares_out_the_total(
 ) {
   claim if replay(capture, steps) returns done {
     if made_from(done.stacks, function) returns found {
-      (if Appearances(done.stacks).totals() returns all {
-        found.values().sum() == (all.get(function) else 0)
+      (if Appearances(done.stacks) returns all {
+        found.values().sum() == (all.totals.get(function) else 0)
       }) and (found.get(name) else 0) == charged_to(name, function, capture, steps)
     }
   }

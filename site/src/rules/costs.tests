@@ -9,7 +9,7 @@ const capture = """
   """
 
 test "a recursive function is charged once for each sample" {
-  found = Appearances(folded.parse(capture).stacks).totals()
+  found = Appearances(folded.parse(capture).stacks).totals
   expect found.map((name, total) => "{name} {total}")
     == ["main 17", "walk 36", "visit 4", "hash 25", "draw 3"]
 }
@@ -36,7 +36,7 @@ fn made_from_after(text: Str, steps: [Step], function: Text) -> List<Text> {
 test "a joined function has each sample once, under the outermost call that the steps left" {
   walks = "main;Walk<A>();Walk<B>();hash 6\nmain;Walk<B>() 4"
   stacks = replay(folded.parse(walks).stacks, [:trim_names]).stacks
-  expect Appearances(stacks).totals().get("Walk") == 10 and self_times(stacks).get("Walk") == 4
+  expect Appearances(stacks).totals.get("Walk") == 10 and self_times(stacks).get("Walk") == 4
   expect made_from_after(walks, [:trim_names], "Walk") == ["Walk<A>() 6", "Walk<B>() 4"]
   for fold in [Step.fold("Walk"), Step.fold_all] {
     expect folded.write(replay(stacks, [fold]).stacks) == "main;Walk;hash 6\nmain;Walk 4\n"

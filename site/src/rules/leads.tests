@@ -8,7 +8,7 @@ import ./tree { build }
 fn leads_after(text: Str, steps: [Step]) -> List<Lead> {
   stacks = replay(folded.parse(text).stacks, steps).stacks
   tree = build(stacks)
-  find(stacks, tree, Atlas(tree), costs.Appearances(stacks).totals())
+  find(stacks, tree, Atlas(tree), costs.Appearances(stacks).totals)
 }
 
 test "the example's culprit, wrappers, recursion and physics library are all found" {
@@ -63,6 +63,6 @@ test "each joining has the total that taking the step gives its function" (drawn
   tree = build(stacks)
   found = joinings(tree, Atlas(tree))
   expect Map.of(found, it => (it.function, it.total))
-    == costs.Appearances(replay(stacks, [:trim_names]).stacks).totals()
-  expect found.sum(it => it.names) == costs.Appearances(stacks).totals().size
+    == costs.Appearances(replay(stacks, [:trim_names]).stacks).totals
+  expect found.sum(it => it.names) == costs.Appearances(stacks).totals.size
 }

@@ -4,7 +4,18 @@ import ./atlas { Atlas }
 import ./costs { Appearances, containing_any }
 
 // `before` is its total in the other capture, and `change` is how many samples it has gained.
-pub data Rank { name: Text, own: Int, total: Int, places: Int, before: Int, change: Int }
+// `number` and `earlier_number` are its positions in the two captures' totals.
+pub data Rank {
+  name: Text,
+  own: Int,
+  total: Int,
+  places: Int,
+  before: Int,
+  change: Int,
+  number: Int? = none,
+  earlier_number: Int? = none,
+}
+
 pub Rank is fields.Fields
 
 // A function that's only in the other capture has a row too, since it may be what a fix removed.
@@ -26,10 +37,13 @@ pub fn rank(
       and row.places == (atlas.places.get(row.name)?.size else 0)
       and row.before == (earlier.get(row.name) else 0)
       and row.before + row.change == row.total
+      and is_numbered(row, totals, earlier)
   }
 
   Set.of(totals.keys() + earlier.keys()).keys().map(name => {
-    (total, before) = (totals.get(name) else 0, earlier.get(name) else 0)
+    (number, earlier_number) = (totals.position(name), earlier.position(name))
+    total = if number is some(at) { totals.value_at(at) } else { 0 }
+    before = if earlier_number is some(at) { earlier.value_at(at) } else { 0 }
     Rank {
       name,
       own: self_times.get(name) else 0,
@@ -37,21 +51,29 @@ pub fn rank(
       places: atlas.place_count(name),
       before,
       change: total - before,
+      number,
+      earlier_number,
     }
   })
+}
+
+spec fn is_numbered(row: Rank, totals: Map<Text, Int>, earlier: Map<Text, Int>) -> Bool {
+  row.number == totals.position(row.name) and row.earlier_number == earlier.position(row.name)
 }
 
 // What some of the rows cost together. In place of a name, it says how many they are.
 pub fn together(rows: [Rank], now: Appearances, earlier: Appearances) -> Rank {
   claim result.own == rows.sum(row => row.own) and result.places == rows.sum(row => row.places)
-  claim result.total == containing_any(now.stacks, rows.map(row => row.name))
-  claim result.before == containing_any(earlier.stacks, rows.map(row => row.name))
   claim result.before + result.change == result.total
+  claim if every row in rows { is_numbered(row, now.totals, earlier.totals) } {
+    result.total == containing_any(now.stacks, rows.map(row => row.name))
+      and result.before == containing_any(earlier.stacks, rows.map(row => row.name))
+  }
 
   // A sample has one function running, but may have several of these on its stack. So self times
   // can be added up, and totals can't.
-  names = rows.map(row => row.name)
-  (total, before) = (now.total_of(names), earlier.total_of(names))
+  total = now.total_of(rows.map(row => row.number))
+  before = earlier.total_of(rows.map(row => row.earlier_number))
   Rank {
     name: rows.size.with_noun("function", "functions"),
     own: rows.sum(row => row.own),

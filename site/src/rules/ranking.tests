@@ -5,7 +5,7 @@ import ./tree { build }
 
 fn line_for(names: [Text], stacks: [Stack], baseline: [Stack]) -> Rank {
   (now, earlier) = (Appearances(stacks), Appearances(baseline))
-  rows = rank(now.totals(), costs.self_times(stacks), Atlas(build(stacks)), earlier.totals())
+  rows = rank(now.totals, costs.self_times(stacks), Atlas(build(stacks)), earlier.totals)
   together(rows.filter(row => names.has(row.name)), now, earlier)
 }
 

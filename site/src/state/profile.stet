@@ -28,7 +28,7 @@ pub live atlas = if @is_upside_down { Atlas(@tree) } else { @upright_atlas }
 tested claim @tree.samples() + @reshaped.excluded() == @captured
 
 pub live appearances = Appearances(@reshaped.stacks)
-pub live totals = @appearances.totals()
+pub live totals = @appearances.totals
 pub live self_times = costs.self_times(@reshaped.stacks)
 
 pub live leads = find(@reshaped.stacks, @upright_tree, @upright_atlas, @totals)
@@ -40,7 +40,7 @@ pub live functions = @totals.map((name, total) => (-total, name)).sorted().map(i
 pub live baseline_captured = sample_count(captures.baseline_reading.stacks)
 pub live baseline = replay(captures.baseline_reading.stacks, @steps)
 pub live baseline_appearances = Appearances(@baseline.stacks)
-pub live baseline_totals = @baseline_appearances.totals()
+pub live baseline_totals = @baseline_appearances.totals
 
 pub live ranks = rank(@totals, @self_times, @upright_atlas, @baseline_totals)
 

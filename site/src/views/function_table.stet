@@ -2,7 +2,7 @@
 import browser
 import extra/data_table
 import ../rules/figures
-import ../rules/ranking { Rank }
+import ../rules/ranking { Rank, together }
 import ../state/captures
 import ../state/place
 import ../state/profile
@@ -37,6 +37,10 @@ view Ranks(is_comparing: Bool) {
     on.query: place.set_query(value),
   )
 
+  // The table does the searching, so these are just its rows, whether or not they're drawn.
+  live is_searching = not place.query.search_words().is_empty()
+  live found: List<Rank> = if @is_searching { @table.matching_rows() } else { [] }
+
   fn watch(box: HTMLElement) {
     ResizeObserver(_ => @room = box.client_width - gutters).observe(box)
   }
@@ -52,8 +56,28 @@ view Ranks(is_comparing: Bool) {
         "Counts are only comparable if both captures cover as much time."
       </p>
     }
-    <data_table.Table table={@table} label="Functions" cards={false} class="ranks" cell={Cell}/>
+    <data_table.Table table={@table} label="Functions" cards={false} class="ranks">
+      view body() {
+        if not @found.is_empty() { <Together found={@found} columns={@columns}/> }
+        <data_table.Rows table={@table}>
+          view row(index, row) {
+            <data_table.TableRow table={@table} index={index} row={row} cell={Cell}/>
+          }
+        </data_table.Rows>
+      }
+    </data_table.Table>
   </div>
+}
+
+view Together(found: [Rank], columns: [data_table.Column]) {
+  live line = together(found, profile.appearances, profile.baseline_appearances)
+
+  <tr class="together">
+    <td>{@line.name}</td>
+    for column in columns[1..] key column.field {
+      <td class="numeric"><Cell rank={@line} field={column.field}/></td>
+    }
+  </tr>
 }
 
 // The columns are wide enough for `largest`, so that no count is cut off.
