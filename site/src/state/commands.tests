@@ -59,6 +59,7 @@ test "the help shows what each step does" {
     "main+0x10 › Map<Id>::Find(Id) const ⟶ main › Map::Find",
     "main › Pool::alloc › malloc ⟶ main › Memory › Memory",
   ]
+  expect tab.has_text(css(".help"), "what the found functions cost together")
   tab.click("Close")
   expect tab.count(role(:dialog)) == 0
 }

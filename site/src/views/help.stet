@@ -35,6 +35,10 @@ pub view Help() {
       "are one function, and Made from lists the names that it had in the capture. A pattern has to "
       "match the whole name, with the same capitals."
     </p>
+    <p class="searching muted">
+      "Search under Functions, and the line above the rows gives what the found functions cost together. "
+      "Its Total has each sample once, even if one of them calls another."
+    </p>
     <shortcuts.Sheet commands={commands.general} class="keys"/>
     <footer><button on.click={commands.set_help(false)}>"Close"</button></footer>
   </dialog.Dialog>
