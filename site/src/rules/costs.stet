@@ -20,27 +20,73 @@ pub type Appearances {
   claim every _, total in @totals { total <= @stacks.sum(stack => stack.count) }
   // A function that isn't there isn't listed.
   claim every _, total in @totals { total > 0 }
-  claim @lists.size == @totals.size
-  claim every number, list in @lists { lists_stacks_of(@totals.key_at(number), @stacks, list) }
+  claim are_listed(@stacks, @totals, @lists)
   claim @counts.size == @stacks.size and every at, stack in @stacks { @counts[at] == stack.count }
 
-spec fn lists_stacks_of(name: Text, stacks: [Stack], list: [Size]) -> Bool {
-  (every at in list { at < stacks.size })
-    and every at, stack in stacks { list.has(at) == stack.frames.has(name) }
+// Each function's list has just the positions of the stacks that it's in.
+spec fn are_listed(stacks: [Stack], totals: Map<Text, Int>, lists: [List<Size>]) -> Bool {
+  lists.size == totals.size and every name: Text {
+    every at: Size {
+      is_listed(name, at, totals, lists) == (at < stacks.size and stacks[at].frames.has(name))
+    }
+  }
+}
+
+spec fn is_listed(name: Text, at: Size, totals: Map<Text, Int>, lists: [List<Size>]) -> Bool {
+  totals.position(name) is some(number) and number < lists.size and lists[number].has(at)
 }
 
 pub fn Appearances.new(stacks: [Stack]) -> Appearances {
   claim result.stacks == stacks
 
   var totals = Map<Text, Int>(), lists = List<List<Size>>()
-  for at, stack in stacks { charge_once(edit totals, edit lists, stack, at) }
+  for at, stack in stacks {
+    invariant are_listed(stacks[..at], totals, lists)
+    invariant every name: Text { (totals.get(name) else 0) == containing(stacks[..at], name) }
+    invariant every _, total in totals { total > 0 }
+
+    charge_once(edit totals, edit lists, stack, at)
+  }
 
   Appearances { stacks: proof_only(stacks), totals, lists, counts: stacks.map(it => it.count) }
 }
 
 fn charge_once(edit totals: Map<Text, Int>, edit lists: List<List<Size>>, stack: Stack, at: Size) {
-  for name in stack.frames {
-    number = totals.position_or_insert(name, 0)
+  proved require lists.size == totals.size and every _, total in totals { total > 0 }
+  proved require every name: Text { not is_listed(name, at, totals, lists) }
+  claim lists.size == totals.size and every _, total in totals { total > 0 }
+  claim every name: Text {
+    charge = if stack.frames.has(name) { stack.count } else { 0 }
+    (totals.get(name) else 0) == ((old totals).get(name) else 0) + charge
+  }
+
+  claim every name: Text {
+    every it: Size {
+      is_listed(name, it, totals, lists)
+        == (is_listed(name, it, old totals, old lists) or (it == at and stack.frames.has(name)))
+    }
+  }
+
+  for depth, frame in stack.frames {
+    invariant lists.size == totals.size and every _, total in totals { total > 0 }
+    invariant every name: Text {
+      charge = if stack.frames[..depth].has(name) { stack.count } else { 0 }
+      (totals.get(name) else 0) == ((old totals).get(name) else 0) + charge
+    }
+
+    invariant every name: Text {
+      every it: Size {
+        is_listed(name, it, totals, lists)
+          == (is_listed(name, it, old totals, old lists)
+            or (it == at and stack.frames[..depth].has(name)))
+      }
+    }
+
+    invariant every name in stack.frames[..depth] {
+      totals.position(name) is some(number) and lists[number].last() == at
+    }
+
+    number = totals.position_or_insert(frame, 0)
     if number == lists.size { lists.push([]) }
     if lists[number].last() == at { continue }
 
@@ -52,23 +98,46 @@ fn charge_once(edit totals: Map<Text, Int>, edit lists: List<List<Size>>, stack:
 // The total of several functions has each sample once too, even if one of them calls another. They
 // go by number, since looking up 100,000 names would hold up typing.
 pub fn Appearances.total_of(self, numbers: [Int?]) -> Int {
-  claim every names: [Text] {
-    if numbers == names.map(name => @totals.position(name)) {
-      result == containing_any(@stacks, names)
-    }
-  }
+  claim result
+    == @stacks.sum(stack => if has_numbered(stack, @totals, numbers) { stack.count } else { 0 })
 
   var is_charged = List.filled(@counts.size, false)
-  for number in numbers {
-    for at in @lists[number else continue] { is_charged[at] = true }
+  for done, number in numbers {
+    invariant is_charged.size == @stacks.size
+    invariant every at, stack in @stacks {
+      is_charged[at] == has_numbered(stack, @totals, numbers[..done])
+    }
+
+    mark(edit is_charged, @lists[number else continue])
   }
 
   var total = 0
   for at, count in @counts {
+    invariant total == @stacks[..at].sum(stack => if has_numbered(stack, @totals, numbers) {
+      stack.count
+    } else {
+      0
+    })
+
     if is_charged[at] { total += count }
   }
 
   total
+}
+
+fn mark(edit marks: List<Bool>, positions: [Size]) {
+  claim marks.size == (old marks).size
+  claim every at: Size {
+    if at < marks.size { marks[at] == ((old marks)[at] or positions.has(at)) }
+  }
+
+  for at in positions { marks[at] = true }
+}
+
+spec fn has_numbered(stack: Stack, totals: Map<Text, Int>, numbers: [Int?]) -> Bool {
+  any number in numbers {
+    number is some(it) and 0 <= it < totals.size and stack.frames.has(totals.key_at(it))
+  }
 }
 
 // A function's self time has the samples in which it was the one running.
@@ -210,7 +279,7 @@ spec fn was_named(frames: [Text], captured: [Text], function: Text, name: Text) 
   frames.find(function) is some(outermost) and captured.get(outermost) == name
 }
 
-spec fn containing(stacks: [Stack], name: Text) -> Int {
+pub spec fn containing(stacks: [Stack], name: Text) -> Int {
   stacks.sum(stack => if stack.frames.has(name) { stack.count } else { 0 })
 }
 
@@ -218,7 +287,28 @@ pub spec fn containing_any(stacks: [Stack], names: [Text]) -> Int {
   stacks.sum(stack => if names.any(name => stack.frames.has(name)) { stack.count } else { 0 })
 }
 
-spec fn running(stacks: [Stack], name: Text) -> Int {
+pub spec fn running_any(stacks: [Stack], names: [Text]) -> Int {
+  stacks.sum(stack => if stack.frames.last() is some(name) and names.has(name) {
+    stack.count
+  } else {
+    0
+  })
+}
+
+pub proof fn one_is_within_all(stacks: [Stack], names: [Text], name: Text) {
+  require names.has(name)
+  claim containing(stacks, name) <= containing_any(stacks, names)
+}
+
+// Only one function is running in a sample, so self times add up.
+pub proof fn self_times_add_up(stacks: [Stack], names: [Text]) {
+  require names.all_distinct(name => name)
+  claim names.sum(name => running(stacks, name)) == running_any(stacks, names)
+
+  if not names.is_empty() { self_times_add_up(stacks, names[..names.size - 1]) }
+}
+
+pub spec fn running(stacks: [Stack], name: Text) -> Int {
   stacks.sum(stack => if stack.frames.last() == name { stack.count } else { 0 })
 }
 

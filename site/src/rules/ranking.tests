@@ -1,6 +1,5 @@
 import ./folded
 import ./helpers { Drawn, Name, stacks_from }
-import ./stacks { Stack }
 import ./tree { build }
 
 fn line_for(names: [Text], stacks: [Stack], baseline: [Stack]) -> Rank {
