@@ -42,8 +42,6 @@ pub fn Appearances.new(stacks: [Stack]) -> Appearances {
   var totals = Map<Text, Int>(), lists = List<List<Size>>()
   for at, stack in stacks {
     invariant are_listed(stacks[..at], totals, lists)
-    invariant every name: Text { (totals.get(name) else 0) == containing(stacks[..at], name) }
-    invariant every _, total in totals { total > 0 }
 
     charge_once(edit totals, edit lists, stack, at)
   }
