@@ -39,7 +39,7 @@ with** takes a second capture through the same steps and shows what changed.
 ### What the functions that you searched for cost together
 
 While the search under **Functions** has a word in it and finds something, one line stays in view
-with the rows. It says how many functions were found, and gives their figures together. It isn't a
+above the rows. It says how many functions were found, and gives their figures together. It isn't a
 function, and can't be selected.
 
 - **Self** is the samples in which one of them was running.
@@ -49,7 +49,7 @@ function, and can't be selected.
 - In a comparison, **Before** is their total in the baseline, counted in the same way, and **Change**
   is the difference. A function that's only in the baseline counts as found.
 
-These must always hold:
+These must always hold, and are tested:
 
 - The line is for exactly the functions that the search finds, even those that are out of view.
 - Searching never changes the steps, the tree or the excluded count.
@@ -140,6 +140,11 @@ It's also proved that:
   (`steps`, `trimming`, `costs`).
 - After any steps, a function's Made from list adds up to its total. Each name in it has just the
   samples in which that was the captured name of the outermost call that the steps left (`costs`).
+- Whichever of the table's rows a search finds, their line's Self is exactly the samples in which one
+  of them was running, and its Total and Before exactly those that have any of them. So its Total is
+  never more than the tree, or less than its Self or any of the rows' totals. Its Places is the sum
+  of theirs, and its Change is Total less Before (`ranking`, `costs`). That the line is given just
+  the rows that were found, and says how many, is only tested.
 - The stacks that are read are in the order of their lines, and have at most 10^15 samples
   (`folded`).
 
@@ -155,7 +160,7 @@ The rest is only tested:
 
 - On generated captures: reading and writing stacks, the outline's rows and the order of siblings
   in them, and the flame graph's boxes. A plain model of all ten steps and of Made from is a second
-  opinion on meaning.stet.
+  opinion on meaning.stet, and another checks the line for the found functions.
 - By examples and on generated names: what each trim makes of a name. Against a plain model, on every
   short pattern and name: what a pattern matches.
 - On generated names and edits: that typing a step's title takes that step, and that no edit, Undo
@@ -238,7 +243,8 @@ This is tested, and not proved.
 
 The work is done on the page's own thread. A 25 MB capture of 30,000 stacks takes 3 to 4 seconds
 to open, 1.5 to 3 for each step and about 4 to turn over. A renaming step takes about as long as
-any other.
+any other. A key in the search takes under 0.1 seconds on a 22 MB capture with a few thousand
+functions, and up to 0.25 on one with 100,000.
 
 ## The code
 
