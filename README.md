@@ -103,58 +103,57 @@ These must always hold, and are proved, as the next section says:
 
 ## The rules
 
-These three are proved, for every capture and every list of steps. What each step does to a chain is
-written out in site/src/rules/meaning.stet. That shares no code with the steps, except for what a
-name is trimmed to and whether it matches a pattern, which are only tested.
+These three are proved, for every capture and every list of steps. The files that hold the claims are
+named in brackets, and are in site/src/rules. A *place* is one row of the outline: a function, reached
+by one chain of calls.
 
 1. **Every sample is in the tree exactly once, or in a stated excluded count,** whichever way up
-   the tree is. A node's self count is exactly the capture's samples that the steps put on its
-   chain, and its total is exactly those that they put on or under it. No chain has two nodes, and
-   no node but the root is empty. The functions that give the page "In the tree", "Excluded" and
-   "Captured" return just those counts, and the first two add up to the third. Each step is charged
-   with just the samples that it moved or excluded, and the steps' counts and "No stack" add up to
-   "Excluded" (`accounting`, `replay`, `tree`, `shape`, `recipe`).
+   the tree is. A place's self count is exactly the samples that the steps put there, and its total
+   adds those under it. No place is repeated or empty. "In the tree" and "Excluded" add up to
+   "Captured". Each step is charged with just the samples that it moved or excluded, and the steps'
+   exclusions and "No stack" add up to "Excluded" (`accounting`, `replay`, `tree`, `shape`, `recipe`).
 2. **A recursive function is charged once per sample.** A function's total is exactly the samples
-   that it appears in after the steps, and its self time those in which it's running. Each sample
-   of the total is charged to the caller of the function's outermost call, and to the callee of its
-   innermost, or else to the top of the tree or its own code. So each of those lists adds up to
-   the total. The table has one row for each function, with the figures that it was given for that
-   function (`costs`, `ranking`).
-3. **Removing a step gives the same tree as never having applied it.** After an entry is removed
-   or switched off, each sample is on the chain that the other steps give it, in their order.
-   After a removal, the stacks and counts are those of any list that has just the other steps
+   that it appears in after the steps, and its self time those in which it's running. Called by
+   charges each of them to the caller of its outermost call, or to the top of the tree. Time goes to
+   charges each to the callee of its innermost call, or to its own code. So both lists add up to the
+   total. The table has one row for each function, with that function's figures (`costs`, `ranking`).
+3. **Removing a step gives the same tree as never having applied it.** So does switching it off
    (`recipe`).
 
 It's also proved that:
 
-- The tree lists each node once, under its own parent, heaviest first. The order that the outline
-  is drawn from has each node once, with its parent as the nearest shallower row above it. For any
-  pasted text, each row's key finds its own node. A function's places are all its nodes, once each
-  and heaviest first (`tree`, `atlas`).
+- The tree has each place once, under its own caller, heaviest first. The order that the outline is
+  drawn from has each place once, under its caller, and no row can be given another's figures. A
+  function's list of places has them all, once each and heaviest first (`tree`, `atlas`).
 - Collapsing, folding and absorbing never exclude a sample, and hoisting excludes just the samples
-  without the function. Folding never shows a call that wasn't made. Folding all recursion leaves
-  no cycle twice in a row, leaves a chain with no recursion alone, and keeps each stack's set of
-  functions and the one that was running. No step does anything the second time running (`steps`).
+  without the function. Taking a step twice in a row gives the same tree as taking it once (`steps`).
+- Folding never makes up a call. Folding all recursion leaves no run of calls twice in a row, leaves
+  a stack with no recursion alone, and changes no function's total or self time (`steps`).
 - A renaming step leaves each call where it was, so it excludes no sample, and neither trim makes a
-  name empty. Rule 2 holds of the names after the steps, so a joined function has each sample once
-  (`steps`, `trimming`, `costs`).
+  name empty. A joined function has each sample once (`steps`, `trimming`, `costs`).
 - After any steps, a function's Made from list adds up to its total. Each name in it has just the
   samples in which that was the captured name of the outermost call that the steps left (`costs`).
-- Whichever of the table's rows a search finds, their line's Self is exactly the samples in which one
-  of them was running, and its Total and Before exactly those that have any of them. So its Total is
+- For any functions that a search finds, their line's Self is exactly the samples in which one of
+  them was running, and its Total and Before exactly those that have any of them. So its Total is
   never more than the tree, or less than its Self or any of the rows' totals. Its Places is the sum
-  of theirs, and its Change is Total less Before (`ranking`, `costs`). That the line is given just
-  the rows that were found, and says how many, is only tested.
+  of theirs, and its Change is Total less Before (`ranking`, `costs`). Which functions the search
+  finds, and how many the line says they are, is only tested.
 - The stacks that are read are in the order of their lines, and have at most 10^15 samples
   (`folded`).
 
-The proofs stop in three places:
+The proofs stop in four places:
 
-- They're about calls that return, and don't rule out a panic or running out of memory. Indexes and
-  sums are checked as the page runs, and so is that the saved steps' ids are distinct.
-- They start from the stacks that were read. That a line is read as the right stack is only tested.
-- They end at the functions in rules/. That the page gives those the right values, and draws what
-  they return, is only tested. So is that it builds the tree afresh when a step is removed.
+- **They start from the stacks that were read.** That no line is missed, and that each is read as the
+  right stack, is only tested. A comment, or a line that couldn't be read, is in none of the counts,
+  not even "Captured".
+- **They take trimming and matching on trust.** What a name is trimmed to, and whether it matches a
+  pattern, is only tested. Apart from those, what each step does to a stack is written out in
+  meaning.stet, which shares no code with the steps.
+- **They end at counts of samples.** The percentages are only tested. So is that the page gives the
+  proved functions the right capture and steps, works the tree out again after each change, and
+  draws what they return.
+- **They don't rule out a panic or running out of memory,** which a very large capture can cause.
+  Indexes and sums are checked as the page runs, and so is that no two saved steps have the same id.
 
 The rest is only tested:
 
