@@ -49,6 +49,13 @@ pub fn add_capture(tab: BrowserTab, name: Str, text: Str) {
   tab.click(css("dialog .primary"))
 }
 
+// A long capture would take minutes to type.
+pub fn drop_capture(tab: BrowserTab, name: Str, text: Str) {
+  tab.add_file(name, "text/plain", text.bytes)
+  tab.drop_files(css(".app"), [name])
+  expect becomes_true(20s, () => tab.texts(css("[aria-label=Capture] option")).has(name))
+}
+
 pub fn reload(tab: BrowserTab) {
   tab.reload()
   expect becomes_true(5s, () => tab.count(css("main")) == 1)

@@ -1,5 +1,5 @@
 import ./folded
-import ./helpers { Drawn, stacks_from }
+import ./helpers { Drawn, stacks_from, two_hundred_places }
 import ./tree { build }
 
 fn drawing(tree: Tree, focus: Size, lit: [Size] = []) -> List<Text> {
@@ -27,6 +27,21 @@ test "a lit sliver is found from a little way off" {
   blocks = Layout(tree, root).blocks(tree, [2])
   expect node_at(blocks, [2], 99.8, 0.5, 0.3) == 2 and node_at(blocks, [2], 99.0, 0.5, 0.3) == 1
   expect node_at(blocks, [2], 50.0, 1.5, 0.3) is none
+}
+
+test "two hundred deep branches are all drawn, and each is found at its middle" {
+  are_tied = each(true, false)
+  text = two_hundred_places(number => if are_tied { 10 } else { 100 + number })
+  tree = build(folded.parse(text).stacks)
+  blocks = Layout(tree, root).blocks(tree, [])
+  expect blocks.size == 1 + 200 * 30
+
+  var left = 0.0
+  for system in tree.children[1] {
+    width = percent(tree.total[system], tree.samples())
+    expect node_at(blocks, [], left + width / 2.0, 1.5, 0.3) == system
+    left += width
+  }
 }
 
 test "an empty tree has no boxes" { expect drawing(build([]), root) == [] }

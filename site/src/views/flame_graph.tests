@@ -1,0 +1,57 @@
+import test_tabs { BrowserTab, css }
+import ../helpers { drop_capture, open_page }
+import ../rules/helpers as captures { two_hundred_places }
+
+with test_tabs
+
+// This many pixels down is the second row, however high the rows are.
+const second_row = 27.0
+
+fn open_wide(text: Str) -> BrowserTab {
+  tab = open_page()
+  tab.resize(1500, 950)
+  drop_capture(tab, "Mine", text)
+  tab
+}
+
+fn across(tab: BrowserTab, part: F64) -> F64 { tab.bounding_box(css(".graph")).width * part }
+
+// What the caption says with the pointer this part of the way across the graph.
+fn caption_at(tab: BrowserTab, part: F64, y: F64) -> Text {
+  tab.point_at(css(".graph"), across(tab, part), y)
+  tab.texts(css(".caption > *")).join(": ")
+}
+
+// Reads a pixel in each tenth of the graph's width, as # if it's painted.
+fn painted(tab: BrowserTab, y: F64) -> Text {
+  tenths = List.filled_by(10, tenth => across(tab, (F64(tenth) + 0.42) / 10.0))
+  tenths.map(x => Text(if tab.color_at(css("canvas"), x, y).a == 0 { "." } else { "#" })).join("")
+}
+
+// Pointing is slow with so many boxes, so it's flame.tests that tries all 200.
+test "two hundred deep branches fill the row under their caller" {
+  set_time_limit(2m)
+  tab = open_wide(two_hundred_places(_ => 10))
+  names = List.filled_by(200, at => "System{at + 1}").sorted()
+  for at in [0, 40, 100, 199] {
+    caption = caption_at(tab, (F64(at) + 0.5) / 200.0, second_row)
+    expect caption == "{names[at]}: 0.5%, 10 samples"
+  }
+
+  expect painted(tab, second_row) == "##########"
+}
+
+fn many_jobs() -> Text {
+  List.filled_by(5000, at => "main;Job{at + 1};hash 1\n").join("") + "main 5000"
+}
+
+test "callers that are too thin to draw still fill their width, whichever way up" {
+  set_time_limit(2m)
+  tab = open_wide(many_jobs())
+  expect painted(tab, second_row) == "#####....."
+  expect caption_at(tab, 0.25, second_row).ends_with("50.0%, 5,000 samples")
+
+  tab.click("Upside down")
+  expect caption_at(tab, 0.25, 5.0) == "hash: 50.0%, 5,000 samples"
+  expect painted(tab, second_row) == "#####....."
+}
