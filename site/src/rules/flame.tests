@@ -1,5 +1,7 @@
 import ./folded
-import ./helpers { Drawn, stacks_from, two_hundred_places }
+import ./helpers { Drawn, Name, stacks_from, two_hundred_places }
+import ./replay { upside_down }
+import ./stacks { Stack }
 import ./tree { build }
 
 fn drawing(tree: Tree, focus: Size, lit: [Size] = []) -> List<Text> {
@@ -81,3 +83,83 @@ test "each node under the focus has one box, as wide as its total and under its 
     expect above.left <= span.left and span.left + span.width <= above.left + above.width + 1e-9
   }
 }
+
+// A fan is some branches under one caller. These can be too thin to draw, or too many.
+table Spread | branches: Int | depth: Int {
+  single     | 1             | 1
+  few        | 5             | 3
+  wide       | 2500          | 1
+  deep       | 150           | 70
+}
+
+table Weight | samples: Int {
+  faint      | 1
+  light      | 40
+  heavy      | 9000
+}
+
+data Fan { caller: Name?, spread: Spread, weight: Weight, leaf: Name? }
+
+fn stacks_of(fans: [Fan]) -> List<Stack> {
+  var stacks = List<Stack>()
+  for fan in fans {
+    for branch in 0..fan.spread.branches {
+      var frames = List.filled(fan.spread.depth, "f{branch}")
+      if fan.caller is some(name) { frames.insert(0, name.text) }
+      if fan.leaf is some(name) { frames.push(name.text) }
+      stacks.push(Stack { frames, count: fan.weight.samples + branch % 3 })
+    }
+  }
+
+  stacks
+}
+
+// Where a span begins and ends, in samples, if the graph's width has `whole` of them.
+fn extent(span: Span, whole: Int) -> (Int, Int) {
+  [from, to] = [span.left, span.left + span.width].map(
+    edge => (edge * F64(whole) / 100.0).round().to_int() else panic("an edge is a number")
+  ) else panic("there are two edges")
+  (from, to)
+}
+
+// How many samples' width is blank in a row, which is in order, between two edges.
+fn blank_between(row: [(Int, Int)], from: Int, to: Int) -> Int {
+  var blank = 0, reached = from
+  for (left, right) in row[row.partition_point(it => it.1 <= from)..] {
+    if left >= to { break }
+    expect reached <= left < right <= to
+    blank += left - reached
+    reached = right
+  }
+
+  blank + to - reached
+}
+
+test "the blank under a box is just the samples that end there, for any zoom and whatever is lit" (
+  fans: (Fan, Fan?, Fan?),
+  is_upside_down: Bool,
+  zoomed: u8?,
+  lit_name: Name?,
+) {
+  set_time_limit(2m)
+  stacks = stacks_of([some(fans.0), fans.1, fans.2].filter_map(fan => fan))
+  tree = build(if is_upside_down { upside_down(stacks) } else { stacks })
+  focus = Int(zoomed else 0) % tree.size()
+  lit = List.filled_by(tree.size(), at => Size(at)).filter(at => tree.name(at) == lit_name?.text)
+  blocks = Layout(tree, focus).blocks(tree, lit)
+
+  whole = tree.total[focus]
+  var rows = List.filled(80, List<(Int, Int)>())
+  for block in blocks { rows[level_of(block)].push(extent(block.span, whole)) }
+  for edit row in rows { row.sort() }
+
+  expect blank_between(rows[0], 0, whole) == 0
+  callers = tree.path_to(tree.parent(focus))
+  for block in blocks {
+    (from, to) = extent(block.span, whole)
+    ending_here = if callers.has(block.node) { 0 } else { tree.own[block.node] }
+    expect blank_between(rows[level_of(block) + 1], from, to) == ending_here
+  }
+}
+
+fn level_of(block: Block) -> Int { block.span.depth.to_int() else panic("a depth is whole") }
