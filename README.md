@@ -36,6 +36,19 @@ Steps can be switched off, reordered, removed, undone, and shared as text. They'
 whichever capture is open. **Upside down** starts the tree at what was running, and **Compare
 with** takes a second capture through the same steps and shows what changed.
 
+### The flame graph
+
+**Blank width directly under a function's box is only ever the samples that end at that box.** This
+is tested, and not proved.
+
+- A gray, hatched **mark** fills the width of places that are too thin or too many to draw, directly
+  under their caller or in the top row. Pointing at it says how many samples it stands for, and
+  clicking it selects no function. The outline has those places, and zooming in may draw them.
+- A place is too thin if it has under 1/2,000 of the graph's width. Past about 8,000 boxes, the
+  narrowest branches are cut short, and end in a mark.
+- The lit function's 2,000 heaviest places are drawn however thin they are, even under a mark.
+  Nothing else is, so a blank under a mark means nothing.
+
 ### What the functions that you searched for cost together
 
 While the search under **Functions** has a word in it and finds something, one line stays in view
@@ -158,8 +171,8 @@ The proofs stop in four places:
 The rest is only tested:
 
 - On generated captures: reading and writing stacks, the outline's rows and the order of siblings
-  in them, and the flame graph's boxes. A plain model of all ten steps and of Made from is a second
-  opinion on meaning.stet, and another checks the line for the found functions.
+  in them, and the flame graph's boxes, marks and blanks. A plain model of all ten steps and of Made
+  from is a second opinion on meaning.stet, and another checks the line for the found functions.
 - By examples and on generated names: what each trim makes of a name. Against a plain model, on every
   short pattern and name: what a pattern matches.
 - On generated names and edits: that typing a step's title takes that step, and that no edit, Undo

@@ -3,16 +3,21 @@ import ./figures { percent }
 import ./shape { root }
 import ./tree { Tree }
 
-// A box that's narrower than this part of the graph is left out, unless it's lit.
+// A place that's narrower than this part of the graph gets no box, unless it's lit.
 const finest_detail = 2000
 
 // About this many boxes can be moved smoothly.
-const most_boxes = 4000
+const most_boxes = 8000
 const most_lit_boxes = 2000
 
 // `left` and `width` are percentages of the graph. `depth` is whole unless the box is moving.
 pub data Span { left: F64, width: F64, depth: F64 }
-pub data Block { node: Size, span: Span }
+
+// A mark fills the width of neighboring places that get no box, since a blank there would read as
+// their caller's own time. `first` is the leftmost of them.
+pub data Mark { first: Size, samples: Int }
+pub type Content = place(Size) | mark(Mark)
+pub data Block { content: Content, span: Span }
 
 // `focus` is the node that fills the graph's width. `starts` has how many samples lie to the left
 // of each node when the whole tree is drawn.
@@ -32,53 +37,84 @@ pub fn Layout.new(tree: Tree, focus: Size) -> Layout {
   Layout { focus, starts, depths }
 }
 
-// Returns none for a node that isn't the focus or under it.
-fn Layout.span(self, tree: Tree, node: Size) -> Span? {
+// Whether a node is the focus or under it.
+fn Layout.shows(self, tree: Tree, node: Size) -> Bool {
+  @depths[node] >= @depths[@focus] and 0 <= @starts[node] - @starts[@focus] < tree.total[@focus]
+}
+
+// The span begins where the node does.
+fn Layout.span(self, tree: Tree, node: Size, samples: Int) -> Span {
   whole = tree.total[@focus]
-  start = @starts[node] - @starts[@focus]
-  if @depths[node] < @depths[@focus] or not 0 <= start < whole { return none }
   Span {
-    left: percent(start, whole),
-    width: percent(tree.total[node], whole),
+    left: percent(@starts[node] - @starts[@focus], whole),
+    width: percent(samples, whole),
     depth: F64(@depths[node]),
   }
 }
 
 // The callers of the focus come first, and fill the width. `lit` has the heaviest first.
 pub fn Layout.blocks(self, tree: Tree, lit: [Size]) -> List<Block> {
-  callers = tree.path_to(tree.parent(@focus))
-    .map(node => Block { node, span: Span { left: 0.0, width: 100.0, depth: F64(@depths[node]) } })
+  var blocks = tree.path_to(tree.parent(@focus)).map(node => Block {
+    content: :place(node),
+    span: Span { left: 0.0, width: 100.0, depth: F64(@depths[node]) },
+  })
 
-  var nodes = Set.of(@widest(tree))
-  for node in lit.filter(it => @span(tree, it) is not none).first_items(most_lit_boxes) {
-    nodes.add(node)
+  var drawn = Set.of(@widest(tree))
+  for node in lit.filter(it => @shows(tree, it)).first_items(most_lit_boxes) { drawn.add(node) }
+
+  for node in drawn {
+    if node != root {
+      blocks.push(Block { content: :place(node), span: @span(tree, node, tree.total[node]) })
+    }
+
+    for mark in marks_among(tree.children[node], tree.total, drawn) {
+      blocks.push(Block { content: :mark(mark), span: @span(tree, mark.first, mark.samples) })
+    }
   }
 
-  callers + nodes.keys().filter_map(node => Block { node, span: try @span(tree, node) })
+  blocks
 }
 
+// The focus comes first, even if it's the root.
 fn Layout.widest(self, tree: Tree) -> List<Size> {
   var found = List<Size>(), waiting: List<Size> = [@focus]
   while waiting.pop() is some(node) {
     if tree.total[node] * finest_detail < tree.total[@focus] { continue }
-    if node != root { found.push(node) }
+    found.push(node)
     waiting.extend(tree.children[node])
   }
 
-  // The sort is stable, so a caller stays ahead of a callee that's just as wide.
-  found.sort_by(node => -tree.total[node])
+  // Going by the caller's width, too many boxes cut each branch short, and don't drop some whole.
+  found.sort_by(node => (-tree.total[tree.parent(node)], @depths[node], -tree.total[node]))
   found.truncate(most_boxes)
   found
 }
 
-// Returns the node that's drawn at a point. A lit box may be a sliver, so it's found from `reach`
-// away, as a percentage.
-pub fn node_at(blocks: [Block], lit: [Size], left: F64, depth: F64, reach: F64) -> Size? {
+// Returns a mark for each run of siblings that aren't drawn.
+fn marks_among(siblings: [Size], total: [Int], drawn: Set<Size>) -> List<Mark> {
+  var marks = List<Mark>(), is_in_run = false
+  for node in siblings {
+    if not drawn.has(node) {
+      if not is_in_run { marks.push(Mark { first: node, samples: 0 }) }
+      marks[marks.size - 1].samples += total[node]
+    }
+
+    is_in_run = not drawn.has(node)
+  }
+
+  marks
+}
+
+// Returns what's drawn at a point. A lit box may be a sliver, so it's found from `reach` away, as a
+// percentage.
+pub fn content_at(blocks: [Block], lit: [Size], left: F64, depth: F64, reach: F64) -> Content? {
   row = blocks.filter(block => block.span.depth == depth.floor())
-  near = row.filter(
-    block => block.span.width < reach and block.span.covers(left, reach) and lit.has(block.node)
-  )
-  near.first()?.node else row.first_where(block => block.span.covers(left, 0.0))?.node
+  near = row.filter(block => {
+    is_near = block.span.width < reach and block.span.covers(left, reach)
+    is_near and block.content is :place(node) and lit.has(node)
+  })
+
+  near.first()?.content else row.first_where(block => block.span.covers(left, 0.0))?.content
 }
 
 fn Span.covers(self, point: F64, reach: F64) -> Bool {

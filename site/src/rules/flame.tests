@@ -7,28 +7,40 @@ import ./tree { build }
 fn drawing(tree: Tree, focus: Size, lit: [Size] = []) -> List<Text> {
   Layout(tree, focus).blocks(tree, lit).map(block => {
     span = block.span
-    "{tree.name(block.node)} {span.depth.to_fixed(0)} {span.left.to_fixed(0)}+{span.width.to_fixed(0)}"
+    label = match block.content {
+      :place(node) => Text(tree.name(node))
+      :mark(mark) => "({mark.samples})"
+    }
+
+    "{label} {span.depth.to_fixed(0)} {span.left.to_fixed(0)}+{span.width.to_fixed(0)}"
   })
 }
 
 test "boxes are as wide as their totals, with the heaviest on the left" {
   tree = build(folded.parse("m;a 2\nm;b;c 1\nm;b;d 3\nm 1\nz 3").stacks)
   expect drawing(tree, root)
-    == ["m 0 0+70", "b 1 0+40", "z 0 70+30", "d 2 0+30", "a 1 40+20", "c 2 30+10"]
+    == ["m 0 0+70", "z 0 70+30", "b 1 0+40", "a 1 40+20", "d 2 0+30", "c 2 30+10"]
   expect drawing(tree, 3, lit: [2]) == ["m 0 0+100", "b 1 0+100", "d 2 0+75", "c 2 75+25"]
 }
 
-test "a sliver is only drawn if it's lit" {
+test "a sliver has a box only if it's lit, and otherwise a mark" {
   tree = build(folded.parse("big 5000\nsliver 1").stacks)
-  expect drawing(tree, root) == ["big 0 0+100"]
+  expect drawing(tree, root) == ["(1) 0 100+0", "big 0 0+100"]
   expect drawing(tree, root, lit: [2]) == ["big 0 0+100", "sliver 0 100+0"]
+}
+
+test "a lit sliver splits a mark, and has one of its own under it" {
+  tree = build(folded.parse("m;a 4\nm;b;f 3\nm;c 2\nm;d 1\nm 90000").stacks)
+  expect drawing(tree, root, lit: [3])
+    == ["m 0 0+100", "(4) 1 0+0", "(3) 1 0+0", "b 1 0+0", "(3) 2 0+0"]
 }
 
 test "a lit sliver is found from a little way off" {
   tree = build(folded.parse("big 5000\nsliver 1").stacks)
   blocks = Layout(tree, root).blocks(tree, [2])
-  expect node_at(blocks, [2], 99.8, 0.5, 0.3) == 2 and node_at(blocks, [2], 99.0, 0.5, 0.3) == 1
-  expect node_at(blocks, [2], 50.0, 1.5, 0.3) is none
+  expect content_at(blocks, [2], 99.8, 0.5, 0.3) == :place(2)
+  expect content_at(blocks, [2], 99.0, 0.5, 0.3) == :place(1)
+  expect content_at(blocks, [2], 50.0, 1.5, 0.3) is none
 }
 
 test "two hundred deep branches are all drawn, and each is found at its middle" {
@@ -41,9 +53,16 @@ test "two hundred deep branches are all drawn, and each is found at its middle" 
   var left = 0.0
   for system in tree.children[1] {
     width = percent(tree.total[system], tree.samples())
-    expect node_at(blocks, [], left + width / 2.0, 1.5, 0.3) == system
+    expect content_at(blocks, [], left + width / 2.0, 1.5, 0.3) == :place(system)
     left += width
   }
+}
+
+test "branches that have too many boxes are cut short evenly, and none is dropped" {
+  text = List.filled_by(200, at => "main;System{at};{"call;".repeat(98)}hash 10").join("\n")
+  tree = build(folded.parse(text).stacks)
+  marks = Layout(tree, root).blocks(tree, []).filter(block => block.content is :mark(_))
+  expect marks.size == 200 and marks.all(block => 40.0 <= block.span.depth <= 41.0)
 }
 
 test "an empty tree has no boxes" { expect drawing(build([]), root) == [] }
@@ -61,6 +80,11 @@ test "no two boxes overlap, wherever the focus is" (drawn: List<Drawn>, choice: 
   }
 }
 
+fn node_of(block: Block) -> Size {
+  :place(node) = block.content else panic("a lit node needs no mark")
+  node
+}
+
 test "each node under the focus has one box, as wide as its total and under its caller's" (
   drawn: List<Drawn>,
   choice: u8,
@@ -71,9 +95,9 @@ test "each node under the focus has one box, as wide as its total and under its 
   blocks = Layout(tree, focus).blocks(tree, every_node)
   callers = tree.path_to(focus).filter(at => at != focus)
   inside = every_node.filter(at => focus == root or tree.path_to(at).has(focus))
-  expect blocks.map(block => block.node).sorted() == (callers + inside).sorted()
+  expect blocks.map(node_of).sorted() == (callers + inside).sorted()
 
-  spans = Map.of(blocks, block => (block.node, block.span))
+  spans = Map.of(blocks, block => (node_of(block), block.span))
   for node, span in spans {
     samples = if callers.has(node) { tree.total[focus] } else { tree.total[node] }
     expect (span.width * F64(tree.total[focus]) - 100.0 * F64(samples)).abs() < 1e-6
@@ -157,8 +181,13 @@ test "the blank under a box is just the samples that end there, for any zoom and
   callers = tree.path_to(tree.parent(focus))
   for block in blocks {
     (from, to) = extent(block.span, whole)
-    ending_here = if callers.has(block.node) { 0 } else { tree.own[block.node] }
-    expect blank_between(rows[level_of(block) + 1], from, to) == ending_here
+    match block.content {
+      :place(node) => {
+        ending_here = if callers.has(node) { 0 } else { tree.own[node] }
+        expect blank_between(rows[level_of(block) + 1], from, to) == ending_here
+      }
+      :mark(mark) => expect mark.samples == to - from
+    }
   }
 }
 

@@ -2,7 +2,15 @@
 import ./flame { Span }
 
 // A box that has the same `key` in both pictures slides from one place to the other.
-pub data Box { key: Text, name: Text, span: Span, is_lit: Bool = false, opacity: F64 = 1.0 }
+pub data Box {
+  key: Text,
+  name: Text,
+  span: Span,
+  is_lit: Bool = false,
+  is_mark: Bool = false,
+  opacity: F64 = 1.0,
+}
+
 pub data Glide { from: Box, to: Box }
 
 pub fn plan(before: [Box], after: [Box]) -> List<Glide> {

@@ -60,6 +60,7 @@ test "the help shows what each step does" {
     "main › Pool::alloc › malloc ⟶ main › Memory › Memory",
   ]
   expect tab.has_text(css(".help"), "what the found functions cost together")
+  expect tab.has_text(css(".help"), "mark stands for places that are too thin or too many to draw")
   tab.click("Close")
   expect tab.count(role(:dialog)) == 0
 }

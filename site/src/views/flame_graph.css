@@ -29,4 +29,5 @@ figcaption {
 .caption { display: flex; flex: 1; gap: 0.6rem; align-items: center; min-width: 0; margin: 0 }
 figcaption button { flex: none }
 .hint { flex: 1 1 0; overflow: hidden; text-overflow: ellipsis; white-space: nowrap }
+.undrawn { overflow: hidden; text-overflow: ellipsis }
 .swatch { flex: none; width: 0.65rem; height: 0.65rem; margin-inline-end: -0.25rem; border-radius: 2px; background: var(--ember) }

@@ -2,7 +2,7 @@
 import browser
 import icons { Icon }
 import ../rules/figures
-import ../rules/flame { Block, Layout }
+import ../rules/flame { Block, Content, Layout }
 import ../rules/glide { Box }
 import ../rules/shape { root }
 import ../state/place
@@ -31,7 +31,7 @@ pub view FlameGraph() {
   live boxes = @blocks.map(block => box_for(block))
   live levels = flame.levels(@blocks)
   live row = (@size.1 / @levels).floor().clamp(least_row, most_row)
-  live hovered = if @pointer is some((x, y)) { node_at(x, y) } else { none }
+  live hovered = if @pointer is some((x, y)) { content_at(x, y) } else { none }
 
   live frame = Frame {
     width: @size.0,
@@ -39,7 +39,7 @@ pub view FlameGraph() {
     row: @row,
     scrolled: @scrolled,
     picked: key_of(selection.node),
-    hovered: key_of(@hovered),
+    hovered: if @hovered is some(:place(node)) { key_of(node) } else { "" },
   }
 
   fn watch(scroller: HTMLElement) {
@@ -48,13 +48,13 @@ pub view FlameGraph() {
     scroller.on_scroll(_ => @scrolled = scroller.scroll_top)
   }
 
-  fn node_at(x: F64, y: F64) -> Size? {
+  fn content_at(x: F64, y: F64) -> Content? {
     pixel = 100.0 / @size.0
-    flame.node_at(@blocks, selection.lit_places, x * pixel, y / @row, reach * pixel)
+    flame.content_at(@blocks, selection.lit_places, x * pixel, y / @row, reach * pixel)
   }
 
   fn pick(event: PointerEvent) {
-    if node_at(event.x, event.y) is some(node) {
+    if content_at(event.x, event.y) is some(:place(node)) {
       selection.pick_node(node)
     } else {
       selection.clear()
@@ -70,12 +70,14 @@ pub view FlameGraph() {
       <div
         class="graph"
         role="presentation"
-        class.on-box={@hovered is not none}
+        class.on-box={@hovered is some(:place(_))}
         style.height="{@levels * @row}px"
         on.pointermove={@pointer = (event.x, event.y)}
         on.pointerleave={@pointer = none}
         on.click={pick(event)}
-        on.contextmenu={if node_at(event.x, event.y) is some(node) { step_menu.open(node, event) }}
+        on.contextmenu={
+          if content_at(event.x, event.y) is some(:place(node)) { step_menu.open(node, event) }
+        }
         on.dblclick={zoom_to_selection()}
       >
         <FlameCanvas boxes={@boxes} frame={@frame} class="picture"/>
@@ -98,21 +100,41 @@ pub view FlameGraph() {
 }
 
 fn box_for(block: Block) -> Box {
-  name = profile.tree.name(block.node)
-  Box { key: key_of(block.node), name, span: block.span, is_lit: selection.lit == name }
+  match block.content {
+    :place(node) => {
+      name = profile.tree.name(node)
+      Box { key: key_of(node), name, span: block.span, is_lit: selection.lit == name }
+    }
+    :mark(mark) => Box {
+      key: "mark {key_of(mark.first)}",
+      name: "",
+      span: block.span,
+      is_mark: true,
+    }
+  }
 }
 
 fn key_of(node: Size?) -> Text { profile.atlas.keys[node else root] }
 
-view Caption(hovered: Size?) {
-  if hovered is some(node) {
-    total = profile.tree.total[node]
-    <FunctionName name={profile.tree.name(node)}/>
-    <span class="figure">"{figures.share(total, profile.captured)}, {figures.samples(total)}"</span>
-  } else {
-    if selection.lit is some(name) {
-      <span class="swatch"></span><FunctionName name={name} class="lit"/>
+view Caption(hovered: Content?) {
+  match hovered {
+    some(:place(node)) => {
+      <FunctionName name={profile.tree.name(node)}/>
+      <Samples count={profile.tree.total[node]}/>
     }
-    <span class="muted hint wide-only">"Click a box to select it, or double-click to zoom."</span>
+    some(:mark(mark)) => {
+      <span class="muted undrawn">"Places too thin or too many to draw"</span>
+      <Samples count={mark.samples}/>
+    }
+    none => {
+      if selection.lit is some(name) {
+        <span class="swatch"></span><FunctionName name={name} class="lit"/>
+      }
+      <span class="muted hint wide-only">"Click a box to select it, or double-click to zoom."</span>
+    }
   }
+}
+
+view Samples(count: Int) {
+  <span class="figure">"{figures.share(count, profile.captured)}, {figures.samples(count)}"</span>
 }

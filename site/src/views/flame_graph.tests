@@ -22,6 +22,12 @@ fn caption_at(tab: BrowserTab, part: F64, y: F64) -> Text {
   tab.texts(css(".caption > *")).join(": ")
 }
 
+fn click_at(tab: BrowserTab, part: F64, y: F64) {
+  tab.point_at(css(".graph"), across(tab, part), y)
+  tab.pointer_down()
+  tab.pointer_up()
+}
+
 // Reads a pixel in each tenth of the graph's width, as # if it's painted.
 fn painted(tab: BrowserTab, y: F64) -> Text {
   tenths = List.filled_by(10, tenth => across(tab, (F64(tenth) + 0.42) / 10.0))
@@ -54,4 +60,18 @@ test "callers that are too thin to draw still fill their width, whichever way up
   tab.click("Upside down")
   expect caption_at(tab, 0.25, 5.0) == "hash: 50.0%, 5,000 samples"
   expect painted(tab, second_row) == "#####....."
+}
+
+test "a mark in the top row is gray, says what it stands for, and selects no function" {
+  set_time_limit(2m)
+  tab = open_wide(List.filled_by(3000, at => "Job{at} 1\n").join("") + "main 7000")
+  expect painted(tab, 20.0) == "##########"
+  color = tab.color_at(css("canvas"), across(tab, 0.9), 20.0)
+  expect color.r == color.g == color.b
+
+  click_at(tab, 0.5, 20.0)
+  expect tab.texts(css(".details h2")) == ["main"]
+  expect caption_at(tab, 0.9, 20.0) == "Places too thin or too many to draw: 30.0%, 3,000 samples"
+  click_at(tab, 0.9, 20.0)
+  expect tab.texts(css(".details h2")) == ["Worth a look"]
 }

@@ -9,6 +9,9 @@ const padding = 4.0
 // A lit box is never thinner than this, so that the smallest call still shows.
 const narrowest_lit = 1.5
 
+// How far apart a mark's stripes are.
+const stripe_gap = 6.0
+
 // Hues run from yellow-green to pink, since orange is kept for the function that's lit.
 const first_hue = 100
 const hue_range = 240
@@ -36,7 +39,11 @@ pub fn paint(canvas: HTMLCanvasElement, boxes: [Box], frame: Frame, is_dark: Boo
   theme = if is_dark { Theme.dark } else { Theme.light }
   visible = boxes.filter(box => is_visible(box, frame))
   for box in visible {
-    if not box.is_lit { paint_box(pen, box, frame, theme) }
+    if box.is_mark {
+      paint_mark(pen, box, frame)
+    } else if not box.is_lit {
+      paint_box(pen, box, frame, theme)
+    }
   }
 
   for box in visible {
@@ -56,13 +63,14 @@ fn is_visible(box: Box, frame: Frame) -> Bool {
   box.opacity > 0.02 and -frame.row < box.span.depth * frame.row - frame.scrolled < frame.height
 }
 
-// Boxes that are wide enough leave a gap between them.
+// Boxes that are wide enough leave a gap between them, but a mark fills its width.
 fn rect_of(box: Box, frame: Frame) -> Rect {
   width = box.span.width * frame.width / 100.0
+  gap = if box.is_mark { 0.0 } else { min(1.0, width / 4.0) }
   Rect {
     x: box.span.left * frame.width / 100.0,
     y: box.span.depth * frame.row - frame.scrolled,
-    width: max(width - min(1.0, width / 4.0), if box.is_lit { narrowest_lit } else { 0.0 }),
+    width: max(width - gap, if box.is_lit { narrowest_lit } else { 0.0 }),
     height: frame.row - 1.0,
   }
 }
@@ -81,6 +89,31 @@ fn paint_box(pen: CanvasRenderingContext2D, box: Box, frame: Frame, theme: Theme
     rect.x + padding,
     rect.y + rect.height / 2.0 + 0.5,
   )
+}
+
+// A mark is gray and hatched, as no function's box is. The same grays suit both themes.
+fn paint_mark(pen: CanvasRenderingContext2D, box: Box, frame: Frame) {
+  rect = rect_of(box, frame)
+  pen.global_alpha = box.opacity
+  pen.fill_style = "#8888"
+  pen.fill_rect(rect.x, rect.y, rect.width, rect.height)
+  if rect.width < stripe_gap { return }
+
+  pen.save()
+  pen.begin_path()
+  pen.rect(rect.x, rect.y, rect.width, rect.height)
+  pen.clip()
+  pen.begin_path()
+  var x = rect.x - rect.height
+  while x < rect.x + rect.width {
+    pen.move_to(x, rect.y + rect.height)
+    pen.line_to(x + rect.height, rect.y)
+    x += stripe_gap
+  }
+
+  pen.stroke_style = "#888"
+  pen.stroke()
+  pen.restore()
 }
 
 // The library's prefix is the first thing to go when there's little room, and then the name's end.

@@ -6,7 +6,7 @@ li { display: grid; grid-template-columns: auto 1fr auto; gap: 0.7rem; align-ite
 li :global(svg) { color: var(--primary-text) }
 code { display: block; padding: 0; background: none; font: 0.78rem/1.6 var(--font-code); white-space: pre-wrap }
 
-.renaming, .searching { margin-block: 1rem 0 }
+.renaming, .searching, .marks { margin-block: 1rem 0 }
 
 .keys {
   display: grid;

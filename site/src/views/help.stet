@@ -39,6 +39,11 @@ pub view Help() {
       "Search under Functions, and the line above the rows gives what the found functions cost together. "
       "Its Total has each sample once, even if one of them calls another."
     </p>
+    <p class="marks muted">
+      "In the flame graph, a gray, hatched mark stands for places that are too thin or too many to draw. "
+      "Point at it for their samples, and find them in the outline, or by zooming in. A blank under a "
+      "box is only the samples that end there."
+    </p>
     <shortcuts.Sheet commands={commands.general} class="keys"/>
     <footer><button on.click={commands.set_help(false)}>"Close"</button></footer>
   </dialog.Dialog>
