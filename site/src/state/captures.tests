@@ -1,4 +1,5 @@
-import test_tabs { BrowserTab, css }
+import random
+import test_tabs { BrowserTab, css, role, wait }
 import ../helpers { add_capture, drop_capture, open_page, reload, rows, step_titles, take_step }
 
 with test_tabs
@@ -31,4 +32,60 @@ test "a new tab names a large capture without opening it, and keeps the others a
   tab.type("Capture", "Small")
   expect rows(tab) == ["main 100.0% 5 5"] and step_titles(tab) == ["Absorb main"]
   expect saved_names(tab) == ["Large", "Small"]
+}
+
+type Move = new_tab | reload | choose | compare | delete | add_small | add_large | agree
+
+// The names of the open capture and of any baseline.
+fn in_use(tab: BrowserTab) -> List<Text> {
+  tab.texts(css(".choices option:checked")).filter(name => name != "Nothing")
+}
+
+fn choose_any(tab: BrowserTab, select: Str, options: Str, edit rng: random.Rng) {
+  names = tab.texts(css(options)).filter(name => not name.ends_with("(example)"))
+  if not names.is_empty() { tab.type(select, names[rng.below(names.size)]) }
+}
+
+test "however a tab comes to a large capture, it reads it only if it was added or agreed to there" {
+  set_time_limit(3m)
+  var rng = random.new(each(1, 2))
+  var tab = save_both(), welcome: List<Text> = ["Large"]
+  trash = role(:button, "Delete this capture")
+  for turn in 0..30 {
+    match Move.all[rng.below(Move.all.size)] {
+      :new_tab => (tab, welcome) = (open_instead_of(tab), [])
+      :reload => {
+        reload(tab)
+        welcome.clear()
+      }
+      :choose => choose_any(tab, "Capture", "[aria-label=Capture] option", edit rng)
+      :compare => choose_any(tab, "Compare with", ".baseline option", edit rng)
+      :delete => if tab.is_visible(trash) { tab.click(trash) }
+      :add_small => drop_capture(tab, "Small {turn}", "main;a 5")
+      :add_large => {
+        drop_capture(tab, "Large {turn}", padded("main;b 7", 5_000_001))
+        welcome.push("Large {turn}")
+      }
+      :agree => if unwelcome(tab, welcome) is some(name) {
+        tab.click("Open it anyway")
+        welcome.push(name)
+      }
+    }
+
+    wait(1s)
+    if unwelcome(tab, welcome) is some(name) {
+      expect captured(tab) is none and tab.has_text(css("main h2"), name)
+    } else {
+      expect captured(tab) is not none
+    }
+  }
+}
+
+fn unwelcome(tab: BrowserTab, welcome: [Text]) -> Text? {
+  copy try in_use(tab).first_where(name => name.starts_with("Large") and not welcome.has(name))
+}
+
+fn open_instead_of(tab: BrowserTab) -> BrowserTab {
+  tab.close()
+  open_page()
 }
