@@ -179,6 +179,8 @@ The rest is only tested:
   or Redo gives one step's id to another.
 - On drawn runs of edits, reloads and new tabs: that each of three tabs has the steps, the Undo and
   the Redo that a plain model gives it.
+- On drawn runs of adding, choosing, comparing, deleting, reloads and new tabs: that a tab asks
+  about just the large captures that it should.
 - On drawn runs of opening, selecting, zooming, searching and sorting: that the panels show the same
   after each kind of detour.
 - By examples: steps as text, the count of a merge's matches, pasting, the suggestions, comparing
@@ -199,6 +201,21 @@ The rest is only tested:
   the steps as they were.
 - **Only the list that was last changed is sure to outlive its tab.** To keep another, copy it from
   Steps as text.
+
+### Large captures
+
+**A saved capture that's too large to open never keeps you from your other captures.** This is
+tested, and not proved.
+
+- **A tab asks before it opens a saved capture of over 5 MB** (5,000,000 bytes), or compares with one.
+  It names the capture, and you can open it anyway, delete it or open another. Nothing is deleted
+  unasked, and your steps are kept.
+- It doesn't ask about a capture that you've added or agreed to in that tab, until it's reloaded.
+- No capture is refused for its size, so one that you add or agree to can still crash its tab.
+- Every saved capture takes memory in every tab, two or three times its size, even if it's never opened.
+- A deleted capture can be brought back for only about ten seconds.
+- A huge paste that isn't a capture stalls the page, for about 20 seconds at 20 MB. As a file, it's
+  refused at once.
 
 ### Keeping your place
 
@@ -236,6 +253,7 @@ This is tested, and not proved.
 - A count with no names is excluded as "No stack". A line with no whole count can't be counted at
   all, so the page says how many there were, and quotes the first few. A capture may have up to
   10^15 samples.
+- Only a line's last number is its count, so `main;Draw 10 25` is 25 samples of `Draw 10`.
 - A line that begins with `# ` is a comment, even if it ends in a number.
 - A line ends in LF, CR LF or CR, and byte order marks are dropped, so files can be joined.
 - A paste on the page replaces stacks that were left in the closed dialog. Escape discards a script,

@@ -4,6 +4,7 @@ import widgets/tooltips
 import ./state/captures
 import ./state/commands
 import ./views/help { Help }
+import ./views/large_capture { LargeCapture }
 import ./views/paste { PasteDialog }
 import ./views/script_dialog { ScriptDialog }
 import ./views/step_menu { StepMenu }
@@ -18,7 +19,12 @@ view Page() {
     on.paste={paste.receive(event)}
   >
     <TopBar/>
-    if not captures.is_loading { <Workspace/> }
+    if captures.in_question is some(listing) {
+      // The key keeps a double click from answering for the next capture too.
+      <LargeCapture key={listing.id} listing={listing}/>
+    } else if not captures.is_loading {
+      <Workspace/>
+    }
     <PasteDialog/>
     <ScriptDialog/>
     <StepMenu/>

@@ -7,11 +7,14 @@ import ../examples/harbor
 import ../examples/symbols
 import ../rules/folded
 
+// A tab asks before it opens a larger capture. The slowest of this size take about ten seconds.
+const most_bytes_unasked = 5_000_000
+
 // A later capture has a higher number. Times wouldn't do, since two files can be added at once.
 data Saved { name: Text, text: Text, number: Int }
 Saved is Json
 
-pub data Listing { key id: Text, name: Text, is_example: Bool = false }
+pub data Listing { key id: Text, name: Text, bytes: Int = 0, is_example: Bool = false }
 
 const examples: List<Listing> = [
   Listing { id: "slow-frame", name: "Harbor, slow frame", is_example: true },
@@ -25,11 +28,20 @@ live saved = storage.records<Saved>("captures")
 live choice = storage.slot("open-capture", Text(), area: :session)
 live baseline_choice = storage.slot("baseline-capture", Text(), area: :session)
 
+// The captures that were added or agreed to in this tab. A reload forgets them, since it may follow
+// a crash.
+var allowed = Set<Text>()
+
 pub live is_loading = @saved.is_loading
 
 // The newest come first.
 pub live all = @saved.all
-    .map((id, capture) => (-capture.number, Listing { id, name: capture.name }))
+    .map(
+      (id, capture) => (
+        -capture.number,
+        Listing { id, name: capture.name, bytes: capture.text.size },
+      )
+    )
     .sorted_by(it => it.0)
     .map(it => it.1)
   + examples
@@ -38,14 +50,23 @@ pub live all = @saved.all
 tested claim Set.of(@all.map(it => it.name)).size == @all.size
 
 pub live current = @all.first_where(it => it.id == @choice.value) else @all[0]
-live current_text = text_of(@current.id)
+live current_text = text_of(@current)
 pub live reading = folded.parse(@current_text)
 
 // The baseline is the capture that the open one is compared with.
 pub live others = @all.filter(it => it.id != @current.id)
 pub live baseline: Listing? = @others.first_where(it => it.id == @baseline_choice.value)
-live baseline_text = text_of(@baseline?.id else "")
+live baseline_text = if @baseline is some(listing) { text_of(listing) } else { "" }
 pub live baseline_reading = folded.parse(@baseline_text)
+
+// The page shows a question about this capture, in place of the tree.
+pub live in_question: Listing? = if is_held_back(@current) {
+  @current
+} else if @baseline is some(listing) and is_held_back(listing) {
+  listing
+} else {
+  none
+}
 
 // The open capture is the one that this tab has chosen, and not just whichever is newest.
 tested claim @is_loading or @current.id == @choice.value
@@ -58,16 +79,24 @@ task settle_choice {
   open(@current.id)
 }
 
-fn text_of(id: Str) -> Text {
-  match id {
+fn is_held_back(listing: Listing) -> Bool {
+  listing.bytes > most_bytes_unasked and not @allowed.has(listing.id)
+}
+
+fn text_of(listing: Listing) -> Text {
+  if is_held_back(listing) { return "" }
+
+  match listing.id {
     "slow-frame" => harbor.slow_frame()
     "after-the-fix" => harbor.after_the_fix()
     "raw-names" => symbols.raw_names()
-    else => @saved.all.get(id)?.text else ""
+    else => @saved.all.get(listing.id)?.text else ""
   }
 }
 
 pub fn open(id: Str) { @choice.set(id) }
+
+pub fn allow(id: Str) { @allowed.add(id) }
 
 pub fn compare_with(id: Str) { @baseline_choice.set(id) }
 
@@ -75,6 +104,7 @@ pub fn add(name: Str, text: Str) {
   id = page.uuid()
   number = (@saved.all.map((_, capture) => capture.number).max() else 0) + 1
   @saved.set(id, Saved { name: unused_name(name), text, number })
+  allow(id)
   open(id)
 }
 

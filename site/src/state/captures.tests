@@ -34,6 +34,33 @@ test "a new tab names a large capture without opening it, and keeps the others a
   expect saved_names(tab) == ["Large", "Small"]
 }
 
+test "a large capture can be opened anyway, or deleted unopened, and a reload asks again" {
+  set_time_limit(2m)
+  tab = open_instead_of(save_both())
+  for key in ["/", "u", "u", "ctrl+z"] { tab.press(key) }
+  tab.click("Open it anyway")
+  expect rows(tab) == ["main 100.0% 7 7"]
+
+  reload(tab)
+  tab.click(role(:button, "Small"))
+  expect rows(tab) == ["main 100.0% 5 5"]
+  tab.type("Compare with", "Large")
+  tab.click("Don't compare with it")
+  expect in_use(tab) == ["Small"] and captured(tab) == "5"
+
+  tab.type("Capture", "Large")
+  tab.double_click("Delete it")
+  expect saved_names(tab) == ["Small"] and step_titles(tab) == ["Absorb main"]
+  expect captured(open_instead_of(tab)) == "5"
+}
+
+test "a capture of just 5 MB opens without a question" {
+  set_time_limit(2m)
+  tab = open_page()
+  drop_capture(tab, "Mine", padded("main;b 7", 5_000_000))
+  expect captured(open_instead_of(tab)) == "7"
+}
+
 type Move = new_tab | reload | choose | compare | delete | add_small | add_large | agree
 
 // The names of the open capture and of any baseline.
