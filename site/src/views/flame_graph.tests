@@ -75,3 +75,21 @@ test "a mark in the top row is gray, says what it stands for, and selects no fun
   click_at(tab, 0.9, 20.0)
   expect tab.texts(css(".details h2")) == ["Worth a look"]
 }
+
+// `Solve` has a wide place, and a sliver that's only drawn once it's lit.
+fn with_deep_sliver(walks: Int) -> Text {
+  "main;Update;Physics;Solve;hash 6000\nmain;Draw 3999\nmain;Draw;{"walk;".repeat(walks)}Solve 1"
+}
+
+fn double_click_at(tab: BrowserTab, part: F64, y: F64) {
+  tab.point_at(css(".graph"), across(tab, part), y)
+  tab.double_click(css(".graph"))
+}
+
+test "a double click stays on its box, though its first click makes the rows shrink" {
+  tab = open_wide(with_deep_sliver(each(14, 20)))
+  double_click_at(tab, 0.3, 3.5 * 26.0)
+  expect tab.texts(css(".details h2")) == ["Solve"] and tab.is_visible("Place 1 of 2 has 60.0%.")
+  expect tab.is_visible("Zoom out") and not tab.is_visible("Zoom in")
+  expect caption_at(tab, 0.99, 3.5 * 26.0) == "Solve: 60.0%, 6,000 samples"
+}
