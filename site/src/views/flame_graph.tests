@@ -1,4 +1,5 @@
-import test_tabs { BrowserTab, css }
+import random
+import test_tabs { BrowserTab, css, wait }
 import ../helpers { drop_capture, open_page }
 import ../rules/helpers as captures { two_hundred_places }
 
@@ -92,4 +93,37 @@ test "a double click stays on its box, though its first click makes the rows shr
   expect tab.texts(css(".details h2")) == ["Solve"] and tab.is_visible("Place 1 of 2 has 60.0%.")
   expect tab.is_visible("Zoom out") and not tab.is_visible("Zoom in")
   expect caption_at(tab, 0.99, 3.5 * 26.0) == "Solve: 60.0%, 6,000 samples"
+}
+
+// Each function also has a sliver at a depth of its own, so the rows move whenever another is lit.
+fn shifting_capture(edit rng: random.Rng) -> Text {
+  var chain = "main", text = "main;idle 20000\n"
+  for level in 0..12 {
+    chain.add(";f{level}")
+    text.add("{chain} {2000 + level * 100}\nmain;idle;{"walk;".repeat(rng.below(40))}f{level} 1\n")
+  }
+
+  text
+}
+
+test "a double click selects and zooms in on whatever the caption named, wherever it's made" {
+  set_time_limit(3m)
+  var rng = random.new(1), tried = 0
+  tab = open_wide(shifting_capture(edit rng))
+  tab.resize(each(1500, 900), 950)
+  for _ in 0..30 {
+    if tab.is_visible("Zoom out") and rng.below(3) > 0 { tab.click("Zoom out") }
+    (part, y) = (rng.float() * 0.4, 30.0 + rng.float() * 170.0)
+    (name, rest) = caption_at(tab, part, y).cut_text(": ")
+    if not name.starts_with("f") { continue }
+
+    double_click_at(tab, part, y)
+    wait(1s)
+    share = (rest else panic("a box has figures")).cut(',').0
+    expect tab.texts(css(".details h2")) == [name] and tab.is_visible("Place 1 of 2 has {share}.")
+    expect tab.is_visible("Zoom out") and not tab.is_visible("Zoom in")
+    tried += 1
+  }
+
+  expect tried >= 15
 }
