@@ -48,6 +48,8 @@ is tested, and not proved.
   narrowest branches are cut short, and end in a mark.
 - The lit function's 2,000 heaviest places are drawn however thin they are, even under a mark.
   Nothing else is, so a blank under a mark means nothing.
+- A double click selects and zooms in on the box that was under the pointer at its first click.
+  Anywhere else, even on a mark, it deselects and zooms out.
 
 ### What the functions that you searched for cost together
 
@@ -183,6 +185,7 @@ The rest is only tested:
   about just the large captures that it should.
 - On drawn runs of opening, selecting, zooming, searching and sorting: that the panels show the same
   after each kind of detour.
+- On drawn double clicks: that each selects and zooms in on the box that the caption named.
 - By examples: steps as text, the count of a merge's matches, pasting, the suggestions, comparing
   captures, saving and the keyboard.
 - All that's drawn. Page tests read back the outline, the tables, the counts and the graph's pixels,

@@ -6,6 +6,9 @@
   margin: 0.6rem 0.6rem 0;
   overflow: hidden auto;
   contain: size;
+
+  /* A click can make the graph taller, and a bar that came then would take a second click. */
+  scrollbar-gutter: stable;
 }
 
 .graph { min-height: 100%; user-select: none }

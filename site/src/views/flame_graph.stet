@@ -53,12 +53,17 @@ pub view FlameGraph() {
     flame.content_at(@blocks, selection.lit_places, x * pixel, y / @row, reach * pixel)
   }
 
+  // A click's own position is rounded to a pixel, which may be in the next box. A finger has left
+  // by then, so that's all there is for a tap.
+  fn clicked(event: PointerEvent) -> Content? {
+    if @pointer is none { content_at(event.x, event.y) } else { @hovered }
+  }
+
   fn pick(event: PointerEvent) {
-    if content_at(event.x, event.y) is some(:place(node)) {
-      selection.pick_node(node)
-    } else {
-      selection.clear()
-    }
+    // Selecting can move the rows, so a double click's second click may be on another box.
+    if event.click_count > 1 { return }
+
+    if clicked(event) is some(:place(node)) { selection.pick_node(node) } else { selection.clear() }
   }
 
   // The first click of a double click has already selected the box, or nothing.
@@ -73,11 +78,10 @@ pub view FlameGraph() {
         class.on-box={@hovered is some(:place(_))}
         style.height="{@levels * @row}px"
         on.pointermove={@pointer = (event.x, event.y)}
+        on.pointerdown={@pointer = (event.x, event.y)}
         on.pointerleave={@pointer = none}
         on.click={pick(event)}
-        on.contextmenu={
-          if content_at(event.x, event.y) is some(:place(node)) { step_menu.open(node, event) }
-        }
+        on.contextmenu={if clicked(event) is some(:place(node)) { step_menu.open(node, event) }}
         on.dblclick={zoom_to_selection()}
       >
         <FlameCanvas boxes={@boxes} frame={@frame} class="picture"/>

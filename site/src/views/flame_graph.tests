@@ -95,6 +95,13 @@ test "a double click stays on its box, though its first click makes the rows shr
   expect caption_at(tab, 0.99, 3.5 * 26.0) == "Solve: 60.0%, 6,000 samples"
 }
 
+test "a tap selects the box under the finger" {
+  tab = open_wide("main;Draw 6\nmain;Solve 4")
+  tab.finger_down(css(".graph"), across(tab, 0.8), 40.0)
+  tab.finger_up()
+  expect tab.texts(css(".details h2")) == ["Solve"]
+}
+
 // Each function also has a sliver at a depth of its own, so the rows move whenever another is lit.
 fn shifting_capture(edit rng: random.Rng) -> Text {
   var chain = "main", text = "main;idle 20000\n"
