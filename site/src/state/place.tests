@@ -1,6 +1,6 @@
 import random
 import test_tabs { BrowserTab, css, wait }
-import ../helpers { add_capture, open_with, pick_row, rows, take_step }
+import ../helpers { add_capture, drop_capture, open_page, open_with, pick_row, rows, take_step }
 
 with test_tabs
 
@@ -143,6 +143,46 @@ test "starting or ending a comparison starts the table afresh, even from the out
     expect tab.texts(css(".ranks th:is([aria-sort=ascending], [aria-sort=descending])")) == [usual]
     expect tab.value("Find a function") == "" and totals(tab).size == 5
   }
+}
+
+const orders = [[0, 1, 2], [0, 2, 1], [1, 0, 2], [1, 2, 0], [2, 0, 1], [2, 1, 0]]
+
+// Adds the three lines in each of their orders in turn, and each time with no steps.
+fn in_every_order(lines: [Str], check: fn(BrowserTab)) {
+  tab = open_page()
+  for order in orders {
+    drop_capture(tab, "{order[0]}{order[1]}{order[2]}", order.map(at => Text(lines[at])).join("\n"))
+    check(tab)
+    tab.click("Remove all steps")
+  }
+}
+
+test "excluding a small function keeps the branches and the zoom" {
+  set_time_limit(2m)
+  in_every_order(["main;small;wait 1", "main;small;inner;leaf 4", "main;big 95"], tab => {
+    for number in [3, 4] { toggle_row(tab, number) }
+    pick_row(tab, 3)
+    for button in ["Zoom in", "Deselect"] { tab.click(button) }
+    take_step(tab, "Exclude wait")
+    expect outline(tab) == "main .big .small ..inner ...leaf"
+    expect second_level(tab) == ["small 4.0%, 4 samples", "small 4.0%, 4 samples"]
+
+    tab.click("Undo")
+    toggle_row(tab, 1)
+    take_step(tab, "Exclude wait")
+    expect outline(tab) == "main"
+  })
+}
+
+test "excluding a small function keeps the selected place" {
+  set_time_limit(2m)
+  in_every_order(["main;small;hash;wait 1", "main;small;hash 4", "main;big;hash 95"], tab => {
+    pick_row(tab, 3)
+    tab.click("Next place")
+    take_step(tab, "Exclude wait")
+    expect tab.is_visible("Place 2 of 2 has 4.0%.")
+    tab.click("Deselect")
+  })
 }
 
 // These are done on purpose.
