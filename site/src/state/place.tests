@@ -1,6 +1,9 @@
 import random
 import test_tabs { BrowserTab, css, wait }
 import ../helpers { add_capture, drop_capture, open_page, open_with, pick_row, rows, take_step }
+import ../rules/folded
+import ../rules/replay { replay }
+import ../rules/steps { Step }
 
 with test_tabs
 
@@ -239,5 +242,97 @@ test "wherever a person has got to, the page is the same after any detour" {
     detour = Detour.all[rng.below(Detour.all.size)]
     for is_away in [true, false] { go(tab, detour, is_away) }
     expect (detour, all_that_shows(tab)) == (detour, before)
+  }
+}
+
+// The chain of calls of each row of the outline that fits a selector, as in "main;a;".
+fn chains(tab: BrowserTab, selector: Str) -> List<Text> {
+  var path = List<Text>(), found = List<Text>()
+  for at, row in outline(tab).words().list() {
+    name = row.trim_start_chars(ascii_set("."))
+    path.truncate(row.size - name.size)
+    path.push("{name};")
+    if tab.count(css(".outline-row:nth-child({at + 1} of .outline-row){selector}")) == 1 {
+      found.push(path.join(""))
+    }
+  }
+
+  found
+}
+
+data Seen { open: List<Text>, closed: List<Text>, selected: List<Text>, buttons: List<Text> }
+
+fn look(tab: BrowserTab) -> Seen {
+  Seen {
+    open: chains(tab, "[aria-expanded=true]"),
+    closed: chains(tab, "[aria-expanded=false]"),
+    selected: chains(tab, "[aria-selected=true]"),
+    buttons: tab.texts(css(".flame button")),
+  }
+}
+
+// Opens some branches, zooms in on a row and takes the steps. Returns what's seen after each.
+fn take_steps_on(tab: BrowserTab, text: Str, steps: [Step], seed: Int) -> List<Seen> {
+  var rng = random.new(seed)
+  for _ in 0..4 {
+    closed = tab.count(css(".outline-row[aria-expanded=false]"))
+    if closed == 0 { break }
+    tab.click(
+      css(".outline-row:nth-child({1 + rng.below(closed)} of [aria-expanded=false]) .tree-arrow")
+    )
+  }
+
+  pick_row(tab, 3 + rng.below(tab.count(css(".outline-row")) - 2))
+  tab.click("Zoom in")
+  var seen: List<Seen> = [look(tab)]
+  for at, step in steps {
+    take_step(tab, step.title())
+    (before, after) = (copy seen[at], look(tab))
+    expect not before.open.any(it => after.closed.has(it))
+
+    // The way opens to a selection that has moved.
+    expect before.closed.all(
+      it => not after.open.has(it) or after.selected.any(to => to.starts_with(it))
+    )
+
+    left =
+      replay(folded.parse(text).stacks, steps[..=at]).stacks.map(it => "{it.frames.join(";")};")
+    if before.selected.any(chain => left.any(it => it.starts_with(chain))) {
+      expect after.selected == before.selected
+      if before.buttons == ["Zoom out"] { expect after.buttons == ["Zoom out"] }
+    }
+
+    seen.push(after)
+  }
+
+  tab.click("Remove all steps")
+  expect (look(tab).selected, look(tab).buttons) == (seen[0].selected, seen[0].buttons)
+  tab.click("Deselect")
+  seen
+}
+
+test "a step keeps each place that's still there, and the order of the lines decides nothing" {
+  set_time_limit(3m)
+  var rng = random.new(each(1, 2))
+  tab = open_page()
+  for round in 0..6 {
+    // `idle` keeps the rest too light to open by themselves, and `y` gives each step its function.
+    // No two places tie, since the first in the capture would then stand in for one that has gone.
+    var lines: List<Text> = ["main;idle 10000", "main;y;a;w 1", "main;y;x 2"]
+    for at in 0..6 {
+      calls = List.filled_by(2 + rng.below(3), _ => Text(["a", "b", "w", "x"][rng.below(4)]))
+      lines.push("main;{calls.join(";")} {4 << at}")
+    }
+
+    var steps: List<Step> = [:dissolve("w"), :fold("a")]
+    rng.shuffle(edit steps)
+    steps.insert(rng.below(3), :exclude("x"))
+    seed = rng.below(1000)
+    runs = [("Forward", lines), ("Backward", lines.reversed())].map(((name, ordered)) => {
+      drop_capture(tab, "{name} {round}", ordered.join("\n"))
+      take_steps_on(tab, ordered.join("\n"), steps, seed)
+    })
+
+    expect runs[0] == runs[1]
   }
 }
