@@ -185,6 +185,8 @@ The rest is only tested:
   about just the large captures that it should.
 - On drawn runs of opening, selecting, zooming, searching and sorting: that the panels show the same
   after each kind of detour.
+- On generated captures and steps: that a step keeps each place that's still there, and does the same
+  with the lines reversed.
 - On drawn double clicks: that each selects and zooms in on the box that the caption named.
 - By examples: steps as text, the count of a merge's matches, pasting, the suggestions, comparing
   captures, saving and the keyboard.
@@ -229,6 +231,14 @@ This is tested, and not proved.
   way up has its own. They last through a visit to Functions, turning over and back, any change of
   the window's size, and a step that excludes everything and is then undone.
 - The selected place, and the search and the sorting under Functions, last through the same things.
+- **A place whose chain of calls is still there after a step keeps its branch, zoom and selection.**
+  The order of a capture's lines never decides whether a step keeps your place.
+- A place that a step moves, as Dissolve does to the function's callees, takes them to wherever most
+  of its samples went. But it doesn't open or close a place that was there already, or one that it
+  makes up no more than half of.
+- If the selected place goes, the function's heaviest stands in, or on a tie the first in the
+  capture. Going back to an earlier list of steps brings back the zoom and the selected place that
+  it had, unless you've chosen others since.
 - A branch with a tenth of the tree opens by itself, unless you closed it.
 - Selecting a function opens the way to it, even through a branch that you closed. When a step,
   turning over or another capture puts the selection somewhere new, the way opens too, but your

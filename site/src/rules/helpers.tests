@@ -23,6 +23,7 @@ pub fn stacks_from(drawn: [Drawn]) -> List<Stack> {
 
 // `hash` is called from 200 places, each 31 deep. `count` is given a place's number, from 1.
 pub fn two_hundred_places(count: fn(Int) -> Int) -> Text {
-  List.filled_by(200, at => "main;System{at + 1};{"call;".repeat(28)}hash {count(at + 1)}")
+  List
+    .filled_by(200, at => "main;System{at + 1};{"call;".repeat(28)}hash {count(at + 1)}")
     .join("\n")
 }

@@ -46,8 +46,8 @@ pub fn Shape.place(edit self, frames: [Text], line: Int) -> Size {
   at
 }
 
-fn Shape.child(edit self, parent: Size, name: Text, line: Int) -> Size {
-  proved require parent < @nodes.size
+pub fn Shape.child(edit self, parent: Size, name: Text, line: Int) -> Size {
+  require parent < @nodes.size
   claim result < @nodes.size and @paths[result] == (old @paths)[parent] + [name]
   claim (old @paths).is_prefix_of(@paths)
   claim (old @nodes).is_prefix_of(@nodes)
@@ -62,6 +62,18 @@ fn Shape.child(edit self, parent: Size, name: Text, line: Int) -> Size {
   @paths = proof_only(@paths + [@paths[parent] + [name]])
   @index[(parent, name)] = added
   added
+}
+
+// Returns, for each node, the other shape's node that has the same chain of calls.
+pub fn Shape.twins_in(self, other: Shape) -> List<Size?> {
+  var twins: List<Size?> = [root]
+  for node in @nodes[1..] {
+    twins.push(
+      if twins[node.parent] is some(parent) { other.index.get((parent, node.name)) } else { none }
+    )
+  }
+
+  twins
 }
 
 pub spec fn has_lines_in_order(shape: Shape) -> Bool {

@@ -2,12 +2,16 @@
 import ./shape { Shape, has_lines_in_order, root }
 import ./stacks { Stack, are_in_line_order }
 
-// The lists have an item for each of the shape's nodes.
+// The node where the samples from one of the capture's lines end.
+pub data Ending { line: Int, count: Int, node: Size }
+
+// `endings` has an item for each stack, and the other lists for each of the shape's nodes.
 pub type Tree {
   pub readonly shape: Shape,
   pub readonly own: List<Int>,
   pub readonly total: List<Int>,
   pub readonly children: List<List<Size>>,
+  pub readonly endings: List<Ending>,
 }
   claim @own.size == @shape.nodes.size and @total.size == @shape.nodes.size
   claim are_children(@shape, @children)
@@ -50,7 +54,13 @@ pub fn build(stacks: [Stack]) -> Tree {
   own = count_own(shape, stacks, ends)
   total = count_totals(shape, stacks, ends)
   children = order_children(shape, total)
-  Tree { shape, own, total, children }
+  endings = List.filled_by(stacks.size, i => Ending {
+    line: stacks[i].line,
+    count: stacks[i].count,
+    node: ends[i],
+  })
+
+  Tree { shape, own, total, children, endings }
 }
 
 pub spec fn ending_at(stacks: [Stack], path: [Text]) -> Int {

@@ -1,35 +1,49 @@
 // Where a person has got to. It's kept here since the views that show it come and go, as they do
 // when the window's layout changes.
 import extra/data_table { Query }
+import ../rules/bookmarks { Bookmarks, Source }
 import ./captures
 import ./profile
 
 // A branch is open if it has at least this much of the tree, unless the person has closed it.
 const open_percent = 10
 
-// Both fields hold nodes' keys. `chosen` says whether a branch is open. It leaves out those that
-// opened by themselves, so a branch that a step makes heavy opens too.
-data Place { chosen: Map<Text, Bool> = Map(), zoomed_key: Text = "" }
-
-var upright = Place {}
-var upside_down = Place {}
+// These leave out the branches that opened by themselves, so one that a step makes heavy opens too.
+var upright = Bookmarks()
+var upside_down = Bookmarks()
 
 // The search and the sorting under Functions.
 pub var query = Query {}
 
-live here = if profile.is_upside_down { @upside_down } else { @upright }
+live source = Source { capture: captures.current.id, steps: profile.steps }
 
-pub live zoomed_key = @here.zoomed_key
+// This is right for the tree at once, before `keep_up` has run.
+live here = moved_here(if profile.is_upside_down { @upside_down } else { @upright })
+live found = @here.found()
 
-live heavy = profile.atlas.order.filter(is_heavy).map(at => profile.atlas.keys[at])
+pub live focus = @found.zoomed
+pub live picked = @found.picked
 
-pub live open_keys = @heavy.filter(key => not @here.chosen.has(key))
-  + @here.chosen.filter((_, is_open) => is_open).map((key, _) => key)
+live heavy = profile.atlas.order.filter(is_heavy)
+
+pub live open_branches = @heavy.filter(at => not @found.chosen.has(at))
+  + @found.chosen.filter((_, is_open) => is_open).map((at, _) => at)
+
+// Each step starts from where the one before it left things.
+task keep_up {
+  run while not captures.is_loading and captures.in_question is none
+  restart on @source, profile.is_upside_down
+
+  change(_ => {})
+}
 
 task start_tree_afresh {
+  run while not captures.is_loading
   restart on captures.current.id
 
-  (@upright, @upside_down) = (Place {}, Place {})
+  @upright.start_afresh()
+  @upside_down.start_afresh()
+  change(_ => {})
 }
 
 // A comparison has other columns, and an order of its own.
@@ -39,23 +53,35 @@ task start_table_afresh {
   @query = Query {}
 }
 
+fn moved_here(take marks: Bookmarks) -> Bookmarks {
+  marks.move_to(profile.tree, @source)
+  marks
+}
+
+fn change(make_change: fn(edit Bookmarks)) {
+  var changed = copy @here
+  make_change(edit changed)
+  if profile.is_upside_down { @upside_down = changed } else { @upright = changed }
+}
+
 fn is_heavy(at: Size) -> Bool {
   profile.tree.total[at] * 100 >= profile.tree.samples() * open_percent
     and not profile.tree.children[at].is_empty()
 }
 
-pub fn is_open(at: Size) -> Bool { @here.chosen.get(profile.atlas.keys[at]) else is_heavy(at) }
+pub fn is_open(at: Size) -> Bool { @found.chosen.get(at) else is_heavy(at) }
 
-pub fn was_closed(at: Size) -> Bool { @here.chosen.get(profile.atlas.keys[at]) == false }
+pub fn was_closed(at: Size) -> Bool { @found.chosen.get(at) == false }
 
-pub fn set_open(key: Str, is_open: Bool) {
-  edit place = if profile.is_upside_down { @upside_down } else { @upright }
-  place.chosen[key] = is_open
-}
+pub fn set_open(branches: [Size], is_open: Bool) { change(it => it.set_open(branches, is_open)) }
 
-pub fn zoom_to(key: Str) {
-  edit place = if profile.is_upside_down { @upside_down } else { @upright }
-  place.zoomed_key = key
+pub fn zoom_to(at: Size) { change(it => it.zoom_to(at)) }
+
+pub fn pick(at: Size) { change(it => it.pick(at)) }
+
+pub fn unpick() {
+  @upright.unpick()
+  @upside_down.unpick()
 }
 
 pub fn set_query(query: Query) { @query = query }

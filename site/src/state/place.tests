@@ -188,6 +188,35 @@ test "excluding a small function keeps the selected place" {
   })
 }
 
+test "a function that was selected by name stays at its place when a step makes that lighter" {
+  tab = open_with("m;a;f;x 50\nm;a;f 10\nm;b;f 40")
+  tab.click("Functions")
+  tab.click(css(".pick", text: "f"))
+  take_step(tab, "Exclude x")
+  expect tab.is_visible("Place 2 of 2 has 10.0%.")
+}
+
+test "the selected place comes back after a capture or a step that doesn't have it" {
+  tab = open_with("m;a;f 6\nm;c;f 94")
+  add_capture(tab, "Next", "m;a;f 60\nm;b;f 40")
+  pick_row(tab, 5)
+  for name in ["Mine", "Next"] { tab.type("Capture", name) }
+  expect tab.is_visible("Place 2 of 2 has 40.0%.")
+  take_step(tab, "Exclude b")
+  expect tab.is_visible("It's in one place.")
+  tab.click("Undo")
+  expect tab.is_visible("Place 2 of 2 has 40.0%.")
+}
+
+test "steps that are taken one way up keep the other's branches" {
+  tab = open_with("main;w;small;wait 1\nmain;w;small;inner;leaf 4\nmain;big 95")
+  for number in [3, 4] { toggle_row(tab, number) }
+  tab.click("Upside down")
+  for title in ["Exclude wait", "Dissolve w"] { take_step(tab, title) }
+  tab.click("Callers first")
+  expect outline(tab) == "main .big .small ..inner"
+}
+
 // These are done on purpose.
 type Move = toggle_branch | select_row | zoom | turn_over | search | sort_column
 
@@ -247,17 +276,17 @@ test "wherever a person has got to, the page is the same after any detour" {
 
 // The chain of calls of each row of the outline that fits a selector, as in "main;a;".
 fn chains(tab: BrowserTab, selector: Str) -> List<Text> {
-  var path = List<Text>(), found = List<Text>()
+  var path = List<Text>(), fitting = List<Text>()
   for at, row in outline(tab).words().list() {
     name = row.trim_start_chars(ascii_set("."))
     path.truncate(row.size - name.size)
     path.push("{name};")
     if tab.count(css(".outline-row:nth-child({at + 1} of .outline-row){selector}")) == 1 {
-      found.push(path.join(""))
+      fitting.push(path.join(""))
     }
   }
 
-  found
+  fitting
 }
 
 data Seen { open: List<Text>, closed: List<Text>, selected: List<Text>, buttons: List<Text> }

@@ -14,7 +14,7 @@ pub var is_upside_down = false
 // Every share on the page is out of this, so that it means the same before and after a step.
 pub live captured = sample_count(captures.reading.stacks)
 
-live steps = editor.recipe.steps()
+pub live steps = editor.recipe.steps()
 pub live reshaped = replay(captures.reading.stacks, @steps)
 
 live upright_tree = build(@reshaped.stacks)

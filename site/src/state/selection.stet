@@ -2,14 +2,11 @@
 import ./place
 import ./profile
 
-// A place has no twin in the tree that's the other way up, so `key` is for just one of them.
-data Pick { function: Text, key: Text = "", is_upside_down: Bool = false }
-
-var pick: Pick? = none
+var picked: Text? = none
 
 // It's none while a step has taken the function out of the tree, and comes back if that's undone.
-pub live function: Text? = if @pick is some(it) and profile.totals.has(it.function) {
-  it.function
+pub live function: Text? = if @picked is some(name) and profile.totals.has(name) {
+  name
 } else {
   none
 }
@@ -25,11 +22,13 @@ live scattered: Text? =
 pub live lit_places: List<Size> = profile.atlas.places.get(@lit else "") else []
 
 // If the place that was picked has gone, the function's heaviest one stands in.
-pub live node: Size? = if @pick is some(it) {
-  key = if it.is_upside_down == profile.is_upside_down { it.key } else { "" }
-  profile.atlas.find(key) else @places.first()
-} else {
-  none
+pub live node: Size? = place.picked else @places.first()
+
+// From then on it's kept like any other, even if a step leaves another place heavier.
+task keep_stand_in {
+  run while place.picked is none and @node is some(at)
+
+  place.pick(at)
 }
 
 // These are the branches above the selection that aren't open.
@@ -46,27 +45,19 @@ pub live is_hidden = not @in_the_way.is_empty()
 task follow {
   run while @in_the_way.any(branch => not place.was_closed(branch))
 
-  open(@in_the_way.filter(branch => not place.was_closed(branch)))
+  place.set_open(@in_the_way.filter(branch => not place.was_closed(branch)), true)
 }
 
-fn open(branches: [Size]) {
-  for at in branches { place.set_open(profile.atlas.keys[at], true) }
+fn select(function: Str, node: Size?) {
+  @picked = function
+  place.unpick()
+  if node is some(at) { place.pick(at) }
+  place.set_open(@in_the_way, true)
 }
 
-fn select(pick: Pick) {
-  @pick = pick
-  open(@in_the_way)
-}
+pub fn pick_function(function: Str) { select(function, none) }
 
-pub fn pick_function(function: Str) { select(Pick { function }) }
-
-pub fn pick_node(at: Size) {
-  select(Pick {
-    function: profile.tree.name(at),
-    key: profile.atlas.keys[at],
-    is_upside_down: profile.is_upside_down,
-  })
-}
+pub fn pick_node(at: Size) { select(profile.tree.name(at), at) }
 
 // Moves through the function's places, from heaviest to lightest and round again.
 pub fn move_by(distance: Int) {
@@ -74,4 +65,7 @@ pub fn move_by(distance: Int) {
   pick_node(@places[(at + distance).floor_mod(@places.size)])
 }
 
-pub fn clear() { @pick = none }
+pub fn clear() {
+  @picked = none
+  place.unpick()
+}

@@ -25,8 +25,7 @@ pub view FlameGraph() {
   var size = (0.0, 0.0)
   var scrolled = 0.0
 
-  live focus = profile.atlas.find(place.zoomed_key) else root
-  live layout = Layout(profile.tree, @focus)
+  live layout = Layout(profile.tree, place.focus)
   live blocks = @layout.blocks(profile.tree, selection.lit_places)
   live boxes = @blocks.map(block => box_for(block))
   live levels = flame.levels(@blocks)
@@ -67,7 +66,7 @@ pub view FlameGraph() {
   }
 
   // The first click of a double click has already selected the box, or nothing.
-  fn zoom_to_selection() { place.zoom_to(key_of(selection.node)) }
+  fn zoom_to_selection() { place.zoom_to(selection.node else root) }
 
   <figure class="flame">
     <div class="scroller" on.mount={watch(element)}>
@@ -89,13 +88,13 @@ pub view FlameGraph() {
     </div>
     <figcaption>
       <p class="caption"><Caption hovered={@hovered}/></p>
-      if selection.node is some(node) and node != @focus {
+      if selection.node is some(node) and node != place.focus {
         <button class="small ghost" on.click={zoom_to_selection()}>
           <Icon name={icons.zoom_in}/>"Zoom in"
         </button>
       }
-      if @focus != root {
-        <button class="small ghost" on.click={place.zoom_to("")}>
+      if place.focus != root {
+        <button class="small ghost" on.click={place.zoom_to(root)}>
           <Icon name={icons.zoom_out}/>"Zoom out"
         </button>
       }

@@ -26,7 +26,7 @@ pub view Outline() {
     } else {
       none
     },
-    open: place.open_keys,
+    open: place.open_branches.map(at => profile.atlas.keys[at]),
     selects_branches: true,
     on.open: note_choices(value),
     on.select: pick(value),
@@ -49,14 +49,10 @@ pub view Outline() {
   }
 
   fn note_choices(now_open: [Text]) {
-    (before, after) = (Set.of(place.open_keys), Set.of(now_open))
-    for key in before {
-      if not after.has(key) { place.set_open(key, false) }
-    }
-
-    for key in after {
-      if not before.has(key) { place.set_open(key, true) }
-    }
+    before = Set.of(place.open_branches)
+    after = Set.of(now_open.filter_map(key => profile.atlas.find(key)))
+    place.set_open(before.keys().filter(at => not after.has(at)), false)
+    place.set_open(after.keys().filter(at => not before.has(at)), true)
   }
 
   <div class="outline" style.--digits={profile.captured.with_commas().size}>
