@@ -153,6 +153,10 @@ It's also proved that:
   never more than the tree, or less than its Self or any of the rows' totals. Its Places is the sum
   of theirs, and its Change is Total less Before (`ranking`, `costs`). Which functions the search
   finds, and how many the line says they are, is only tested.
+- A branch that you opened or closed keeps that choice through any step that leaves its chain of
+  calls in the tree. So do the zoom and the selected place, unless you go back to a list of steps that
+  had others (`bookmarks`, `shape`). That a click marks the right place, where a moved place goes, and
+  that the order of the lines decides nothing, is only tested.
 - The stacks that are read are in the order of their lines, and have at most 10^15 samples
   (`folded`).
 
@@ -225,7 +229,7 @@ tested, and not proved.
 ### Keeping your place
 
 **Looking at something else, or resizing the window, never changes a figure or loses your place.**
-This is tested, and not proved.
+This is tested, and only the part about a step that's listed above is proved.
 
 - The branches that you opened or closed, and the flame graph's zoom, stay as you left them. Each
   way up has its own. They last through a visit to Functions, turning over and back, any change of

@@ -34,6 +34,21 @@ data Heir { chain: Size, is_mostly_it: Bool }
 pub fn Bookmarks.new() -> Bookmarks { Bookmarks { tree: build([]) } }
 
 pub fn Bookmarks.found(self) -> Found {
+  spec marked = @chains.paths
+  spec paths = @tree.shape.paths
+
+  // Each place that has a bookmark's chain of calls gets that bookmark.
+  claim every at in 1..paths.size {
+    (result.zoomed == at) == (marked.get(@zoomed.chain) == paths[at])
+      and (result.picked == at) == (marked.get(@picked.chain) == paths[at])
+  }
+
+  claim every chain, is_open in @chosen {
+    every at, path in paths {
+      if marked.get(chain) == path { result.chosen.get(at) == is_open }
+    }
+  }
+
   nodes = @chains.twins_in(@tree.shape)
   var chosen = Map<Size, Bool>()
   for chain, is_open in @chosen {
@@ -64,6 +79,18 @@ pub fn Bookmarks.start_afresh(edit self) { (@tree, @chosen, @zoomed) = (build([]
 
 // A bookmark whose chain of calls is still there stays on it, and any other follows its samples.
 pub fn Bookmarks.move_to(edit self, tree: Tree, source: Source) {
+  spec marked = old @chains.paths
+  claim marked.is_prefix_of(@chains.paths) and identical(@tree, tree)
+  claim stays(old @zoomed, @zoomed, marked, tree, source)
+  claim stays(old @picked, @picked, marked, tree, source)
+
+  // A branch that both trees have stays open, or closed, or left to itself.
+  claim every chain, path in @chains.paths {
+    if (old @tree).shape.paths.has(path) and tree.shape.paths.has(path) {
+      @chosen.get(chain) == (old @chosen).get(chain)
+    }
+  }
+
   if source != @source {
     heirs = if source.capture == @source.capture { @heirs_in(tree) } else { Map<Size, Heir>() }
     @pass_on_choices(heirs)
@@ -74,11 +101,26 @@ pub fn Bookmarks.move_to(edit self, tree: Tree, source: Source) {
   (@tree, @source) = (tree, source)
 }
 
+// A pin stays on its chain if the tree has that, unless it has been in this tree before.
+spec fn stays(before: Pin, after: Pin, marked: [List<Text>], tree: Tree, source: Source) -> Bool {
+  if marked.get(before.chain) is some(path) and tree.shape.paths.has(path) {
+    after.chain == before.chain or after.chain == before.earlier.get(source)
+  }
+}
+
 // Finds where each marked chain has gone, if it's in this tree and not in the next.
 fn Bookmarks.heirs_in(edit self, next: Tree) -> Map<Size, Heir> {
+  claim identical(self, Bookmarks { ..old self, chains: @chains })
+  claim (old @chains.paths).is_prefix_of(@chains.paths)
+  claim every chain, _ in result {
+    (old @chains.paths).get(chain) is some(path) and not next.shape.paths.has(path)
+  }
+
   (before, after) = (@chains.twins_in(@tree.shape), @chains.twins_in(next.shape))
   var lost = Map<Size, Size>()
   for chain in @chosen.keys() + [@zoomed.chain, @picked.chain] {
+    invariant every _, it in lost { after.get(it) is some(none) }
+
     if before[chain] is some(at) and after[chain] is none { lost[at] = chain }
   }
 
@@ -86,6 +128,8 @@ fn Bookmarks.heirs_in(edit self, next: Tree) -> Map<Size, Heir> {
   chains = add_chains(edit @chains, next, found.map(move => move.to))
   var heirs = Map<Size, Heir>()
   for at, move in found {
+    invariant every it, _ in heirs { after.get(it) is some(none) }
+
     is_mostly_it = move.samples * 2 > next.total[move.to]
     heirs[lost[move.from]] = Heir { chain: chains[at], is_mostly_it }
   }
@@ -110,6 +154,8 @@ fn Pin.move(edit self, from: Source, to: Source, heirs: Map<Size, Heir>) {
 // Returns the chain of each of these nodes. Their callers are looked up only once, since a stack
 // may be very deep.
 fn add_chains(edit chains: Shape, tree: Tree, nodes: [Size]) -> List<Size> {
+  claim (old chains.paths).is_prefix_of(chains.paths)
+
   var known = Map<Size, Size>()
   known[root] = root
   for node in nodes {

@@ -66,6 +66,15 @@ pub fn Shape.child(edit self, parent: Size, name: Text, line: Int) -> Size {
 
 // Returns, for each node, the other shape's node that has the same chain of calls.
 pub fn Shape.twins_in(self, other: Shape) -> List<Size?> {
+  claim result.size == @paths.size
+  claim every at, twin in result {
+    if twin is some(it) {
+      other.paths.get(it) == @paths[at]
+    } else {
+      not other.paths.has(@paths[at])
+    }
+  }
+
   var twins: List<Size?> = [root]
   for node in @nodes[1..] {
     twins.push(
