@@ -50,6 +50,14 @@ test "a right click offers the steps for that row" {
   expect rows(tab)[1] == ".px!* 25.0% 25 20" and tab.count(role(:menu)) == 0
 }
 
+test "the key for Collapse gathers a namespace that has MSVC's backtick in it" {
+  tab = open_with("main;physx::Scene::simulate;physx::`anonymous namespace'::solve;physx::dot 10")
+  pick_row(tab, 3)
+  tab.press("c")
+  expect step_titles(tab) == ["Collapse physx::*"]
+  expect rows(tab) == ["main 100.0% 10 0", ".physx::* 100.0% 10 10"]
+}
+
 test "the help shows what each step does" {
   tab = open_with(capture)
   tab.press("?")
