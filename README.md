@@ -104,7 +104,8 @@ Where that doesn't settle a name:
   just after it. Spaces in an operator's name, in `{…}` and in `` `anonymous namespace' `` don't
   count. A function that isn't a template keeps its return type, as in `void Map::Find`.
 - A module runs to the first `!` or backtick, and may have spaces. So `void game!Load<int>()` keeps
-  its `void`.
+  its `void`. A sign doesn't count in brackets or in an operator, at the start, or after a space or
+  `::`.
 - Brackets that stay aren't a parameter list or template arguments, so `f (int) const` is unchanged.
 - The rules are for C++. Go's `main.(*Server).Run` becomes `main..Run`, so use Trim offsets there.
 - A trim also drops any ending that it uncovers, and any space that it leaves at either end.
@@ -179,8 +180,8 @@ The rest is only tested:
 - On generated captures: reading and writing stacks, the outline's rows and the order of siblings
   in them, and the flame graph's boxes, marks and blanks. A plain model of all ten steps and of Made
   from is a second opinion on meaning.stet, and another checks the line for the found functions.
-- By examples and on generated names: what each trim makes of a name. Against a plain model, on every
-  short pattern and name: what a pattern matches.
+- By examples and on generated names: what each trim makes of a name, and which library it's in.
+  Against a plain model, on every short pattern and name: what a pattern matches.
 - On generated names and edits: that typing a step's title takes that step, and that no edit, Undo
   or Redo gives one step's id to another.
 - On drawn runs of edits, reloads and new tabs: that each of three tabs has the steps, the Undo and
@@ -265,8 +266,11 @@ This is tested, and only the part about a step that's listed above is proved.
   real work.
 - Upside down is a way of looking and not a step, so "callers" always means callers.
 - Every share is out of the whole capture, so excluding samples never inflates one.
-- A library is a prefix: a module such as `physx!` or ``libc` ``, or else the outermost namespace.
-  As text, a step can collapse any prefix.
+- A library is a prefix: a module such as `physx!` or ``libc` ``, as trimming reads one, or else the
+  outermost namespace. A name that begins with a template or with `` `anonymous namespace' `` has no
+  such namespace. As text, a step can collapse any prefix.
+- Where names have return types, Trim names has to come before Collapse. Collapse `std::*` leaves
+  `void std::sort<int*>(int*, int*)` as it is.
 - A count with no names is excluded as "No stack". A line with no whole count can't be counted at
   all, so the page says how many there were, and quotes the first few. A capture may have up to
   10^15 samples.

@@ -1,17 +1,17 @@
 // What can be told from a function's name.
+import ./trimming
+
+// Brackets and quoted labels may have `::` in them too, and a space may end a return type.
+const past_namespace = ascii_set("<(` ")
 
 // Returns the prefix that names the function's library. That's its module, as in `physx!solve` or
 // libc`malloc, or else its outermost namespace, as in `std::sort`.
 pub fn library_of(function: Str) -> Text? {
-  // Templates, parameters and operators may have those signs in them too.
-  end = function.bytes.find_where(byte => byte is '<' | '(' | ' ') else function.size
-  head = function.first_bytes(end)
-  for sign in ["!", "`", "::"] {
-    (prefix, some(_)) = head.cut_text(sign) else continue
-    if not prefix.is_empty() and not prefix.ends_with("operator") { return "{prefix}{sign}" }
-  }
+  if trimming.module_of(function) is some(module) { return module }
 
-  none
+  head = function[..function.bytes.find_in(past_namespace) else function.size]
+  (namespace, some(_)) = head.cut_text("::") else return none
+  if namespace.is_empty() { none } else { "{namespace}::" }
 }
 
 // Returns the library's prefix, which may be empty, and the rest of the name.

@@ -59,6 +59,7 @@ spec fn is_fully_trimmed(name: Str) -> Bool {
 
 // It's none if the brackets don't pair up.
 fn without_signature(name: Str) -> Text? {
+  module = module_of(name) else ""
   var kept = "", at = 0
 
   // These are positions in `kept`. A return type runs from the module to the function's own word.
@@ -91,9 +92,7 @@ fn without_signature(name: Str) -> Text? {
       kept.add(name[at..end])
       match name[at] {
         '>' | ')' => return none
-        '!' | '`' if module_end == 0 and not begins_a_part(name, at) => {
-          (module_end, word_start) = (kept.size, kept.size)
-        }
+        '!' | '`' if end == module.size => (module_end, word_start) = (kept.size, kept.size)
         '{' | '`' => is_in_label = true
         '}' | '\'' => is_in_label = false
         ' ' if not is_in_operator and not is_in_label => word_start = kept.size
@@ -111,6 +110,22 @@ fn without_signature(name: Str) -> Text? {
 
   // A space at either end would keep it apart from its namesakes.
   kept.trim()
+}
+
+// A module runs to the first `!` or backtick that isn't in brackets or an operator, and doesn't
+// begin a part, as in "Mesh::`scalar deleting destructor'". It's returned with that sign.
+pub fn module_of(name: Str) -> Str? {
+  last_sign = max(name.find_last('!') else -1, name.find_last('`') else -1)
+  var at = 0
+  while at <= last_sign {
+    match name[at] {
+      '!' | '`' if not begins_a_part(name, at) => return name[..=at]
+      '<' | '(' => at = try group_end(name, at)
+      else => at = operator_end(name, at) else plain_end(name, at)
+    }
+  }
+
+  none
 }
 
 // Brackets here are a part of the name, as in "(anonymous namespace)::Load" or "tick (game.js:12)".
