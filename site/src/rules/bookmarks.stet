@@ -128,8 +128,6 @@ fn Bookmarks.heirs_in(edit self, next: Tree) -> Map<Size, Heir> {
   chains = add_chains(edit @chains, next, found.map(move => move.to))
   var heirs = Map<Size, Heir>()
   for at, move in found {
-    invariant every it, _ in heirs { after.get(it) is some(none) }
-
     is_mostly_it = move.samples * 2 > next.total[move.to]
     heirs[lost[move.from]] = Heir { chain: chains[at], is_mostly_it }
   }
@@ -159,6 +157,8 @@ fn add_chains(edit chains: Shape, tree: Tree, nodes: [Size]) -> List<Size> {
   var known = Map<Size, Size>()
   known[root] = root
   for node in nodes {
+    invariant every _, chain in known { chain < chains.nodes.size }
+
     var way = List<Size>(), at = node
     while not known.has(at) {
       way.push(at)

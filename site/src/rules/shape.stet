@@ -47,7 +47,7 @@ pub fn Shape.place(edit self, frames: [Text], line: Int) -> Size {
 }
 
 pub fn Shape.child(edit self, parent: Size, name: Text, line: Int) -> Size {
-  require parent < @nodes.size
+  proved require parent < @nodes.size
   claim result < @nodes.size and @paths[result] == (old @paths)[parent] + [name]
   claim (old @paths).is_prefix_of(@paths)
   claim (old @nodes).is_prefix_of(@nodes)
