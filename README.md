@@ -154,10 +154,10 @@ It's also proved that:
   never more than the tree, or less than its Self or any of the rows' totals. Its Places is the sum
   of theirs, and its Change is Total less Before (`ranking`, `costs`). Which functions the search
   finds, and how many the line says they are, is only tested.
-- A branch that you opened or closed keeps that choice through any step that leaves its chain of
-  calls in the tree. So do the zoom and the selected place, unless you go back to a list of steps that
-  had others (`bookmarks`, `shape`). That a click marks the right place, where a moved place goes, and
-  that the order of the lines decides nothing, is only tested.
+- A branch that you opened or closed stays so through any step that leaves its chain of calls in the
+  tree. The zoom and the selection stay on their chains too, unless you go back to a list of steps
+  that had others (`bookmarks`, `shape`). It's only tested that a click records the right place, where
+  a moved place goes, and that the order of the lines decides nothing.
 - The stacks that are read are in the order of their lines, and have at most 10^15 samples
   (`folded`).
 
@@ -222,7 +222,8 @@ tested, and not proved.
   unasked, and your steps are kept.
 - It doesn't ask about a capture that you've added or agreed to in that tab, until it's reloaded.
 - No capture is refused for its size, so one that you add or agree to can still crash its tab.
-- Every saved capture takes memory in every tab, two or three times its size, even if it's never opened.
+- Every saved capture takes memory in every tab, two or three times its size, even if it's never
+  opened.
 - A deleted capture can be brought back for only about ten seconds.
 - A huge paste that isn't a capture stalls the page, for about 20 seconds at 20 MB. As a file, it's
   refused at once.
@@ -238,13 +239,14 @@ This is tested, and only the part about a step that's listed above is proved.
 - The selected place, and the search and the sorting under Functions, last through the same things.
 - **A place whose chain of calls is still there after a step keeps its branch, zoom and selection.**
   The order of a capture's lines never decides whether a step keeps your place.
-- A place that a step moves, as Dissolve does to the function's callees, takes them to wherever most
-  of its samples went. But it doesn't open or close a place that was there already, or one that it
-  makes up no more than half of.
+- A place that a step moves, as Dissolve does to the function's callees, takes those three to
+  wherever most of its samples went. But it doesn't open or close a place that was there already, or
+  one that it makes up no more than half of.
 - If the selected place goes, the function's heaviest stands in, or on a tie the first in the
   capture. Going back to an earlier list of steps brings back the zoom and the selected place that
   it had, unless you've chosen others since.
-- A branch with a tenth of the tree opens by itself, unless you closed it.
+- A branch with a tenth of the tree opens by itself, unless you closed it. If you never opened or
+  closed it, it also closes when a step leaves it less.
 - Selecting a function opens the way to it, even through a branch that you closed. When a step,
   turning over or another capture puts the selection somewhere new, the way opens too, but your
   closed branches stay closed. Opening the one that hides the selection scrolls to it.

@@ -1,5 +1,8 @@
 # Reviews
 
+The five bugs below have since been fixed, and the owner has settled the questions. README.md says
+what holds today.
+
 ## 2027-01-09, of daabbed
 
 Two bugs. No figure was found to be wrong.
