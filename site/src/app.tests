@@ -1,5 +1,5 @@
 import test_tabs { css }
-import ./helpers { capture, open_page, open_with, rows, take_step }
+import ./helpers { capture, open_page, open_with, row_at, rows, take_step, toggle_row }
 
 with test_tabs
 
@@ -27,7 +27,7 @@ test "the outline has each chain's share, total and self time, and light branche
 
 test "a branch that was closed by hand stays closed through a step" {
   tab = open_with("m;w;a;b 3\nm;w;c;d 1")
-  tab.click(css(".outline-row:nth-child(3 of .outline-row) .tree-arrow"))
+  toggle_row(tab, 3)
   take_step(tab, "Dissolve w")
   expect rows(tab) == ["m 100.0% 4 0", ".a 75.0% 3 0", ".c 25.0% 1 0", "..d 25.0% 1 1"]
 }
@@ -99,7 +99,7 @@ test "each row's level can be seen, from its indent or else from a number beside
     arrows = tab.bounding_boxes(css(".outline-row .tree-arrow")).map(it => it.x + it.width)
     expect arrows.size == 60
     for at, edge in arrows {
-      number = tab.texts(css(".outline-row:nth-child({at + 1} of .outline-row) .level")).first()
+      number = tab.texts(css("{row_at(at + 1)} .level")).first()
       indents = ((edge - arrows[0]) / (arrows[1] - arrows[0])).round().to_int()
       expect if number is some(shown) { shown == "{at + 1}" } else { indents == at }
     }

@@ -1,4 +1,4 @@
-// What the page tests share.
+// What the page tests share: captures, and one way to work and to read each part of the page.
 import test_tabs { BrowserTab, becomes_true, css, open_blank_tab }
 
 // It has 100 samples, so each share can be read off a count. `wrap` is a wrapper, `walk` recurses,
@@ -61,21 +61,6 @@ pub fn reload(tab: BrowserTab) {
   expect becomes_true(5s, () => tab.count(css("main")) == 1)
 }
 
-// Each row of the outline, as its name and its figures, with a dot for each level above it.
-pub fn rows(tab: BrowserTab) -> List<Text> {
-  names = tab.texts(css(".outline-row .function-name"))
-  figures = tab.texts(css(".outline-row .figure"))
-  var found = List<Text>()
-  for at, name in names {
-    row = css(".outline-row:nth-child({at + 1} of .outline-row)")
-    level = tab.attribute(row, "aria-level")?.to_int() else panic("each row has a level")
-    width = figures.size / names.size
-    found.push("{".".repeat(level - 1)}{name} {figures[at * width..(at + 1) * width].join(" ")}")
-  }
-
-  found
-}
-
 // Takes a step by typing its title, such as "Dissolve wrap".
 pub fn take_step(tab: BrowserTab, title: Str) {
   tab.type("Add a step", title)
@@ -84,7 +69,56 @@ pub fn take_step(tab: BrowserTab, title: Str) {
 
 pub fn step_titles(tab: BrowserTab) -> List<Text> { tab.texts(css(".step .title")) }
 
-// Selects the outline's row at this position, counted from 1.
-pub fn pick_row(tab: BrowserTab, number: Int) {
-  tab.click(css(".outline-row:nth-child({number} of .outline-row) .function-name"))
+// Replaces the steps, by typing this under Steps as text.
+pub fn use_script(tab: BrowserTab, script: Str) {
+  tab.click("Steps as text")
+  tab.type("Script", script)
+  tab.click("Use these steps")
+}
+
+// The function whose details are shown, or else "Worth a look".
+pub fn details_title(tab: BrowserTab) -> Text { tab.texts(css(".details h2")).join(", ") }
+
+// The selector of a row of the outline. It's counted from 1, among the rows that fit `among`.
+pub fn row_at(number: Int, among: Str = "") -> Text {
+  ".outline-row:nth-child({number} of .outline-row{among})"
+}
+
+// Each row of the outline, as its name and its figures, with a dot for each level above it.
+pub fn rows(tab: BrowserTab) -> List<Text> {
+  names = tab.texts(css(".outline-row .function-name"))
+  figures = tab.texts(css(".outline-row .figure"))
+  var found = List<Text>()
+  for at, name in names {
+    level =
+      tab.attribute(css(row_at(at + 1)), "aria-level")?.to_int() else panic("each row has a level")
+    width = figures.size / names.size
+    found.push("{".".repeat(level - 1)}{name} {figures[at * width..(at + 1) * width].join(" ")}")
+  }
+
+  found
+}
+
+// The selected row's name and figures. It's empty if no row is selected.
+pub fn selected_row(tab: BrowserTab) -> Text {
+  tab.texts(css(".outline-row[aria-selected=true] :is(.function-name, .figure)")).join(" ")
+}
+
+pub fn select_row(tab: BrowserTab, number: Int) {
+  tab.click(css("{row_at(number)} .function-name"))
+}
+
+// Opens or closes a row without selecting it.
+pub fn toggle_row(tab: BrowserTab, number: Int, among: Str = "") {
+  tab.click(css("{row_at(number, among: among)} .tree-arrow"))
+}
+
+// Each line of the ledger, as in "In the tree 97".
+pub fn ledger(tab: BrowserTab) -> List<Text> {
+  tab.texts(css(".ledger :is(dt, dd)")).chunks(2).list().map(line => line.join(" "))
+}
+
+// The count on one of those lines. It's none if there's no such line.
+pub fn ledger_count(tab: BrowserTab, label: Str) -> Text? {
+  ledger(tab).filter_map(line => Text(try line.strip_prefix("{label} "))).first()
 }

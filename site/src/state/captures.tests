@@ -1,6 +1,8 @@
 import random
 import test_tabs { BrowserTab, css, role, wait }
-import ../helpers { add_capture, drop_capture, open_page, reload, rows, step_titles, take_step }
+import ../helpers {
+  add_capture, drop_capture, ledger_count, open_page, reload, rows, step_titles, take_step,
+}
 
 with test_tabs
 
@@ -12,7 +14,7 @@ fn saved_names(tab: BrowserTab) -> List<Text> {
 }
 
 // How many samples the tab has read from its capture, if it has read one.
-fn captured(tab: BrowserTab) -> Text? { tab.texts(css(".ledger .sum dd")).first() }
+fn captured(tab: BrowserTab) -> Text? { ledger_count(tab, "Captured") }
 
 // Returns a tab that has saved Small and then Large, under Absorb main.
 fn save_both() -> BrowserTab {

@@ -1,5 +1,5 @@
 import test_tabs { css, role }
-import ../helpers { capture, open_with, pick_row, rows, step_titles }
+import ../helpers { capture, details_title, open_with, rows, select_row, step_titles }
 
 with test_tabs
 
@@ -7,7 +7,7 @@ test "the tree can be reshaped without the pointer" {
   tab = open_with("m;w;a;f 3\nm;w;b;f 1")
   tab.focus("Call tree")
   tab.press("down")
-  expect tab.texts(css(".details h2")) == ["w"]
+  expect details_title(tab) == "w"
   tab.press("d")
   expect step_titles(tab) == ["Dissolve w"]
   tab.press("end")
@@ -17,12 +17,12 @@ test "the tree can be reshaped without the pointer" {
   tab.press("u")
   expect rows(tab)[..2] == ["f 100.0% 4", ".a 75.0% 3"]
   tab.press("escape")
-  expect tab.texts(css(".details h2")) == ["Worth a look"]
+  expect details_title(tab) == "Worth a look"
 }
 
 test "keys go through a function's places, and redo a step" {
   tab = open_with(capture)
-  pick_row(tab, 7)
+  select_row(tab, 7)
   tab.press("n")
   expect tab.is_visible("Place 2 of 4 has 8.0%.")
   tab.press("p")
@@ -36,7 +36,7 @@ test "keys go through a function's places, and redo a step" {
 
 test "typing in a field takes no steps" {
   tab = open_with(capture)
-  pick_row(tab, 5)
+  select_row(tab, 5)
   tab.press("/")
   expect tab.is_focused("Add a step")
   tab.press("d")
@@ -52,7 +52,7 @@ test "a right click offers the steps for that row" {
 
 test "the key for Collapse gathers a namespace that has MSVC's backtick in it" {
   tab = open_with("main;physx::Scene::simulate;physx::`anonymous namespace'::solve;physx::dot 10")
-  pick_row(tab, 3)
+  select_row(tab, 3)
   tab.press("c")
   expect step_titles(tab) == ["Collapse physx::*"]
   expect rows(tab) == ["main 100.0% 10 0", ".physx::* 100.0% 10 10"]

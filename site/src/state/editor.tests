@@ -1,7 +1,7 @@
 import json
 import random
 import test_tabs { BrowserTab, css, open_blank_tab, wait }
-import ../helpers { open_page, open_with, reload, rows, step_titles, take_step }
+import ../helpers { ledger, open_page, open_with, reload, rows, step_titles, take_step, use_script }
 
 with test_tabs
 
@@ -27,11 +27,7 @@ test "an id names the same step in every list that's ever saved" {
     match Edit.all[rng.below(Edit.all.size)] {
       :take_new => take_step(tab, "Exclude f{at}")
       :remove_all => click_if_enabled(tab, "Remove all steps")
-      :rewrite => {
-        tab.click("Steps as text")
-        tab.type("Script", "exclude f{at}")
-        tab.click("Use these steps")
-      }
+      :rewrite => use_script(tab, "exclude f{at}")
       :undo => click_if_enabled(tab, "Undo")
       :redo => click_if_enabled(tab, "Redo")
     }
@@ -86,8 +82,8 @@ test "each tab has its own Undo and Redo, and the last list that was changed out
   take_step(second, "Exclude b")
   first.click("Undo")
   wait(1s)
-  expect listed(first) == "" and first.texts(css(".ledger dd"))[..2] == ["5", "0"]
-  expect listed(second) == "Exclude b" and second.texts(css(".ledger dd"))[..2] == ["0", "5"]
+  expect listed(first) == "" and ledger(first)[..2] == ["In the tree 5", "Excluded 0"]
+  expect listed(second) == "Exclude b" and ledger(second)[..2] == ["In the tree 0", "Excluded 5"]
   first.click("Redo")
   for tab in [first, second] { tab.close() }
   expect listed(open_page()) == "Dissolve a"
@@ -147,9 +143,7 @@ fn make(chosen: Edit, tab: BrowserTab, edit model: Model, function: Str) {
       model.change_to([])
     }
     :rewrite => {
-      tab.click("Steps as text")
-      tab.type("Script", "off hoist {function}\ndissolve {function}")
-      tab.click("Use these steps")
+      use_script(tab, "off hoist {function}\ndissolve {function}")
       model.change_to(["Hoist {function} (off)", "Dissolve {function}"])
     }
     :undo => {

@@ -1,6 +1,9 @@
 import random
 import test_tabs { BrowserTab, css, wait }
-import ../helpers { add_capture, drop_capture, open_page, open_with, pick_row, rows, take_step }
+import ../helpers {
+  add_capture, drop_capture, open_page, open_with, row_at, rows, select_row, selected_row,
+  take_step, toggle_row,
+}
 import ../rules/folded
 import ../rules/replay { replay }
 import ../rules/steps { Step }
@@ -11,11 +14,6 @@ const two_lines = "main;big 95\nmain;small;inner;leaf 5"
 
 // The outline's functions, with a dot for each level above them.
 fn outline(tab: BrowserTab) -> Text { rows(tab).map(row => Text(row.cut(' ').0)).join(" ") }
-
-// Opens or closes a row, counted from 1, without selecting it.
-fn toggle_row(tab: BrowserTab, number: Int) {
-  tab.click(css(".outline-row:nth-child({number} of .outline-row) .tree-arrow"))
-}
 
 // What the flame graph has near each end of its second level, whose rows are 26 pixels high.
 fn second_level(tab: BrowserTab) -> List<Text> {
@@ -69,7 +67,7 @@ test "each way up has its own branches" {
   expect outline(tab) == "main"
   tab.click("Upside down")
   expect outline(tab) == "big .main leaf"
-  if is_by_its_arrow { toggle_row(tab, 3) } else { pick_row(tab, 3) }
+  if is_by_its_arrow { toggle_row(tab, 3) } else { select_row(tab, 3) }
   expect outline(tab) == "big .main leaf .inner"
   tab.click("Callers first")
   expect outline(tab) == "main"
@@ -79,7 +77,7 @@ test "each way up has its own branches" {
 
 test "each way up has its own zoom, until another capture is opened" {
   tab = open_with(two_lines)
-  pick_row(tab, 3)
+  select_row(tab, 3)
   tab.click("Zoom in")
   zoomed: List<Text> = ["small 5.0%, 5 samples", "small 5.0%, 5 samples"]
   tab.resize(900, 1000)
@@ -106,7 +104,7 @@ test "the search and the sorting outlast a visit to the outline" {
 
 test "a branch that was closed over the selection stays closed, until something in it is selected" {
   tab = open_with(two_lines)
-  pick_row(tab, 2)
+  select_row(tab, 2)
   toggle_row(tab, 1)
   for sheet in ["Functions", "Outline"] { tab.click(sheet) }
   expect outline(tab) == "main"
@@ -115,19 +113,19 @@ test "a branch that was closed over the selection stays closed, until something 
   tab.click(css(".pick", text: "big"))
   tab.click("Outline")
   expect outline(tab) == "main .big .small"
-  expect tab.texts(css(".outline-row[aria-selected=true] .function-name")) == ["big"]
+  expect selected_row(tab) == "big 95.0% 95 95"
 }
 
 test "the place that was selected is still selected after turning over and back" {
   tab = open_with("m;a;f 6\nm;b;f 3\nm;c 91")
-  for number in [4, 5] { pick_row(tab, number) }
+  for number in [4, 5] { select_row(tab, number) }
   for direction in ["Upside down", "Callers first"] { tab.click(direction) }
   expect outline(tab) == "m .c .a .b ..f" and tab.is_visible("Place 2 of 2 has 3.0%.")
 }
 
 test "turning over opens the way to the selected function" {
   tab = open_with(two_lines)
-  pick_row(tab, 3)
+  select_row(tab, 3)
   tab.click("Upside down")
   tab.click("Deselect")
   expect outline(tab) == "big .main leaf .inner ..small"
@@ -164,7 +162,7 @@ test "excluding a small function keeps the branches and the zoom" {
   set_time_limit(2m)
   in_every_order(["main;small;wait 1", "main;small;inner;leaf 4", "main;big 95"], tab => {
     for number in [3, 4] { toggle_row(tab, number) }
-    pick_row(tab, 3)
+    select_row(tab, 3)
     for button in ["Zoom in", "Deselect"] { tab.click(button) }
     take_step(tab, "Exclude wait")
     expect outline(tab) == "main .big .small ..inner ...leaf"
@@ -180,7 +178,7 @@ test "excluding a small function keeps the branches and the zoom" {
 test "excluding a small function keeps the selected place" {
   set_time_limit(2m)
   in_every_order(["main;small;hash;wait 1", "main;small;hash 4", "main;big;hash 95"], tab => {
-    pick_row(tab, 3)
+    select_row(tab, 3)
     tab.click("Next place")
     take_step(tab, "Exclude wait")
     expect tab.is_visible("Place 2 of 2 has 4.0%.")
@@ -199,7 +197,7 @@ test "a function that was selected by name stays at its place when a step makes 
 test "the selected place comes back after a capture or a step that doesn't have it" {
   tab = open_with("m;a;f 6\nm;c;f 94")
   add_capture(tab, "Next", "m;a;f 60\nm;b;f 40")
-  pick_row(tab, 5)
+  select_row(tab, 5)
   for name in ["Mine", "Next"] { tab.type("Capture", name) }
   expect tab.is_visible("Place 2 of 2 has 40.0%.")
   take_step(tab, "Exclude b")
@@ -230,11 +228,10 @@ fn make_move(tab: BrowserTab, move: Move, edit rng: random.Rng) {
     :search => tab.type("Find a function", ["", "a", "W ", "none"][rng.below(4)])
     :sort_column => tab.click(css(".ranks th:nth-child({1 + rng.below(4)}) button"))
     :toggle_branch => {
-      branches = css(".outline-row[aria-expanded]")
-      number = 1 + rng.below(tab.count(branches))
-      tab.click(css(".outline-row:nth-child({number} of [aria-expanded]) .tree-arrow"))
+      branches = tab.count(css(".outline-row[aria-expanded]"))
+      toggle_row(tab, 1 + rng.below(branches), among: "[aria-expanded]")
     }
-    else => pick_row(tab, 1 + rng.below(rows(tab).size))
+    else => select_row(tab, 1 + rng.below(rows(tab).size))
   }
 
   if move == :zoom and tab.is_visible("Zoom in") { tab.click("Zoom in") }
@@ -281,9 +278,7 @@ fn chains(tab: BrowserTab, selector: Str) -> List<Text> {
     name = row.trim_start_chars(ascii_set("."))
     path.truncate(row.size - name.size)
     path.push("{name};")
-    if tab.count(css(".outline-row:nth-child({at + 1} of .outline-row){selector}")) == 1 {
-      fitting.push(path.join(""))
-    }
+    if tab.count(css("{row_at(at + 1)}{selector}")) == 1 { fitting.push(path.join("")) }
   }
 
   fitting
@@ -306,12 +301,10 @@ fn take_steps_on(tab: BrowserTab, text: Str, steps: [Step], seed: Int) -> List<S
   for _ in 0..4 {
     closed = tab.count(css(".outline-row[aria-expanded=false]"))
     if closed == 0 { break }
-    tab.click(
-      css(".outline-row:nth-child({1 + rng.below(closed)} of [aria-expanded=false]) .tree-arrow")
-    )
+    toggle_row(tab, 1 + rng.below(closed), among: "[aria-expanded=false]")
   }
 
-  pick_row(tab, 3 + rng.below(tab.count(css(".outline-row")) - 2))
+  select_row(tab, 3 + rng.below(tab.count(css(".outline-row")) - 2))
   tab.click("Zoom in")
   var seen: List<Seen> = [look(tab)]
   for at, step in steps {

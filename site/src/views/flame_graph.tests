@@ -1,6 +1,6 @@
 import random
 import test_tabs { BrowserTab, css, wait }
-import ../helpers { drop_capture, open_page }
+import ../helpers { details_title, drop_capture, open_page }
 import ../rules/helpers as captures { two_hundred_places }
 
 with test_tabs
@@ -71,10 +71,10 @@ test "a mark in the top row is gray, says what it stands for, and selects no fun
   expect color.r == color.g == color.b
 
   click_at(tab, 0.5, 20.0)
-  expect tab.texts(css(".details h2")) == ["main"]
+  expect details_title(tab) == "main"
   expect caption_at(tab, 0.9, 20.0) == "Places too thin or too many to draw: 30.0%, 3,000 samples"
   click_at(tab, 0.9, 20.0)
-  expect tab.texts(css(".details h2")) == ["Worth a look"]
+  expect details_title(tab) == "Worth a look"
 }
 
 // `Solve` has a wide place, and a sliver that's only drawn once it's lit.
@@ -90,7 +90,7 @@ fn double_click_at(tab: BrowserTab, part: F64, y: F64) {
 test "a double click stays on its box, though its first click makes the rows shrink" {
   tab = open_wide(with_deep_sliver(each(14, 20)))
   double_click_at(tab, 0.3, 3.5 * 26.0)
-  expect tab.texts(css(".details h2")) == ["Solve"] and tab.is_visible("Place 1 of 2 has 60.0%.")
+  expect details_title(tab) == "Solve" and tab.is_visible("Place 1 of 2 has 60.0%.")
   expect tab.is_visible("Zoom out") and not tab.is_visible("Zoom in")
   expect caption_at(tab, 0.99, 3.5 * 26.0) == "Solve: 60.0%, 6,000 samples"
 }
@@ -99,7 +99,7 @@ test "a tap selects the box under the finger" {
   tab = open_wide("main;Draw 6\nmain;Solve 4")
   tab.finger_down(css(".graph"), across(tab, 0.8), 40.0)
   tab.finger_up()
-  expect tab.texts(css(".details h2")) == ["Solve"]
+  expect details_title(tab) == "Solve"
 }
 
 // Each function also has a sliver at a depth of its own, so the rows move whenever another is lit.
@@ -127,7 +127,7 @@ test "a double click selects and zooms in on whatever the caption named, whereve
     double_click_at(tab, part, y)
     wait(1s)
     share = (rest else panic("a box has figures")).cut(',').0
-    expect tab.texts(css(".details h2")) == [name] and tab.is_visible("Place 1 of 2 has {share}.")
+    expect details_title(tab) == name and tab.is_visible("Place 1 of 2 has {share}.")
     expect tab.is_visible("Zoom out") and not tab.is_visible("Zoom in")
     tried += 1
   }

@@ -1,5 +1,8 @@
 import test_tabs { BrowserTab, css, wait }
-import ../helpers { add_capture, capture, open_page, open_with, rows, step_titles, take_step }
+import ../helpers {
+  add_capture, capture, details_title, ledger, ledger_count, open_page, open_with, rows,
+  step_titles, take_step,
+}
 
 with test_tabs
 
@@ -21,7 +24,7 @@ test "each function is listed once, by self time, whichever way up the tree is" 
   ]
   tab.type("Find a function", "wal")
   tab.click(css(".pick"))
-  expect tab.texts(css(".details h2")) == ["walk"]
+  expect details_title(tab) == "walk"
 }
 
 test "a comparison takes both captures through the same steps" {
@@ -66,8 +69,8 @@ test "a capture is accounted for in the same figures, whether it's open or compa
   for bad_lines in 0..3 {
     name = "With {bad_lines}"
     add_capture(tab, name, "main 4\nidle 2\n1\n{"idle 1.5\n".repeat(bad_lines)}")
-    [captured] = tab.texts(css(".ledger .sum dd")) else panic("the ledger has one sum")
-    excluded = tab.texts(css(".ledger dd"))[1]
+    captured = ledger_count(tab, "Captured") else panic("the ledger has a sum")
+    excluded = ledger_count(tab, "Excluded") else panic("the ledger has an excluded count")
     warnings = tab.texts(css(".warning"))
     expect warnings.size == min(bad_lines, 1)
 
@@ -208,12 +211,12 @@ test "the line's total has a sample once, when found functions call each other" 
 test "searching changes neither the steps, the tree nor the excluded count" {
   tab = open_with(audio)
   take_step(tab, "Exclude Load")
-  before = (step_titles(tab), rows(tab), tab.texts(css(".ledger dd")))
+  before = (step_titles(tab), rows(tab), ledger(tab))
   for search in ["audio", "zzz"] {
     tab.click("Functions")
     tab.type("Find a function", search)
     tab.click("Outline")
-    expect (step_titles(tab), rows(tab), tab.texts(css(".ledger dd"))) == before
+    expect (step_titles(tab), rows(tab), ledger(tab)) == before
   }
 }
 

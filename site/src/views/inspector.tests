@@ -1,6 +1,7 @@
 import test_tabs { BrowserTab, css }
 import ../helpers {
-  allocators, capture, open_page, open_with, pick_row, rows, step_titles, take_step, templated,
+  allocators, capture, details_title, open_page, open_with, rows, select_row, selected_row,
+  step_titles, take_step, templated, use_script,
 }
 
 with test_tabs
@@ -9,14 +10,10 @@ fn neighbors(tab: BrowserTab, title: Str) -> Text {
   tab.texts(css("[aria-label='{title}'] li > *")).join(" ")
 }
 
-fn selected_row(tab: BrowserTab) -> Text {
-  tab.texts(css(".outline-row[aria-selected=true] :is(.function-name, .figure)")).join(" ")
-}
-
 test "a recursive function's total has each sample once" {
   tab = open_with(capture)
-  pick_row(tab, 9)
-  expect tab.texts(css(".details h2")) == ["walk"]
+  select_row(tab, 9)
+  expect details_title(tab) == "walk"
   expect tab.texts(css(".costs dd")) == ["21.0%", "21 samples", "6.0%", "6 samples"]
   expect tab.is_visible("Place 2 of 3 has 14.0%.")
   expect neighbors(tab, "Called by") == "main 21.0%"
@@ -26,7 +23,7 @@ test "a recursive function's total has each sample once" {
 test "a function's costs and neighbors are those after the steps, whichever way up the tree is" {
   tab = open_with("m;w;f;g 3\nm;w;f;w;h 2\nm;f 1\nm 4")
   for title in ["Dissolve w", "Dissolve g"] { take_step(tab, title) }
-  pick_row(tab, 2)
+  select_row(tab, 2)
   for direction in ["Callers first", "Upside down"] {
     tab.click(direction)
     expect tab.texts(css(".costs dd")) == ["60.0%", "6 samples", "40.0%", "4 samples"]
@@ -37,7 +34,7 @@ test "a function's costs and neighbors are those after the steps, whichever way 
 
 test "a function's places can be gone through, even in closed branches" {
   tab = open_with(capture)
-  pick_row(tab, 7)
+  select_row(tab, 7)
   expect neighbors(tab, "Called by") == "walk 15.0% draw 10.0% hit 5.0%"
   tab.click("Next place")
   expect selected_row(tab) == "hash 8.0% 8 8"
@@ -50,7 +47,7 @@ test "a function's places can be gone through, even in closed branches" {
 
 test "hoisting gathers the function's places into one, which stays selected" {
   tab = open_with(capture)
-  pick_row(tab, 11)
+  select_row(tab, 11)
   tab.double_click("Hoist hash")
   expect step_titles(tab) == ["Hoist hash"]
   expect rows(tab) == ["hash 30.0% 30 25", ".px!alloc 5.0% 5 5"]
@@ -60,7 +57,7 @@ test "hoisting gathers the function's places into one, which stays selected" {
 
 test "a function that's dissolved is no longer selected, until that's undone" {
   tab = open_with(capture)
-  pick_row(tab, 5)
+  select_row(tab, 5)
   tab.click("Dissolve wrap")
   expect not tab.is_visible("Deselect") and selected_row(tab) == ""
   tab.click("Undo")
@@ -71,7 +68,7 @@ test "a function that's dissolved is no longer selected, until that's undone" {
 
 test "a long list of callers can be shown in full" {
   tab = open_with("f 9\na;f 1\nb;f 1\nc;f 1\nd;f 1\ne;f 1\ng;f 1\nh;f 1")
-  pick_row(tab, 1)
+  select_row(tab, 1)
   expect tab.count(css("[aria-label='Called by'] li")) == 6
   tab.click("Show 2 more")
   expect tab.count(css("[aria-label='Called by'] li")) == 8
@@ -80,10 +77,10 @@ test "a long list of callers can be shown in full" {
 test "a joined function lists its captured names, and any other has no such list" {
   tab = open_with(templated)
   take_step(tab, "Trim names")
-  pick_row(tab, 5)
-  expect tab.texts(css(".details h2")) == ["idle"] and not tab.is_visible("Made from")
+  select_row(tab, 5)
+  expect details_title(tab) == "idle" and not tab.is_visible("Made from")
 
-  pick_row(tab, 3)
+  select_row(tab, 3)
   expected = "Map<Mesh>::Find(int) const+0x4 30.0% Map<Light>::Find(int) const+0x4 20.0% "
     + "Map<Light>::Find(int) const+0x1c 10.0%"
   expect tab.is_visible("Made from") and neighbors(tab, "Made from") == expected
@@ -96,23 +93,21 @@ test "a joined function lists its captured names, and any other has no such list
 test "Made from follows the steps, and lists a single name that isn't the function's own" {
   tab = open_with("main;Walk<A>();Walk<B>();hash 6\nmain;Walk<B>() 4")
   take_step(tab, "Trim names")
-  pick_row(tab, 2)
+  select_row(tab, 2)
   expect tab.texts(css(".costs dd")) == ["100.0%", "10 samples", "40.0%", "4 samples"]
   expect neighbors(tab, "Made from") == "Walk<A>() 60.0% Walk<B>() 40.0%"
   tab.click("Fold Walk")
   expect rows(tab) == ["main 100.0% 10 0", ".Walk 100.0% 10 4", "..hash 60.0% 6 6"]
   expect neighbors(tab, "Made from") == "Walk<A>() 60.0% Walk<B>() 40.0%"
 
-  tab.click("Steps as text")
-  tab.type("Script", "dissolve Walk<A>()\ntrim names\nfold Walk")
-  tab.click("Use these steps")
+  use_script(tab, "dissolve Walk<A>()\ntrim names\nfold Walk")
   expect neighbors(tab, "Made from") == "Walk<B>() 100.0%"
 }
 
 test "a merged function lists its own name among the others, and a library the call into it" {
   tab = open_with(allocators)
   take_step(tab, "merge *alloc* into Memory")
-  pick_row(tab, 2)
+  select_row(tab, 2)
   expect tab.texts(css(".costs dd")) == ["80.0%", "8 samples", "80.0%", "8 samples"]
   expect neighbors(tab, "Made from") == "malloc 40.0% Pool::alloc 30.0% Memory 10.0%"
 

@@ -1,5 +1,5 @@
 import test_tabs { css }
-import ../helpers { open_page, open_with, rows, step_titles, templated }
+import ../helpers { capture, details_title, open_page, open_with, rows, step_titles, templated }
 
 with test_tabs
 
@@ -39,8 +39,7 @@ test "one click gathers the example's two hundred places into one" {
   tab = open_page()
   expect tab.is_visible("200 places")
   tab.click("Hoist Core::HashString")
-  expect tab.is_visible("It's in one place.")
-    and tab.texts(css(".details h2")) == ["Core::HashString"]
+  expect tab.is_visible("It's in one place.") and details_title(tab) == "Core::HashString"
   expect rows(tab) == ["Core::HashString 26.4% 4,386 3,721", ".libc!tolower 4.0% 665 665"]
 }
 
@@ -50,7 +49,7 @@ test "Trim names is suggested for the function that it would gather, until it's 
     == ["Map::Find", "Takes 60.0% of the capture, under 3 names."]
   tab.click(css(".lead [aria-label='Trim names']"))
   expect tab.texts(css(".effect")) == ["Moves 95 samples"]
-  expect tab.texts(css(".details h2")) == ["Worth a look"] and tab.count(css(".lead")) == 0
+  expect details_title(tab) == "Worth a look" and tab.count(css(".lead")) == 0
 }
 
 test "Trim names comes first, with a share of the capture, and the scattered function stays lit" {

@@ -1,5 +1,5 @@
 import test_tabs { becomes_true, css, open_tab, role, wait }
-import ../helpers { add_capture, open_page, open_with, reload, rows }
+import ../helpers { add_capture, ledger_count, open_page, open_with, reload, rows }
 
 with test_tabs
 
@@ -110,7 +110,7 @@ test "a paste of any size replaces just what's selected, and the capture has eve
       tab.press_in("Stacks", key)
       tab.paste("Stacks", "main 100\n# {"x".repeat(padding)}\n")
       if padding == 1 { tab.click("Add") }
-      expect tab.texts(css(".ledger .sum dd")) == ["{100 + kept}"]
+      expect ledger_count(tab, "Captured") == "{100 + kept}"
     }
   }
 }

@@ -1,5 +1,5 @@
 import test_tabs { wait }
-import ../helpers { capture, open_with, reload, rows, step_titles, take_step }
+import ../helpers { capture, open_with, reload, rows, step_titles, take_step, use_script }
 
 with test_tabs
 
@@ -64,9 +64,7 @@ test "Escape or a reload discards a script" {
 test "a script that renames functions reads the same after a reload" {
   text = "off trim offsets\ntrim names\nmerge cast into * into Casts\n"
   tab = open_with("cast into int 3\ncast 1")
-  tab.click("Steps as text")
-  tab.type("Script", text)
-  tab.click("Use these steps")
+  use_script(tab, text)
   reload(tab)
   expect rows(tab) == ["Casts 75.0% 3 3", "cast 25.0% 1 1"]
   tab.click("Steps as text")

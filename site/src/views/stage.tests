@@ -1,5 +1,5 @@
 import test_tabs { BrowserTab, css, wait }
-import ../helpers { capture, open_with, pick_row, rows, take_step }
+import ../helpers { capture, details_title, ledger_count, open_with, rows, select_row, take_step }
 
 with test_tabs
 
@@ -29,7 +29,7 @@ fn pixels(tab: BrowserTab, level: Int) -> Text {
 
 test "each box spans its samples, and the selected function is lit wherever it is" {
   tab = open_with(small)
-  pick_row(tab, 3)
+  select_row(tab, 3)
   expect pixels(tab, 0) == "##########"
   expect pixels(tab, 1) == "######...."
   expect pixels(tab, 2) == "***.**...."
@@ -37,7 +37,7 @@ test "each box spans its samples, and the selected function is lit wherever it i
 
 test "the boxes end up in their new places after they glide" {
   tab = open_with(small)
-  pick_row(tab, 3)
+  select_row(tab, 3)
   tab.set_reduced_motion(false)
   tab.set_frame_rate(10)
   tab.click("Upside down")
@@ -54,7 +54,7 @@ test "a box can be pointed at, selected and zoomed into" {
   tab.pointer_down()
   tab.pointer_up()
   tab.fire_event(css(".graph"), "dblclick")
-  expect tab.texts(css(".details h2")) == ["b"]
+  expect details_title(tab) == "b"
   expect pixels(tab, 1) == "**********" and pixels(tab, 2) == "########.."
   tab.click("Zoom out")
   expect pixels(tab, 1) == "****##...."
@@ -71,7 +71,7 @@ test "a box's share is out of the whole capture, even when some of that is exclu
 
 test "turning the tree over zooms out" {
   tab = open_with(small)
-  pick_row(tab, 2)
+  select_row(tab, 2)
   tab.click("Zoom in")
   expect tab.is_visible("Zoom out")
   tab.click("Upside down")
@@ -88,7 +88,7 @@ test "a deep graph scrolls, and the pointer still finds the right box" {
   tab.pointer_up()
 
   // Rows are 15 pixels high here, so 620 pixels down is level 41.
-  expect tab.texts(css(".details h2")) == ["f41"]
+  expect details_title(tab) == "f41"
   expect tab.color_at(css("canvas"), 200.0, 22.0).b < 60
 }
 
@@ -105,7 +105,7 @@ test "upside down, the top rows are self times, and their callers are under them
     "..wrap 10.0% 10",
     "...main 10.0% 10",
   ]
-  expect tab.texts(css(".ledger .kept dd")) == ["97"]
+  expect ledger_count(tab, "In the tree") == "97"
   tab.click("Callers first")
   expect rows(tab)[0] == "main 70.0% 70 0"
 }

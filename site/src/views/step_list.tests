@@ -1,16 +1,10 @@
 import test_tabs { BrowserTab, css, open_tab, wait }
 import ../helpers {
-  add_capture, allocators, capture, open_page, open_with, reload, rows, step_titles, take_step,
-  templated,
+  add_capture, allocators, capture, ledger, open_page, open_with, reload, rows, step_titles,
+  take_step, templated,
 }
 
 with test_tabs
-
-fn ledger(tab: BrowserTab) -> List<Text> {
-  counts = tab.texts(css(".ledger dd"))
-  labels = tab.texts(css(".ledger dt"))
-  List.filled_by(labels.size, at => "{labels[at]} {counts[at]}")
-}
 
 test "each step says what it did, and the ledger adds up to the capture" {
   tab = open_with(capture)
