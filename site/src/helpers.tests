@@ -1,5 +1,5 @@
 // What the page tests share: captures, and one way to work and to read each part of the page.
-import test_tabs { BrowserTab, becomes_true, css, open_blank_tab }
+import test_tabs { BrowserTab, TestColor, becomes_true, css, open_blank_tab }
 
 // It has 100 samples, so each share can be read off a count. `wrap` is a wrapper, `walk` recurses,
 // `px!` is a library that calls back, and `hash` is in four places.
@@ -90,10 +90,10 @@ pub fn rows(tab: BrowserTab) -> List<Text> {
   figures = tab.texts(css(".outline-row .figure"))
   var found = List<Text>()
   for at, name in names {
-    level =
+    depth =
       tab.attribute(css(row_at(at + 1)), "aria-level")?.to_int() else panic("each row has a level")
     width = figures.size / names.size
-    found.push("{".".repeat(level - 1)}{name} {figures[at * width..(at + 1) * width].join(" ")}")
+    found.push("{".".repeat(depth - 1)}{name} {figures[at * width..(at + 1) * width].join(" ")}")
   }
 
   found
@@ -121,4 +121,46 @@ pub fn ledger(tab: BrowserTab) -> List<Text> {
 // The count on one of those lines. It's none if there's no such line.
 pub fn ledger_count(tab: BrowserTab, label: Str) -> Text? {
   ledger(tab).filter_map(line => Text(try line.strip_prefix("{label} "))).first()
+}
+
+// A point in the flame graph is given as a part of its width, from 0 to 1, and as pixels down.
+pub fn across(tab: BrowserTab, part: F64) -> F64 { tab.bounding_box(css(".graph")).width * part }
+
+// A shallow graph's levels are 26 pixels high. This is near the foot of one, under its words.
+pub fn level(number: Int) -> F64 { F64(number) * 26.0 + 21.0 }
+
+pub fn point_at(tab: BrowserTab, part: F64, y: F64) {
+  tab.point_at(css(".graph"), across(tab, part), y)
+}
+
+pub fn click_at(tab: BrowserTab, part: F64, y: F64) {
+  point_at(tab, part, y)
+  tab.pointer_down()
+  tab.pointer_up()
+}
+
+pub fn double_click_at(tab: BrowserTab, part: F64, y: F64) {
+  point_at(tab, part, y)
+  tab.double_click(css(".graph"))
+}
+
+// What the caption says with the pointer there, as in "draw: 20.0%, 20 samples".
+pub fn caption_at(tab: BrowserTab, part: F64, y: F64) -> Text {
+  point_at(tab, part, y)
+  tab.texts(css(".caption > *")).join(": ")
+}
+
+// Reads a pixel in each tenth of the graph's width.
+pub fn pixels(tab: BrowserTab, y: F64) -> Text {
+  width = across(tab, 1.0)
+  List
+    .filled_by(10, tenth => sign_for(tab.color_at(css("canvas"), width * (F64(tenth) + 0.42) / 10.0, y)))
+    .join("")
+}
+
+// A dot is a blank, * is a lit box and # is any other box or a mark. None of those is white.
+fn sign_for(color: TestColor) -> Text {
+  if color.a == 0 { return "." }
+  if min(color.r, min(color.g, color.b)) > 250 { return "?" }
+  if color.b < 60 { "*" } else { "#" }
 }

@@ -1,8 +1,6 @@
 import random
 import test_tabs { BrowserTab, css, role, wait }
-import ../helpers {
-  add_capture, drop_capture, ledger_count, open_page, reload, rows, step_titles, take_step,
-}
+import ../helpers { add_capture, drop_capture, ledger_count, open_page, reload, rows, step_titles, take_step }
 
 with test_tabs
 

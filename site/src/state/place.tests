@@ -1,8 +1,8 @@
 import random
 import test_tabs { BrowserTab, css, wait }
 import ../helpers {
-  add_capture, drop_capture, open_page, open_with, row_at, rows, select_row, selected_row,
-  take_step, toggle_row,
+  add_capture, caption_at, drop_capture, level, open_page, open_with, row_at, rows, select_row,
+  selected_row, take_step, toggle_row,
 }
 import ../rules/folded
 import ../rules/replay { replay }
@@ -15,13 +15,9 @@ const two_lines = "main;big 95\nmain;small;inner;leaf 5"
 // The outline's functions, with a dot for each level above them.
 fn outline(tab: BrowserTab) -> Text { rows(tab).map(row => Text(row.cut(' ').0)).join(" ") }
 
-// What the flame graph has near each end of its second level, whose rows are 26 pixels high.
-fn second_level(tab: BrowserTab) -> List<Text> {
-  width = tab.bounding_box(css(".graph")).width
-  [4.0, width - 4.0].map(x => {
-    tab.point_at(css(".graph"), x, 40.0)
-    tab.texts(css(".caption > *")).join(" ")
-  })
+// What the flame graph has at each end of its second level, which shows how it's zoomed.
+fn both_ends(tab: BrowserTab) -> List<Text> {
+  [0.005, 0.995].map(part => caption_at(tab, part, level(1)))
 }
 
 // Each row under Functions, as its name and its total.
@@ -75,20 +71,29 @@ test "each way up has its own branches" {
   expect outline(tab) == "big .main leaf .inner"
 }
 
+test "zooming in one way up doesn't zoom the other" {
+  tab = open_with("m;a;f 20\nm;b 10\nm;b;f 30\nm 15\nz 25")
+  select_row(tab, 2)
+  tab.click("Zoom in")
+  expect tab.is_visible("Zoom out")
+  tab.click("Upside down")
+  expect not tab.is_visible("Zoom out")
+}
+
 test "each way up has its own zoom, until another capture is opened" {
   tab = open_with(two_lines)
   select_row(tab, 3)
   tab.click("Zoom in")
-  zoomed: List<Text> = ["small 5.0%, 5 samples", "small 5.0%, 5 samples"]
+  zoomed: List<Text> = ["small: 5.0%, 5 samples", "small: 5.0%, 5 samples"]
   tab.resize(900, 1000)
-  expect second_level(tab) == zoomed
+  expect both_ends(tab) == zoomed
   tab.click("Upside down")
-  expect second_level(tab) == ["main 95.0%, 95 samples", "inner 5.0%, 5 samples"]
+  expect both_ends(tab) == ["main: 95.0%, 95 samples", "inner: 5.0%, 5 samples"]
   tab.click("Callers first")
-  expect second_level(tab) == zoomed
+  expect both_ends(tab) == zoomed
 
   for name in ["Harbor, slow frame (example)", "Mine"] { tab.type("Capture", name) }
-  expect second_level(tab) == ["big 95.0%, 95 samples", "small 5.0%, 5 samples"]
+  expect both_ends(tab) == ["big: 95.0%, 95 samples", "small: 5.0%, 5 samples"]
 }
 
 test "the search and the sorting outlast a visit to the outline" {
@@ -166,7 +171,7 @@ test "excluding a small function keeps the branches and the zoom" {
     for button in ["Zoom in", "Deselect"] { tab.click(button) }
     take_step(tab, "Exclude wait")
     expect outline(tab) == "main .big .small ..inner ...leaf"
-    expect second_level(tab) == ["small 4.0%, 4 samples", "small 4.0%, 4 samples"]
+    expect both_ends(tab) == ["small: 4.0%, 4 samples", "small: 4.0%, 4 samples"]
 
     tab.click("Undo")
     toggle_row(tab, 1)
@@ -253,7 +258,7 @@ fn all_that_shows(tab: BrowserTab) -> List<Text> {
   search = if tab.count(css(".ranks")) > 0 { tab.value("Find a function") } else { "" }
   marked =
     tab.texts(css("main :is([aria-selected=true], [aria-sort=ascending], [aria-sort=descending])"))
-  second_level(tab) + marked + [search] + tab.texts(css(".sheet, .flame button, .side"))
+  both_ends(tab) + marked + [search] + tab.texts(css(".sheet, .flame button, .side"))
 }
 
 test "wherever a person has got to, the page is the same after any detour" {

@@ -1,9 +1,66 @@
 import random
 import test_tabs { BrowserTab, css, wait }
-import ../helpers { details_title, drop_capture, open_page }
+import ../helpers {
+  across, caption_at, click_at, details_title, double_click_at, drop_capture, level, open_page,
+  open_with, pixels, select_row, take_step,
+}
 import ../rules/helpers as captures { two_hundred_places }
 
 with test_tabs
+
+const small = "m;a;f 20\nm;b 10\nm;b;f 30\nm 15\nz 25"
+
+test "each box spans its samples, and the selected function is lit wherever it is" {
+  tab = open_with(small)
+  select_row(tab, 3)
+  expect pixels(tab, level(0)) == "##########"
+  expect pixels(tab, level(1)) == "######...."
+  expect pixels(tab, level(2)) == "***.**...."
+}
+
+test "the boxes end up in their new places after they glide" {
+  tab = open_with(small)
+  select_row(tab, 3)
+  tab.set_reduced_motion(false)
+  tab.set_frame_rate(10)
+  tab.click("Upside down")
+  wait(1s)
+  expect pixels(tab, level(0)) == "*****#####" and pixels(tab, level(2)) == "#####....."
+}
+
+test "a box can be pointed at, selected and zoomed into" {
+  tab = open_with(small)
+  expect caption_at(tab, 0.41, level(1)) == "a: 20.0%, 20 samples"
+  expect caption_at(tab, 0.39, level(1)) == "b: 40.0%, 40 samples"
+  click_at(tab, 0.39, level(1))
+  tab.fire_event(css(".graph"), "dblclick")
+  expect details_title(tab) == "b"
+  expect pixels(tab, level(1)) == "**********" and pixels(tab, level(2)) == "########.."
+  tab.click("Zoom out")
+  expect pixels(tab, level(1)) == "****##...."
+  tab.click("Zoom in")
+  expect pixels(tab, level(1)) == "**********"
+}
+
+test "a box's share is out of the whole capture, even when some of that is excluded" {
+  tab = open_with(small)
+  take_step(tab, "Exclude z")
+  expect caption_at(tab, 0.99, level(0)) == "m: 75.0%, 75 samples"
+}
+
+test "a deep graph scrolls, and the pointer still finds the right box" {
+  chain = List.filled_by(100, at => "f{at}").join(";")
+  tab = open_with("{chain} 1")
+  tab.scroll_by(css(".scroller"), 0.0, 600.0)
+  wait(100ms)
+  tab.point_at(css(".scroller"), 200.0, 20.0)
+  tab.pointer_down()
+  tab.pointer_up()
+
+  // Rows are 15 pixels high here, so 620 pixels down is level 41.
+  expect details_title(tab) == "f41"
+  expect tab.color_at(css("canvas"), 200.0, 22.0).b < 60
+}
 
 // This many pixels down is the second row, however high the rows are.
 const second_row = 27.0
@@ -13,26 +70,6 @@ fn open_wide(text: Str) -> BrowserTab {
   tab.resize(1500, 950)
   drop_capture(tab, "Mine", text)
   tab
-}
-
-fn across(tab: BrowserTab, part: F64) -> F64 { tab.bounding_box(css(".graph")).width * part }
-
-// What the caption says with the pointer this part of the way across the graph.
-fn caption_at(tab: BrowserTab, part: F64, y: F64) -> Text {
-  tab.point_at(css(".graph"), across(tab, part), y)
-  tab.texts(css(".caption > *")).join(": ")
-}
-
-fn click_at(tab: BrowserTab, part: F64, y: F64) {
-  tab.point_at(css(".graph"), across(tab, part), y)
-  tab.pointer_down()
-  tab.pointer_up()
-}
-
-// Reads a pixel in each tenth of the graph's width, as # if it's painted.
-fn painted(tab: BrowserTab, y: F64) -> Text {
-  tenths = List.filled_by(10, tenth => across(tab, (F64(tenth) + 0.42) / 10.0))
-  tenths.map(x => Text(if tab.color_at(css("canvas"), x, y).a == 0 { "." } else { "#" })).join("")
 }
 
 // Pointing is slow with so many boxes, so it's flame.tests that tries all 200.
@@ -45,7 +82,7 @@ test "two hundred deep branches fill the row under their caller" {
     expect caption == "{names[at]}: 0.5%, 10 samples"
   }
 
-  expect painted(tab, second_row) == "##########"
+  expect pixels(tab, second_row) == "##########"
 }
 
 fn many_jobs() -> Text {
@@ -55,18 +92,18 @@ fn many_jobs() -> Text {
 test "callers that are too thin to draw still fill their width, whichever way up" {
   set_time_limit(2m)
   tab = open_wide(many_jobs())
-  expect painted(tab, second_row) == "#####....."
+  expect pixels(tab, second_row) == "#####....."
   expect caption_at(tab, 0.25, second_row).ends_with("50.0%, 5,000 samples")
 
   tab.click("Upside down")
   expect caption_at(tab, 0.25, 5.0) == "hash: 50.0%, 5,000 samples"
-  expect painted(tab, second_row) == "#####....."
+  expect pixels(tab, second_row) == "#####....."
 }
 
 test "a mark in the top row is gray, says what it stands for, and selects no function" {
   set_time_limit(2m)
   tab = open_wide(List.filled_by(3000, at => "Job{at} 1\n").join("") + "main 7000")
-  expect painted(tab, 20.0) == "##########"
+  expect pixels(tab, 20.0) == "##########"
   color = tab.color_at(css("canvas"), across(tab, 0.9), 20.0)
   expect color.r == color.g == color.b
 
@@ -80,11 +117,6 @@ test "a mark in the top row is gray, says what it stands for, and selects no fun
 // `Solve` has a wide place, and a sliver that's only drawn once it's lit.
 fn with_deep_sliver(walks: Int) -> Text {
   "main;Update;Physics;Solve;hash 6000\nmain;Draw 3999\nmain;Draw;{"walk;".repeat(walks)}Solve 1"
-}
-
-fn double_click_at(tab: BrowserTab, part: F64, y: F64) {
-  tab.point_at(css(".graph"), across(tab, part), y)
-  tab.double_click(css(".graph"))
 }
 
 test "a double click stays on its box, though its first click makes the rows shrink" {
@@ -105,9 +137,9 @@ test "a tap selects the box under the finger" {
 // Each function also has a sliver at a depth of its own, so the rows move whenever another is lit.
 fn shifting_capture(edit rng: random.Rng) -> Text {
   var chain = "main", text = "main;idle 20000\n"
-  for level in 0..12 {
-    chain.add(";f{level}")
-    text.add("{chain} {2000 + level * 100}\nmain;idle;{"walk;".repeat(rng.below(40))}f{level} 1\n")
+  for at in 0..12 {
+    chain.add(";f{at}")
+    text.add("{chain} {2000 + at * 100}\nmain;idle;{"walk;".repeat(rng.below(40))}f{at} 1\n")
   }
 
   text

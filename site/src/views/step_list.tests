@@ -1,8 +1,5 @@
 import test_tabs { BrowserTab, css, open_tab, wait }
-import ../helpers {
-  add_capture, allocators, capture, ledger, open_page, open_with, reload, rows, step_titles,
-  take_step, templated,
-}
+import ../helpers { add_capture, allocators, capture, ledger, open_page, open_with, reload, rows, step_titles, take_step, templated }
 
 with test_tabs
 
