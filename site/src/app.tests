@@ -1,5 +1,5 @@
 import test_tabs { css }
-import ./helpers { capture, open_page, open_with, row_at, rows, take_step, toggle_row }
+import ./helpers { capture, open_page, open_with, row_at, rows, take_step }
 
 with test_tabs
 
@@ -23,13 +23,6 @@ test "the outline has each chain's share, total and self time, and light branche
     "idle 26.0% 26 26",
     "wrap 1.0% 1 1",
   ]
-}
-
-test "a branch that was closed by hand stays closed through a step" {
-  tab = open_with("m;w;a;b 3\nm;w;c;d 1")
-  toggle_row(tab, 3)
-  take_step(tab, "Dissolve w")
-  expect rows(tab) == ["m 100.0% 4 0", ".a 75.0% 3 0", ".c 25.0% 1 0", "..d 25.0% 1 1"]
 }
 
 test "the page fits a phone, and can still be reshaped there" {

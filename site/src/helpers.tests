@@ -154,7 +154,10 @@ pub fn caption_at(tab: BrowserTab, part: F64, y: F64) -> Text {
 pub fn pixels(tab: BrowserTab, y: F64) -> Text {
   width = across(tab, 1.0)
   List
-    .filled_by(10, tenth => sign_for(tab.color_at(css("canvas"), width * (F64(tenth) + 0.42) / 10.0, y)))
+    .filled_by(
+      10,
+      tenth => sign_for(tab.color_at(css("canvas"), width * (F64(tenth) + 0.42) / 10.0, y)),
+    )
     .join("")
 }
 

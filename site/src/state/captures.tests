@@ -1,8 +1,49 @@
 import random
-import test_tabs { BrowserTab, css, role, wait }
-import ../helpers { add_capture, drop_capture, ledger_count, open_page, reload, rows, step_titles, take_step }
+import test_tabs { BrowserTab, becomes_true, css, open_tab, role, wait }
+import ../helpers {
+  add_capture, drop_capture, ledger_count, open_page, open_with, reload, rows, step_titles,
+  take_step,
+}
 
 with test_tabs
+
+test "captures outlast a reload, and no two have the same name" {
+  tab = open_with("a 1")
+  add_capture(tab, "Mine", "b 2")
+  tab.type("Capture", "Mine")
+  reload(tab)
+  expect tab.texts(css("[aria-label=Capture] option"))[..2] == ["Mine 2", "Mine"]
+  expect rows(tab) == ["a 100.0% 1 1"]
+}
+
+test "a double click deletes one capture, which can be brought back" {
+  tab = open_with("a 1")
+  add_capture(tab, "Other", "b 2")
+  tab.double_click("Delete this capture")
+  expect rows(tab) == ["a 100.0% 1 1"]
+  tab.click("Bring it back")
+  expect rows(tab) == ["b 100.0% 2 2"]
+}
+
+test "a capture that's brought back doesn't take the name of one that was added meanwhile" {
+  tab = open_with("a 1")
+  tab.click("Delete this capture")
+  add_capture(tab, "Mine", "b 2")
+  tab.click("Bring it back")
+  expect tab.texts(css("[aria-label=Capture] option"))[..2].sorted() == ["Mine", "Mine 2"]
+  expect rows(tab) == ["a 100.0% 1 1"]
+}
+
+test "a tab stays on its capture when another adds one, even after its first was deleted" {
+  tab = open_with("a 1")
+  other = open_tab("/")
+  wait(1s)
+  other.click("Delete this capture")
+  expect becomes_true(5s, () => tab.value("Capture") == "slow-frame")
+  add_capture(other, "Theirs", "b 2")
+  expect becomes_true(5s, () => tab.count(css("[aria-label=Capture] option")) == 4)
+  expect tab.value("Capture") == "slow-frame"
+}
 
 // The page goes by a capture's size, so a long comment stands in for stacks that would crash it.
 fn padded(stacks: Str, size: Int) -> Text { "{stacks}\n# ".pad_end(size, fill: 'x') }

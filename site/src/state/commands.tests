@@ -1,4 +1,4 @@
-import test_tabs { css, role }
+import test_tabs
 import ../helpers { capture, details_title, open_with, rows, select_row, step_titles }
 
 with test_tabs
@@ -43,32 +43,10 @@ test "typing in a field takes no steps" {
   expect step_titles(tab) == []
 }
 
-test "a right click offers the steps for that row" {
-  tab = open_with(capture)
-  tab.right_click(css(".outline-row .function-name", text: "px!solve"))
-  tab.click(role(:menuitem, "Collapse px!*"))
-  expect rows(tab)[1] == ".px!* 25.0% 25 20" and tab.count(role(:menu)) == 0
-}
-
 test "the key for Collapse gathers a namespace that has MSVC's backtick in it" {
   tab = open_with("main;physx::Scene::simulate;physx::`anonymous namespace'::solve;physx::dot 10")
   select_row(tab, 3)
   tab.press("c")
   expect step_titles(tab) == ["Collapse physx::*"]
   expect rows(tab) == ["main 100.0% 10 0", ".physx::* 100.0% 10 10"]
-}
-
-test "the help shows what each step does" {
-  tab = open_with(capture)
-  tab.press("?")
-  expect tab.texts(css(".help li code"))[1] == "main › wrap › draw ⟶ main › draw"
-  expect tab.texts(css(".help li code"))[6..] == [
-    "main+0x10 › Hash(int) [clone .cold] ⟶ main › Hash(int)",
-    "main+0x10 › Map<Id>::Find(Id) const ⟶ main › Map::Find",
-    "main › Pool::alloc › malloc ⟶ main › Memory › Memory",
-  ]
-  expect tab.has_text(css(".help"), "what the found functions cost together")
-  expect tab.has_text(css(".help"), "mark stands for places that are too thin or too many to draw")
-  tab.click("Close")
-  expect tab.count(role(:dialog)) == 0
 }

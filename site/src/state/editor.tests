@@ -1,7 +1,9 @@
 import json
 import random
-import test_tabs { BrowserTab, css, open_blank_tab, wait }
-import ../helpers { ledger, open_page, open_with, reload, rows, step_titles, take_step, use_script }
+import test_tabs { BrowserTab, css, open_blank_tab, open_tab, wait }
+import ../helpers {
+  capture, ledger, open_page, open_with, reload, rows, step_titles, take_step, use_script,
+}
 
 with test_tabs
 
@@ -44,21 +46,50 @@ fn listed(tab: BrowserTab) -> Text {
   step_titles(tab).map(title => if off.has(title) { "{title} (off)" } else { title }).join(", ")
 }
 
-test "a step that one tab removes stays removed, while another switches steps off" {
-  first = open_with("main;a;b;c;d 5")
+test "a step that one tab removes stays removed, whether another tab edits later or at once" {
+  pause = each(500ms, 0ms)
+  first = open_with("main;a;b;c;d 5\na 1\nd 2\n3")
   for name in ["a", "b", "c", "d"] { take_step(first, "Dissolve {name}") }
   second = open_page()
-  second.click("Dissolve a")
-  wait(500ms)
-  first.click("Remove Dissolve d")
-  wait(500ms)
-  second.click("Dissolve b")
+  wait(1s)
+  for (tab, button) in [
+    (second, "Dissolve a"),
+    (first, "Remove Dissolve d"),
+    (second, "Remove Dissolve c"),
+    (second, "Dissolve b"),
+  ] {
+    tab.click(button)
+    wait(pause)
+  }
+
   for _ in 0..2 {
     wait(1s)
     expect listed(first) == "Dissolve a, Dissolve b, Dissolve c"
-    expect listed(second) == "Dissolve a (off), Dissolve b (off), Dissolve c, Dissolve d"
+    expect listed(second) == "Dissolve a (off), Dissolve b (off), Dissolve d"
+    expect ledger(first)
+      == ["In the tree 7", "Excluded 4", "No stack 3", "Dissolve a 1", "Captured 11"]
     for tab in [first, second] { reload(tab) }
   }
+}
+
+test "Undo and Redo go through the changes, even after another tab makes one" {
+  tab = open_with(capture)
+  expect tab.is_disabled("Undo")
+  take_step(tab, "Dissolve wrap")
+  tab.click("Remove all steps")
+  tab.click("Undo")
+  expect step_titles(tab) == ["Dissolve wrap"]
+  tab.click("Undo")
+  expect step_titles(tab) == []
+  tab.click("Redo")
+
+  other = open_tab("/")
+  wait(1s)
+  take_step(other, "Fold all")
+  wait(1s)
+  expect step_titles(tab) == ["Dissolve wrap"]
+  tab.click("Undo")
+  expect step_titles(tab) == [] and step_titles(other) == ["Dissolve wrap", "Fold all recursion"]
 }
 
 test "a tab that has no steps keeps none, and a new tab copies the last list that was changed" {
@@ -96,6 +127,14 @@ test "a list that was saved while tabs shared one is there when the page opens" 
   ]
   open_blank_tab().store(:local, "steps", `{"entries":[` + entries.join(",") + `],"next_id":3}`)
   expect listed(open_page()) == "Hoist a, Dissolve b (off)"
+}
+
+test "steps can still be taken and undone when they can't be saved" {
+  tab = open_with(capture)
+  tab.set_storage_full(true)
+  for title in ["Dissolve wrap", "Exclude idle", "Fold walk"] { take_step(tab, title) }
+  tab.click("Undo")
+  expect step_titles(tab) == ["Dissolve wrap", "Exclude idle"]
 }
 
 test "using a script that wasn't edited isn't a change" {

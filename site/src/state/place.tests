@@ -55,6 +55,13 @@ test "branches that were opened stay open, until another capture is opened" {
   expect outline(tab) == "main .big .small"
 }
 
+test "a branch that was closed by hand stays closed through a step" {
+  tab = open_with("m;w;a;b 3\nm;w;c;d 1")
+  toggle_row(tab, 3)
+  take_step(tab, "Dissolve w")
+  expect rows(tab) == ["m 100.0% 4 0", ".a 75.0% 3 0", ".c 25.0% 1 0", "..d 25.0% 1 1"]
+}
+
 // A click on the row itself selects it too.
 test "each way up has its own branches" {
   is_by_its_arrow = each(true, false)

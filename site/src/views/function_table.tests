@@ -1,5 +1,8 @@
 import test_tabs { BrowserTab, css, wait }
-import ../helpers { add_capture, capture, details_title, ledger, ledger_count, open_page, open_with, rows, step_titles, take_step }
+import ../helpers {
+  add_capture, capture, details_title, ledger, ledger_count, open_page, open_with, rows,
+  step_titles, take_step,
+}
 
 with test_tabs
 

@@ -1,5 +1,8 @@
 import test_tabs { BrowserTab, css }
-import ../helpers { allocators, capture, details_title, open_page, open_with, rows, select_row, selected_row, step_titles, take_step, templated, use_script }
+import ../helpers {
+  allocators, capture, details_title, open_page, open_with, rows, select_row, selected_row,
+  step_titles, take_step, templated, use_script,
+}
 
 with test_tabs
 

@@ -1,5 +1,5 @@
-import test_tabs { becomes_true, css, open_tab, role, wait }
-import ../helpers { add_capture, ledger_count, open_page, open_with, reload, rows }
+import test_tabs { becomes_true, css, role }
+import ../helpers { ledger_count, open_page, reload, rows }
 
 with test_tabs
 
@@ -55,24 +55,6 @@ test "a large paste is added at once, without going into the field" {
   expect tab.count(role(:dialog)) == 0 and rows(tab)[0] == "main 100.0% 10,000 0"
 }
 
-test "captures outlast a reload, and no two have the same name" {
-  tab = open_with("a 1")
-  add_capture(tab, "Mine", "b 2")
-  tab.type("Capture", "Mine")
-  reload(tab)
-  expect tab.texts(css("[aria-label=Capture] option"))[..2] == ["Mine 2", "Mine"]
-  expect rows(tab) == ["a 100.0% 1 1"]
-}
-
-test "a double click deletes one capture, which can be brought back" {
-  tab = open_with("a 1")
-  add_capture(tab, "Other", "b 2")
-  tab.double_click("Delete this capture")
-  expect rows(tab) == ["a 100.0% 1 1"]
-  tab.click("Bring it back")
-  expect rows(tab) == ["b 100.0% 2 2"]
-}
-
 test "a dropped file is added, unless it has no stacks" {
   tab = open_page()
   tab.add_file("frame.txt", "text/plain", "a 3".bytes)
@@ -113,24 +95,4 @@ test "a paste of any size replaces just what's selected, and the capture has eve
       expect ledger_count(tab, "Captured") == "{100 + kept}"
     }
   }
-}
-
-test "a capture that's brought back doesn't take the name of one that was added meanwhile" {
-  tab = open_with("a 1")
-  tab.click("Delete this capture")
-  add_capture(tab, "Mine", "b 2")
-  tab.click("Bring it back")
-  expect tab.texts(css("[aria-label=Capture] option"))[..2].sorted() == ["Mine", "Mine 2"]
-  expect rows(tab) == ["a 100.0% 1 1"]
-}
-
-test "a tab stays on its capture when another adds one, even after its first was deleted" {
-  tab = open_with("a 1")
-  other = open_tab("/")
-  wait(1s)
-  other.click("Delete this capture")
-  expect becomes_true(5s, () => tab.value("Capture") == "slow-frame")
-  add_capture(other, "Theirs", "b 2")
-  expect becomes_true(5s, () => tab.count(css("[aria-label=Capture] option")) == 4)
-  expect tab.value("Capture") == "slow-frame"
 }

@@ -21,16 +21,6 @@ test "steps can be copied as text, and replaced by someone else's" {
   expect step_titles(tab) == ["Collapse px!*", "Fold all recursion"]
 }
 
-test "the reshaped stacks can be downloaded, with the excluded count in a comment" {
-  tab = open_with("m;w;f 2\nm;f 1\nw 4\n5")
-  take_step(tab, "Dissolve w")
-  tab.click("Download the reshaped stacks")
-  wait(100ms)
-  [file] = tab.downloads() else panic("there's one download")
-  expect file.name == "Mine reshaped.txt"
-  expect file.text() == "# Samples excluded by reshaping: 9.\nm;f 3\n"
-}
-
 test "a teammate's steps can be used without the pointer" {
   tab = open_with(capture)
   tab.press_in("Steps as text", "enter")

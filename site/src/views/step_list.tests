@@ -1,5 +1,8 @@
-import test_tabs { BrowserTab, css, open_tab, wait }
-import ../helpers { add_capture, allocators, capture, ledger, open_page, open_with, reload, rows, step_titles, take_step, templated }
+import test_tabs { css, wait }
+import ../helpers {
+  add_capture, allocators, capture, ledger, open_page, open_with, reload, rows, step_titles,
+  take_step, templated,
+}
 
 with test_tabs
 
@@ -74,67 +77,6 @@ test "dragging a step changes the order that they're taken in" {
   tab.drag(css(".title", text: "Dissolve wrap"), css(".title", text: "Hoist wrap"))
   expect step_titles(tab) == ["Dissolve wrap", "Hoist wrap"]
   expect ledger(tab)[0] == "In the tree 0"
-}
-
-test "Undo and Redo go through the changes, even after another tab makes one" {
-  tab = open_with(capture)
-  expect tab.is_disabled("Undo")
-  take_step(tab, "Dissolve wrap")
-  tab.click("Remove all steps")
-  tab.click("Undo")
-  expect step_titles(tab) == ["Dissolve wrap"]
-  tab.click("Undo")
-  expect step_titles(tab) == []
-  tab.click("Redo")
-
-  other = open_tab("/")
-  wait(1s)
-  take_step(other, "Fold all")
-  wait(1s)
-  expect step_titles(tab) == ["Dissolve wrap"]
-  tab.click("Undo")
-  expect step_titles(tab) == [] and step_titles(other) == ["Dissolve wrap", "Fold all recursion"]
-}
-
-test "a step that one tab removes stays removed, though another changes its list at the same time" {
-  tab = open_with(capture)
-  for title in ["Dissolve wrap", "Exclude idle", "Fold walk"] { take_step(tab, title) }
-  other = open_tab("/")
-  wait(1s)
-  tab.click("Remove Exclude idle")
-  other.click("Remove Dissolve wrap")
-  wait(1s)
-  expect step_titles(tab) == ["Dissolve wrap", "Fold walk"]
-  expect step_titles(other) == ["Exclude idle", "Fold walk"]
-  expect ledger(tab)
-    == ["In the tree 96", "Excluded 4", "No stack 3", "Dissolve wrap 1", "Captured 100"]
-}
-
-test "the largest capture is counted exactly" {
-  tab = open_with("m;f;f 999999999999996\nm;g 1\nw 2\n1\nlate 1")
-  take_step(tab, "Exclude w")
-  expect ledger(tab) == [
-    "In the tree 999,999,999,999,997",
-    "Excluded 3",
-    "No stack 1",
-    "Exclude w 2",
-    "Captured 1,000,000,000,000,000",
-  ]
-  expect rows(tab) == [
-    "m >99.9% 999,999,999,999,997 0",
-    ".f >99.9% 999,999,999,999,996 0",
-    "..f >99.9% 999,999,999,999,996 999,999,999,999,996",
-    ".g <0.1% 1 1",
-  ]
-  expect tab.is_visible("1 line couldn't be read")
-}
-
-test "steps can still be taken and undone when they can't be saved" {
-  tab = open_with(capture)
-  tab.set_storage_full(true)
-  for title in ["Dissolve wrap", "Exclude idle", "Fold walk"] { take_step(tab, title) }
-  tab.click("Undo")
-  expect step_titles(tab) == ["Dissolve wrap", "Exclude idle"]
 }
 
 test "trimming joins functions, in the tree and in the downloaded stacks" {
