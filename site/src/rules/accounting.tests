@@ -1,33 +1,6 @@
 import ./costs
-import ./helpers { Drawn, Name, stacks_from }
+import ./helpers { Choice, Drawn, stacks_from, step_for }
 import ./replay { Effect }
-
-type Choice =
-  | dissolve(Name)
-  | collapse
-  | fold(Name)
-  | fold_all
-  | hoist(Name)
-  | absorb(Name)
-  | exclude(Name)
-  | trim_offsets
-  | trim_names
-  | merge_library(Name)
-
-fn step_for(choice: Choice) -> Step {
-  match choice {
-    :dissolve(name) => :dissolve(name.text)
-    :collapse => :collapse("lib!")
-    :fold(name) => :fold(name.text)
-    :fold_all => :fold_all
-    :hoist(name) => :hoist(name.text)
-    :absorb(name) => :absorb(name.text)
-    :exclude(name) => :exclude(name.text)
-    :trim_offsets => :trim_offsets
-    :trim_names => :trim_names
-    :merge_library(name) => :merge("*!*", name.text)
-  }
-}
 
 // Says of each frame whether it stays, from the words in the help, and shares no code with the
 // steps.
@@ -43,7 +16,7 @@ fn left_by(choice: Choice, frames: [Text]) -> List<Int> {
       :hoist(name) => frame == name.text or above.has(name.text)
       :absorb(name) => not above.has(name.text)
       :exclude(name) => not frames.has(name.text)
-      :trim_offsets | :trim_names | :merge_library(_) => true
+      :trim_offsets | :trim_names | :merge_library(_) | :merge_a(_) => true
     }
 
     if stays { left.push(at) }
@@ -62,6 +35,7 @@ fn renamed(choice: Choice, frame: Str) -> Text {
     :trim_offsets => frame.cut('+').0
     :trim_names if frame.starts_with("a") or frame.starts_with("void a") => "a"
     :merge_library(name) if frame.starts_with("lib!") => name.text
+    :merge_a(name) if frame.starts_with("a") => name.text
     else => frame
   }
 }

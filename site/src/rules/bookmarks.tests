@@ -1,5 +1,5 @@
 import ./folded
-import ./helpers { Drawn, Name, stacks_from }
+import ./helpers { Choice, Drawn, stacks_from, step_for }
 import ./replay { replay, upside_down }
 import ./stacks { Stack }
 
@@ -72,22 +72,6 @@ test "a place that's excluded comes back, even under other steps" {
     == "open [m;a] on m;a"
 }
 
-type Verb = dissolve | collapse | fold | fold_all | hoist | absorb | exclude | trim | merge
-
-fn step_for(verb: Verb, name: Name) -> Step {
-  match verb {
-    :dissolve => :dissolve(name.text)
-    :collapse => :collapse("lib!")
-    :fold => :fold(name.text)
-    :fold_all => :fold_all
-    :hoist => :hoist(name.text)
-    :absorb => :absorb(name.text)
-    :exclude => :exclude(name.text)
-    :trim => :trim_names
-    :merge => :merge("a*", name.text)
-  }
-}
-
 // Marks some of the tree's places, which are counted in the order of their chains.
 fn Bookmarks.mark(edit self, choices: [(u8, Bool)]) {
   chains = every_chain(@tree)
@@ -104,11 +88,11 @@ fn Bookmarks.mark(edit self, choices: [(u8, Bool)]) {
 test "any step keeps the places that are still there, whatever the order of the lines" (
   drawn: List<Drawn>,
   choices: List<(u8, Bool)>,
-  taken: List<(Verb, Name)>,
+  taken: List<Choice>,
   is_upside_down: Bool,
 ) {
   captures = [stacks_from(drawn), stacks_from(drawn.reversed())]
-  steps = taken.map(((verb, name)) => step_for(verb, name))
+  steps = taken.map(step_for)
   var both = [Bookmarks(), Bookmarks()]
   for at, edit marks in both {
     marks.show(captures[at], [], is_upside_down: is_upside_down)
