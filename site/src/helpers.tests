@@ -42,6 +42,13 @@ pub fn open_with(text: Str) -> BrowserTab {
   tab
 }
 
+pub fn open_wide(text: Str, name: Str = "Mine") -> BrowserTab {
+  tab = open_page()
+  tab.resize(1500, 950)
+  drop_capture(tab, name, text)
+  tab
+}
+
 pub fn add_capture(tab: BrowserTab, name: Str, text: Str) {
   tab.click("Add a capture")
   tab.type("Stacks", text)

@@ -87,6 +87,20 @@ test "only a template function loses its return type, and no function loses its 
   ])
 }
 
+test "a module, a return type, an operator and labels can all be in one name" {
+  check([
+    (
+      "My Game.exe!std::vector<int> const& Pool<Mesh>::Get<Id>(Id) const &&+0x1f",
+      "My Game.exe!Pool::Get",
+    ),
+    ("Game (x86).exe!bool Vec<float>::operator!=<Id>(Id) const", "Game (x86).exe!Vec::operator!="),
+    (
+      "game`void `anonymous namespace'::Run<int>(int)::\{lambda(int)#1}::operator()(int) const",
+      "game``anonymous namespace'::Run::\{lambda#1}::operator()",
+    ),
+  ])
+}
+
 test "a name whose brackets don't pair up loses only its endings" {
   for name in ["f(int) g(", "f<int>(int))", "f<(>)", "a->b(int)", "void f<int>(Map<int)"] {
     check([("{name} [clone .cold]+0x8", name)])

@@ -1,8 +1,8 @@
 import random
 import test_tabs { BrowserTab, css, wait }
 import ../helpers {
-  add_capture, caption_at, drop_capture, level, open_page, open_with, row_at, rows, select_row,
-  selected_row, take_step, toggle_row,
+  add_capture, caption_at, details_title, drop_capture, level, open_page, open_wide, open_with,
+  row_at, rows, select_row, selected_row, take_step, toggle_row,
 }
 import ../rules/folded
 import ../rules/replay { replay }
@@ -225,6 +225,57 @@ test "steps that are taken one way up keep the other's branches" {
   for title in ["Exclude wait", "Dissolve w"] { take_step(tab, title) }
   tab.click("Callers first")
   expect outline(tab) == "main .big .small ..inner"
+}
+
+// The chain of calls of the selected row, as in "main;a;".
+fn selected_chain(tab: BrowserTab) -> Text { chains(tab, "[aria-selected=true]").join(" ") }
+
+test "Undo takes the selection back from a stand-in, but not from a place that was chosen" {
+  tab = open_wide("m;a;f 5\nm;c;f 2\nm;b;f 2\nm 1")
+  select_row(tab, 3)
+  take_step(tab, "Exclude a")
+  expect selected_chain(tab) == "m;c;f;" and tab.is_visible("Place 1 of 2 has 20.0%.")
+  tab.click("Undo")
+  expect selected_chain(tab) == "m;a;f;"
+
+  for button in ["Redo", "Next place"] { tab.click(button) }
+  expect selected_chain(tab) == "m;b;f;"
+  tab.click("Undo")
+  expect selected_chain(tab) == "m;b;f;" and tab.is_visible("Place 3 of 3 has 20.0%.")
+}
+
+test "a branch that a step leaves under a tenth closes, unless it was opened by hand" {
+  is_opened_by_hand = each(false, true)
+  tab = open_wide("m;a;x 10\nm;a;y 5\nm;b 85")
+  if is_opened_by_hand {
+    for _ in 0..2 { toggle_row(tab, 3) }
+  }
+
+  expect outline(tab) == "m .b .a ..x ..y"
+  take_step(tab, "Exclude x")
+  expect outline(tab) == if is_opened_by_hand { "m .b .a ..y" } else { "m .b .a" }
+}
+
+test "a function that's renamed is no longer selected, until that's undone" {
+  tab = open_wide("main;f+0x1 3\nmain;f+0x2 1")
+  select_row(tab, 2)
+  take_step(tab, "Trim offsets")
+  expect selected_row(tab) == "" and details_title(tab) == "Worth a look"
+  tab.click("Undo")
+  expect selected_chain(tab) == "main;f+0x1;" and details_title(tab) == "f+0x1"
+}
+
+// README.md owns up to this, so change that too if it's mended.
+test "as a known miss, the order of the lines can decide whether a step opens a branch" {
+  (lines, expected) = each(
+    ("main;w;a 5\nmain;a;c;a 5", "main .a ..c ...a"),
+    ("main;a;c;a 5\nmain;w;a 5", "main .a ..c"),
+  )
+  tab = open_wide("{lines}\nmain 1000")
+  select_row(tab, 2)
+  expect selected_chain(tab) == "main;a;"
+  take_step(tab, "Dissolve w")
+  expect outline(tab) == expected
 }
 
 // These are done on purpose.

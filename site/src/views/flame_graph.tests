@@ -1,8 +1,8 @@
 import random
-import test_tabs { BrowserTab, css, wait }
+import test_tabs { BrowserTab, css, role, wait }
 import ../helpers {
-  across, caption_at, click_at, details_title, double_click_at, drop_capture, level, open_page,
-  open_with, pixels, select_row, take_step,
+  across, caption_at, click_at, details_title, double_click_at, level, open_wide, open_with, pixels,
+  point_at, select_row, take_step,
 }
 import ../rules/helpers as captures { two_hundred_places }
 
@@ -65,13 +65,6 @@ test "a deep graph scrolls, and the pointer still finds the right box" {
 // This many pixels down is the second row, however high the rows are.
 const second_row = 27.0
 
-fn open_wide(text: Str) -> BrowserTab {
-  tab = open_page()
-  tab.resize(1500, 950)
-  drop_capture(tab, "Mine", text)
-  tab
-}
-
 // Pointing is slow with so many boxes, so it's flame.tests that tries all 200.
 test "two hundred deep branches fill the row under their caller" {
   set_time_limit(2m)
@@ -112,6 +105,35 @@ test "a mark in the top row is gray, says what it stands for, and selects no fun
   expect caption_at(tab, 0.9, 20.0) == "Places too thin or too many to draw: 30.0%, 3,000 samples"
   click_at(tab, 0.9, 20.0)
   expect details_title(tab) == "Worth a look"
+}
+
+fn right_click_at(tab: BrowserTab, part: F64, y: F64) {
+  point_at(tab, part, y)
+  tab.right_click(css(".graph"))
+}
+
+test "a mark has no menu, as a box has, and a double click on it deselects and zooms out" {
+  set_time_limit(2m)
+  tab = open_wide(
+    "main;px!step 6000\n" + List.filled_by(4000, at => "main;Job{at + 1} 1\n").join("")
+  )
+  expect caption_at(tab, 0.8, level(1)).starts_with("Places too thin")
+  right_click_at(tab, 0.8, level(1))
+  expect tab.count(role(:menu)) == 0
+
+  right_click_at(tab, 0.3, level(1))
+  expect details_title(tab) == "px!step"
+  expect tab.texts(role(:menuitem)) == [
+    "Hoist px!step", "Dissolve px!step", "Fold px!step", "Collapse px!*", "Absorb px!step",
+    "Exclude px!step",
+  ]
+  tab.press("escape")
+
+  click_at(tab, 0.3, level(0))
+  tab.click("Zoom in")
+  expect details_title(tab) == "main" and tab.is_visible("Zoom out")
+  double_click_at(tab, 0.8, level(1))
+  expect details_title(tab) == "Worth a look" and not tab.is_visible("Zoom out")
 }
 
 // `Solve` has a wide place, and a sliver that's only drawn once it's lit.

@@ -1,6 +1,6 @@
 import test_tabs { BrowserTab, css, wait }
 import ../helpers {
-  add_capture, capture, details_title, ledger, ledger_count, open_page, open_with, rows,
+  add_capture, capture, details_title, ledger, ledger_count, open_page, open_wide, open_with, rows,
   step_titles, take_step,
 }
 
@@ -199,6 +199,16 @@ test "in a comparison, the line has Before and Change, and counts what's only in
   expect found_line(tab) == "3 functions | 38 38.0% | 50 50.0% | 4 40.0% | +46"
   take_step(tab, "Exclude Load")
   expect found_line(tab) == "2 functions | 23 23.0% | 35 35.0% | 3 30.0% | +32"
+}
+
+test "a function that the baseline doesn't have has gained its whole total" {
+  tab = open_wide("m;old 8", name: "Before")
+  add_capture(tab, "After", "m;new;new 3\nm 1")
+  tab.type("Compare with", "Before")
+  tab.click(css(".pick", text: "new"))
+  expect tab.texts(css(".comparison")) == ["+3 against Before, where its total is 0 (0.0%)."]
+  tab.type("Find a function", "new")
+  expect found_line(tab) == "1 function | 3 75.0% | 3 75.0% | 0 0.0% | +3"
 }
 
 test "the line's total has a sample once, when found functions call each other" {

@@ -1,7 +1,7 @@
 import test_tabs { BrowserTab, css }
 import ../helpers {
-  allocators, capture, details_title, open_page, open_with, rows, select_row, selected_row,
-  step_titles, take_step, templated, use_script,
+  allocators, capture, details_title, open_page, open_wide, open_with, rows, select_row,
+  selected_row, step_titles, take_step, templated, use_script,
 }
 
 with test_tabs
@@ -30,6 +30,13 @@ test "a function's costs and neighbors are those after the steps, whichever way 
     expect neighbors(tab, "Called by") == "m 60.0%"
     expect neighbors(tab, "Time goes to") == "Its own code 40.0% h 20.0%"
   }
+}
+
+test "in a tie, the top of the tree and a function's own code come before any function" {
+  tab = open_wide("f 2\nA;f;B 2")
+  select_row(tab, 2)
+  expect neighbors(tab, "Called by") == "Top of the tree 50.0% A 50.0%"
+  expect neighbors(tab, "Time goes to") == "Its own code 50.0% B 50.0%"
 }
 
 test "a function's places can be gone through, even in closed branches" {

@@ -55,6 +55,20 @@ test "a large paste is added at once, without going into the field" {
   expect tab.count(role(:dialog)) == 0 and rows(tab)[0] == "main 100.0% 10,000 0"
 }
 
+test "a large paste on the page takes the name that was left in the dialog, and leaves its stacks" {
+  tab = open_page()
+  tab.resize(1500, 950)
+  tab.click("Add a capture")
+  tab.type("Stacks", "a 1")
+  tab.type("Name", "Mine")
+  tab.click("Cancel")
+  tab.paste("Call tree", "main 100\n" + "# ".pad_end(500_000, fill: 'x'))
+  expect tab.count(role(:dialog)) == 0 and ledger_count(tab, "Captured") == "100"
+  expect tab.texts(css("[aria-label=Capture] option:checked")) == ["Mine"]
+  tab.click("Add a capture")
+  expect tab.value("Stacks") == "a 1" and tab.value("Name") == ""
+}
+
 test "a dropped file is added, unless it has no stacks" {
   tab = open_page()
   tab.add_file("frame.txt", "text/plain", "a 3".bytes)
