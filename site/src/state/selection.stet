@@ -1,6 +1,6 @@
 // Which function a person has picked, and which of its places in the tree.
-import ./place
 import ./profile
+import ./viewpoint
 
 var picked: Text? = none
 
@@ -22,18 +22,18 @@ live scattered: Text? =
 pub live lit_places: List<Size> = profile.atlas.places.get(@lit else "") else []
 
 // If the place that was picked has gone, the function's heaviest one stands in.
-pub live node: Size? = place.picked else @places.first()
+pub live node: Size? = viewpoint.picked else @places.first()
 
 // From then on it's kept like any other, even if a step leaves another place heavier.
 task keep_stand_in {
-  run while place.picked is none and @node is some(at)
+  run while viewpoint.picked is none and @node is some(at)
 
-  place.pick(at)
+  viewpoint.pick(at)
 }
 
 // These are the branches above the selection that aren't open.
 live in_the_way: List<Size> = if @node is some(at) {
-  profile.tree.path_to(profile.tree.parent(at)).filter(branch => not place.is_open(branch))
+  profile.tree.path_to(profile.tree.parent(at)).filter(branch => not viewpoint.is_open(branch))
 } else {
   []
 }
@@ -43,16 +43,16 @@ pub live is_hidden = not @in_the_way.is_empty()
 // A step or turning over may put the selection somewhere new. The way to it then opens, except
 // where the person has closed it.
 task follow {
-  run while @in_the_way.any(branch => not place.was_closed(branch))
+  run while @in_the_way.any(branch => not viewpoint.was_closed(branch))
 
-  place.set_open(@in_the_way.filter(branch => not place.was_closed(branch)), true)
+  viewpoint.set_open(@in_the_way.filter(branch => not viewpoint.was_closed(branch)), true)
 }
 
 fn select(function: Str, node: Size?) {
   @picked = function
-  place.unpick()
-  if node is some(at) { place.pick(at) }
-  place.set_open(@in_the_way, true)
+  viewpoint.unpick()
+  if node is some(at) { viewpoint.pick(at) }
+  viewpoint.set_open(@in_the_way, true)
 }
 
 pub fn pick_function(function: Str) { select(function, none) }
@@ -67,5 +67,5 @@ pub fn move_by(distance: Int) {
 
 pub fn clear() {
   @picked = none
-  place.unpick()
+  viewpoint.unpick()
 }

@@ -5,9 +5,9 @@ import ../rules/figures
 import ../rules/flame { Block, Content, Layout }
 import ../rules/glide { Box }
 import ../rules/shape { root }
-import ../state/place
 import ../state/profile
 import ../state/selection
+import ../state/viewpoint
 import ./flame_canvas { FlameCanvas }
 import ./flame_paint { Frame }
 import ./parts { FunctionName }
@@ -25,7 +25,7 @@ pub view FlameGraph() {
   var size = (0.0, 0.0)
   var scrolled = 0.0
 
-  live layout = Layout(profile.tree, place.focus)
+  live layout = Layout(profile.tree, viewpoint.focus)
   live blocks = @layout.blocks(profile.tree, selection.lit_places)
   live boxes = @blocks.map(block => box_for(block))
   live levels = flame.levels(@blocks)
@@ -66,7 +66,7 @@ pub view FlameGraph() {
   }
 
   // The first click of a double click has already selected the box, or nothing.
-  fn zoom_to_selection() { place.zoom_to(selection.node else root) }
+  fn zoom_to_selection() { viewpoint.zoom_to(selection.node else root) }
 
   <figure class="flame">
     <div class="scroller" on.mount={watch(element)}>
@@ -88,13 +88,13 @@ pub view FlameGraph() {
     </div>
     <figcaption>
       <p class="caption"><Caption hovered={@hovered}/></p>
-      if selection.node is some(node) and node != place.focus {
+      if selection.node is some(node) and node != viewpoint.focus {
         <button class="small ghost" on.click={zoom_to_selection()}>
           <Icon name={icons.zoom_in}/>"Zoom in"
         </button>
       }
-      if place.focus != root {
-        <button class="small ghost" on.click={place.zoom_to(root)}>
+      if viewpoint.focus != root {
+        <button class="small ghost" on.click={viewpoint.zoom_to(root)}>
           <Icon name={icons.zoom_out}/>"Zoom out"
         </button>
       }

@@ -1,10 +1,9 @@
 // Every function once, with its costs from all its places added up.
 import browser
-import extra/data_table
+import extra/data_table { Query }
 import ../rules/figures
 import ../rules/ranking { Rank, together }
 import ../state/captures
-import ../state/place
 import ../state/profile
 import ../state/selection
 import ./parts { Change, FunctionName, Share }
@@ -14,6 +13,16 @@ const gutters = 28
 
 // A share fits in this many pixels when it has no count beside it.
 const tight_width = 70
+
+// The search and the sorting outlast the table, which comes and goes.
+var query = Query {}
+
+// A comparison has other columns, and an order of its own.
+task start_afresh {
+  restart on captures.baseline is none
+
+  @query = Query {}
+}
 
 pub view FunctionTable() {
   <Ranks key={captures.baseline is none} is_comparing={captures.baseline is not none}/>
@@ -31,14 +40,14 @@ view Ranks(is_comparing: Bool) {
     profile.ranks,
     rank => rank.name,
     @columns,
-    query: place.query,
+    query: @query,
     default_sort: if is_comparing { "change" } else { "-own" },
     is_paged: false,
-    on.query: place.set_query(value),
+    on.query: @query = value,
   )
 
   // The table does the searching, so these are just its rows, whether or not they're drawn.
-  live is_searching = not place.query.search_words().is_empty()
+  live is_searching = not @query.search_words().is_empty()
   live found: List<Rank> = if @is_searching { @table.matching_rows() } else { [] }
 
   fn watch(box: HTMLElement) {

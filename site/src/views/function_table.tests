@@ -82,6 +82,41 @@ test "a capture is accounted for in the same figures, whether it's open or compa
   }
 }
 
+// A first click sorts from the smallest.
+fn sort_by_largest_total(tab: BrowserTab) {
+  for _ in 0..2 { tab.click(css(".ranks th button", text: "Total")) }
+}
+
+test "the search and the sorting outlast a visit to the outline" {
+  tab = open_with("main;big 95\nmain;small;inner;leaf 5")
+  tab.click("Functions")
+  sort_by_largest_total(tab)
+  tab.type("Find a function", "i")
+  for sheet in ["Outline", "Functions"] { tab.click(sheet) }
+  expect tab.value("Find a function") == "i"
+  expect tab.texts(css(".ranks th[aria-sort=descending]")) == ["Total"]
+  expect lines(tab) == [
+    "main | 0 0.0% | 100 100.0% | 1",
+    "big | 95 95.0% | 95 95.0% | 1",
+    "inner | 0 0.0% | 5 5.0% | 1",
+  ]
+}
+
+test "starting or ending a comparison starts the table afresh, even from the outline" {
+  tab = open_with("main;big 90\nmain;small;inner;leaf 7")
+  add_capture(tab, "Next", "main;big 95\nmain;small;inner;leaf 5")
+  for (baseline, usual) in [("Mine", "Change"), ("Nothing", "Self")] {
+    tab.click("Functions")
+    sort_by_largest_total(tab)
+    tab.type("Find a function", "i")
+    tab.click("Outline")
+    tab.type("Compare with", baseline)
+    tab.click("Functions")
+    expect tab.texts(css(".ranks th:is([aria-sort=ascending], [aria-sort=descending])")) == [usual]
+    expect tab.value("Find a function") == "" and lines(tab).size == 5
+  }
+}
+
 test "on a phone, a function's shares show whole with no scrolling sideways" {
   tab = open_page()
   tab.resize(390, 844)

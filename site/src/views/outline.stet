@@ -5,9 +5,9 @@ import extra/viewers/trees
 import ../rules/atlas { Atlas }
 import ../rules/tree { Tree }
 import ../state/commands
-import ../state/place
 import ../state/profile
 import ../state/selection
+import ../state/viewpoint
 import ./parts { FunctionName, Share }
 import ./step_menu
 
@@ -26,7 +26,7 @@ pub view Outline() {
     } else {
       none
     },
-    open: place.open_branches.map(at => profile.atlas.keys[at]),
+    open: viewpoint.open_branches.map(at => profile.atlas.keys[at]),
     selects_branches: true,
     on.open: note_choices(value),
     on.select: pick(value),
@@ -49,10 +49,10 @@ pub view Outline() {
   }
 
   fn note_choices(now_open: [Text]) {
-    before = Set.of(place.open_branches)
+    before = Set.of(viewpoint.open_branches)
     after = Set.of(now_open.filter_map(key => profile.atlas.find(key)))
-    place.set_open(before.keys().filter(at => not after.has(at)), false)
-    place.set_open(after.keys().filter(at => not before.has(at)), true)
+    viewpoint.set_open(before.keys().filter(at => not after.has(at)), false)
+    viewpoint.set_open(after.keys().filter(at => not before.has(at)), true)
   }
 
   <div class="outline" style.--digits={profile.captured.with_commas().size}>

@@ -1,6 +1,6 @@
-// Where a person has got to. It's kept here since the views that show it come and go, as they do
-// when the window's layout changes.
-import extra/data_table { Query }
+// Where a person has got to in the tree: her branches, her zoom and her selected place. They're
+// kept here since the views that show them come and go, as they do when the window's layout
+// changes.
 import ../rules/bookmarks { Bookmarks, Source }
 import ./captures
 import ./profile
@@ -11,9 +11,6 @@ const open_percent = 10
 // These leave out the branches that opened by themselves, so one that a step makes heavy opens too.
 var upright = Bookmarks()
 var upside_down = Bookmarks()
-
-// The search and the sorting under Functions.
-pub var query = Query {}
 
 live source = Source { capture: captures.current.id, steps: profile.steps }
 
@@ -37,20 +34,13 @@ task keep_up {
   change(_ => {})
 }
 
-task start_tree_afresh {
+task start_afresh {
   run while not captures.is_loading
   restart on captures.current.id
 
   @upright.start_afresh()
   @upside_down.start_afresh()
   change(_ => {})
-}
-
-// A comparison has other columns, and an order of its own.
-task start_table_afresh {
-  restart on captures.baseline is none
-
-  @query = Query {}
 }
 
 fn moved_here(take marks: Bookmarks) -> Bookmarks {
@@ -83,5 +73,3 @@ pub fn unpick() {
   @upright.unpick()
   @upside_down.unpick()
 }
-
-pub fn set_query(query: Query) { @query = query }

@@ -20,19 +20,6 @@ fn both_ends(tab: BrowserTab) -> List<Text> {
   [0.005, 0.995].map(part => caption_at(tab, part, level(1)))
 }
 
-// Each row under Functions, as its name and its total.
-fn totals(tab: BrowserTab) -> List<Text> {
-  tab.texts(css(".ranks tr:has(.pick) td:is(:nth-child(1), :nth-child(3))"))
-    .chunks(2)
-    .list()
-    .map(cells => cells.join(" "))
-}
-
-// A first click sorts from the smallest.
-fn sort_by_largest_total(tab: BrowserTab) {
-  for _ in 0..2 { tab.click(css(".ranks th button", text: "Total")) }
-}
-
 test "branches that were opened stay open, until another capture is opened" {
   tab = open_with(two_lines)
   expect outline(tab) == "main .big .small"
@@ -103,17 +90,6 @@ test "each way up has its own zoom, until another capture is opened" {
   expect both_ends(tab) == ["big: 95.0%, 95 samples", "small: 5.0%, 5 samples"]
 }
 
-test "the search and the sorting outlast a visit to the outline" {
-  tab = open_with(two_lines)
-  tab.click("Functions")
-  sort_by_largest_total(tab)
-  tab.type("Find a function", "i")
-  for sheet in ["Outline", "Functions"] { tab.click(sheet) }
-  expect tab.value("Find a function") == "i"
-  expect tab.texts(css(".ranks th[aria-sort=descending]")) == ["Total"]
-  expect totals(tab) == ["main 100 100.0%", "big 95 95.0%", "inner 5 5.0%"]
-}
-
 test "a branch that was closed over the selection stays closed, until something in it is selected" {
   tab = open_with(two_lines)
   select_row(tab, 2)
@@ -141,21 +117,6 @@ test "turning over opens the way to the selected function" {
   tab.click("Upside down")
   tab.click("Deselect")
   expect outline(tab) == "big .main leaf .inner ..small"
-}
-
-test "starting or ending a comparison starts the table afresh, even from the outline" {
-  tab = open_with("main;big 90\nmain;small;inner;leaf 7")
-  add_capture(tab, "Next", two_lines)
-  for (baseline, usual) in [("Mine", "Change"), ("Nothing", "Self")] {
-    tab.click("Functions")
-    sort_by_largest_total(tab)
-    tab.type("Find a function", "i")
-    tab.click("Outline")
-    tab.type("Compare with", baseline)
-    tab.click("Functions")
-    expect tab.texts(css(".ranks th:is([aria-sort=ascending], [aria-sort=descending])")) == [usual]
-    expect tab.value("Find a function") == "" and totals(tab).size == 5
-  }
 }
 
 const orders = [[0, 1, 2], [0, 2, 1], [1, 0, 2], [1, 2, 0], [2, 0, 1], [2, 1, 0]]
