@@ -8,9 +8,8 @@ import ./tree { Tree, build, is_heaviest_first }
 
 part proofs/atlas
 
-// A node's key is made of its function and the first line of the capture that reaches it. Most
-// steps change neither, so a row stays a row and a box glides. But some do, so a key mustn't be
-// kept.
+// A node's key is made of its function and the first line of the capture that reaches it.
+// bookmarks.stet says when to go by a node, by a key or by a chain of calls.
 //
 // `order` has every node but the root, as the outline lists them. `places` has each function's
 // nodes, heaviest first.

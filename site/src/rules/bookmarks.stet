@@ -1,6 +1,14 @@
 // The branches that a person has opened or closed, and the places that she has zoomed in on and
-// picked. Each is known by its chain of calls, so it outlasts any step that leaves that in the
-// tree.
+// selected, kept in a form that outlasts her steps.
+//
+// A place goes by three names, since each lasts longer than the one before and costs more:
+// - Its node is its number in one tree, and finds its figures at once. Each step builds a new tree,
+//   with new numbers.
+// - Its key is a text from the atlas, which most steps leave alone, even as they move the place.
+//   The views go by keys, so that a row stays a row and a box glides. But a key depends on the
+//   order of the capture's lines, so nothing that a person chose is kept by one.
+// - Its chain is the list of functions that lead to it, which means the same in every tree. So
+//   that's what is kept here.
 import ./moves
 import ./shape { Shape, root }
 import ./steps { Step }
@@ -9,155 +17,160 @@ import ./tree { Tree, build }
 // What a tree was made from. `capture` is an id.
 pub data Source { capture: Text = "", steps: List<Step> = [] }
 
-// Methods take and return nodes of `tree`. `chains` has every chain of calls that's been marked,
-// even one that's out of the tree for now, and the fields after it hold its nodes. `chosen` says
-// whether a branch is open.
+// A bookmark is a chain's number in `Bookmarks.chains`. The root stands for no place.
+type Bookmark = Size
+
+// Methods take and return nodes of `tree`. `chains` has every chain that has had a bookmark, even
+// one that's out of the tree for now. `branches` says whether each is open.
 pub type Bookmarks {
   tree: Tree,
   source: Source = Source {},
   chains: Shape = Shape(),
-  chosen: Map<Size, Bool> = Map(),
-  zoomed: Pin = Pin {},
-  picked: Pin = Pin {},
+  branches: Map<Bookmark, Bool> = Map(),
+  zoom: Pin = Pin {},
+  selection: Pin = Pin {},
 }
 
-// The root stands for no place. `earlier` has where it was in each tree since it was set, because a
-// step can join it to a place that's still there after Undo.
-data Pin { chain: Size = root, earlier: Map<Source, Size> = Map() }
+// `history` has where it was in each tree since it was set, because a step can join it to a place
+// that's still there after Undo.
+data Pin { bookmark: Bookmark = root, history: Map<Source, Bookmark> = Map() }
 
-// The bookmarks that are in the tree.
-pub data Found { chosen: Map<Size, Bool>, zoomed: Size, picked: Size? }
+// The bookmarks that are in the tree, as its nodes.
+pub data Nodes { branches: Map<Size, Bool>, zoom: Size, selection: Size? }
 
-// Where a lost chain has gone, and whether it makes up most of the place that's there.
-data Heir { chain: Size, is_mostly_it: Bool }
+// Where a lost bookmark has gone, and whether it makes up most of the place that's there.
+data Heir { bookmark: Bookmark, is_mostly_it: Bool }
 
 pub fn Bookmarks.new() -> Bookmarks { Bookmarks { tree: build([]) } }
 
-pub fn Bookmarks.found(self) -> Found {
-  spec marked = @chains.paths
+pub fn Bookmarks.nodes(self) -> Nodes {
+  spec kept = @chains.paths
   spec paths = @tree.shape.paths
 
   // Each place that has a bookmark's chain of calls gets that bookmark.
   claim every at in 1..paths.size {
-    (result.zoomed == at) == (marked.get(@zoomed.chain) == paths[at])
-      and (result.picked == at) == (marked.get(@picked.chain) == paths[at])
+    (result.zoom == at) == (kept.get(@zoom.bookmark) == paths[at])
+      and (result.selection == at) == (kept.get(@selection.bookmark) == paths[at])
   }
 
-  claim every chain, is_open in @chosen {
+  claim every bookmark, is_open in @branches {
     every at, path in paths {
-      if marked.get(chain) == path { result.chosen.get(at) == is_open }
+      if kept.get(bookmark) == path { result.branches.get(at) == is_open }
     }
   }
 
-  nodes = @chains.twins_in(@tree.shape)
-  var chosen = Map<Size, Bool>()
-  for chain, is_open in @chosen {
-    if nodes[chain] is some(at) { chosen[at] = is_open }
+  node_of = @chains.twins_in(@tree.shape)
+  var branches = Map<Size, Bool>()
+  for bookmark, is_open in @branches {
+    if node_of[bookmark] is some(at) { branches[at] = is_open }
   }
 
-  picked = if @picked.chain == root { none } else { nodes[@picked.chain] }
-  Found { chosen, zoomed: nodes[@zoomed.chain] else root, picked }
+  selection = if @selection.bookmark == root { none } else { node_of[@selection.bookmark] }
+  Nodes { branches, zoom: node_of[@zoom.bookmark] else root, selection }
 }
 
-pub fn Bookmarks.set_open(edit self, branches: [Size], is_open: Bool) {
-  for chain in add_chains(edit @chains, @tree, branches) { @chosen[chain] = is_open }
+pub fn Bookmarks.set_open(edit self, nodes: [Size], is_open: Bool) {
+  for bookmark in add_chains(edit @chains, @tree, nodes) { @branches[bookmark] = is_open }
 }
 
-pub fn Bookmarks.zoom_to(edit self, at: Size) {
-  @zoomed = Pin { chain: add_chains(edit @chains, @tree, [at])[0] }
+pub fn Bookmarks.zoom_to(edit self, at: Size) { @zoom = Pin { bookmark: @bookmark_for(at) } }
+
+// A person's own choice holds under any list of steps, even one that she goes back to.
+pub fn Bookmarks.select(edit self, at: Size) { @selection = Pin { bookmark: @bookmark_for(at) } }
+
+// A stand-in isn't her choice, so going back to an earlier list brings back the place that it had.
+pub fn Bookmarks.select_stand_in(edit self, at: Size) { @selection.bookmark = @bookmark_for(at) }
+
+pub fn Bookmarks.deselect(edit self) { @selection = Pin {} }
+
+fn Bookmarks.bookmark_for(edit self, at: Size) -> Bookmark {
+  add_chains(edit @chains, @tree, [at])[0]
 }
 
-pub fn Bookmarks.unpick(edit self) { @picked = Pin {} }
-
-// Unless this follows `unpick`, the place is a stand-in, and an earlier tree brings back its own.
-pub fn Bookmarks.pick(edit self, at: Size) {
-  @picked.chain = add_chains(edit @chains, @tree, [at])[0]
-}
-
-// This is for another capture. It keeps only the pick, and lets go of the tree.
-pub fn Bookmarks.start_afresh(edit self) { (@tree, @chosen, @zoomed) = (build([]), Map(), Pin {}) }
+// This is for another capture. It keeps only the selection, and lets go of the tree.
+pub fn Bookmarks.start_afresh(edit self) { (@tree, @branches, @zoom) = (build([]), Map(), Pin {}) }
 
 // A bookmark whose chain of calls is still there stays on it, and any other follows its samples.
 pub fn Bookmarks.move_to(edit self, tree: Tree, source: Source) {
-  spec marked = old @chains.paths
-  claim marked.is_prefix_of(@chains.paths) and identical(@tree, tree)
-  claim stays(old @zoomed, @zoomed, marked, tree, source)
-  claim stays(old @picked, @picked, marked, tree, source)
+  spec kept = old @chains.paths
+  claim kept.is_prefix_of(@chains.paths) and identical(@tree, tree)
+  claim stays(old @zoom, @zoom, kept, tree, source)
+  claim stays(old @selection, @selection, kept, tree, source)
 
   // A branch that both trees have stays open, or closed, or left to itself.
-  claim every chain, path in @chains.paths {
+  claim every bookmark, path in @chains.paths {
     if (old @tree).shape.paths.has(path) and tree.shape.paths.has(path) {
-      @chosen.get(chain) == (old @chosen).get(chain)
+      @branches.get(bookmark) == (old @branches).get(bookmark)
     }
   }
 
   if source != @source {
-    heirs = if source.capture == @source.capture { @heirs_in(tree) } else { Map<Size, Heir>() }
-    @pass_on_choices(heirs)
-    @zoomed.move(@source, source, heirs)
-    @picked.move(@source, source, heirs)
+    heirs = if source.capture == @source.capture { @heirs_in(tree) } else { Map<Bookmark, Heir>() }
+    @pass_on_branches(heirs)
+    @zoom.move(@source, source, heirs)
+    @selection.move(@source, source, heirs)
   }
 
   (@tree, @source) = (tree, source)
 }
 
 // A pin stays on its chain if the tree has that, unless it has been in this tree before.
-spec fn stays(before: Pin, after: Pin, marked: [List<Text>], tree: Tree, source: Source) -> Bool {
-  if marked.get(before.chain) is some(path) and tree.shape.paths.has(path) {
-    after.chain == before.chain or after.chain == before.earlier.get(source)
+spec fn stays(before: Pin, after: Pin, kept: [List<Text>], tree: Tree, source: Source) -> Bool {
+  if kept.get(before.bookmark) is some(path) and tree.shape.paths.has(path) {
+    after.bookmark == before.bookmark or after.bookmark == before.history.get(source)
   }
 }
 
-// Finds where each marked chain has gone, if it's in this tree and not in the next.
-fn Bookmarks.heirs_in(edit self, next: Tree) -> Map<Size, Heir> {
+// Finds where each bookmark has gone, if its chain is in this tree and not in the next.
+fn Bookmarks.heirs_in(edit self, next: Tree) -> Map<Bookmark, Heir> {
   claim identical(self, Bookmarks { ..old self, chains: @chains })
   claim (old @chains.paths).is_prefix_of(@chains.paths)
-  claim every chain, _ in result {
-    (old @chains.paths).get(chain) is some(path) and not next.shape.paths.has(path)
+  claim every bookmark, _ in result {
+    (old @chains.paths).get(bookmark) is some(path) and not next.shape.paths.has(path)
   }
 
   (before, after) = (@chains.twins_in(@tree.shape), @chains.twins_in(next.shape))
-  var lost = Map<Size, Size>()
-  for chain in @chosen.keys() + [@zoomed.chain, @picked.chain] {
+  var lost = Map<Size, Bookmark>()
+  for bookmark in @branches.keys() + [@zoom.bookmark, @selection.bookmark] {
     invariant every _, it in lost { after.get(it) is some(none) }
 
-    if before[chain] is some(at) and after[chain] is none { lost[at] = chain }
+    if before[bookmark] is some(at) and after[bookmark] is none { lost[at] = bookmark }
   }
 
   found = moves.find(@tree, next, Set.of(lost.keys())).values()
-  chains = add_chains(edit @chains, next, found.map(move => move.to))
-  var heirs = Map<Size, Heir>()
+  added = add_chains(edit @chains, next, found.map(move => move.to))
+  var heirs = Map<Bookmark, Heir>()
   for at, move in found {
     is_mostly_it = move.samples * 2 > next.total[move.to]
-    heirs[lost[move.from]] = Heir { chain: chains[at], is_mostly_it }
+    heirs[lost[move.from]] = Heir { bookmark: added[at], is_mostly_it }
   }
 
   heirs
 }
 
 // A branch doesn't open or close one that was there already, or that's mostly made of others.
-fn Bookmarks.pass_on_choices(edit self, heirs: Map<Size, Heir>) {
+fn Bookmarks.pass_on_branches(edit self, heirs: Map<Bookmark, Heir>) {
   before = @chains.twins_in(@tree.shape)
-  for chain, heir in heirs {
-    is_open = @chosen.get(chain) else continue
-    if heir.is_mostly_it and before[heir.chain] is none { @chosen[heir.chain] = is_open }
+  for bookmark, heir in heirs {
+    is_open = @branches.get(bookmark) else continue
+    if heir.is_mostly_it and before[heir.bookmark] is none { @branches[heir.bookmark] = is_open }
   }
 }
 
-fn Pin.move(edit self, from: Source, to: Source, heirs: Map<Size, Heir>) {
-  if @chain != root { @earlier[from] = @chain }
-  @chain = @earlier.get(to) else heirs.get(@chain)?.chain else @chain
+fn Pin.move(edit self, from: Source, to: Source, heirs: Map<Bookmark, Heir>) {
+  if @bookmark != root { @history[from] = @bookmark }
+  @bookmark = @history.get(to) else heirs.get(@bookmark)?.bookmark else @bookmark
 }
 
-// Returns the chain of each of these nodes. Their callers are looked up only once, since a stack
+// Returns a bookmark for each of these nodes. Their callers are looked up only once, since a stack
 // may be very deep.
-fn add_chains(edit chains: Shape, tree: Tree, nodes: [Size]) -> List<Size> {
+fn add_chains(edit chains: Shape, tree: Tree, nodes: [Size]) -> List<Bookmark> {
   claim (old chains.paths).is_prefix_of(chains.paths)
 
-  var known = Map<Size, Size>()
+  var known = Map<Size, Bookmark>()
   known[root] = root
   for node in nodes {
-    invariant every _, chain in known { chain < chains.nodes.size }
+    invariant every _, bookmark in known { bookmark < chains.nodes.size }
 
     var way = List<Size>(), at = node
     while not known.has(at) {

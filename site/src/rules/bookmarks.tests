@@ -10,14 +10,14 @@ fn chain_of(tree: Tree, at: Size) -> Text {
 fn every_chain(tree: Tree) -> List<Text> { List.filled_by(tree.size(), at => chain_of(tree, at)) }
 
 // The bookmarks that are in the tree, by their chains of calls.
-data Shown { chosen: Map<Text, Bool>, zoomed: Text, picked: Text? }
+data Shown { branches: Map<Text, Bool>, zoom: Text, selection: Text? }
 
 fn Bookmarks.shown(self) -> Shown {
-  found = @found()
+  nodes = @nodes()
   Shown {
-    chosen: Map.of(found.chosen.keys(), at => (chain_of(@tree, at), found.chosen[at])),
-    zoomed: chain_of(@tree, found.zoomed),
-    picked: found.picked.map(at => chain_of(@tree, at)),
+    branches: Map.of(nodes.branches.keys(), at => (chain_of(@tree, at), nodes.branches[at])),
+    zoom: chain_of(@tree, nodes.zoom),
+    selection: nodes.selection.map(at => chain_of(@tree, at)),
   }
 }
 
@@ -26,21 +26,21 @@ fn Bookmarks.show(edit self, capture: [Stack], steps: [Step], is_upside_down: Bo
   @move_to(build(if is_upside_down { upside_down(stacks) } else { stacks }), Source { steps })
 }
 
-// Opens a place, zooms in on it and picks it, under the first list of steps. Returns where those
+// Opens a place, zooms in on it and selects it, under the first list of steps. Returns where those
 // three are after the others.
 fn follow(text: Str, chain: Str, lists: [List<Step>]) -> Text {
   capture = folded.parse(text).stacks
-  var marks = Bookmarks()
-  marks.show(capture, lists[0])
-  at = every_chain(marks.tree).find(chain) else panic("the place is in the tree")
-  marks.set_open([at], true)
-  marks.zoom_to(at)
-  marks.pick(at)
-  for steps in lists[1..] { marks.show(capture, steps) }
+  var bookmarks = Bookmarks()
+  bookmarks.show(capture, lists[0])
+  at = every_chain(bookmarks.tree).find(chain) else panic("the place is in the tree")
+  bookmarks.set_open([at], true)
+  bookmarks.zoom_to(at)
+  bookmarks.select(at)
+  for steps in lists[1..] { bookmarks.show(capture, steps) }
 
-  shown = marks.shown()
-  expect (shown.picked else "") == shown.zoomed
-  "open [{shown.chosen.keys().sorted().join(" ")}] on {shown.zoomed}"
+  shown = bookmarks.shown()
+  expect (shown.selection else "") == shown.zoom
+  "open [{shown.branches.keys().sorted().join(" ")}] on {shown.zoom}"
 }
 
 const dissolved: List<Step> = [:dissolve("w")]
@@ -72,16 +72,15 @@ test "a place that's excluded comes back, even under other steps" {
     == "open [m;a] on m;a"
 }
 
-// Marks some of the tree's places, which are counted in the order of their chains.
-fn Bookmarks.mark(edit self, choices: [(u8, Bool)]) {
+// Bookmarks some of the tree's places, which are counted in the order of their chains.
+fn Bookmarks.visit(edit self, choices: [(u8, Bool)]) {
   chains = every_chain(@tree)
   nodes = List.filled_by(chains.size, at => Size(at)).sorted_by(at => chains[at][..])
   for (choice, is_open) in choices {
     at = nodes[choice % nodes.size]
     @set_open([at], is_open)
     @zoom_to(at)
-    @unpick()
-    @pick(at)
+    @select(at)
   }
 }
 
@@ -94,27 +93,27 @@ test "any step keeps the places that are still there, whatever the order of the 
   captures = [stacks_from(drawn), stacks_from(drawn.reversed())]
   steps = taken.map(step_for)
   var both = [Bookmarks(), Bookmarks()]
-  for at, edit marks in both {
-    marks.show(captures[at], [], is_upside_down: is_upside_down)
-    marks.mark(choices)
+  for at, edit bookmarks in both {
+    bookmarks.show(captures[at], [], is_upside_down: is_upside_down)
+    bookmarks.visit(choices)
   }
 
   first = both[0].shown()
   for count in 1..=steps.size {
     (chains, before) = (every_chain(both[0].tree), both[0].shown())
-    for at, edit marks in both {
-      marks.show(captures[at], steps[..count], is_upside_down: is_upside_down)
+    for at, edit bookmarks in both {
+      bookmarks.show(captures[at], steps[..count], is_upside_down: is_upside_down)
     }
 
     after = both[0].shown()
     expect after == both[1].shown()
     for chain in every_chain(both[0].tree).filter(it => not it.is_empty() and chains.has(it)) {
-      expect after.chosen.get(chain) == before.chosen.get(chain)
-      if before.zoomed == chain { expect after.zoomed == chain }
-      if before.picked == chain { expect after.picked == chain }
+      expect after.branches.get(chain) == before.branches.get(chain)
+      if before.zoom == chain { expect after.zoom == chain }
+      if before.selection == chain { expect after.selection == chain }
     }
   }
 
   both[0].show(captures[0], [], is_upside_down: is_upside_down)
-  expect (both[0].shown().zoomed, both[0].shown().picked) == (first.zoomed, first.picked)
+  expect (both[0].shown().zoom, both[0].shown().selection) == (first.zoom, first.selection)
 }

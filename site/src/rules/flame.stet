@@ -19,11 +19,11 @@ pub data Mark { first: Size, samples: Int }
 pub type Content = place(Size) | mark(Mark)
 pub data Block { content: Content, span: Span }
 
-// `focus` is the node that fills the graph's width. `starts` has how many samples lie to the left
+// `zoom` is the node that fills the graph's width. `starts` has how many samples lie to the left
 // of each node when the whole tree is drawn.
-pub type Layout { focus: Size, starts: List<Int>, depths: List<Int> }
+pub type Layout { zoom: Size, starts: List<Int>, depths: List<Int> }
 
-pub fn Layout.new(tree: Tree, focus: Size) -> Layout {
+pub fn Layout.new(tree: Tree, zoom: Size) -> Layout {
   var starts = List.filled(tree.size(), 0), depths = List.filled(tree.size(), -1)
   for parent, children in tree.children {
     var next = starts[parent]
@@ -34,27 +34,27 @@ pub fn Layout.new(tree: Tree, focus: Size) -> Layout {
     }
   }
 
-  Layout { focus, starts, depths }
+  Layout { zoom, starts, depths }
 }
 
-// Whether a node is the focus or under it.
+// Whether a node is the one that's zoomed in on, or is under it.
 fn Layout.shows(self, tree: Tree, node: Size) -> Bool {
-  @depths[node] >= @depths[@focus] and 0 <= @starts[node] - @starts[@focus] < tree.total[@focus]
+  @depths[node] >= @depths[@zoom] and 0 <= @starts[node] - @starts[@zoom] < tree.total[@zoom]
 }
 
 // The span begins where the node does.
 fn Layout.span(self, tree: Tree, node: Size, samples: Int) -> Span {
-  whole = tree.total[@focus]
+  whole = tree.total[@zoom]
   Span {
-    left: percent(@starts[node] - @starts[@focus], whole),
+    left: percent(@starts[node] - @starts[@zoom], whole),
     width: percent(samples, whole),
     depth: F64(@depths[node]),
   }
 }
 
-// The callers of the focus come first, and fill the width. `lit` has the heaviest first.
+// The callers above the zoom come first, and fill the width. `lit` has the heaviest first.
 pub fn Layout.blocks(self, tree: Tree, lit: [Size]) -> List<Block> {
-  var blocks = tree.path_to(tree.parent(@focus)).map(node => Block {
+  var blocks = tree.path_to(tree.parent(@zoom)).map(node => Block {
     content: :place(node),
     span: Span { left: 0.0, width: 100.0, depth: F64(@depths[node]) },
   })
@@ -75,11 +75,11 @@ pub fn Layout.blocks(self, tree: Tree, lit: [Size]) -> List<Block> {
   blocks
 }
 
-// The focus comes first, even if it's the root.
+// The node that's zoomed in on comes first, even if it's the root.
 fn Layout.widest(self, tree: Tree) -> List<Size> {
-  var found = List<Size>(), waiting: List<Size> = [@focus]
+  var found = List<Size>(), waiting: List<Size> = [@zoom]
   while waiting.pop() is some(node) {
-    if tree.total[node] * finest_detail < tree.total[@focus] { continue }
+    if tree.total[node] * finest_detail < tree.total[@zoom] { continue }
     found.push(node)
     waiting.extend(tree.children[node])
   }

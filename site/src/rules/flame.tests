@@ -4,8 +4,8 @@ import ./replay { upside_down }
 import ./stacks { Stack }
 import ./tree { build }
 
-fn drawing(tree: Tree, focus: Size, lit: [Size] = []) -> List<Text> {
-  Layout(tree, focus).blocks(tree, lit).map(block => {
+fn drawing(tree: Tree, zoom: Size, lit: [Size] = []) -> List<Text> {
+  Layout(tree, zoom).blocks(tree, lit).map(block => {
     span = block.span
     label = match block.content {
       :place(node) => Text(tree.name(node))
@@ -67,7 +67,7 @@ test "branches that have too many boxes are cut short evenly, and none is droppe
 
 test "an empty tree has no boxes" { expect drawing(build([]), root) == [] }
 
-test "no two boxes overlap, wherever the focus is" (drawn: List<Drawn>, choice: u8) {
+test "no two boxes overlap, wherever the zoom is" (drawn: List<Drawn>, choice: u8) {
   tree = build(stacks_from(drawn))
   every_node = List.filled_by(tree.size() - 1, at => Size(at + 1))
   blocks = Layout(tree, Int(choice) % tree.size()).blocks(tree, every_node)
@@ -85,22 +85,22 @@ fn node_of(block: Block) -> Size {
   node
 }
 
-test "each node under the focus has one box, as wide as its total and under its caller's" (
+test "each node under the zoom has one box, as wide as its total and under its caller's" (
   drawn: List<Drawn>,
   choice: u8,
 ) {
   tree = build(stacks_from(drawn))
-  focus = Int(choice) % tree.size()
+  zoom = Int(choice) % tree.size()
   every_node = List.filled_by(tree.size() - 1, at => Size(at + 1))
-  blocks = Layout(tree, focus).blocks(tree, every_node)
-  callers = tree.path_to(focus).filter(at => at != focus)
-  inside = every_node.filter(at => focus == root or tree.path_to(at).has(focus))
+  blocks = Layout(tree, zoom).blocks(tree, every_node)
+  callers = tree.path_to(zoom).filter(at => at != zoom)
+  inside = every_node.filter(at => zoom == root or tree.path_to(at).has(zoom))
   expect blocks.map(node_of).sorted() == (callers + inside).sorted()
 
   spans = Map.of(blocks, block => (node_of(block), block.span))
   for node, span in spans {
-    samples = if callers.has(node) { tree.total[focus] } else { tree.total[node] }
-    expect (span.width * F64(tree.total[focus]) - 100.0 * F64(samples)).abs() < 1e-6
+    samples = if callers.has(node) { tree.total[zoom] } else { tree.total[node] }
+    expect (span.width * F64(tree.total[zoom]) - 100.0 * F64(samples)).abs() < 1e-6
     expect span.depth == F64(tree.path_to(node).size - 1)
 
     above = spans.get(tree.parent(node)) else Span { left: 0.0, width: 100.0, depth: -1.0 }
@@ -162,23 +162,23 @@ fn blank_between(row: [(Int, Int)], from: Int, to: Int) -> Int {
 test "the blank under a box is just the samples that end there, for any zoom and whatever is lit" (
   fans: (Fan, Fan?, Fan?),
   is_upside_down: Bool,
-  zoomed: u8?,
+  choice: u8?,
   lit_name: Name?,
 ) {
   set_time_limit(2m)
   stacks = stacks_of([some(fans.0), fans.1, fans.2].filter_map(fan => fan))
   tree = build(if is_upside_down { upside_down(stacks) } else { stacks })
-  focus = Int(zoomed else 0) % tree.size()
+  zoom = Int(choice else 0) % tree.size()
   lit = List.filled_by(tree.size(), at => Size(at)).filter(at => tree.name(at) == lit_name?.text)
-  blocks = Layout(tree, focus).blocks(tree, lit)
+  blocks = Layout(tree, zoom).blocks(tree, lit)
 
-  whole = tree.total[focus]
+  whole = tree.total[zoom]
   var rows = List.filled(80, List<(Int, Int)>())
   for block in blocks { rows[level_of(block)].push(extent(block.span, whole)) }
   for edit row in rows { row.sort() }
 
   expect blank_between(rows[0], 0, whole) == 0
-  callers = tree.path_to(tree.parent(focus))
+  callers = tree.path_to(tree.parent(zoom))
   for block in blocks {
     (from, to) = extent(block.span, whole)
     match block.content {

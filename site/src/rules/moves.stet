@@ -12,7 +12,7 @@ pub fn find(before: Tree, after: Tree, lost: Set<Size>) -> Map<Size, Move> {
   for (from, to), samples in flows(before, after, lost) {
     is_best = if moves.get(from) is some(best) {
       samples > best.samples
-        or (samples == best.samples and chain(after, to) < chain(after, best.to))
+        or (samples == best.samples and chain_of(after, to) < chain_of(after, best.to))
     } else {
       true
     }
@@ -23,7 +23,7 @@ pub fn find(before: Tree, after: Tree, lost: Set<Size>) -> Map<Size, Move> {
   moves
 }
 
-fn chain(tree: Tree, at: Size) -> List<Text> { tree.path_to(at).map(it => Text(tree.name(it))) }
+fn chain_of(tree: Tree, at: Size) -> List<Text> { tree.path_to(at).map(it => Text(tree.name(it))) }
 
 // How many samples went from each lost node to each new one. A sample's calls to a function are
 // paired off from the outermost in.

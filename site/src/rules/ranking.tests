@@ -39,15 +39,15 @@ fn model(names: [Text], stacks: [Stack], baseline: [Stack]) -> Rank {
 }
 
 test "any functions cost together what a plain model says" (
-  picked: List<Name>,
+  chosen: List<Name>,
   drawn: List<Drawn>,
   drawn_before: List<Drawn>,
 ) {
   (stacks, baseline) = (stacks_from(drawn), stacks_from(drawn_before))
 
   // A long list has every name, so each beginning of it is tried too.
-  for taken in 0..=min(picked.size, 8) {
-    names = picked[..taken].map(name => Text(name.text))
+  for taken in 0..=min(chosen.size, 8) {
+    names = chosen[..taken].map(name => Text(name.text))
     expect line_for(names, stacks, baseline) == model(names, stacks, baseline)
   }
 }

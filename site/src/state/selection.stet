@@ -1,11 +1,11 @@
-// Which function a person has picked, and which of its places in the tree.
+// Which function a person has selected, and which of its places in the tree.
 import ./profile
 import ./viewpoint
 
-var picked: Text? = none
+var selected_name: Text? = none
 
 // It's none while a step has taken the function out of the tree, and comes back if that's undone.
-pub live function: Text? = if @picked is some(name) and profile.totals.has(name) {
+pub live function: Text? = if @selected_name is some(name) and profile.totals.has(name) {
   name
 } else {
   none
@@ -21,14 +21,14 @@ live scattered: Text? =
 
 pub live lit_places: List<Size> = profile.atlas.places.get(@lit else "") else []
 
-// If the place that was picked has gone, the function's heaviest one stands in.
-pub live node: Size? = viewpoint.picked else @places.first()
+// If the place that was selected has gone, the function's heaviest one stands in.
+pub live node: Size? = viewpoint.selected_node else @places.first()
 
 // From then on it's kept like any other, even if a step leaves another place heavier.
 task keep_stand_in {
-  run while viewpoint.picked is none and @node is some(at)
+  run while viewpoint.selected_node is none and @node is some(at)
 
-  viewpoint.pick(at)
+  viewpoint.select_stand_in(at)
 }
 
 // These are the branches above the selection that aren't open.
@@ -48,24 +48,26 @@ task follow {
   viewpoint.set_open(@in_the_way.filter(branch => not viewpoint.was_closed(branch)), true)
 }
 
-fn select(function: Str, node: Size?) {
-  @picked = function
-  viewpoint.unpick()
-  if node is some(at) { viewpoint.pick(at) }
+// A name doesn't say which place, so the heaviest stands in.
+pub fn select_function(function: Str) {
+  @selected_name = function
+  viewpoint.deselect()
   viewpoint.set_open(@in_the_way, true)
 }
 
-pub fn pick_function(function: Str) { select(function, none) }
-
-pub fn pick_node(at: Size) { select(profile.tree.name(at), at) }
+pub fn select_node(at: Size) {
+  @selected_name = profile.tree.name(at)
+  viewpoint.select(at)
+  viewpoint.set_open(@in_the_way, true)
+}
 
 // Moves through the function's places, from heaviest to lightest and round again.
 pub fn move_by(distance: Int) {
   at = @places.find(@node else return) else return
-  pick_node(@places[(at + distance).floor_mod(@places.size)])
+  select_node(@places[(at + distance).floor_mod(@places.size)])
 }
 
 pub fn clear() {
-  @picked = none
-  viewpoint.unpick()
+  @selected_name = none
+  viewpoint.deselect()
 }

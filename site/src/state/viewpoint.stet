@@ -14,24 +14,27 @@ var upside_down = Bookmarks()
 
 live source = Source { capture: captures.current.id, steps: profile.steps }
 
-// This is right for the tree at once, before `keep_up` has run.
+// This is right for the tree at once, before `keep_up` has stored it.
 live here = moved_here(if profile.is_upside_down { @upside_down } else { @upright })
-live found = @here.found()
+live nodes = @here.nodes()
 
-pub live focus = @found.zoomed
-pub live picked = @found.picked
+// The node that fills the flame graph's width.
+pub live zoom = @nodes.zoom
+
+// It's none if no place has been selected, or if that one isn't in this tree.
+pub live selected_node = @nodes.selection
 
 live heavy = profile.atlas.order.filter(is_heavy)
 
-pub live open_branches = @heavy.filter(at => not @found.chosen.has(at))
-  + @found.chosen.filter((_, is_open) => is_open).map((at, _) => at)
+pub live open_branches = @heavy.filter(at => not @nodes.branches.has(at))
+  + @nodes.branches.filter((_, is_open) => is_open).map((at, _) => at)
 
 // Each step starts from where the one before it left things.
 task keep_up {
   run while not captures.is_loading and captures.in_question is none
   restart on @source, profile.is_upside_down
 
-  change(_ => {})
+  store(@here)
 }
 
 task start_afresh {
@@ -40,18 +43,22 @@ task start_afresh {
 
   @upright.start_afresh()
   @upside_down.start_afresh()
-  change(_ => {})
+  store(@here)
 }
 
-fn moved_here(take marks: Bookmarks) -> Bookmarks {
-  marks.move_to(profile.tree, @source)
-  marks
+fn moved_here(take bookmarks: Bookmarks) -> Bookmarks {
+  bookmarks.move_to(profile.tree, @source)
+  bookmarks
+}
+
+fn store(take bookmarks: Bookmarks) {
+  if profile.is_upside_down { @upside_down = bookmarks } else { @upright = bookmarks }
 }
 
 fn change(make_change: fn(edit Bookmarks)) {
   var changed = copy @here
   make_change(edit changed)
-  if profile.is_upside_down { @upside_down = changed } else { @upright = changed }
+  store(changed)
 }
 
 fn is_heavy(at: Size) -> Bool {
@@ -59,17 +66,23 @@ fn is_heavy(at: Size) -> Bool {
     and not profile.tree.children[at].is_empty()
 }
 
-pub fn is_open(at: Size) -> Bool { @found.chosen.get(at) else is_heavy(at) }
+pub fn is_open(at: Size) -> Bool { @nodes.branches.get(at) else is_heavy(at) }
 
-pub fn was_closed(at: Size) -> Bool { @found.chosen.get(at) == false }
+pub fn was_closed(at: Size) -> Bool { @nodes.branches.get(at) == false }
 
 pub fn set_open(branches: [Size], is_open: Bool) { change(it => it.set_open(branches, is_open)) }
 
 pub fn zoom_to(at: Size) { change(it => it.zoom_to(at)) }
 
-pub fn pick(at: Size) { change(it => it.pick(at)) }
+// The other way up forgets its selected place, which may be another function's.
+pub fn select(at: Size) {
+  deselect()
+  change(it => it.select(at))
+}
 
-pub fn unpick() {
-  @upright.unpick()
-  @upside_down.unpick()
+pub fn select_stand_in(at: Size) { change(it => it.select_stand_in(at)) }
+
+pub fn deselect() {
+  @upright.deselect()
+  @upside_down.deselect()
 }

@@ -78,13 +78,13 @@ test "each way up has its own zoom, until another capture is opened" {
   tab = open_with(two_lines)
   select_row(tab, 3)
   tab.click("Zoom in")
-  zoomed: List<Text> = ["small: 5.0%, 5 samples", "small: 5.0%, 5 samples"]
+  on_small: List<Text> = ["small: 5.0%, 5 samples", "small: 5.0%, 5 samples"]
   tab.resize(900, 1000)
-  expect both_ends(tab) == zoomed
+  expect both_ends(tab) == on_small
   tab.click("Upside down")
   expect both_ends(tab) == ["main: 95.0%, 95 samples", "inner: 5.0%, 5 samples"]
   tab.click("Callers first")
-  expect both_ends(tab) == zoomed
+  expect both_ends(tab) == on_small
 
   for name in ["Harbor, slow frame (example)", "Mine"] { tab.type("Capture", name) }
   expect both_ends(tab) == ["big: 95.0%, 95 samples", "small: 5.0%, 5 samples"]

@@ -25,7 +25,7 @@ pub view FlameGraph() {
   var size = (0.0, 0.0)
   var scrolled = 0.0
 
-  live layout = Layout(profile.tree, viewpoint.focus)
+  live layout = Layout(profile.tree, viewpoint.zoom)
   live blocks = @layout.blocks(profile.tree, selection.lit_places)
   live boxes = @blocks.map(block => box_for(block))
   live levels = flame.levels(@blocks)
@@ -37,8 +37,8 @@ pub view FlameGraph() {
     height: @size.1,
     row: @row,
     scrolled: @scrolled,
-    picked: key_of(selection.node),
-    hovered: if @hovered is some(:place(node)) { key_of(node) } else { "" },
+    selected_key: key_of(selection.node),
+    hovered_key: if @hovered is some(:place(node)) { key_of(node) } else { "" },
   }
 
   fn watch(scroller: HTMLElement) {
@@ -58,11 +58,15 @@ pub view FlameGraph() {
     if @pointer is none { content_at(event.x, event.y) } else { @hovered }
   }
 
-  fn pick(event: PointerEvent) {
+  fn select_clicked(event: PointerEvent) {
     // Selecting can move the rows, so a double click's second click may be on another box.
     if event.click_count > 1 { return }
 
-    if clicked(event) is some(:place(node)) { selection.pick_node(node) } else { selection.clear() }
+    if clicked(event) is some(:place(node)) {
+      selection.select_node(node)
+    } else {
+      selection.clear()
+    }
   }
 
   // The first click of a double click has already selected the box, or nothing.
@@ -79,7 +83,7 @@ pub view FlameGraph() {
         on.pointermove={@pointer = (event.x, event.y)}
         on.pointerdown={@pointer = (event.x, event.y)}
         on.pointerleave={@pointer = none}
-        on.click={pick(event)}
+        on.click={select_clicked(event)}
         on.contextmenu={if clicked(event) is some(:place(node)) { step_menu.open(node, event) }}
         on.dblclick={zoom_to_selection()}
       >
@@ -88,12 +92,12 @@ pub view FlameGraph() {
     </div>
     <figcaption>
       <p class="caption"><Caption hovered={@hovered}/></p>
-      if selection.node is some(node) and node != viewpoint.focus {
+      if selection.node is some(node) and node != viewpoint.zoom {
         <button class="small ghost" on.click={zoom_to_selection()}>
           <Icon name={icons.zoom_in}/>"Zoom in"
         </button>
       }
-      if viewpoint.focus != root {
+      if viewpoint.zoom != root {
         <button class="small ghost" on.click={viewpoint.zoom_to(root)}>
           <Icon name={icons.zoom_out}/>"Zoom out"
         </button>

@@ -16,8 +16,15 @@ const stripe_gap = 6.0
 const first_hue = 100
 const hue_range = 240
 
-// Sizes are in CSS pixels. `picked` and `hovered` are boxes' keys.
-pub data Frame { width: F64, height: F64, row: F64, scrolled: F64, picked: Text, hovered: Text }
+// Sizes are in CSS pixels.
+pub data Frame {
+  width: F64,
+  height: F64,
+  row: F64,
+  scrolled: F64,
+  selected_key: Text,
+  hovered_key: Text,
+}
 
 // `tone` is a box's lightness and chroma. `ember` is the same as --ember in style.css.
 table Theme | tone: Str    | hovered_tone: Str | ink: Str  | ember: Str | on_ember: Str {
@@ -50,7 +57,7 @@ pub fn paint(canvas: HTMLCanvasElement, boxes: [Box], frame: Frame, is_dark: Boo
     if box.is_lit { paint_box(pen, box, frame, theme) }
   }
 
-  if visible.first_where(box => box.key == frame.picked) is some(box) {
+  if visible.first_where(box => box.key == frame.selected_key) is some(box) {
     rect = rect_of(box, frame)
     pen.global_alpha = box.opacity
     pen.stroke_style = theme.ink
@@ -77,7 +84,7 @@ fn rect_of(box: Box, frame: Frame) -> Rect {
 
 fn paint_box(pen: CanvasRenderingContext2D, box: Box, frame: Frame, theme: Theme) {
   rect = rect_of(box, frame)
-  tone = if box.key == frame.hovered { theme.hovered_tone } else { theme.tone }
+  tone = if box.key == frame.hovered_key { theme.hovered_tone } else { theme.tone }
   pen.global_alpha = box.opacity
   pen.fill_style = if box.is_lit { Text(theme.ember) } else { "oklch({tone} {hue_of(box.name)})" }
   pen.fill_rect(rect.x, rect.y, rect.width, rect.height)

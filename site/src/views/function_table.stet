@@ -118,7 +118,7 @@ view Cell(rank: Rank, field: Text) {
       <button
         class="plain pick"
         disabled={rank.total == 0}
-        on.click={selection.pick_function(rank.name)}
+        on.click={selection.select_function(rank.name)}
       >
         <FunctionName name={rank.name} class.lit={selection.lit == rank.name}/>
       </button>

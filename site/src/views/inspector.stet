@@ -109,7 +109,7 @@ view Neighbors(title: Str, counts: Map<Text?, Int>, nobody: Str) {
       if name.is_empty() {
         <span class="muted">{nobody}</span>
       } else {
-        <button class="plain" on.click={selection.pick_function(name)}>
+        <button class="plain" on.click={selection.select_function(name)}>
           <FunctionName name={name}/>
         </button>
       }

@@ -72,11 +72,11 @@ view Scattered(suspect: Suspect) {
 }
 
 view Name(name: Str) {
-  <button class="plain code" title={name} on.click={selection.pick_function(name)}>{name}</button>
+  <button class="plain code" title={name} on.click={selection.select_function(name)}>{name}</button>
 }
 
 // A function that has been gathered is no longer scattered, so it's selected to keep it lit.
 fn follow(lead: Lead) {
   editor.add(lead.step())
-  if lead is :scattered(suspect) { selection.pick_function(suspect.name) }
+  if lead is :scattered(suspect) { selection.select_function(suspect.name) }
 }

@@ -29,7 +29,7 @@ pub view Outline() {
     open: viewpoint.open_branches.map(at => profile.atlas.keys[at]),
     selects_branches: true,
     on.open: note_choices(value),
-    on.select: pick(value),
+    on.select: select_row(value),
   )
 
   fn follow_keys(event: KeyEvent) {
@@ -45,7 +45,7 @@ pub view Outline() {
     }
 
     current = @rows.shown.nodes.get(@rows.shown.current) else return
-    pick(current.value.id)
+    select_row(current.value.id)
   }
 
   fn note_choices(now_open: [Text]) {
@@ -86,7 +86,7 @@ pub view Outline() {
   </div>
 }
 
-fn pick(key: Str) { selection.pick_node(profile.atlas.find(key) else return) }
+fn select_row(key: Str) { selection.select_node(profile.atlas.find(key) else return) }
 
 view Cells(at: Size) {
   total = profile.tree.total.get(at) else return

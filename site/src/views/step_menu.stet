@@ -10,7 +10,7 @@ var corner: (F64, F64)? = none
 
 pub fn open(node: Size, event: PointerEvent) {
   event.prevent_default()
-  selection.pick_node(node)
+  selection.select_node(node)
   @corner = (event.client_x, event.client_y)
 }
 
