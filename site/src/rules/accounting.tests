@@ -61,7 +61,7 @@ fn left_by_folding(frames: [Text]) -> List<Int> {
 test "folding everything agrees with the model on each chain of eight calls to four functions" {
   for number in 0..4.pow(8) {
     frames = List.filled_by(8, at => "f{number / 4.pow(at) % 4}")
-    expect Step.fold_all.reshape(frames) == model(:fold_all, frames)
+    expect Step.fold_all.reshape_one(frames) == model(:fold_all, frames)
   }
 }
 

@@ -43,7 +43,7 @@ pub spec fn renamed(step: Step, name: Text) -> Text {
 pub spec fn captured_names(steps: [Step], frames: [Text]) -> [Text] {
   last = steps.last() else return frames
   earlier = steps[..steps.size - 1]
-  picked(captured_names(earlier, frames), calls_left(last, after_steps(earlier, frames)))
+  names_at(captured_names(earlier, frames), calls_left(last, after_steps(earlier, frames)))
 }
 
 // The positions of the calls that a step leaves. Where several become one, that's the outermost.
@@ -77,7 +77,9 @@ pub spec fn left_by_folding(frames: [Text]) -> [Int] {
 }
 
 // The names at these positions.
-pub spec fn picked(names: [Text], calls: [Int]) -> [Text] { calls.map(at => names.get(at) else "") }
+pub spec fn names_at(names: [Text], calls: [Int]) -> [Text] {
+  calls.map(at => names.get(at) else "")
+}
 
 // A function that isn't there is past the end.
 spec fn outermost_call(frames: [Text], function: Text) -> Int {

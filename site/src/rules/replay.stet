@@ -1,7 +1,7 @@
 // Takes a capture through a list of steps, and accounts for every sample on the way.
-import ./meaning { after_step, after_steps, calls_left, captured_names, picked }
+import ./meaning { after_step, after_steps, calls_left, captured_names, names_at }
 import ./stacks { Stack, are_in_line_order }
-import ./steps { Renamer, Step }
+import ./steps { Reshaped, Reshaper, Step }
 
 // How many samples a step moved, and how many it left with no place in the tree.
 pub data Effect { moved: Int = 0, excluded: Int = 0 }
@@ -56,13 +56,11 @@ fn apply(step: Step, stacks: [Stack]) -> (List<Stack>, Effect) {
   claim samples(result.0) + result.1.excluded == samples(stacks)
   claim every stack in result.0 { not stack.frames.is_empty() }
 
-  var kept = List<Stack>(), effect = Effect {}, renamer = Renamer(step)
+  var kept = List<Stack>(), effect = Effect {}, reshaper = Reshaper(step)
   for stack in stacks {
-    invariant renamer.step == step
+    invariant reshaper.step == step
 
-    calls = step.calls_left(stack.frames)
-    frames = renamer.names_of(stack.frames, calls)
-    prove frames == after_step(step, stack.frames)
+    Reshaped { frames, calls } = reshaper.reshape(stack.frames)
     if frames.is_empty() {
       effect.excluded += stack.count
       continue
@@ -70,7 +68,7 @@ fn apply(step: Step, stacks: [Stack]) -> (List<Stack>, Effect) {
 
     if frames != stack.frames { effect.moved += stack.count }
     captured = calls.map(at => stack.captured[at])
-    prove captured == picked(stack.captured, calls_left(step, stack.frames))
+    prove captured == names_at(stack.captured, calls_left(step, stack.frames))
     kept.push(Stack { frames, count: stack.count, line: stack.line, captured })
   }
 
@@ -121,7 +119,7 @@ spec fn taken_through(step: Step, stacks: [Traced]) -> [Traced] {
     .map(it => Traced {
       ..it,
       frames: after_step(step, it.frames),
-      captured: picked(it.captured, calls_left(step, it.frames)),
+      captured: names_at(it.captured, calls_left(step, it.frames)),
     })
     .filter(it => not it.frames.is_empty())
 }

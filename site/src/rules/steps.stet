@@ -3,7 +3,7 @@
 // A step names its function or library by text and never by a place in a tree, so it means the same
 // thing in any capture, and whatever steps come before it.
 import json { Json }
-import ./meaning { picked }
+import ./meaning { names_at }
 import ./patterns
 import ./trimming
 
@@ -37,43 +37,66 @@ pub fn Step.target(self) -> Text {
 
 pub fn Step.title(self) -> Text { "{@verb} {@target()}" }
 
-// Returns no frames if the step leaves the sample with nowhere to be in the tree.
-pub fn Step.reshape(self, frames: [Text]) -> List<Text> {
-  claim result == meaning.after_step(self, frames)
+// Takes a step on one chain after another. Trimming is slow, and a capture has far fewer names than
+// frames, so this trims each name once.
+pub type Reshaper { pub readonly step: Step, trimmed: Map<Text, Text> = Map() }
+  claim every name, renamed in @trimmed { is_renamed(@step, name, renamed) }
+
+pub fn Reshaper.new(step: Step) -> Reshaper { Reshaper { step } }
+
+// `calls` has the position that each frame had before the step. There are no frames if the step
+// leaves the sample with nowhere to be in the tree.
+pub data Reshaped { frames: List<Text>, calls: List<Size> }
+
+// This is the only way to take a step. A replay runs it on each stack, so these claims are true of
+// every chain in the tree.
+pub fn Reshaper.reshape(edit self, frames: [Text]) -> Reshaped {
+  spec step = old @step
+  spec chain = result.frames
+  claim @step == step
+  claim chain == meaning.after_step(step, frames)
+  claim result.calls == meaning.calls_left(step, frames)
 
   // These only tidy the tree, so they must never cost it a sample.
-  claim if self is :collapse(_) | :fold(_) | :fold_all | :absorb(_) {
-    result.is_empty() == frames.is_empty()
+  claim if step is :collapse(_) | :fold(_) | :fold_all | :absorb(_) {
+    chain.is_empty() == frames.is_empty()
   }
 
-  claim if self is :collapse(library) {
-    every frame in result {
+  claim if step is :collapse(library) {
+    every frame in chain {
       not frame.starts_with(library) or frame == collapsed_name(library)
     }
   }
 
-  claim if self is :hoist(function) { result.is_empty() == not frames.has(function) }
-  claim if self is :fold_all {
-    result.last() == frames.last() and every name: Text { result.has(name) == frames.has(name) }
+  claim if step is :hoist(function) { chain.is_empty() == not frames.has(function) }
+  claim if step is :fold_all {
+    chain.last() == frames.last() and every name: Text { chain.has(name) == frames.has(name) }
   }
 
   // Folding leaves no cycle that repeats, spares a chain with no recursion, and makes up no call.
-  claim if self is :fold_all { not meaning.has_repeating_cycle(result) }
-  claim if self is :fold_all and meaning.has_no_recursion(frames) { result == frames }
-  claim if self is :fold(_) | :fold_all { meaning.has_only_calls_of(result, frames) }
+  claim if step is :fold_all { not meaning.has_repeating_cycle(chain) }
+  claim if step is :fold_all and meaning.has_no_recursion(frames) { chain == frames }
+  claim if step is :fold(_) | :fold_all { meaning.has_only_calls_of(chain, frames) }
 
   // Renaming changes only names, so it excludes no sample and every call stays where it was.
-  claim if self is :trim_offsets | :trim_names | :merge(_, _) {
-    result.size == frames.size and every at, frame in frames { result[at] == @rename(frame) }
+  claim if step is :trim_offsets | :trim_names | :merge(_, _) {
+    chain.size == frames.size and every at, frame in frames { is_renamed(step, frame, chain[at]) }
   }
 
-  @calls_left(frames).map(at => @rename(frames[at]))
+  calls = @step.calls_left(frames)
+  Reshaped { frames: @names_of(frames, calls), calls }
+}
+
+// For a chain that's by itself, as in the help.
+pub fn Step.reshape_one(self, frames: [Text]) -> List<Text> {
+  var reshaper = Reshaper(self)
+  reshaper.reshape(frames).frames
 }
 
 // Returns the positions of the frames that stay. Where several become one, the outermost stays.
 pub fn Step.calls_left(self, frames: [Text]) -> List<Size> {
   claim result == meaning.calls_left(self, frames)
-  claim picked(frames, result).map(it => meaning.renamed(self, it))
+  claim names_at(frames, result).map(it => meaning.renamed(self, it))
     == meaning.after_step(self, frames)
 
   match self {
@@ -100,15 +123,10 @@ fn Step.rename(self, name: Text) -> Text {
   }
 }
 
-// Trimming is slow, and a capture has far fewer names than frames, so this trims each name once.
-pub type Renamer { pub readonly step: Step, trimmed: Map<Text, Text> = Map() }
-  claim every name, renamed in @trimmed { renamed == meaning.renamed(@step, name) }
-
-pub fn Renamer.new(step: Step) -> Renamer { Renamer { step } }
-
 // What the frames at these positions are called after the step.
-pub fn Renamer.names_of(edit self, frames: [Text], calls: [Size]) -> List<Text> {
-  claim result == picked(frames, calls).map(it => meaning.renamed(@step, it))
+fn Reshaper.names_of(edit self, frames: [Text], calls: [Size]) -> List<Text> {
+  claim result == names_at(frames, calls).map(it => meaning.renamed(@step, it))
+  claim every at, name in result { is_renamed(@step, frames[calls[at]], name) }
   claim @step == old @step
 
   var names = List<Text>()
@@ -117,8 +135,8 @@ pub fn Renamer.names_of(edit self, frames: [Text], calls: [Size]) -> List<Text> 
   names
 }
 
-fn Renamer.rename(edit self, name: Text) -> Text {
-  claim result == meaning.renamed(@step, name) and @step == old @step
+fn Reshaper.rename(edit self, name: Text) -> Text {
+  claim is_renamed(@step, name, result) and @step == old @step
 
   if @step is not :trim_offsets | :trim_names { return @step.rename(name) }
   if @trimmed.get(name) is some(known) { return known }
@@ -128,9 +146,16 @@ fn Renamer.rename(edit self, name: Text) -> Text {
   renamed
 }
 
+// It says that the renaming returned, since only then can a proof use what trimming claims.
+spec fn is_renamed(step: Step, name: Text, after: Text) -> Bool {
+  after == meaning.renamed(step, name)
+    and step.rename(name) returns _
+    and after == step.rename(name)
+}
+
 // The function's callees, and its own time, go to its caller.
 fn dissolve(frames: [Text], function: Text) -> List<Size> {
-  spec chain = picked(frames, result)
+  spec chain = names_at(frames, result)
   claim result == meaning.calls_left(:dissolve(function), frames)
   claim chain == frames.filter(frame => frame != function)
   claim not chain.has(function)
@@ -139,7 +164,7 @@ fn dissolve(frames: [Text], function: Text) -> List<Size> {
   var left = List<Size>()
   for at, frame in frames {
     invariant left == range_list(0, at).filter(it => frames.get(it) != function)
-    invariant picked(frames, left) == frames[..at].filter(it => it != function)
+    invariant names_at(frames, left) == frames[..at].filter(it => it != function)
 
     if frame != function { left.push(at) }
   }
@@ -190,14 +215,14 @@ fn collapse(frames: [Text], library: Text) -> List<Size> {
 }
 
 spec fn as_collapsed(frames: [Text], calls: [Size], library: Text) -> [Text] {
-  picked(frames, calls).map(it => if it.starts_with(library) { "{library}*" } else { it })
+  names_at(frames, calls).map(it => if it.starts_with(library) { "{library}*" } else { it })
 }
 
 pub fn collapsed_name(library: Str) -> Text { "{library}*" }
 
 // The outermost call takes over the innermost one's callees, and whatever lay between them goes.
 fn fold(frames: [Text], function: Text) -> List<Size> {
-  spec chain = picked(frames, result)
+  spec chain = names_at(frames, result)
   claim chain.has(function) == frames.has(function)
   claim chain.find(function) == chain.find_last(function)
   claim chain.first() == frames.first() and chain.last() == frames.last()
@@ -211,7 +236,7 @@ fn fold(frames: [Text], function: Text) -> List<Size> {
 // function. A wrapper that's used at two levels looks like recursion, and nobody asked for what
 // lies between those levels to vanish.
 fn fold_all(frames: [Text]) -> List<Size> {
-  spec chain = picked(frames, result)
+  spec chain = names_at(frames, result)
   claim result == meaning.left_by_folding(frames)
   claim chain == meaning.all_folded(frames)
 
@@ -228,7 +253,7 @@ fn fold_all(frames: [Text]) -> List<Size> {
   var kept = List<Text>(), left = List<Size>()
   for position, frame in frames {
     invariant left == meaning.left_by_folding(frames[..position])
-    invariant kept == meaning.all_folded(frames[..position]) and kept == picked(frames, left)
+    invariant kept == meaning.all_folded(frames[..position]) and kept == names_at(frames, left)
     invariant meaning.is_fully_folded(kept)
     invariant if meaning.is_fully_folded(frames) { kept == frames[..position] }
 
@@ -246,7 +271,7 @@ fn fold_all(frames: [Text]) -> List<Size> {
 
 // The chain starts at the function's outermost call, so that all its calls meet at one root.
 fn hoist(frames: [Text], function: Text) -> List<Size> {
-  spec chain = picked(frames, result)
+  spec chain = names_at(frames, result)
   claim chain.is_empty() == not frames.has(function)
   claim chain.is_empty() or (chain[0] == function and frames.ends_with(chain))
   claim not frames[..frames.size - chain.size].has(function)
@@ -257,7 +282,7 @@ fn hoist(frames: [Text], function: Text) -> List<Size> {
 
 // The chain ends at the function's outermost call, so that its callees' time becomes its own.
 fn absorb(frames: [Text], function: Text) -> List<Size> {
-  spec chain = picked(frames, result)
+  spec chain = names_at(frames, result)
   claim frames.starts_with(chain)
   claim if frames.has(function) { chain.find(function) == chain.size - 1 } else { chain == frames }
 
@@ -266,7 +291,7 @@ fn absorb(frames: [Text], function: Text) -> List<Size> {
 }
 
 fn exclude(frames: [Text], function: Text) -> List<Size> {
-  spec chain = picked(frames, result)
+  spec chain = names_at(frames, result)
   claim if frames.has(function) { chain.is_empty() } else { chain == frames }
 
   if frames.has(function) { [] } else { positions(0, frames.size) }
@@ -281,7 +306,7 @@ fn positions(from: Size, to: Size) -> List<Size> {
 // The page leaves out a step that's the same as the last, which must make no difference to the
 // tree.
 pub proof fn twice_is_the_same_as_once(step: Step, frames: [Text]) {
-  claim if step.reshape(frames) returns once {
-    if step.reshape(once) returns twice { twice == once }
+  claim if step.reshape_one(frames) returns once {
+    if step.reshape_one(once) returns twice { twice == once }
   }
 }

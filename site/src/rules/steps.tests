@@ -1,7 +1,7 @@
 import ./helpers { Name }
 
 fn after(step: Step, chain: Str) -> Text {
-  step.reshape(chain.words().list().map(word => Text(word))).join(" ")
+  step.reshape_one(chain.words().list().map(word => Text(word))).join(" ")
 }
 
 test "dissolving takes out every call of the function" {
@@ -69,7 +69,7 @@ test "where several frames become one, the outermost is the one that's left" {
 test "folding never shows a call that wasn't made" (names: List<Name>) {
   frames = names.map(name => Text(name.text))
   for step in [Step.fold("a"), Step.fold_all] {
-    folded = step.reshape(frames)
+    folded = step.reshape_one(frames)
     for at in 1..folded.size {
       expect any i in 1..frames.size { frames[i - 1..i + 1] == folded[at - 1..at + 1] }
     }
@@ -82,7 +82,7 @@ test "taking a step twice is the same as taking it once" (names: List<Name>) {
     :exclude("a"), :trim_offsets, :trim_names, :merge("lib!*", "lib!all"), :merge("a", "b"),
   ]
   for step in steps {
-    once = step.reshape(names.map(name => Text(name.text)))
-    expect step.reshape(once) == once
+    once = step.reshape_one(names.map(name => Text(name.text)))
+    expect step.reshape_one(once) == once
   }
 }

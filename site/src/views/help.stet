@@ -50,7 +50,7 @@ pub view Help() {
 }
 
 view Example(step: Step, frames: [Text]) {
-  after = step.reshape(frames)
+  after = step.reshape_one(frames)
 
   <li>
     <StepIcon step={step}/>
