@@ -7,7 +7,7 @@ test "the lookup has a fifth of the capture, under many names that each look har
   expect reading.bad_lines.is_empty()
 
   all = sample_count(reading.stacks)
-  names = costs.made_from(replay(reading.stacks, [:trim_names]).stacks, "Core::Map::Find")
+  names = costs.made_from(replay(reading.stacks, [:trim_names]), "Core::Map::Find")
   expect names.size > 100 and names.all((_, count) => count * 100 < all)
   expect names.values().sum() * 5 > all
 }

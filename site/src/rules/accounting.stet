@@ -25,11 +25,11 @@ pub proof fn every_sample_is_counted_once(capture: [Stack], steps: [Step]) {
 
   if replay(capture, steps) returns done {
     if build(done.stacks) returns tree {
-      counts_carry_over(tree, done.stacks, capture, steps, false)
+      counts_carry_over(tree, done.stacks, done, capture, steps, false)
     }
 
     if upside_down(done.stacks) returns drawn {
-      if build(drawn) returns tree { counts_carry_over(tree, drawn, capture, steps, true) }
+      if build(drawn) returns tree { counts_carry_over(tree, drawn, done, capture, steps, true) }
     }
   }
 }

@@ -124,9 +124,9 @@ test "each function is made from the names that a plain model gives it, which ad
       }
     }
 
-    stacks = replay(capture, choices[..taken].map(step_for)).stacks
-    expect costs.Appearances(stacks).totals
+    done = replay(capture, choices[..taken].map(step_for))
+    expect costs.Appearances(done.stacks).totals
       == Map.of(expected.keys(), name => (name, expected[name].values().sum()))
-    for function, names in expected { expect costs.made_from(stacks, function) == names }
+    for function, names in expected { expect costs.made_from(done, function) == names }
   }
 }

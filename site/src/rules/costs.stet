@@ -1,6 +1,6 @@
 // What each function costs, wherever it's called from.
 import ./meaning { after_steps, captured_names }
-import ./replay { Traced, as_traced, replay, traced }
+import ./replay { Replay, Traced, as_traced, replay, traced }
 import ./stacks { Stack }
 import ./steps { Step }
 
@@ -193,20 +193,19 @@ pub fn callees(stacks: [Stack], function: Text) -> Map<Text?, Int> {
   found
 }
 
-// Shares out a function's total by the name that its outermost call had in the capture. The stacks
-// have to be a replay's.
-pub fn made_from(stacks: [Stack], function: Text) -> Map<Text, Int> {
+// Shares out a function's total by the name that its outermost call had in the capture.
+pub fn made_from(done: Replay, function: Text) -> Map<Text, Int> {
   claim every name: Text {
-    (result.get(name) else 0) == captured_as(as_traced(stacks), function, name)
+    (result.get(name) else 0) == captured_as(as_traced(done.stacks, done.captured), function, name)
   }
 
-  claim result.values().sum() == containing(stacks, function)
+  claim result.values().sum() == containing(done.stacks, function)
   claim every _, count in result { count > 0 }
 
   var found = Map<Text, Int>()
-  for stack in stacks {
+  for at, stack in done.stacks {
     outermost = stack.frames.find(function) else continue
-    found.get_or_insert(stack.captured[outermost], 0) += stack.count
+    found.get_or_insert(done.captured[at][outermost], 0) += stack.count
   }
 
   found
@@ -230,7 +229,8 @@ pub proof fn a_function_is_charged_once(capture: [Stack], steps: [Step], name: T
 
   if replay(capture, steps) returns done {
     prove containing(done.stacks, name)
-      == as_traced(done.stacks).sum(it => if it.frames.has(name) { it.count } else { 0 })
+      == as_traced(done.stacks, done.captured)
+        .sum(it => if it.frames.has(name) { it.count } else { 0 })
     prove traced(capture, steps).sum(it => if it.frames.has(name) { it.count } else { 0 })
       == capture.sum(stack => if after_steps(steps, stack.frames).has(name) {
         stack.count
@@ -249,7 +249,7 @@ pub proof fn made_from_shares_out_the_total(
   name: Text,
 ) {
   claim if replay(capture, steps) returns done {
-    if made_from(done.stacks, function) returns found {
+    if made_from(done, function) returns found {
       (if Appearances(done.stacks) returns all {
         found.values().sum() == (all.totals.get(function) else 0)
       }) and (found.get(name) else 0) == charged_to(name, function, capture, steps)

@@ -29,8 +29,7 @@ test "callers and callees look past the recursion" {
 }
 
 fn made_from_after(text: Str, steps: [Step], function: Text) -> List<Text> {
-  made_from(replay(folded.parse(text).stacks, steps).stacks, function)
-    .map((name, n) => "{name} {n}")
+  made_from(replay(folded.parse(text).stacks, steps), function).map((name, n) => "{name} {n}")
 }
 
 test "a joined function has each sample once, under the outermost call that the steps left" {

@@ -6,8 +6,20 @@ import ./steps { Reshaped, Reshaper, Step }
 // How many samples a step moved, and how many it left with no place in the tree.
 pub data Effect { moved: Int = 0, excluded: Int = 0 }
 
+// `captured` has, for each of the stacks, the name that each of its frames had in the capture.
 // `stackless` counts the samples that had no frames to begin with. Each step has an effect.
-pub data Replay { stacks: List<Stack>, stackless: Int, effects: List<Effect> }
+pub type Replay {
+  pub readonly stacks: List<Stack>,
+  pub readonly captured: List<List<Text>>,
+  pub readonly stackless: Int,
+  pub readonly effects: List<Effect>,
+}
+  claim names_each_frame(@captured, @stacks)
+
+spec fn names_each_frame(captured: [List<Text>], stacks: [Stack]) -> Bool {
+  captured.size == stacks.size
+    and every at, stack in stacks { captured[at].size == stack.frames.size }
+}
 
 pub fn Replay.excluded(self) -> Int { @stackless + @effects.sum(effect => effect.excluded) }
 
@@ -15,7 +27,7 @@ pub fn Replay.excluded(self) -> Int { @stackless + @effects.sum(effect => effect
 pub fn replay(capture: [Stack], steps: [Step]) -> Replay {
   // Each stack that's kept has the chain that the steps give it, their captured names, and its own
   // count and line.
-  claim as_traced(result.stacks) == traced(capture, steps)
+  claim as_traced(result.stacks, result.captured) == traced(capture, steps)
   claim if are_in_line_order(capture) { are_in_line_order(result.stacks) }
 
   // Each step is charged with just the samples that it moved or excluded.
@@ -32,33 +44,51 @@ pub fn replay(capture: [Stack], steps: [Step]) -> Replay {
   claim every effect in result.effects { effect.excluded >= 0 }
 
   stackless = capture.filter(stack => stack.frames.is_empty()).sum(stack => stack.count)
-  var stacks = capture
-    .filter(stack => not stack.frames.is_empty())
-    .map(stack => Stack { ..stack, captured: stack.frames })
-  var effects = List<Effect>()
+  var stacks = capture.filter(stack => not stack.frames.is_empty())
+  var captured = stacks.map(stack => stack.frames), effects = List<Effect>()
+  prove as_traced(stacks, captured) == stacks.map(it => Traced {
+    frames: it.frames,
+    count: it.count,
+    line: it.line,
+    captured: it.frames,
+  })
+
   for at, step in steps {
-    invariant as_traced(stacks) == traced(capture, steps[..at])
+    invariant as_traced(stacks, captured) == traced(capture, steps[..at])
 
     proof one_more_step(capture, steps[..at + 1])
-    (kept, effect) = apply(step, stacks)
-    stacks = kept
+    (kept, kept_names, effect) = apply(step, stacks, captured)
+    (stacks, captured) = (kept, kept_names)
     effects.push(effect)
   }
 
-  Replay { stacks, stackless, effects }
+  Replay { stacks, captured, stackless, effects }
 }
 
-fn apply(step: Step, stacks: [Stack]) -> (List<Stack>, Effect) {
-  claim as_traced(result.0) == taken_through(step, as_traced(stacks))
+// Returns the stacks that are left, their captured names, and what the step did.
+fn apply(
+  step: Step,
+  stacks: [Stack],
+  captured: [List<Text>],
+) -> (List<Stack>, List<List<Text>>, Effect) {
+  proved require names_each_frame(captured, stacks)
+  spec before = as_traced(stacks, captured)
+  claim as_traced(result.0, result.1) == taken_through(step, before)
+  claim names_each_frame(result.1, result.0)
   claim if are_in_line_order(stacks) { are_in_line_order(result.0) }
-  claim result.1.moved == moved_by(step, as_traced(stacks))
-  claim result.1.excluded == excluded_by(step, as_traced(stacks))
-  claim samples(result.0) + result.1.excluded == samples(stacks)
+  claim result.2.moved == moved_by(step, before)
+  claim result.2.excluded == excluded_by(step, before)
+  claim samples(result.0) + result.2.excluded == samples(stacks)
   claim every stack in result.0 { not stack.frames.is_empty() }
 
-  var kept = List<Stack>(), effect = Effect {}, reshaper = Reshaper(step)
-  for stack in stacks {
+  var kept = List<Stack>(), kept_names = List<List<Text>>()
+  var effect = Effect {}, reshaper = Reshaper(step)
+  for at, stack in stacks {
     invariant reshaper.step == step
+    invariant names_each_frame(kept_names, kept)
+    invariant as_traced(kept, kept_names) == taken_through(step, before[..at])
+    invariant effect.moved == moved_by(step, before[..at])
+    invariant effect.excluded == excluded_by(step, before[..at])
 
     Reshaped { frames, calls } = reshaper.reshape(stack.frames)
     if frames.is_empty() {
@@ -67,19 +97,23 @@ fn apply(step: Step, stacks: [Stack]) -> (List<Stack>, Effect) {
     }
 
     if frames != stack.frames { effect.moved += stack.count }
-    captured = calls.map(at => stack.captured[at])
-    prove captured == names_at(stack.captured, calls_left(step, stack.frames))
-    kept.push(Stack { frames, count: stack.count, line: stack.line, captured })
+    names = calls.map(call => captured[at][call])
+    prove names == names_at(captured[at], calls_left(step, stack.frames))
+    kept.push(Stack { frames, count: stack.count, line: stack.line })
+    kept_names.push(names)
   }
 
-  (kept, effect)
+  (kept, kept_names, effect)
 }
 
-// Each chain then runs from the function that was running out to its outermost caller. It's only
-// for drawing, so it has no captured names.
+// Each chain then runs from the function that was running out to its outermost caller.
 pub fn upside_down(stacks: [Stack]) -> List<Stack> {
-  claim as_traced(result)
-    == as_traced(stacks).map(it => Traced { ..it, frames: it.frames.reversed(), captured: [] })
+  claim result.size == stacks.size and every at, stack in stacks {
+    result[at].frames == stack.frames.reversed()
+      and result[at].count == stack.count
+      and result[at].line == stack.line
+  }
+
   claim samples(result) == samples(stacks)
 
   stacks.map(stack => Stack {
@@ -94,21 +128,22 @@ spec fn samples(stacks: [Stack]) -> Int { stacks.sum(stack => stack.count) }
 // A stack as a claim works it out, which can't be put in a Stack.
 pub spec data Traced { frames: [Text], count: Int, line: Int, captured: [Text] }
 
-pub spec fn as_traced(stacks: [Stack]) -> [Traced] {
-  stacks.map(stack => Traced {
-    frames: stack.frames,
-    count: stack.count,
-    line: stack.line,
-    captured: stack.captured,
+pub spec fn as_traced(stacks: [Stack], captured: [List<Text>]) -> [Traced] {
+  range_list(0, stacks.size).map(at => Traced {
+    frames: stacks[at].frames,
+    count: stacks[at].count,
+    line: stacks[at].line,
+    captured: captured.get(at) else [],
   })
 }
 
 // The capture's stacks that the steps keep, each with the chain that they give it.
 pub spec fn traced(capture: [Stack], steps: [Step]) -> [Traced] {
-  as_traced(capture)
+  capture
     .map(it => Traced {
-      ..it,
       frames: after_steps(steps, it.frames),
+      count: it.count,
+      line: it.line,
       captured: captured_names(steps, it.frames),
     })
     .filter(it => not it.frames.is_empty())

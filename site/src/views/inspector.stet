@@ -92,7 +92,7 @@ view StepButton(step: Step) {
 // These names may not be in the tree any more, so they can't be selected. They wrap, since they
 // often differ only at the end.
 view MadeFrom(function: Text) {
-  live counts = costs.made_from(profile.reshaped.stacks, function)
+  live counts = costs.made_from(profile.reshaped, function)
 
   if @counts.all((name, _) => name == function) { return }
 

@@ -5,11 +5,12 @@ part of accounting
 proof fn counts_carry_over(
   tree: Tree,
   drawn: [Stack],
+  done: Replay,
   capture: [Stack],
   steps: [Step],
   is_turned: Bool,
 ) {
-  require as_traced(drawn) == as_drawn(capture, steps, is_turned)
+  require as_traced(drawn, done.captured) == as_drawn(capture, steps, is_turned)
   require every at, path in tree.shape.paths {
     tree.own.get(at) == ending_at(drawn, path)
       and tree.total.get(at) == passing_through(drawn, path)
@@ -34,9 +35,5 @@ proof fn sums_of_capture(capture: [Stack], steps: [Step], is_turned: Bool, path:
 }
 
 spec fn as_drawn(capture: [Stack], steps: [Step], is_turned: Bool) -> [Traced] {
-  traced(capture, steps).map(it => Traced {
-    ..it,
-    frames: turned(it.frames, is_turned),
-    captured: if is_turned { [] } else { it.captured },
-  })
+  traced(capture, steps).map(it => Traced { ..it, frames: turned(it.frames, is_turned) })
 }
