@@ -1,4 +1,4 @@
-import ../rules/costs
+import ../rules/breakdowns
 import ../rules/replay { replay }
 import ../rules/stacks { sample_count }
 
@@ -7,7 +7,7 @@ test "the lookup has a fifth of the capture, under many names that each look har
   expect reading.bad_lines.is_empty()
 
   all = sample_count(reading.stacks)
-  names = costs.made_from(replay(reading.stacks, [:trim_names]), "Core::Map::Find")
+  names = breakdowns.made_from(replay(reading.stacks, [:trim_names]), "Core::Map::Find")
   expect names.size > 100 and names.all((_, count) => count * 100 < all)
   expect names.values().sum() * 5 > all
 }

@@ -1,3 +1,4 @@
+import ./breakdowns
 import ./costs
 import ./helpers { Choice, Drawn, stacks_from, step_for }
 import ./replay { Effect }
@@ -127,6 +128,6 @@ test "each function is made from the names that a plain model gives it, which ad
     done = replay(capture, choices[..taken].map(step_for))
     expect costs.Appearances(done.stacks).totals
       == Map.of(expected.keys(), name => (name, expected[name].values().sum()))
-    for function, names in expected { expect costs.made_from(done, function) == names }
+    for function, names in expected { expect breakdowns.made_from(done, function) == names }
   }
 }

@@ -1,8 +1,11 @@
 // A row for each function, beside what it cost in another capture.
 import fields
 import ./atlas { Atlas }
-import ./costs { Appearances, containing, containing_any, running, running_any }
+import ./charges { containing, containing_any, running, running_any }
+import ./costs { Appearances }
 import ./stacks { Stack }
+
+part proofs/ranking
 
 // `before` is its total in the other capture, and `change` is how many samples it has gained.
 // `number` and `earlier_number` are its positions in the two captures' totals.
@@ -58,10 +61,6 @@ pub fn rank(
   })
 }
 
-spec fn is_numbered(row: Rank, totals: Map<Text, Int>, earlier: Map<Text, Int>) -> Bool {
-  row.number == totals.position(row.name) and row.earlier_number == earlier.position(row.name)
-}
-
 // What some of the rows cost together. In place of a name, it says how many they are.
 pub fn together(rows: [Rank], now: Appearances, earlier: Appearances) -> Rank {
   claim result.own == rows.sum(row => row.own) and result.places == rows.sum(row => row.places)
@@ -82,43 +81,5 @@ pub fn together(rows: [Rank], now: Appearances, earlier: Appearances) -> Rank {
     places: rows.sum(row => row.places),
     before,
     change: total - before,
-  }
-}
-
-// Whichever of the table's rows a search finds, their line has each sample once.
-pub proof fn found_functions_are_charged_once(
-  stacks: [Stack],
-  now: Appearances,
-  earlier: Appearances,
-  atlas: Atlas,
-  found: [Rank],
-) {
-  require now.stacks == stacks and found.all_distinct(row => row.name)
-
-  spec names = found.map(row => row.name)
-  claim if costs.self_times(stacks) returns self_times {
-    if rank(now.totals, self_times, atlas, earlier.totals) returns rows {
-      if found.all(row => rows.has(row)) and together(found, now, earlier) returns line {
-        line.own == running_any(stacks, names)
-          and line.total == containing_any(stacks, names)
-          and line.before == containing_any(earlier.stacks, names)
-          // So they never seem to take more than all of the time, or less than one of them does.
-          and line.own <= line.total <= stacks.sum(stack => stack.count)
-          and every row in found { row.total <= line.total and row.before <= line.before }
-      }
-    }
-  }
-
-  costs.self_times_add_up(stacks, names)
-  prove if every row in found { row.own == running(stacks, row.name) } {
-    found.sum(row => row.own) == names.sum(name => running(stacks, name))
-  }
-
-  prove every row in found {
-    containing(stacks, row.name) <= containing_any(stacks, names)
-      and containing(earlier.stacks, row.name) <= containing_any(earlier.stacks, names)
-  } by {
-    costs.one_is_within_all(stacks, names, row.name)
-    costs.one_is_within_all(earlier.stacks, names, row.name)
   }
 }

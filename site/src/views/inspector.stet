@@ -1,7 +1,7 @@
 // All about the selected function: what it costs, what can be done to it, and who it deals with.
 import icons
 import widgets/shortcuts { KeyCaps }
-import ../rules/costs
+import ../rules/breakdowns
 import ../rules/figures
 import ../rules/offers
 import ../rules/steps { Step }
@@ -15,8 +15,8 @@ import ./parts { Change, FunctionName, IconButton, Share, StepIcon }
 const most_shares = 6
 
 pub view Inspector(function: Text) {
-  live callers = costs.callers(profile.reshaped.stacks, function)
-  live callees = costs.callees(profile.reshaped.stacks, function)
+  live callers = breakdowns.callers(profile.reshaped.stacks, function)
+  live callees = breakdowns.callees(profile.reshaped.stacks, function)
 
   <header>
     <h2>{function}</h2>
@@ -92,7 +92,7 @@ view StepButton(step: Step) {
 // These names may not be in the tree any more, so they can't be selected. They wrap, since they
 // often differ only at the end.
 view MadeFrom(function: Text) {
-  live counts = costs.made_from(profile.reshaped, function)
+  live counts = breakdowns.made_from(profile.reshaped, function)
 
   if @counts.all((name, _) => name == function) { return }
 
