@@ -2,7 +2,7 @@
 import browser
 import extra/data_table { Query }
 import ../rules/figures
-import ../rules/ranking { Rank, together }
+import ../rules/ranking { Rank, Tally, together }
 import ../state/captures
 import ../state/profile
 import ../state/selection
@@ -41,7 +41,7 @@ view Ranks(is_comparing: Bool) {
     rank => rank.name,
     @columns,
     query: @query,
-    default_sort: if is_comparing { "change" } else { "-own" },
+    default_sort: if is_comparing { "tally.change" } else { "-tally.own" },
     is_paged: false,
     on.query: @query = value,
   )
@@ -82,9 +82,9 @@ view Together(found: [Rank], columns: [data_table.Column]) {
   live line = together(found, profile.appearances, profile.baseline_appearances)
 
   <tr class="together">
-    <td>{@line.name}</td>
+    <td>{found.size.with_noun("function", "functions")}</td>
     for column in columns[1..] key column.field {
-      <td class="numeric"><Cell rank={@line} field={column.field}/></td>
+      <td class="numeric"><Figure tally={@line} field={column.field}/></td>
     }
   </tr>
 }
@@ -95,16 +95,17 @@ fn columns_for(is_comparing: Bool, largest: Int, is_tight: Bool) -> List<data_ta
   amount_width = if is_tight { tight_width } else { count_width + 80 }
   usual = [
     data_table.column("name", "Function"),
-    figure_column("own", "Self", amount_width),
-    figure_column("total", "Total", amount_width),
+    figure_column("tally.own", "Self", amount_width),
+    figure_column("tally.total", "Total", amount_width),
   ]
   if not is_comparing {
-    return usual + [figure_column("places", "Places", if is_tight { tight_width } else { 96 })]
+    return usual
+      + [figure_column("tally.places", "Places", if is_tight { tight_width } else { 96 })]
   }
 
   usual + [
-    figure_column("before", "Before", amount_width),
-    figure_column("change", "Change", count_width + 56),
+    figure_column("tally.baseline_total", "Before", amount_width),
+    figure_column("tally.change", "Change", count_width + 56),
   ]
 }
 
@@ -113,21 +114,29 @@ fn figure_column(field: Str, label: Str, width: data_table.Width) -> data_table.
 }
 
 view Cell(rank: Rank, field: Text) {
+  if field == "name" {
+    <button
+      class="plain pick"
+      disabled={rank.tally.total == 0}
+      on.click={selection.select_function(rank.name)}
+    >
+      <FunctionName name={rank.name} class.lit={selection.lit == rank.name}/>
+    </button>
+  } else {
+    <Figure tally={rank.tally} field={field}/>
+  }
+}
+
+view Figure(tally: Tally, field: Text) {
   match field {
-    "name" => {
-      <button
-        class="plain pick"
-        disabled={rank.total == 0}
-        on.click={selection.select_function(rank.name)}
-      >
-        <FunctionName name={rank.name} class.lit={selection.lit == rank.name}/>
-      </button>
-    }
-    "own" => <Amount count={rank.own} whole={profile.captured}/>
-    "total" => <Amount count={rank.total} whole={profile.captured}/>
-    "before" => <Amount count={rank.before} whole={profile.baseline_captured}/>
-    "change" => <Change count={rank.change}/>
-    else => "{rank.places.with_commas()}"
+    "tally.own" => <Amount count={tally.own} whole={profile.captured}/>
+    "tally.total" => <Amount count={tally.total} whole={profile.captured}/>
+    "tally.baseline_total" => <Amount
+      count={tally.baseline_total}
+      whole={profile.baseline_captured}
+    />
+    "tally.change" => <Change count={tally.change}/>
+    else => "{tally.places.with_commas()}"
   }
 }
 

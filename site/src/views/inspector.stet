@@ -4,6 +4,7 @@ import widgets/shortcuts { KeyCaps }
 import ../rules/breakdowns
 import ../rules/figures
 import ../rules/offers
+import ../rules/ranking
 import ../rules/steps { Step }
 import ../state/captures
 import ../state/commands
@@ -46,12 +47,12 @@ view Cost(label: Str, count: Int) {
 
 view Comparison(function: Text) {
   baseline = captures.baseline else return
-  before = profile.baseline_totals.get(function) else 0
+  compared = ranking.compare(function, profile.totals, profile.baseline_totals)
 
   <p class="comparison">
-    <b><Change count={(profile.totals.get(function) else 0) - before}/></b>
-    " against {baseline.name}, where its total is {before.with_commas()} "
-    "({figures.share(before, profile.baseline_captured)})."
+    <b><Change count={compared.change}/></b>
+    " against {baseline.name}, where its total is {compared.baseline_total.with_commas()} "
+    "({figures.share(compared.baseline_total, profile.baseline_captured)})."
   </p>
 }
 
