@@ -3,6 +3,7 @@
 const hex_digits = ascii_set("0123456789abcdefABCDEF")
 const word_letters = ascii_set_where(it => it is 'a'..='z' | 'A'..='Z' | '0'..='9' | '_' | '$')
 const pointer_signs = ascii_set("*&")
+const brackets = ascii_set("<>()")
 
 // Each comes before any that it begins with.
 const operator_signs: List<Text> = [
@@ -59,57 +60,99 @@ spec fn is_fully_trimmed(name: Str) -> Bool {
 
 // It's none if the brackets don't pair up.
 fn without_signature(name: Str) -> Text? {
-  module = module_of(name) else ""
-  var kept = "", at = 0
+  // Every name in the tree comes this way after each step, and most have nothing to drop.
+  if name.bytes.find_in(brackets) is none { return name.trim() }
 
-  // These are positions in `kept`. A return type runs from the module to the function's own word.
-  var module_end = 0, word_start = 0, return_type = (0, 0)
-
-  // A space doesn't start a word in "operator new", "{unnamed type}" or "`anonymous namespace'".
-  var is_in_operator = false, is_in_label = false
-
-  var signs_end = -1, arguments_end = -1
-  while at < name.size {
-    if operator_end(name, at) is some(end) {
-      kept.add(name[at..end])
-      (at, signs_end, is_in_operator) = (end, end, true)
-    } else if is_in_operator and name[at..].starts_with(" <") {
-      at = try group_end(name, at + 1)
-      arguments_end = at
-    } else if name[at] is '<' | '(' {
-      end = try group_end(name, at)
-      if at != signs_end and begins_a_part(name, at) {
-        kept.add(name[at..end])
-        at = end
-      } else if name[at] == '<' {
-        (at, arguments_end) = (end, end)
-      } else {
-        if at == arguments_end { return_type = (module_end, word_start) }
-        (at, is_in_operator) = (qualifiers_end(name, end), false)
-      }
-    } else {
-      end = plain_end(name, at)
-      kept.add(name[at..end])
-      match name[at] {
-        '>' | ')' => return none
-        '!' | '`' if end == module.size => (module_end, word_start) = (kept.size, kept.size)
-        '{' | '`' => is_in_label = true
-        '}' | '\'' => is_in_label = false
-        ' ' if not is_in_operator and not is_in_label => word_start = kept.size
-        else => {}
-      }
-
-      at = end
-    }
-  }
-
-  (from, to) = return_type
-  if from < to {
-    kept = kept[..from] + kept[to..].trim_start_chars(pointer_signs)
+  pieces = try pieces_of(name)
+  bare = if return_type_in(name, pieces) is some((from, to)) {
+    kept_text(name, pieces[..from]) + kept_text(name, pieces[to..]).trim_start_chars(pointer_signs)
+  } else {
+    kept_text(name, pieces)
   }
 
   // A space at either end would keep it apart from its namesakes.
-  kept.trim()
+  bare.trim()
+}
+
+// `arguments` are a template's, and `parameters` take in any qualifiers after them. `other` is a
+// word, a sign, or brackets that are a part of the name.
+type Kind = operator | arguments | parameters | space | other
+
+// A stretch of a name, by its positions there.
+data Piece { kind: Kind, start: Int, end: Int }
+
+// It's none if the brackets don't pair up.
+fn pieces_of(name: Str) -> List<Piece>? {
+  var pieces = List<Piece>(), start = 0, is_in_operator = false
+  while start < name.size {
+    (kind, end) = try piece_at(name, start, pieces.last()?.kind, is_in_operator)
+    pieces.push(Piece { kind, start, end })
+    start = end
+
+    // An operator's name runs up to its parameters, and may have spaces, as "operator new" does.
+    if kind is :operator | :parameters { is_in_operator = kind == :operator }
+  }
+
+  pieces
+}
+
+// Returns the kind of piece that starts here, and where it ends.
+fn piece_at(name: Str, at: Int, previous: Kind?, is_in_operator: Bool) -> (Kind, Int)? {
+  if operator_end(name, at) is some(end) { return (:operator, end) }
+
+  match name[at] {
+    '<' | '(' if previous != :operator and begins_a_part(name, at) =>
+      (:other, try group_end(name, at))
+    '<' => (:arguments, try group_end(name, at))
+    '(' => (:parameters, qualifiers_end(name, try group_end(name, at)))
+    '>' | ')' => none
+    ' ' if not is_in_operator => (:space, at + 1)
+    ' ' if name.get(at + 1) == '<' => (:arguments, try group_end(name, at + 1))
+    else => (:other, plain_end(name, at))
+  }
+}
+
+// Leaves out the template arguments and the parameters.
+fn kept_text(name: Str, pieces: [Piece]) -> Text {
+  var kept = ""
+  for piece in pieces {
+    if piece.kind is not :arguments | :parameters { kept.add(name[piece.start..piece.end]) }
+  }
+
+  kept
+}
+
+// Returns the range of pieces that are a template function's return type. They run from the module
+// to the last space before the function's own name.
+fn return_type_in(name: Str, pieces: [Piece]) -> (Size, Size)? {
+  head = pieces[..try last_template_call(pieces)]
+  module_size = module_of(name)?.size else 0
+  from = if head.find_where(piece => piece.end == module_size) is some(sign) { sign + 1 } else { 0 }
+  space = try last_space_outside_labels(name, head, module_size)
+  if space < from { none } else { (from, space + 1) }
+}
+
+// Returns where the last arguments are that have parameters straight after them.
+fn last_template_call(pieces: [Piece]) -> Size? {
+  for at in reverse 1..pieces.size {
+    if pieces[at - 1].kind == :arguments and pieces[at].kind == :parameters { return at - 1 }
+  }
+
+  none
+}
+
+// A label is such as "{unnamed type}" or "`anonymous namespace'". A module's backtick begins none.
+fn last_space_outside_labels(name: Str, pieces: [Piece], module_size: Int) -> Size? {
+  var found: Size? = none, is_in_label = false
+  for at, piece in pieces {
+    match name[piece.start] {
+      '{' | '`' if piece.end != module_size => is_in_label = true
+      '}' | '\'' => is_in_label = false
+      else => if piece.kind == :space and not is_in_label { found = at }
+    }
+  }
+
+  found
 }
 
 // A module runs to the first `!` or backtick that isn't in brackets or an operator, and doesn't
