@@ -1,4 +1,5 @@
 // Lays a tree out as a flame graph, in which each node is a box under its caller's.
+import ./atlas { Atlas }
 import ./figures { percent }
 import ./shape { root }
 import ./tree { Tree }
@@ -23,18 +24,17 @@ pub data Block { content: Content, span: Span }
 // of each node when the whole tree is drawn.
 pub type Layout { zoom: Size, starts: List<Int>, depths: List<Int> }
 
-pub fn Layout.new(tree: Tree, zoom: Size) -> Layout {
-  var starts = List.filled(tree.size(), 0), depths = List.filled(tree.size(), -1)
+pub fn Layout.new(tree: Tree, atlas: Atlas, zoom: Size) -> Layout {
+  var starts = List.filled(tree.size(), 0)
   for parent, children in tree.children {
     var next = starts[parent]
     for child in children {
       starts[child] = next
-      depths[child] = depths[parent] + 1
       next += tree.total[child]
     }
   }
 
-  Layout { zoom, starts, depths }
+  Layout { zoom, starts, depths: atlas.depths }
 }
 
 // Whether a node is the one that's zoomed in on, or is under it.

@@ -5,7 +5,7 @@ import ./stacks { Stack }
 import ./tree { build }
 
 fn drawing(tree: Tree, zoom: Size, lit: [Size] = []) -> List<Text> {
-  Layout(tree, zoom).blocks(tree, lit).map(block => {
+  Layout(tree, Atlas(tree), zoom).blocks(tree, lit).map(block => {
     span = block.span
     label = match block.content {
       :place(node) => Text(tree.name(node))
@@ -37,7 +37,7 @@ test "a lit sliver splits a mark, and has one of its own under it" {
 
 test "a lit sliver is found from a little way off" {
   tree = build(folded.parse("big 5000\nsliver 1").stacks)
-  blocks = Layout(tree, root).blocks(tree, [2])
+  blocks = Layout(tree, Atlas(tree), root).blocks(tree, [2])
   expect content_at(blocks, [2], 99.8, 0.5, 0.3) == :place(2)
   expect content_at(blocks, [2], 99.0, 0.5, 0.3) == :place(1)
   expect content_at(blocks, [2], 50.0, 1.5, 0.3) is none
@@ -47,7 +47,7 @@ test "two hundred deep branches are all drawn, and each is found at its middle" 
   are_tied = each(true, false)
   text = two_hundred_places(number => if are_tied { 10 } else { 100 + number })
   tree = build(folded.parse(text).stacks)
-  blocks = Layout(tree, root).blocks(tree, [])
+  blocks = Layout(tree, Atlas(tree), root).blocks(tree, [])
   expect blocks.size == 1 + 200 * 30
 
   var left = 0.0
@@ -61,7 +61,8 @@ test "two hundred deep branches are all drawn, and each is found at its middle" 
 test "branches that have too many boxes are cut short evenly, and none is dropped" {
   text = List.filled_by(200, at => "main;System{at};{"call;".repeat(98)}hash 10").join("\n")
   tree = build(folded.parse(text).stacks)
-  marks = Layout(tree, root).blocks(tree, []).filter(block => block.content is :mark(_))
+  marks =
+    Layout(tree, Atlas(tree), root).blocks(tree, []).filter(block => block.content is :mark(_))
   expect marks.size == 200 and marks.all(block => 40.0 <= block.span.depth <= 41.0)
 }
 
@@ -70,7 +71,7 @@ test "an empty tree has no boxes" { expect drawing(build([]), root) == [] }
 test "no two boxes overlap, wherever the zoom is" (drawn: List<Drawn>, choice: u8) {
   tree = build(stacks_from(drawn))
   every_node = List.filled_by(tree.size() - 1, at => Size(at + 1))
-  blocks = Layout(tree, Int(choice) % tree.size()).blocks(tree, every_node)
+  blocks = Layout(tree, Atlas(tree), Int(choice) % tree.size()).blocks(tree, every_node)
   spans = blocks
     .map(block => block.span)
     .sorted_by(span => (span.depth * 1e12 + span.left * 1e9).to_int() else 0)
@@ -92,7 +93,7 @@ test "each node under the zoom has one box, as wide as its total and under its c
   tree = build(stacks_from(drawn))
   zoom = Int(choice) % tree.size()
   every_node = List.filled_by(tree.size() - 1, at => Size(at + 1))
-  blocks = Layout(tree, zoom).blocks(tree, every_node)
+  blocks = Layout(tree, Atlas(tree), zoom).blocks(tree, every_node)
   callers = tree.path_to(zoom).filter(at => at != zoom)
   inside = every_node.filter(at => zoom == root or tree.path_to(at).has(zoom))
   expect blocks.map(node_of).sorted() == (callers + inside).sorted()
@@ -170,7 +171,7 @@ test "the blank under a box is just the samples that end there, for any zoom and
   tree = build(if is_upside_down { upside_down(stacks) } else { stacks })
   zoom = Int(choice else 0) % tree.size()
   lit = List.filled_by(tree.size(), at => Size(at)).filter(at => tree.name(at) == lit_name?.text)
-  blocks = Layout(tree, zoom).blocks(tree, lit)
+  blocks = Layout(tree, Atlas(tree), zoom).blocks(tree, lit)
 
   whole = tree.total[zoom]
   var rows = List.filled(80, List<(Int, Int)>())

@@ -1,15 +1,14 @@
 // How one picture of the flame graph turns into the next.
 import ./flame { Span }
 
+// A box is a function's place, which may be lit, or else a mark. A `piece` is a lit place that's
+// flying to join the others, and goes without a label.
+pub type Look = plain(name: Text) | lit(name: Text) | piece | mark
+
 // A box that has the same `key` in both pictures slides from one place to the other.
-pub data Box {
-  key: Text,
-  name: Text,
-  span: Span,
-  is_lit: Bool = false,
-  is_mark: Bool = false,
-  opacity: F64 = 1.0,
-}
+pub data Box { key: Text, look: Look, span: Span, opacity: F64 = 1.0 }
+
+pub fn Box.is_lit(self) -> Bool { @look is :lit(_) | :piece }
 
 pub data Glide { from: Box, to: Box }
 
@@ -34,19 +33,19 @@ fn hidden(box: Box) -> Box { Box { ..box, opacity: 0.0 } }
 // If the lit function's pieces come together in one box, each flies to its own part of that.
 fn gathering(before: [Box], after: [Box]) -> List<Glide>? {
   whole = try main_lit_box(after)
-  pieces = before.filter(box => box.is_lit and box.name == whole.name)
+  pieces = before.filter(box => box.look == whole.look)
   if pieces.is_empty() or main_lit_box(before) is not none { return none }
 
   var glides =
-    match_up(before.filter(box => not box.is_lit), after.filter(box => box.key != whole.key))
+    match_up(before.filter(box => not box.is_lit()), after.filter(box => box.key != whole.key))
   glides.push(Glide { from: hidden(whole), to: whole })
 
   scale = whole.span.width / pieces.sum(piece => piece.span.width)
   var left = whole.span.left
   for piece in pieces.sorted_by(it => (it.span.left * 1e6).to_int() else 0) {
     span = Span { left, width: piece.span.width * scale, depth: whole.span.depth }
-    nameless = Box { ..piece, name: "" }
-    glides.push(Glide { from: nameless, to: Box { ..nameless, span } })
+    flying = Box { ..piece, look: :piece }
+    glides.push(Glide { from: flying, to: Box { ..flying, span } })
     left += span.width
   }
 
@@ -55,7 +54,7 @@ fn gathering(before: [Box], after: [Box]) -> List<Glide>? {
 
 // Returns the lit box that has most of the lit width, if there is one.
 fn main_lit_box(boxes: [Box]) -> Box? {
-  lit = boxes.filter(box => box.is_lit)
+  lit = boxes.filter(box => box.is_lit())
   width = lit.sum(box => box.span.width)
   copy try lit.first_where(box => box.span.width * 2.0 > width)
 }

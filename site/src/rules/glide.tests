@@ -1,5 +1,10 @@
 fn box(key: Str, left: F64, width: F64, depth: F64, is_lit: Bool = false) -> Box {
-  Box { key, name: key.first_bytes(1), span: Span { left, width, depth }, is_lit }
+  name = key.first_bytes(1)
+  Box {
+    key,
+    look: if is_lit { :lit(name) } else { :plain(name) },
+    span: Span { left, width, depth },
+  }
 }
 
 fn picture(glides: [Glide], progress: F64) -> List<Text> {

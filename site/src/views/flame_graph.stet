@@ -3,7 +3,7 @@ import browser
 import icons { Icon }
 import ../rules/figures
 import ../rules/flame { Block, Content, Layout }
-import ../rules/glide { Box }
+import ../rules/glide { Box, Look }
 import ../rules/shape { root }
 import ../state/profile
 import ../state/selection
@@ -25,7 +25,7 @@ pub view FlameGraph() {
   var size = (0.0, 0.0)
   var scrolled = 0.0
 
-  live layout = Layout(profile.tree, viewpoint.zoom)
+  live layout = Layout(profile.tree, profile.atlas, viewpoint.zoom)
   live blocks = @layout.blocks(profile.tree, selection.lit_places)
   live boxes = @blocks.map(block => box_for(block))
   live levels = flame.levels(@blocks)
@@ -110,14 +110,10 @@ fn box_for(block: Block) -> Box {
   match block.content {
     :place(node) => {
       name = profile.tree.name(node)
-      Box { key: key_of(node), name, span: block.span, is_lit: selection.lit == name }
+      look: Look = if selection.lit == name { :lit(name) } else { :plain(name) }
+      Box { key: key_of(node), look, span: block.span }
     }
-    :mark(mark) => Box {
-      key: "mark {key_of(mark.first)}",
-      name: "",
-      span: block.span,
-      is_mark: true,
-    }
+    :mark(mark) => Box { key: "mark {key_of(mark.first)}", look: :mark, span: block.span }
   }
 }
 

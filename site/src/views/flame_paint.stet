@@ -45,16 +45,12 @@ pub fn paint(canvas: HTMLCanvasElement, boxes: [Box], frame: Frame, is_dark: Boo
 
   theme = if is_dark { Theme.dark } else { Theme.light }
   visible = boxes.filter(box => is_visible(box, frame))
-  for box in visible {
-    if box.is_mark {
-      paint_mark(pen, box, frame)
-    } else if not box.is_lit {
-      paint_box(pen, box, frame, theme)
-    }
-  }
 
-  for box in visible {
-    if box.is_lit { paint_box(pen, box, frame, theme) }
+  // The lit boxes go on top, since a sliver is drawn wider than it is.
+  for is_lit in [false, true] {
+    for box in visible {
+      if box.is_lit() == is_lit { paint_box(pen, box, frame, theme) }
+    }
   }
 
   if visible.first_where(box => box.key == frame.selected_key) is some(box) {
@@ -73,37 +69,52 @@ fn is_visible(box: Box, frame: Frame) -> Bool {
 // Boxes that are wide enough leave a gap between them, but a mark fills its width.
 fn rect_of(box: Box, frame: Frame) -> Rect {
   width = box.span.width * frame.width / 100.0
-  gap = if box.is_mark { 0.0 } else { min(1.0, width / 4.0) }
+  gap = if box.look is :mark { 0.0 } else { min(1.0, width / 4.0) }
   Rect {
     x: box.span.left * frame.width / 100.0,
     y: box.span.depth * frame.row - frame.scrolled,
-    width: max(width - gap, if box.is_lit { narrowest_lit } else { 0.0 }),
+    width: max(width - gap, if box.is_lit() { narrowest_lit } else { 0.0 }),
     height: frame.row - 1.0,
   }
 }
 
 fn paint_box(pen: CanvasRenderingContext2D, box: Box, frame: Frame, theme: Theme) {
   rect = rect_of(box, frame)
-  tone = if box.key == frame.hovered_key { theme.hovered_tone } else { theme.tone }
   pen.global_alpha = box.opacity
-  pen.fill_style = if box.is_lit { Text(theme.ember) } else { "oklch({tone} {hue_of(box.name)})" }
+  match box.look {
+    :plain(name) => {
+      tone = if box.key == frame.hovered_key { theme.hovered_tone } else { theme.tone }
+      fill(pen, rect, "oklch({tone} {hue_of(name)})")
+      paint_label(pen, rect, name, theme.ink)
+    }
+    :lit(name) => {
+      fill(pen, rect, theme.ember)
+      paint_label(pen, rect, name, theme.on_ember)
+    }
+    :piece => fill(pen, rect, theme.ember)
+    :mark => paint_mark(pen, rect)
+  }
+}
+
+fn fill(pen: CanvasRenderingContext2D, rect: Rect, color: Str) {
+  pen.fill_style = color
   pen.fill_rect(rect.x, rect.y, rect.width, rect.height)
+}
+
+fn paint_label(pen: CanvasRenderingContext2D, rect: Rect, name: Str, color: Str) {
   if rect.width < narrowest_label { return }
 
-  pen.fill_style = if box.is_lit { theme.on_ember } else { theme.ink }
+  pen.fill_style = color
   pen.fill_text(
-    label_of(pen, box.name, rect.width - 2.0 * padding),
+    label_of(pen, name, rect.width - 2.0 * padding),
     rect.x + padding,
     rect.y + rect.height / 2.0 + 0.5,
   )
 }
 
 // A mark is gray and hatched, as no function's box is. The same grays suit both themes.
-fn paint_mark(pen: CanvasRenderingContext2D, box: Box, frame: Frame) {
-  rect = rect_of(box, frame)
-  pen.global_alpha = box.opacity
-  pen.fill_style = "#8888"
-  pen.fill_rect(rect.x, rect.y, rect.width, rect.height)
+fn paint_mark(pen: CanvasRenderingContext2D, rect: Rect) {
+  fill(pen, rect, "#8888")
   if rect.width < stripe_gap { return }
 
   pen.save()
