@@ -94,44 +94,48 @@ view StepButton(step: Step) {
 // often differ only at the end.
 view MadeFrom(function: Text) {
   live counts = breakdowns.made_from(profile.reshaped, function)
+  live heaviest =
+    @counts.map((name, count) => (name, count)).sorted_by(((name, count)) => (-count, name[..]))
 
   if @counts.all((name, _) => name == function) { return }
 
-  <Shares title="Made from" parts={@counts.map((name, count) => (name, count))}>
+  <Shares title="Made from" heaviest={@heaviest}>
     view label(name) { <span class="function-name captured">{name}</span> }
   </Shares>
 }
 
 // `nobody` is the label for the samples that have no function on that side.
 view Neighbors(title: Str, counts: Map<Text?, Int>, nobody: Str) {
-  // No function's name is empty.
-  <Shares title={title} parts={counts.map((name, count) => (name else "", count))}>
-    view label(name) {
-      if name.is_empty() {
-        <span class="muted">{nobody}</span>
-      } else {
+  // A tie goes by name, and nobody comes first.
+  live heaviest =
+    counts.map((name, count) => (name, count)).sorted_by(((name, count)) => (-count, name else ""))
+
+  <Shares title={title} heaviest={@heaviest}>
+    view label(neighbor) {
+      if neighbor is some(name) {
         <button class="plain" on.click={selection.select_function(name)}>
           <FunctionName name={name}/>
         </button>
+      } else {
+        <span class="muted">{nobody}</span>
       }
     }
   </Shares>
 }
 
-view Shares(title: Str, parts: [(Text, Int)], label: view(Text)) {
+view Shares<Name: Key + Copy + Owned>(title: Str, heaviest: [(Name, Int)], label: view(Name)) {
   var limit = most_shares
-  live heaviest = parts.sorted_by(((name, count)) => (-count, name[..]))
 
   <section class="shares" aria-label={title}>
     <h3>{title}</h3>
     <ul>
-      for (name, count) in @heaviest.first_items(@limit) key name {
+      for (name, count) in heaviest.first_items(@limit) key name {
         <li>label(name) <Share part={count} whole={profile.captured}/></li>
       }
     </ul>
-    if parts.size > @limit {
-      <button class="link" on.click={@limit = parts.size}>
-        "Show {(parts.size - @limit).with_commas()} more"
+    if heaviest.size > @limit {
+      <button class="link" on.click={@limit = heaviest.size}>
+        "Show {(heaviest.size - @limit).with_commas()} more"
       </button>
     }
   </section>
