@@ -24,8 +24,9 @@ pub fn begin() { @is_open = true }
 pub fn receive(event: TextEvent) {
   if is_large_capture(event.text) {
     event.prevent_default()
-    captures.add(@name, event.text)
-    (@is_open, @name) = (false, "")
+
+    // Any stacks that are in the dialog aren't a part of this paste, so they're kept for later.
+    add_and_close(event.text)
   } else if not event.in_text_field and not event.text.is_blank() {
     @text = event.text
     begin()
@@ -40,7 +41,7 @@ fn receive_in_field(event: TextEvent, shown: Str) {
 
   // Nobody sees the result before it's added, so the paste gets lines of its own.
   parts: List<Str> = [shown[..start], event.text, shown[end..]]
-  add_and_close(parts.filter(part => not part.is_empty()).join("\n"))
+  add_draft(parts.filter(part => not part.is_empty()).join("\n"))
 }
 
 fn is_large_capture(pasted: Str) -> Bool {
@@ -49,7 +50,13 @@ fn is_large_capture(pasted: Str) -> Bool {
 
 fn add_and_close(capture: Text) {
   captures.add(@name, capture)
-  (@is_open, @name, @text) = (false, "", "")
+  (@is_open, @name) = (false, "")
+}
+
+// This is for a capture that was made from the dialog's field, which then starts afresh.
+fn add_draft(capture: Text) {
+  add_and_close(capture)
+  @text = ""
 }
 
 pub fn add_files(files: [File]) {
@@ -69,7 +76,7 @@ view PasteForm() {
   live reading = folded.parse(@text)
   live skipped = @reading.bad_lines.size
 
-  <form on.submit={if not @reading.stacks.is_empty() { add_and_close(@text) }}>
+  <form on.submit={if not @reading.stacks.is_empty() { add_draft(@text) }}>
     <h2>"Add a capture"</h2>
     <p class="muted">
       "Give each stack a line: its functions from the outermost in, with semicolons between them, "
