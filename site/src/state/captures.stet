@@ -5,7 +5,7 @@ import storage
 import widgets/toasts
 import ../examples/harbor
 import ../examples/symbols
-import ../rules/folded
+import ../rules/folded { Reading }
 
 // A tab asks before it opens a larger capture. The slowest of this size take about ten seconds.
 const most_bytes_unasked = 5_000_000
@@ -16,11 +16,19 @@ Saved is Json
 
 pub data Listing { key id: Text, name: Text, bytes: Int = 0, is_example: Bool = false }
 
-const examples: List<Listing> = [
-  Listing { id: "slow-frame", name: "Harbor, slow frame", is_example: true },
-  Listing { id: "after-the-fix", name: "Harbor, after the fix", is_example: true },
-  Listing { id: "raw-names", name: "Harbor, raw C++ names", is_example: true },
-]
+table Example   | id: Str         | title: Str {
+  slow_frame    | "slow-frame"    | "Harbor, slow frame"
+  after_the_fix | "after-the-fix" | "Harbor, after the fix"
+  raw_names     | "raw-names"     | "Harbor, raw C++ names"
+}
+
+table example_text(example: Example) -> Text {
+  :slow_frame    => harbor.slow_frame()
+  :after_the_fix => harbor.after_the_fix()
+  :raw_names     => symbols.raw_names()
+}
+
+const examples = Example.all.map(it => Listing { id: it.id, name: it.title, is_example: true })
 
 live saved = storage.records<Saved>("captures")
 
@@ -50,14 +58,14 @@ pub live all = @saved.all
 tested claim Set.of(@all.map(it => it.name)).size == @all.size
 
 pub live current = @all.first_where(it => it.id == @choice.value) else @all[0]
-live current_text = text_of(@current)
-pub live reading = folded.parse(@current_text)
+live current_text = text_if_allowed(@current)
+pub live reading = read_stacks(@current_text)
 
 // The baseline is the capture that the open one is compared with.
 pub live others = @all.filter(it => it.id != @current.id)
 pub live baseline: Listing? = @others.first_where(it => it.id == @baseline_choice.value)
-live baseline_text = if @baseline is some(listing) { text_of(listing) } else { "" }
-pub live baseline_reading = folded.parse(@baseline_text)
+live baseline_text = if @baseline is some(listing) { text_if_allowed(listing) } else { none }
+pub live baseline_reading = read_stacks(@baseline_text)
 
 // The page shows a question about this capture, in place of the tree.
 pub live in_question: Listing? = if is_held_back(@current) {
@@ -83,16 +91,19 @@ fn is_held_back(listing: Listing) -> Bool {
   listing.bytes > most_bytes_unasked and not @allowed.has(listing.id)
 }
 
-fn text_of(listing: Listing) -> Text {
-  if is_held_back(listing) { return "" }
-
-  match listing.id {
-    "slow-frame" => harbor.slow_frame()
-    "after-the-fix" => harbor.after_the_fix()
-    "raw-names" => symbols.raw_names()
-    else => @saved.all.get(listing.id)?.text else ""
+// It's none while the capture is held back, since reading it could crash the tab.
+fn text_if_allowed(listing: Listing) -> Text? {
+  if is_held_back(listing) { return none }
+  if Example.all.first_where(it => it.id == listing.id) is some(example) {
+    return example_text(example)
   }
+
+  (try @saved.all.get(listing.id)).text
 }
+
+// With no text there are no stacks. The page shows no figures for those, since it's either asking
+// its question or has no baseline.
+fn read_stacks(text: Text?) -> Reading { folded.parse(text else return Reading {}) }
 
 pub fn open(id: Str) { @choice.set(id) }
 
