@@ -10,11 +10,31 @@ part proofs/ranking
 // What one function costs, or several together. `change` is how many samples the total has gained
 // on the baseline's.
 pub data Tally { own: Int, total: Int, places: Int, baseline_total: Int, change: Int }
-pub Tally is fields.Fields
 
-// A function's row. Its numbers are its positions in the two captures' totals.
-pub data Rank { name: Text, tally: Tally, number: Int?, baseline_number: Int? }
+// A function's row. Its numbers are its positions in the two captures' totals. It has a tally's
+// fields and not a tally, since the table is slower to sort by a nested field.
+pub data Rank {
+  name: Text,
+  own: Int,
+  total: Int,
+  places: Int,
+  baseline_total: Int,
+  change: Int,
+  number: Int?,
+  baseline_number: Int?,
+}
+
 pub Rank is fields.Fields
+
+pub fn Rank.tally(self) -> Tally {
+  Tally {
+    own: @own,
+    total: @total,
+    places: @places,
+    baseline_total: @baseline_total,
+    change: @change,
+  }
+}
 
 // A function that's only in the baseline has a row too, since it may be what a fix removed.
 pub fn rank(
@@ -30,11 +50,11 @@ pub fn rank(
   }
 
   claim every row in result {
-    row.tally.total == (totals.get(row.name) else 0)
-      and row.tally.own == (self_times.get(row.name) else 0)
-      and row.tally.places == (atlas.places.get(row.name)?.size else 0)
-      and row.tally.baseline_total == (baseline_totals.get(row.name) else 0)
-      and row.tally.baseline_total + row.tally.change == row.tally.total
+    row.total == (totals.get(row.name) else 0)
+      and row.own == (self_times.get(row.name) else 0)
+      and row.places == (atlas.places.get(row.name)?.size else 0)
+      and row.baseline_total == (baseline_totals.get(row.name) else 0)
+      and row.baseline_total + row.change == row.total
       and is_numbered(row, totals, baseline_totals)
   }
 
@@ -42,15 +62,16 @@ pub fn rank(
   names.map(name => {
     number = totals.position(name)
     Comparison { baseline_total, change } = compare(name, totals, baseline_totals)
-    tally = Tally {
+    Rank {
+      name,
       own: self_times.get(name) else 0,
       total: if number is some(at) { totals.value_at(at) } else { 0 },
       places: atlas.place_count(name),
       baseline_total,
       change,
+      number,
+      baseline_number: baseline_totals.position(name),
     }
-
-    Rank { name, tally, number, baseline_number: baseline_totals.position(name) }
   })
 }
 
@@ -71,8 +92,8 @@ pub fn compare(
 
 // What some of the rows cost together.
 pub fn together(rows: [Rank], current: Appearances, baseline: Appearances) -> Tally {
-  claim result.own == rows.sum(row => row.tally.own)
-  claim result.places == rows.sum(row => row.tally.places)
+  claim result.own == rows.sum(row => row.own)
+  claim result.places == rows.sum(row => row.places)
   claim result.baseline_total + result.change == result.total
   claim if every row in rows { is_numbered(row, current.totals, baseline.totals) } {
     result.total == containing_any(current.stacks, rows.map(row => row.name))
@@ -84,9 +105,9 @@ pub fn together(rows: [Rank], current: Appearances, baseline: Appearances) -> Ta
   total = current.total_of(rows.map(row => row.number))
   baseline_total = baseline.total_of(rows.map(row => row.baseline_number))
   Tally {
-    own: rows.sum(row => row.tally.own),
+    own: rows.sum(row => row.own),
     total,
-    places: rows.sum(row => row.tally.places),
+    places: rows.sum(row => row.places),
     baseline_total,
     change: total - baseline_total,
   }

@@ -41,7 +41,7 @@ view Ranks(is_comparing: Bool) {
     rank => rank.name,
     @columns,
     query: @query,
-    default_sort: if is_comparing { "tally.change" } else { "-tally.own" },
+    default_sort: if is_comparing { "change" } else { "-own" },
     is_paged: false,
     on.query: @query = value,
   )
@@ -95,17 +95,16 @@ fn columns_for(is_comparing: Bool, largest: Int, is_tight: Bool) -> List<data_ta
   amount_width = if is_tight { tight_width } else { count_width + 80 }
   usual = [
     data_table.column("name", "Function"),
-    figure_column("tally.own", "Self", amount_width),
-    figure_column("tally.total", "Total", amount_width),
+    figure_column("own", "Self", amount_width),
+    figure_column("total", "Total", amount_width),
   ]
   if not is_comparing {
-    return usual
-      + [figure_column("tally.places", "Places", if is_tight { tight_width } else { 96 })]
+    return usual + [figure_column("places", "Places", if is_tight { tight_width } else { 96 })]
   }
 
   usual + [
-    figure_column("tally.baseline_total", "Before", amount_width),
-    figure_column("tally.change", "Change", count_width + 56),
+    figure_column("baseline_total", "Before", amount_width),
+    figure_column("change", "Change", count_width + 56),
   ]
 }
 
@@ -117,25 +116,22 @@ view Cell(rank: Rank, field: Text) {
   if field == "name" {
     <button
       class="plain pick"
-      disabled={rank.tally.total == 0}
+      disabled={rank.total == 0}
       on.click={selection.select_function(rank.name)}
     >
       <FunctionName name={rank.name} class.lit={selection.lit == rank.name}/>
     </button>
   } else {
-    <Figure tally={rank.tally} field={field}/>
+    <Figure tally={rank.tally()} field={field}/>
   }
 }
 
 view Figure(tally: Tally, field: Text) {
   match field {
-    "tally.own" => <Amount count={tally.own} whole={profile.captured}/>
-    "tally.total" => <Amount count={tally.total} whole={profile.captured}/>
-    "tally.baseline_total" => <Amount
-      count={tally.baseline_total}
-      whole={profile.baseline_captured}
-    />
-    "tally.change" => <Change count={tally.change}/>
+    "own" => <Amount count={tally.own} whole={profile.captured}/>
+    "total" => <Amount count={tally.total} whole={profile.captured}/>
+    "baseline_total" => <Amount count={tally.baseline_total} whole={profile.baseline_captured}/>
+    "change" => <Change count={tally.change}/>
     else => "{tally.places.with_commas()}"
   }
 }

@@ -20,15 +20,15 @@ pub proof fn found_functions_are_charged_once(
           // So they never seem to take more than all of the time, or less than one of them does.
           and line.own <= line.total <= stacks.sum(stack => stack.count)
           and every row in found {
-            row.tally.total <= line.total and row.tally.baseline_total <= line.baseline_total
+            row.total <= line.total and row.baseline_total <= line.baseline_total
           }
       }
     }
   }
 
   self_times_add_up(stacks, names)
-  prove if every row in found { row.tally.own == running(stacks, row.name) } {
-    found.sum(row => row.tally.own) == names.sum(name => running(stacks, name))
+  prove if every row in found { row.own == running(stacks, row.name) } {
+    found.sum(row => row.own) == names.sum(name => running(stacks, name))
   }
 
   prove every row in found {
