@@ -1,5 +1,5 @@
 import test_tabs { css }
-import ./helpers { capture, open_page, open_with, row_at, rows, take_step }
+import ./helpers { capture, ledger, open_page, open_with, row_at, rows, take_step }
 
 with test_tabs
 
@@ -23,6 +23,34 @@ test "the outline has each chain's share, total and self time, and light branche
     "idle 26.0% 26 26",
     "wrap 1.0% 1 1",
   ]
+}
+
+const first_capture = """
+  main;Update;Scope;Think;Hash 12
+  main;Update;Scope;Think 18
+  main;Update;Scope;Walk;Walk;Hash 10
+  main;Draw;Scope;Layout;Hash 8
+  main;Draw;Scope;Layout 24
+  main;Wait 28
+  """
+
+test "the example in README.md runs as it's shown" {
+  tab = open_with(first_capture)
+  expect rows(tab).filter(row => row.contains("Hash"))
+    == ["....Hash 12.0% 12 12", ".....Hash 10.0% 10 10", "....Hash 8.0% 8 8"]
+  for step in ["dissolve Scope", "fold Walk", "hoist Hash"] {
+    tab.type("Add a step", step)
+    tab.press("enter")
+  }
+
+  expect tab.texts(css(".effect"))
+    == ["Moves 72 samples", "Moves 10 samples", "Moves 30, excludes 70"]
+  expect rows(tab) == ["Hash 30.0% 30 30"]
+  expect ledger(tab) == ["In the tree 30", "Excluded 70", "Hoist Hash 70", "Captured 100"]
+
+  for button in ["Hoist Hash", "Upside down"] { tab.click(button) }
+  expect rows(tab).filter(row => not row.starts_with(".."))[..4]
+    == ["Hash 30.0% 30", ".Think 12.0% 12", ".Walk 10.0% 10", ".Layout 8.0% 8"]
 }
 
 test "the page fits a phone, and can still be reshaped there" {
