@@ -27,6 +27,7 @@ pub proof fn found_functions_are_charged_once(
   }
 
   self_times_add_up(stacks, names)
+  running_is_within_total(stacks, names)
   prove if every row in found { row.own == running(stacks, row.name) } {
     found.sum(row => row.own) == names.sum(name => running(stacks, name))
   }
@@ -43,6 +44,12 @@ pub proof fn found_functions_are_charged_once(
 proof fn one_is_within_all(stacks: [Stack], names: [Text], name: Text) {
   require names.has(name)
   claim containing(stacks, name) <= containing_any(stacks, names)
+}
+
+proof fn running_is_within_total(stacks: [Stack], names: [Text]) {
+  claim running_any(stacks, names)
+    <= containing_any(stacks, names)
+    <= stacks.sum(stack => stack.count)
 }
 
 // Only one function is running in a sample, so self times add up.
