@@ -31,6 +31,7 @@ pub fn Appearances.new(stacks: [Stack]) -> Appearances {
 
   var totals = Map<Text, Int>(), lists = List<List<Size>>()
   for at, stack in stacks {
+    // No list has this stack yet, which is what `charge_once` needs.
     invariant are_listed(stacks[..at], totals, lists)
 
     charge_once(edit totals, edit lists, stack, at)

@@ -36,6 +36,7 @@ pub proof fn found_functions_are_charged_once(
     containing(stacks, row.name) <= containing_any(stacks, names)
       and containing(baseline.stacks, row.name) <= containing_any(baseline.stacks, names)
   } by {
+    // A sample that has one of the functions is among those that have any.
     one_is_within_all(stacks, names, row.name)
     one_is_within_all(baseline.stacks, names, row.name)
   }
